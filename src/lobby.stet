@@ -1,0 +1,125 @@
+// The state that all connections share: who sits at which table, and what each has yet to be sent.
+// A change runs on a draft, so a command that's refused leaves everything as it was.
+import shared_state { SharedState, Table, Tx, Visitor }
+import tasks
+import ./command { Command, Name }
+
+const max_players = 4
+const max_outbox_size = 64 << 10  // A client that falls further behind than this is disconnected.
+const output_added = tasks.Notify.new()
+
+pub type ClientId = distinct Int
+
+// What a client has yet to be sent. If `is_last` is set, its connection ends after that.
+pub data Outbox { text: Text = "", is_last: Bool = false }
+
+data Client { outbox: Outbox = Outbox {}, table_name: Name? = none }
+data Member { client: ClientId, name: Name }
+data GameTable { members: List<Member> = [] }
+
+pub table Refusal | reason: Str {
+  not_seated      | "you aren't at a table. Type join TABLE NAME"
+  already_seated  | "you're already at a table. Type leave first"
+  name_taken      | "someone at that table has that name"
+  table_full      | "that table is full"
+}
+
+pub shared port Shared = SharedState<Lobby>
+
+// A table goes when its last member does, so the listener's limit on connections bounds both.
+pub type Lobby {
+  clients: Table<ClientId, Client> = Table(),
+  tables: Table<Text, GameTable> = Table(),
+  clients_seen: Int = 0,
+}
+
+fn Lobby.visit_tables(edit self, edit visitor: Visitor) {
+  @clients.visit(edit visitor)
+  @tables.visit(edit visitor)
+}
+
+pub fn new() -> SharedState<Lobby> { shared_state.new(Lobby {}, Lobby.visit_tables) }
+
+// Wakes the client's task when its outbox has something in it.
+pub fn output_notice(client: ClientId) -> tasks.Notify { output_added.derive(Int(client)) }
+
+pub fn Lobby.connect(edit self) -> ClientId {
+  @clients_seen += 1
+  client = ClientId(@clients_seen)
+  @clients.put(client, Client {})
+  client
+}
+
+pub fn Lobby.disconnect(edit self, edit tx: Tx, client: ClientId) {
+  if @clients.at(client).table_name is some(table_name) { @unseat(edit tx, client, table_name) }
+  @clients.remove(client)
+}
+
+pub fn Lobby.is_seated(self, client: ClientId) -> Bool {
+  @clients.at(client).table_name is not none
+}
+
+pub fn Lobby.has_output(self, client: ClientId) -> Bool { @clients.at(client).outbox.text != "" }
+
+pub fn Lobby.take_outbox(edit self, client: ClientId) -> Outbox {
+  replace(edit @clients.at_to_edit(client).outbox, Outbox {})
+}
+
+// Replies go through the outbox too, which keeps them in order with the news from the table.
+pub fn Lobby.tell(edit self, edit tx: Tx, client: ClientId, message: Str) {
+  edit outbox = @clients.at_to_edit(client).outbox
+  if outbox.is_last { return }
+  outbox.is_last = outbox.text.size + message.size >= max_outbox_size
+  outbox.text.add(if outbox.is_last { "You fell too far behind.\n" } else { "{message}\n" })
+  tx.wake_all(output_notice(client))
+}
+
+fn Lobby.tell_table(edit self, edit tx: Tx, table_name: Str, message: Str) {
+  clients = @tables.at(table_name).members.map(member => member.client)
+  for client in clients { @tell(edit tx, client, message) }
+}
+
+pub fn Lobby.run(edit self, edit tx: Tx, client: ClientId, request: Command) {
+  match request {
+    :join(table_name, player_name) => @join(edit tx, client, table_name, player_name)
+    :leave => {
+      table_name = @table_name_of(client)
+      @unseat(edit tx, client, table_name)
+      @tell(edit tx, client, "You left {table_name}.")
+    }
+    :help => @tell(edit tx, client, command.help)
+    :quit => {
+      @tell(edit tx, client, "Goodbye.")
+      @clients.at_to_edit(client).outbox.is_last = true
+    }
+  }
+}
+
+fn Lobby.table_name_of(self, client: ClientId) -> Name {
+  @clients.at(client).table_name else fail Refusal.not_seated
+}
+
+fn Lobby.join(edit self, edit tx: Tx, client: ClientId, table_name: Name, name: Name) {
+  if @is_seated(client) { fail Refusal.already_seated }
+  edit game_table = @tables.get_or_insert(table_name, GameTable {})
+  if game_table.members.size >= max_players { fail Refusal.table_full }
+  if game_table.members.any(member => member.name == name) { fail Refusal.name_taken }
+
+  game_table.members.push(Member { client, name })
+  names = game_table.members.map(member => "{member.name}").join(", ")
+  @clients.at_to_edit(client).table_name = table_name
+  @tell_table(edit tx, table_name, "{name} sits down. At {table_name}: {names}.")
+}
+
+fn Lobby.unseat(edit self, edit tx: Tx, client: ClientId, table_name: Name) {
+  @clients.at_to_edit(client).table_name = none
+  edit game_table = @tables.at_to_edit(table_name)
+  leaver = game_table.members.remove(game_table.position_of(client))
+  if game_table.members.is_empty() { return @tables.remove(table_name) }
+  @tell_table(edit tx, table_name, "{leaver.name} leaves the table.")
+}
+
+fn GameTable.position_of(self, client: ClientId) -> Size {
+  @members.find_where(member => member.client == client)
+    else panic("a seated client is a member of its table")
+}

@@ -1,0 +1,79 @@
+// Handles one connection: it runs each line that arrives, and sends what's in the client's outbox.
+import net
+import shared_state
+import tasks
+import server/listener
+import ./command
+import ./lobby { ClientId, Shared }
+
+const max_line_size = 256
+const unseated_timeout = 10m
+const welcome = "Folding the Road Map. Type join TABLE NAME to sit down, or help.\n"
+
+// A connection's memory includes its outbox, and a table that it may have to itself.
+pub const options: listener.Options = listener.Options {
+  shutdown_timeout: 4s,
+  files_per_connection: 0,
+  memory_per_connection: 256 << 10,
+  limits: tasks.Limits { cpu: :per_slice(10s), memory: 4 << 20 },
+}
+
+// However the connection ends, even in a panic, its Session is dropped, which frees its seat.
+unique type Session { client: ClientId } cleanup disconnect(client)
+
+fn disconnect(client: ClientId) {
+  shared_state.change(Shared, (state, tx) => state.disconnect(edit tx, client))
+}
+
+pub fn handle_connection(edit connection: listener.Connection) {
+  session = Session { client: shared_state.change(Shared, (state, _) => state.connect()) }
+  connection.send(welcome)
+  loop {
+    outbox = shared_state.change(Shared, (state, _) => state.take_outbox(session.client))
+    connection.send(outbox.text)
+    if outbox.is_last { return }
+
+    line = next_line(edit connection, session.client) catch :too_long {
+      connection.skip_line()
+      refuse(session.client, "that line is too long")
+      continue
+    }
+
+    if line is some(bytes) { run_line(session.client, bytes.utf8_lossy()) }
+  }
+}
+
+// Returns none if there's something to send first.
+fn next_line(edit connection: listener.Connection, client: ClientId) -> List<u8>? {
+  // A player may wait a long time for the others. TCP keepalive drops one that's dead.
+  is_seated = shared_state.read(Shared, state => state.is_seated(client))
+  connection.idle_timeout = if is_seated { forever } else { unseated_timeout }
+  connection.mark_idle()
+  connection.read_line_or(
+    max_line_size,
+    lobby.output_notice(client),
+    () => shared_state.read(Shared, state => state.has_output(client)),
+  )
+}
+
+fn run_line(client: ClientId, line: Str) {
+  if line.is_blank() { return }
+  request = command.parse(line) catch e { return refuse(client, e.advice) }
+  shared_state.change(Shared, (state, tx) => state.run(edit tx, client, request)) catch e {
+    refuse(client, e.reason)
+  }
+}
+
+fn refuse(client: ClientId, reason: Str) {
+  shared_state.change(Shared, (state, tx) => state.tell(edit tx, client, "Refused: {reason}."))
+}
+
+// The listener calls this whenever a connection ends, unless handle_connection returned normally.
+pub fn send_goodbye(socket: net.Conn, reason: listener.EndReason) {
+  match reason {
+    :full => _ = Net.write(socket, "The server is full. Try again later.\n")
+    :draining => _ = Net.write(socket, "The server is shutting down.\n")
+    :idle => _ = Net.write(socket, "You've been quiet for too long. Goodbye.\n")
+    :too_long | :stopped(_) | :closed | :aborted => {}
+  }
+}
