@@ -1,0 +1,210 @@
+// The paper: where each panel lies, and how a fold moves it. On the table, x grows to the right,
+// y grows toward the player, and height grows upward.
+
+pub type Axis = x | y
+
+// The way in which a flap travels across the table.
+pub table Direction | axis: Axis | is_forward: Bool {
+  left              | :x         | false
+  right             | :x         | true
+  up                | :y         | false
+  down              | :y         | true
+}
+
+// Whether a flap swings over the top of the stack or underneath it.
+pub type Way = over | under
+
+// A fold moves column or row `line` of the bundle, counting from 0, with all that's behind it. The
+// crease is the edge of that line that faces `direction`. With `layers`, only so many of the top
+// layers move (or for :under, the bottom ones), as counted in that line's thickest pile.
+pub data Fold { direction: Direction, line: Int, way: Way = :over, layers: Int? = none }
+
+pub table FoldRefusal | reason: Str {
+  no_crease           | "there's no crease there with paper on both sides"
+  no_such_layers      | "there aren't that many layers at that crease"
+  tears               | "that would tear the paper"
+  passes_through      | "that would pass the paper through itself"
+  reopens             | "that would open an earlier fold, which only unfold may do"
+}
+
+// Where a panel lies along one axis, and whether folding has mirrored it along that axis.
+pub data Span { at: Int, is_mirrored: Bool = false }
+
+// `column` and `row` are the panel's place on the flat map. Heights only give the order of the
+// layers, and have gaps. Panels that are joined by unfolded paper have the same height.
+pub data Panel { column: Int, row: Int, x: Span, y: Span, height: Int = 0 }
+
+fn Panel.span(self, axis: Axis) -> Span {
+  if axis is :x { @x } else { @y }
+}
+
+pub fn Panel.is_front_up(self) -> Bool { @x.is_mirrored == @y.is_mirrored }
+
+pub fn Panel.shares_pile(self, other: Panel) -> Bool { @x.at == other.x.at and @y.at == other.y.at }
+
+// Returns the side of this panel, as it lies now, along which the paper joins it to `other`.
+fn Panel.hinge_to(self, other: Panel) -> Direction? {
+  if @row == other.row and (@column - other.column).abs() == 1 {
+    return if (other.column > @column) != @x.is_mirrored { :right } else { :left }
+  }
+
+  if @column == other.column and (@row - other.row).abs() == 1 {
+    return if (other.row > @row) != @y.is_mirrored { :down } else { :up }
+  }
+
+  none
+}
+
+// A fold's crease: the edge that faces `direction` of the piles at `at` on that direction's axis.
+data Crease { direction: Direction, at: Int }
+
+fn Crease.is_beside(self, panel: Panel) -> Bool { panel.span(@direction.axis).at == @at }
+
+fn Crease.runs_between(self, panel: Panel, other: Panel) -> Bool {
+  @is_beside(panel) and panel.hinge_to(other) == @direction
+}
+
+// Mirrors the panel in the crease, and turns the order of the layers over around `outer_height`.
+fn Crease.swing(self, panel: Panel, way: Way, outer_height: Int) -> Panel {
+  span = panel.span(@direction.axis)
+  at = 2 * @at - span.at + if @direction.is_forward { 1 } else { -1 }
+  swung = Span { at, is_mirrored: not span.is_mirrored }
+  height = 2 * outer_height - panel.height + if way is :over { 1 } else { -1 }
+  match @direction.axis {
+    :x => Panel { ..panel, x: swung, height }
+    :y => Panel { ..panel, y: swung, height }
+  }
+}
+
+// The whole map, flat or folded. Its panels are in the reading order of the flat map.
+pub type Stack { pub readonly panels: List<Panel> } where panels.size > 0
+
+pub fn flat(columns: Size, rows: Size) -> Stack {
+  require columns >= 1, rows >= 1
+
+  Stack {
+    panels: List.filled_by(columns * rows, index => {
+      column = index % columns
+      row = index / columns
+      Panel { column, row, x: Span { at: column }, y: Span { at: row } }
+    }),
+  }
+}
+
+// Where the bundle's first column or row lies on the table.
+pub fn Stack.start(self, axis: Axis) -> Int {
+  @panels.map(panel => panel.span(axis).at).min() else panic("a stack has panels")
+}
+
+// The bundle's width or height, in panels.
+pub fn Stack.extent(self, axis: Axis) -> Int {
+  last = @panels.map(panel => panel.span(axis).at).max() else panic("a stack has panels")
+  last - @start(axis) + 1
+}
+
+pub fn Stack.is_finished(self) -> Bool { @extent(:x) == 1 and @extent(:y) == 1 }
+
+// The panels in a column and row of the bundle, from the top down.
+pub fn Stack.pile(self, column: Int, row: Int) -> List<Panel> {
+  x = @start(:x) + column
+  y = @start(:y) + row
+  @panels.filter(panel => panel.x.at == x and panel.y.at == y).sorted_by(panel => -panel.height)
+}
+
+// The thickest pile in a column (for :x) or a row (for :y) of the bundle.
+fn Stack.thickest_pile(self, axis: Axis, line: Int) -> List<Panel> {
+  piles = match axis {
+    :x => List.filled_by(@extent(:y), row => @pile(line, row))
+    :y => List.filled_by(@extent(:x), column => @pile(column, line))
+  }
+
+  piles.max_by(pile => pile.size) else panic("a bundle has piles")
+}
+
+// Returns the stack as it would be after the fold.
+pub fn Stack.folded(self, fold: Fold) -> Stack fails FoldRefusal {
+  axis = fold.direction.axis
+  (first, last) = if fold.direction.is_forward {
+    (0, @extent(axis) - 2)
+  } else {
+    (1, @extent(axis) - 1)
+  }
+
+  if not first <= fold.line <= last { fail FoldRefusal.no_crease }
+  crease = Crease { direction: fold.direction, at: @start(axis) + fold.line }
+
+  var pile = @thickest_pile(axis, fold.line)
+  if fold.way is :under { pile.reverse() }
+  layers = fold.layers else pile.size
+  if not 1 <= layers <= pile.size { fail FoldRefusal.no_such_layers }
+
+  @swung(crease, fold.way, @flap(crease, pile[..layers], pile[layers..]))
+}
+
+// Says for each panel whether it goes along with those that are `lifted`: it does if paper joins it
+// to them other than across the crease. Those that are `held` stay, even if that tears the paper.
+fn Stack.flap(self, crease: Crease, lifted: [Panel], held: [Panel]) -> List<Bool> {
+  var moves = @panels.map(panel => lifted.has(panel))
+  var pending = copy lifted
+  while pending.pop() is some(panel) {
+    for index, other in @panels {
+      if moves[index] or panel.hinge_to(other) is none { continue }
+      if crease.runs_between(panel, other) or held.has(other) { continue }
+      moves[index] = true
+      pending.push(other)
+    }
+  }
+
+  moves
+}
+
+// Swings the panels for which `moves` is set around the crease, if the paper allows that.
+fn Stack.swung(self, crease: Crease, way: Way, moves: [Bool]) -> Stack fails FoldRefusal {
+  require moves.size == @panels.size
+
+  if @any_parting(moves, (moved, still) => would_tear(crease, moved, still)) {
+    fail FoldRefusal.tears
+  }
+
+  if @any_parting(moves, (moved, still) => is_in_the_way(way, moved, still)) {
+    fail FoldRefusal.passes_through
+  }
+
+  if @any_parting(moves, would_reopen) { fail FoldRefusal.reopens }
+
+  heights = @panels.map(panel => panel.height)
+  outer_height =
+    (if way is :over { heights.max() } else { heights.min() }) else panic("a stack has panels")
+  Stack {
+    panels: List.filled_by(@panels.size, index => {
+      if moves[index] { crease.swing(@panels[index], way, outer_height) } else { @panels[index] }
+    }),
+  }
+}
+
+// Whether `test` is true of some panel that moves and some panel that stays still.
+fn Stack.any_parting(self, moves: [Bool], test: fn(Panel, Panel) -> Bool) -> Bool {
+  require moves.size == @panels.size
+
+  for i, moved in @panels {
+    if not moves[i] { continue }
+    for j, still in @panels {
+      if not moves[j] and test(moved, still) { return true }
+    }
+  }
+
+  false
+}
+
+fn would_tear(crease: Crease, moved: Panel, still: Panel) -> Bool {
+  moved.hinge_to(still) is not none and not crease.runs_between(moved, still)
+}
+
+fn is_in_the_way(way: Way, moved: Panel, still: Panel) -> Bool {
+  moved.shares_pile(still)
+    and if way is :over { still.height > moved.height } else { still.height < moved.height }
+}
+
+fn would_reopen(moved: Panel, still: Panel) -> Bool {
+  moved.hinge_to(still) is not none and moved.shares_pile(still)
+}
