@@ -141,6 +141,31 @@ pub fn Stack.folded(self, fold: Fold) -> Stack fails FoldRefusal {
   @swung(crease, fold.way, @flap(crease, pile[..layers], pile[layers..]))
 }
 
+// Every fold that `folded` accepts. One that takes all of the layers is listed with no count.
+pub fn Stack.possible_folds(self) -> List<Fold> { @folds_to_try().filter(fold => @allows(fold)) }
+
+// Every fold that names a line of the bundle and layers that are there, whether or not it's
+// allowed.
+pub fn Stack.folds_to_try(self) -> List<Fold> {
+  var folds = List<Fold>()
+  for direction in Direction.all {
+    for line in 0..@extent(direction.axis) {
+      thickness = @thickest_pile(direction.axis, line).size
+      for way in Way.all {
+        folds.push(Fold { direction, line, way })
+        for layers in 1..thickness { folds.push(Fold { direction, line, way, layers }) }
+      }
+    }
+  }
+
+  folds
+}
+
+pub fn Stack.allows(self, fold: Fold) -> Bool {
+  _ = @folded(fold) catch _ { return false }
+  true
+}
+
 // Says for each panel whether it goes along with those that are `lifted`: it does if paper joins it
 // to them other than across the crease. Those that are `held` stay, even if that tears the paper.
 fn Stack.flap(self, crease: Crease, lifted: [Panel], held: [Panel]) -> List<Bool> {

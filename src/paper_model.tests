@@ -1,0 +1,125 @@
+// A slow model of paper, which shares no code with paper.stet. It keeps each pile as a list, tries
+// lifting every number of layers from every pile, and keeps the results in which the paper is
+// whole.
+import ./paper { Stack }
+
+// Places are in half panels, so that a panel's center and the middles of its edges are whole.
+// `east` and `south` are 1 or -1, for the way in which the print's own east and south now point.
+data Piece { column: Int, row: Int, x: Int, y: Int, east: Int, south: Int }
+
+// The pieces in one order from the bottom up, which gives the order within each pile.
+type Model = List<Piece>
+
+fn flat_model(columns: Size, rows: Size) -> Model {
+  var model = Model()
+  for row in 0..rows {
+    for column in 0..columns {
+      model.push(Piece { column, row, x: 2 * column + 1, y: 2 * row + 1, east: 1, south: 1 })
+    }
+  }
+
+  model
+}
+
+fn is_whole(model: Model) -> Bool {
+  model.all(a => model.all(b => {
+    if b.row == a.row and b.column == a.column + 1 {
+      a.x + a.east == b.x - b.east and a.y == b.y and a.south == b.south
+    } else if b.column == a.column and b.row == a.row + 1 {
+      a.y + a.south == b.y - b.south and a.x == b.x and a.east == b.east
+    } else {
+      true
+    }
+  }))
+}
+
+// Each pair of neighbors that's folded together, by their places on the flat map.
+fn bends(model: Model) -> Set<(Int, Int, Int, Int)> {
+  var found = Set<(Int, Int, Int, Int)>()
+  for a in model {
+    for b in model {
+      is_neighbor = (a.column - b.column).abs() + (a.row - b.row).abs() == 1
+      if is_neighbor and a.x == b.x and a.y == b.y { found.add((a.column, a.row, b.column, b.row)) }
+    }
+  }
+
+  found
+}
+
+// Every set of these pieces that could be lifted with none left lying on it. `pieces` are in order
+// from the outside in.
+fn liftable(pieces: [Piece]) -> List<List<Piece>> {
+  var choices: List<List<Piece>> = [[]]
+  for at, piece in pieces {
+    cover = pieces[..at].filter(other => other.x == piece.x and other.y == piece.y)
+    uncovered = choices.filter(choice => cover.all(other => choice.has(other)))
+    for choice in uncovered { choices.push(choice + [piece]) }
+  }
+
+  choices
+}
+
+fn model_folds(model: Model) -> List<Model> {
+  var results = List<Model>()
+  for is_over in [true, false] {
+    outside_in = if is_over { model.reversed() } else { copy model }
+    for is_upright in [true, false] {
+      place = model.map(piece => if is_upright { piece.x } else { piece.y })
+      for crease in (place.min() else 0) + 1..(place.max() else 0) by 2 {
+        for is_low in [true, false] {
+          side = outside_in.filter(p => ((if is_upright { p.x } else { p.y }) < crease) == is_low)
+          for lifted in liftable(side) {
+            flap = lifted.map(piece => mirrored(piece, is_upright, crease))
+            rest = model.filter(piece => not lifted.has(piece))
+            next = if is_over { rest + flap } else { flap.reversed() + rest }
+            if lifted.is_empty() or not is_whole(next) { continue }
+            if bends(next).has_all(bends(model)) { results.push(next) }
+          }
+        }
+      }
+    }
+  }
+
+  results
+}
+
+fn mirrored(piece: Piece, is_upright: Bool, crease: Int) -> Piece {
+  if is_upright {
+    return Piece { ..piece, x: 2 * crease - piece.x, east: -piece.east }
+  }
+
+  Piece { ..piece, y: 2 * crease - piece.y, south: -piece.south }
+}
+
+// A form in which two models of the same stack are equal.
+fn by_pile(model: Model) -> Model { model.sorted_by(piece => (piece.x, piece.y)) }
+
+fn model_of(stack: Stack) -> Model {
+  by_pile(stack.panels.sorted_by(panel => panel.height).map(panel => Piece {
+    column: panel.column,
+    row: panel.row,
+    x: 2 * panel.x.at + 1,
+    y: 2 * panel.y.at + 1,
+    east: if panel.x.is_mirrored { -1 } else { 1 },
+    south: if panel.y.is_mirrored { -1 } else { 1 },
+  }))
+}
+
+test "the folds that are allowed are just those that the model can make" (choices: [u16; 8]) {
+  (columns, rows) = each((4, 3), (2, 5), (9, 1))
+  var stack = paper.flat(columns, rows)
+  expect model_of(stack) == by_pile(flat_model(columns, rows))
+
+  for choice in choices {
+    expected = Set.of(model_folds(model_of(stack)).map(by_pile))
+    results = stack.possible_folds().map(fold => stack.folded(fold))
+    expect Set.of(results.map(model_of)) == expected
+    expect results.size == expected.size
+    expect results.is_empty() == stack.is_finished()
+    if results.is_empty() { return }
+    stack = results[Int(choice) % results.size]
+  }
+
+  // Each fold bends at least one more of the map's creases, and none has more than eight.
+  expect stack.is_finished()
+}
