@@ -1,5 +1,6 @@
 // The paper: where each panel lies, and how a fold moves it. On the table, x grows to the right,
 // y grows toward the player, and height grows upward.
+part paper_rules, paper_proof
 
 pub type Axis = x | y
 
@@ -32,7 +33,7 @@ pub data Span { at: Int, is_mirrored: Bool = false }
 
 // `column` and `row` are the panel's place on the flat map. Heights only give the order of the
 // layers, and have gaps. Panels that are joined by unfolded paper have the same height.
-pub data Panel { column: Int, row: Int, x: Span, y: Span, height: Int = 0 }
+pub data Panel { column: Size, row: Size, x: Span, y: Span, height: Int = 0 }
 
 fn Panel.span(self, axis: Axis) -> Span {
   if axis is :x { @x } else { @y }
@@ -44,6 +45,8 @@ pub fn Panel.shares_pile(self, other: Panel) -> Bool { @x.at == other.x.at and @
 
 // Returns the side of this panel, as it lies now, along which the paper joins it to `other`.
 fn Panel.hinge_to(self, other: Panel) -> Direction? {
+  claim result == side_toward(self, other)
+
   if @row == other.row and (@column - other.column).abs() == 1 {
     return if (other.column > @column) != @x.is_mirrored { :right } else { :left }
   }
@@ -78,6 +81,11 @@ fn Crease.swing(self, panel: Panel, way: Way, outer_height: Int) -> Panel {
 
 // The whole map, flat or folded. Its panels are in the reading order of the flat map.
 pub type Stack { pub readonly panels: List<Panel> } where panels.size > 0
+  // The paper never tears.
+  claim is_whole(@panels)
+  // The paper never passes through itself, either within a pile or at a fold.
+  claim has_distinct_layers(@panels)
+  claim has_no_crossing(@panels)
 
 pub fn flat(columns: Size, rows: Size) -> Stack {
   require columns >= 1, rows >= 1
@@ -106,6 +114,10 @@ pub fn Stack.is_finished(self) -> Bool { @extent(:x) == 1 and @extent(:y) == 1 }
 
 // The panels in a column and row of the bundle, from the top down.
 pub fn Stack.pile(self, column: Int, row: Int) -> List<Panel> {
+  claim every panel in result {
+    @panels.has(panel) and panel.x.at == @start(:x) + column and panel.y.at == @start(:y) + row
+  }
+
   x = @start(:x) + column
   y = @start(:y) + row
   @panels.filter(panel => panel.x.at == x and panel.y.at == y).sorted_by(panel => -panel.height)
@@ -113,6 +125,10 @@ pub fn Stack.pile(self, column: Int, row: Int) -> List<Panel> {
 
 // The thickest pile in a column (for :x) or a row (for :y) of the bundle.
 fn Stack.thickest_pile(self, axis: Axis, line: Int) -> List<Panel> {
+  claim every panel in result {
+    @panels.has(panel) and panel.span(axis).at == @start(axis) + line
+  }
+
   piles = match axis {
     :x => List.filled_by(@extent(:y), row => @pile(line, row))
     :y => List.filled_by(@extent(:x), column => @pile(column, line))
@@ -123,6 +139,9 @@ fn Stack.thickest_pile(self, axis: Axis, line: Int) -> List<Panel> {
 
 // Returns the stack as it would be after the fold.
 pub fn Stack.folded(self, fold: Fold) -> Stack fails FoldRefusal {
+  claim if succeeds { has_same_panels(@panels, result.panels) }
+  claim if succeeds { moved_from_outside(fold.way, @panels, result.panels) }
+
   axis = fold.direction.axis
   (first, last) = if fold.direction.is_forward {
     (0, @extent(axis) - 2)
@@ -169,10 +188,20 @@ pub fn Stack.allows(self, fold: Fold) -> Bool {
 // Says for each panel whether it goes along with those that are `lifted`: it does if paper joins it
 // to them other than across the crease. Those that are `held` stay, even if that tears the paper.
 fn Stack.flap(self, crease: Crease, lifted: [Panel], held: [Panel]) -> List<Bool> {
+  proved require every panel in lifted { @panels.has(panel) and is_behind(crease, panel) }
+  claim result.size == @panels.size
+  claim every i in 0..@panels.size {
+    if result[i] { is_behind(crease, @panels[i]) }
+  }
+
   var moves = @panels.map(panel => lifted.has(panel))
   var pending = copy lifted
   while pending.pop() is some(panel) {
+    invariant is_flap_behind(crease, @panels, moves, pending)
+
     for index, other in @panels {
+      invariant is_flap_behind(crease, @panels, moves, pending)
+
       if moves[index] or panel.hinge_to(other) is none { continue }
       if crease.runs_between(panel, other) or held.has(other) { continue }
       moves[index] = true
@@ -186,50 +215,53 @@ fn Stack.flap(self, crease: Crease, lifted: [Panel], held: [Panel]) -> List<Bool
 // Swings the panels for which `moves` is set around the crease, if the paper allows that.
 fn Stack.swung(self, crease: Crease, way: Way, moves: [Bool]) -> Stack fails FoldRefusal {
   require moves.size == @panels.size
-
-  if @any_parting(moves, (moved, still) => would_tear(crease, moved, still)) {
-    fail FoldRefusal.tears
+  proved require every i in 0..@panels.size {
+    if moves[i] { is_behind(crease, @panels[i]) }
   }
 
-  if @any_parting(moves, (moved, still) => is_in_the_way(way, moved, still)) {
-    fail FoldRefusal.passes_through
-  }
-
-  if @any_parting(moves, would_reopen) { fail FoldRefusal.reopens }
+  // Of several reasons, give the one that FoldRefusal lists first.
+  if @obstacles(crease, way, moves).min_by(reason => Int(reason)) is some(reason) { fail reason }
 
   heights = @panels.map(panel => panel.height)
   outer_height =
     (if way is :over { heights.max() } else { heights.min() }) else panic("a stack has panels")
-  Stack {
-    panels: List.filled_by(@panels.size, index => {
-      if moves[index] { crease.swing(@panels[index], way, outer_height) } else { @panels[index] }
-    }),
-  }
+  panels = List.filled_by(@panels.size, index => {
+    if moves[index] { crease.swing(@panels[index], way, outer_height) } else { @panels[index] }
+  })
+
+  proof fold_keeps_rules(Motion { crease, way, outer_height }, @panels, moves, panels)
+  Stack { panels }
 }
 
-// Whether `test` is true of some panel that moves and some panel that stays still.
-fn Stack.any_parting(self, moves: [Bool], test: fn(Panel, Panel) -> Bool) -> Bool {
+// A reason for each panel that moves and each that stays still, if those two can't be parted.
+fn Stack.obstacles(self, crease: Crease, way: Way, moves: [Bool]) -> List<FoldRefusal> {
   require moves.size == @panels.size
-
-  for i, moved in @panels {
-    if not moves[i] { continue }
-    for j, still in @panels {
-      if not moves[j] and test(moved, still) { return true }
+  claim result.is_empty() == every i in 0..@panels.size {
+    every j in 0..@panels.size {
+      if moves[i] and not moves[j] { can_part(crease, way, @panels[i], @panels[j]) }
     }
   }
 
-  false
+  var reasons = List<FoldRefusal>()
+  for i, moved in @panels {
+    if not moves[i] { continue }
+    for j, still in @panels {
+      if not moves[j] and obstacle(crease, way, moved, still) is some(reason) {
+        reasons.push(reason)
+      }
+    }
+  }
+
+  reasons
 }
 
-fn would_tear(crease: Crease, moved: Panel, still: Panel) -> Bool {
-  moved.hinge_to(still) is not none and not crease.runs_between(moved, still)
-}
+fn obstacle(crease: Crease, way: Way, moved: Panel, still: Panel) -> FoldRefusal? {
+  claim (result is none) == can_part(crease, way, moved, still)
 
-fn is_in_the_way(way: Way, moved: Panel, still: Panel) -> Bool {
-  moved.shares_pile(still)
-    and if way is :over { still.height > moved.height } else { still.height < moved.height }
-}
+  is_joined = moved.hinge_to(still) is not none
+  if is_joined and not crease.runs_between(moved, still) { return :tears }
+  if not moved.shares_pile(still) { return none }
 
-fn would_reopen(moved: Panel, still: Panel) -> Bool {
-  moved.hinge_to(still) is not none and moved.shares_pile(still)
+  is_covered = if way is :over { still.height > moved.height } else { still.height < moved.height }
+  if is_covered { :passes_through } else if is_joined { :reopens } else { none }
 }
