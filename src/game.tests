@@ -1,0 +1,37 @@
+fn finish_round(edit game: Game) -> Outcome {
+  loop {
+    game.round.fold(game.round.turn, game.round.possible_folds()[0])
+    if game.settle() is some(outcome) { return outcome }
+  }
+}
+
+expect winners([3, 7, -1]) == [1]
+expect winners([-2, -2]) == [0, 1]
+
+test "each player leads one round, and the totals add up" {
+  var game = Game(:pocket, 3), totals: List<Int> = [0, 0, 0]
+  for leader in 0..3 {
+    expect game.round.turn == leader and game.round.stack == MapSize.pocket.flat()
+    expect (game.round_number, game.round_count()) == (leader + 1, 3)
+    expect game.settle() is none
+
+    outcome = finish_round(edit game)
+    for seat, score in outcome.scores { totals[seat] += score.points() }
+    expect outcome.totals == totals
+    expect outcome.winners == if leader == 2 { winners(totals) } else { none }
+  }
+}
+
+test "a player who leaves takes their round with them, unless they've begun it" {
+  (leaver, round_count) = each((0, 3), (1, 2), (2, 2))
+  var game = Game(:pocket, 3)
+  kept =
+    [0, 1, 2].filter(seat => seat != leaver).map(seat => copy game.round.secret_hand(Size(seat)))
+  game.remove_player(Size(leaver))
+  expect game.round.secret_hand(0) == kept[0] and game.round.secret_hand(1) == kept[1]
+
+  expect game.round_count() == round_count
+  for number in 1..=round_count {
+    expect (finish_round(edit game).winners is not none) == (number == round_count)
+  }
+}
