@@ -11,19 +11,19 @@ pub data Town { column: Size, row: Size, side: Side }
 const front_names = [
   ["Ashby", "Alder", "Amble", "Arden", "Avon", "Axford"],
   ["Brook", "Barrow", "Birch", "Bexley", "Bodmin", "Burley"],
-  ["Cove", "Carrick", "Chalk", "Clay", "Crewe", "Culver"],
-  ["Dale", "Derwent", "Dover", "Drift", "Dunmow", "Digby"],
+  ["Cove", "Corfe", "Chalk", "Clay", "Crewe", "Culver"],
+  ["Dale", "Denby", "Dover", "Drift", "Dunmow", "Digby"],
   ["Elm", "Easton", "Eden", "Egton", "Epping", "Exton"],
   ["Fern", "Falcon", "Filey", "Flint", "Foxley", "Frome"],
-  ["Glen", "Garth", "Gilling", "Gorse", "Grange", "Gull"],
+  ["Glen", "Garth", "Goole", "Gorse", "Grange", "Gull"],
   ["Heath", "Harbor", "Hilton", "Holly", "Hurst", "Hythe"],
 ]
 
 const back_names = [
   ["Marsh", "Mead", "Milton", "Moss", "Muker", "Mytton"],
   ["Nook", "Nairn", "Newby", "Nidd", "Norton", "Nutley"],
-  ["Oak", "Oban", "Olney", "Orchard", "Otley", "Oxbow"],
-  ["Pine", "Padstow", "Peel", "Plover", "Poole", "Priory"],
+  ["Oak", "Oban", "Olney", "Orton", "Otley", "Oxbow"],
+  ["Pine", "Perth", "Peel", "Plover", "Poole", "Priory"],
   ["Reed", "Raven", "Ripon", "Rowan", "Rushey", "Rye"],
   ["Sedge", "Salt", "Shaw", "Slate", "Sorrel", "Stow"],
   ["Thorn", "Tarn", "Tenby", "Tilney", "Torver", "Truro"],

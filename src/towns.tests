@@ -18,7 +18,7 @@ fn named(pairs: [Pair]) -> Text {
 test "every town has its own name, short enough for the board" {
   names = all_towns(8, 6).map(town => "{town.name()}")
   expect Set.of(names).size == 96
-  expect names.all(name => name.size <= 7)
+  expect names.all(name => name.size <= 6)
 }
 
 test "folding over presses the fronts together, and folding under the backs" {
