@@ -1,26 +1,58 @@
 // Reads the lines that players type. Case and extra spaces don't matter.
+import ./board
+import ./journeys { MapSize }
+import ./paper { Direction, Fold, Way }
 
 // Other players see a name, so it has nothing that could pass for a message or steer a terminal.
 pub type Name = Text
   where 1 <= it.size <= 16 and it.bytes.all(byte => byte is 'a'..='z' | '0'..='9' | '-' | '_')
 
-pub type Command = join(table_name: Name, player_name: Name) | leave | help | quit
+pub type Move = fold(Fold) | unfold
+
+pub type Command =
+  | join(table_name: Name, player_name: Name)
+  | start(MapSize)
+  | play(Move)
+  | look
+  | leave
+  | help
+  | quit
 
 // A line that isn't a command, with advice for whoever typed it.
 pub data BadLine { advice: Text }
 
 pub const help = """
-  Commands:
-    join TABLE NAME   sit down at a table, which is set up if it's new
-    leave             get up from the table
-    quit              close the connection
+  Take turns folding one map until it's a single pile. A journey scores if its two
+  towns are then face to face, with no layer between. Each player leads one round.
+
+    join TABLE NAME       sit down at a table, which is set up if it's new
+    start [SIZE]          begin a game on a pocket, touring (usual) or atlas map
+    fold B right          fold columns A to B over to the right
+    fold E left           fold column E and all beyond it over to the left
+    fold 1 down           the same for rows, with down or up
+    fold B right under    fold them underneath, so that the undersides meet
+    fold B right 1        fold just the top layer (with under, the bottom one).
+                          Layers are counted in column B's thickest pile
+    unfold                undo the last fold, for 1 point, at most twice a round
+    look                  show the map and your journeys again
+    leave                 get up from the table, even during a game
+    quit                  close the connection
   """
+
+const fold_advice = "write a column and left or right, or a row and up or down, and then "
+  + "perhaps under and a number of layers, as in: fold B right, or: fold 3 up under 2"
 
 pub fn parse(line: Str) -> Command {
   lowered = line.lower_ascii()
-  match lowered.words().list() {
+  words = lowered.words().list()
+  match words {
     ["join", table_name, player_name] => :join(parse_name(table_name), parse_name(player_name))
     ["join", ..] => fail BadLine { advice: "write join TABLE NAME, as in: join kitchen ann" }
+    ["start"] => :start(:touring)
+    ["start", size] => :start(parse_size(size))
+    ["fold", ..] => :play(:fold(parse_fold(words[1..]) else fail BadLine { advice: fold_advice }))
+    ["unfold"] => :play(:unfold)
+    ["look"] => :look
     ["leave"] => :leave
     ["help"] => :help
     ["quit"] => :quit
@@ -32,7 +64,41 @@ fn parse_name(word: Str) -> Name {
   Name.of(word) else fail BadLine { advice: "a name is 1 to 16 letters, digits, - or _" }
 }
 
-expect parse("  JOIN Kitchen   Ann ") == :join("kitchen", "ann")
-expect parse("join kitchen") fails BadLine { .. }
-expect parse("join kitchen \u{1b}[2J") fails BadLine { .. }
-expect parse("join kitchen {"a".repeat(17)}") fails BadLine { .. }
+fn parse_size(word: Str) -> MapSize {
+  MapSize.from_name(word) else fail BadLine { advice: "the sizes are pocket, touring and atlas" }
+}
+
+// Reads LINE DIRECTION [WAY] [LAYERS].
+fn parse_fold(words: [Str]) -> Fold? {
+  [line_word, direction_word, ..] = words else return none
+  direction = try Direction.from_name(direction_word)
+  line = try if direction.axis is :x { parse_column(line_word) } else { parse_row(line_word) }
+  fold = Fold { direction, line }
+
+  match words[2..] {
+    [] => fold
+    [word] if Way.from_name(word) is some(way) => Fold { ..fold, way }
+    [layers] => Fold { ..fold, layers: try parse_count(layers) }
+    [way, layers] => Fold { ..fold, way: try Way.from_name(way), layers: try parse_count(layers) }
+    else => none
+  }
+}
+
+fn parse_column(word: Str) -> Int? {
+  if word.size == 1 and word[0] is 'a'..='z' { Int(word[0] - 'a') } else { none }
+}
+
+fn parse_row(word: Str) -> Int? { (try parse_count(word)) - 1 }
+
+fn parse_count(word: Str) -> Int? {
+  count = try word.to_int()
+  if count >= 1 { count } else { none }
+}
+
+// Writes a fold that was allowed as a player would type it, after the word fold.
+pub fn fold_text(fold: Fold) -> Text {
+  line = if fold.direction.axis is :x { board.column_letter(fold.line) } else { "{fold.line + 1}" }
+  way = if fold.way is :under { " under" } else { "" }
+  layers = if fold.layers is some(count) { " {count}" } else { "" }
+  "{line} {fold.direction.name}{way}{layers}"
+}

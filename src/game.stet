@@ -1,6 +1,7 @@
 // A whole game. Whoever folds first has a large advantage, so there's a round for each player to
 // lead, on a fresh map with fresh journeys, and the highest total wins.
 import ./journeys { MapSize }
+import ./paper { Stack }
 import ./round { Round, Score }
 
 data Standing { total: Int = 0, has_led: Bool = false }
@@ -32,21 +33,21 @@ pub fn Game.round_count(self) -> Int {
 pub fn Game.totals(self) -> List<Int> { @standings.map(standing => standing.total) }
 
 // How a round ended. The game is over if it has `winners`, who are the seats with the best total.
-pub data Outcome { scores: List<Score>, totals: List<Int>, winners: List<Size>? }
+pub data Outcome { bundle: Stack, scores: List<Score>, totals: List<Int>, winners: List<Size>? }
 
 // Call this after each fold. If the bundle is finished, it adds the scores to the totals, and deals
 // the next round if there is one.
 pub fn Game.settle(edit self) -> Outcome? {
   scores = try @round.scores()
   for seat, score in scores { @standings[seat].total += score.points() }
-  totals = @totals()
+  (bundle, totals) = (copy @round.stack, @totals())
 
   leader = @standings.find_where(standing => not standing.has_led)
-    else return Outcome { scores, totals, winners: winners(totals) }
+    else return Outcome { bundle, scores, totals, winners: winners(totals) }
   @standings[leader].has_led = true
   @round_number += 1
   @round = deal_round(@size, @standings.size, leader)
-  Outcome { scores, totals, winners: none }
+  Outcome { bundle, scores, totals, winners: none }
 }
 
 fn winners(totals: [Int]) -> List<Size> {

@@ -2,7 +2,10 @@
 // A change runs on a draft, so a command that's refused leaves everything as it was.
 import shared_state { SharedState, Table, Tx, Visitor }
 import tasks
-import ./command { Command, Name }
+import ./command { Command, Move, Name }
+import ./game { Game }
+import ./journeys { MapSize }
+import ./narration
 
 const max_players = 4
 const max_outbox_size = 64 << 10  // A client that falls further behind than this is disconnected.
@@ -15,13 +18,17 @@ pub data Outbox { text: Text = "", is_last: Bool = false }
 
 data Client { outbox: Outbox = Outbox {}, table_name: Name? = none }
 data Member { client: ClientId, name: Name }
-data GameTable { members: List<Member> = [] }
+
+// Nobody joins during a game, so a member's position is their seat in it.
+data GameTable { members: List<Member> = [], game: Game? = none }
 
 pub table Refusal | reason: Str {
   not_seated      | "you aren't at a table. Type join TABLE NAME"
   already_seated  | "you're already at a table. Type leave first"
   name_taken      | "someone at that table has that name"
   table_full      | "that table is full"
+  game_under_way  | "a game is under way at that table"
+  no_game         | "no game is under way. Type start when everyone is here"
 }
 
 pub shared port Shared = SharedState<Lobby>
@@ -74,14 +81,15 @@ pub fn Lobby.tell(edit self, edit tx: Tx, client: ClientId, message: Str) {
   tx.wake_all(output_notice(client))
 }
 
-fn Lobby.tell_table(edit self, edit tx: Tx, table_name: Str, message: Str) {
-  clients = @tables.at(table_name).members.map(member => member.client)
-  for client in clients { @tell(edit tx, client, message) }
-}
-
 pub fn Lobby.run(edit self, edit tx: Tx, client: ClientId, request: Command) {
   match request {
     :join(table_name, player_name) => @join(edit tx, client, table_name, player_name)
+    :start(size) => @start(edit tx, client, size)
+    :play(move) => @play(edit tx, client, move)
+    :look => {
+      game_table = @tables.at(@table_name_of(client))
+      @tell(edit tx, client, game_table.view(game_table.position_of(client)))
+    }
     :leave => {
       table_name = @table_name_of(client)
       @unseat(edit tx, client, table_name)
@@ -102,22 +110,72 @@ fn Lobby.table_name_of(self, client: ClientId) -> Name {
 fn Lobby.join(edit self, edit tx: Tx, client: ClientId, table_name: Name, name: Name) {
   if @is_seated(client) { fail Refusal.already_seated }
   edit game_table = @tables.get_or_insert(table_name, GameTable {})
+  if game_table.game is not none { fail Refusal.game_under_way }
   if game_table.members.size >= max_players { fail Refusal.table_full }
   if game_table.members.any(member => member.name == name) { fail Refusal.name_taken }
 
   game_table.members.push(Member { client, name })
-  names = game_table.members.map(member => "{member.name}").join(", ")
+  names = game_table.names().join(", ")
   @clients.at_to_edit(client).table_name = table_name
-  @tell_table(edit tx, table_name, "{name} sits down. At {table_name}: {names}.")
+  @announce(edit tx, table_name, "{name} sits down. At {table_name}: {names}.")
 }
 
 fn Lobby.unseat(edit self, edit tx: Tx, client: ClientId, table_name: Name) {
   @clients.at_to_edit(client).table_name = none
   edit game_table = @tables.at_to_edit(table_name)
-  leaver = game_table.members.remove(game_table.position_of(client))
+  seat = game_table.position_of(client)
+  leaver = game_table.members.remove(seat)
   if game_table.members.is_empty() { return @tables.remove(table_name) }
-  @tell_table(edit tx, table_name, "{leaver.name} leaves the table.")
+
+  if edit game_table.game is some(playing) { playing.remove_player(seat) }
+  @announce(edit tx, table_name, "{leaver.name} leaves the table.")
 }
+
+fn Lobby.start(edit self, edit tx: Tx, client: ClientId, size: MapSize) {
+  table_name = @table_name_of(client)
+  edit game_table = @tables.at_to_edit(table_name)
+  if game_table.game is not none { fail Refusal.game_under_way }
+
+  game_table.game = Game(size, game_table.members.size)
+  name = game_table.members[game_table.position_of(client)].name
+  @announce(edit tx, table_name, "{name} starts a game on the {size.name} map.")
+}
+
+fn Lobby.play(edit self, edit tx: Tx, client: ClientId, move: Move) {
+  table_name = @table_name_of(client)
+  edit game_table = @tables.at_to_edit(table_name)
+  (seat, names) = (game_table.position_of(client), game_table.names())
+  edit playing = game_table.game else fail Refusal.no_game
+  match move {
+    :fold(fold) => playing.round.fold(seat, fold)
+    :unfold => playing.round.unfold(seat)
+  }
+
+  var news = narration.move(names[seat], move)
+  if playing.settle() is some(outcome) {
+    news.add("\n{narration.outcome(names, outcome)}")
+    if outcome.winners is not none { game_table.game = none }
+  }
+
+  @announce(edit tx, table_name, news)
+}
+
+// Gives everyone the same news, and then, during a game, gives each their own view of it.
+fn Lobby.announce(edit self, edit tx: Tx, table_name: Str, news: Str) {
+  game_table = copy @tables.at(table_name)
+  for seat, member in game_table.members {
+    @tell(edit tx, member.client, news)
+    if game_table.game is some(playing) {
+      @tell(edit tx, member.client, narration.view(playing, game_table.names(), seat))
+    }
+  }
+}
+
+fn GameTable.view(self, seat: Size) -> Text {
+  narration.view(@game else fail Refusal.no_game, @names(), seat)
+}
+
+fn GameTable.names(self) -> List<Text> { @members.map(member => "{member.name}") }
 
 fn GameTable.position_of(self, client: ClientId) -> Size {
   @members.find_where(member => member.client == client)

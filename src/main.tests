@@ -92,3 +92,157 @@ test "a shutdown doesn't wait for a seated player" with scenarios {
     expect receive("ann") == "The server is shutting down.\n"
   })
 }
+
+// Starts a game on the 4 by 3 map, and returns the first view that each player gets.
+fn start_pocket_game(names: [Str]) -> List<Text> {
+  seat("kitchen", names)
+  names.map(name => if name == names[0] { send(name, "start pocket") } else { receive(name) })
+}
+
+// The journeys in a view, each as "Ashby to Brook".
+fn journeys_in(view: Str) -> List<Text> {
+  view.lines()
+    .filter(line => line.starts_with("  *"))
+    .map(line => line.words().list()[1..4].join(" "))
+}
+
+fn board_in(view: Str) -> List<Text> {
+  view.lines().filter(line => line.contains("|") or line.contains("+--")).map(line => "{line}")
+}
+
+// These finish the 4 by 3 map. Worked out by hand, they press together the pairs in `pressed`.
+const finishing_folds: List<Text> = ["fold B right", "fold A right", "fold 1 down", "fold 2 up"]
+
+const pressed: List<Text> = [
+  "Ashby to Dale", "Alder to Denby", "Amble to Dover",
+  "Brook to Cove", "Barrow to Corfe", "Birch to Chalk",
+  "Marsh to Nook", "Mead to Nairn", "Milton to Newby",
+  "Oak to Oban", "Olney to Pine",
+]
+
+fn points_for(view: Str) -> Int {
+  view.lines().filter(line => line.starts_with("  *")).sum(line => {
+    words = line.words().list()
+    if pressed.has(words[1..4].join(" ")) { words[4].to_int() else panic("no points") } else { 0 }
+  })
+}
+
+test "two players each lead a round, and the better total wins" with scenarios {
+  with_server(() => {
+    names = ["ann", "bob"]
+    var views = start_pocket_game(names), totals: List<Int> = [0, 0]
+    for leader in 0..2 {
+      scores = views.map(view => points_for(view))
+      for turn, fold in finishing_folds {
+        mover = (leader + turn) % 2
+        expect views[mover].ends_with("Your turn.\n")
+        expect views[1 - mover].ends_with("Waiting for {names[mover]}.\n")
+        views[mover] = send(names[mover], fold)
+        views[1 - mover] = receive(names[1 - mover])
+      }
+
+      for player in 0..2 {
+        totals[player] += scores[player]
+        line = "{names[player]} scores {scores[player]} points, for a total of {totals[player]}:"
+        expect views.all(view => view.contains(line))
+      }
+    }
+
+    verdict = match (totals[0] - totals[1]).sign() {
+      1 => "ann wins"
+      -1 => "bob wins"
+      else => "ann and bob share the win"
+    }
+
+    expect views.all(view => view.contains("Game over: {verdict}"))
+    expect send("bob", "look").starts_with("Refused: no game is under way")
+    expect send("bob", "start").contains("Round 1 of 2")
+  })
+}
+
+test "nobody is sent another player's journeys until the bundle is finished" with scenarios {
+  with_server(() => {
+    names = ["ann", "bob", "cy"]
+    var heard = start_pocket_game(names)
+    hands = heard.map(view => journeys_in(view))
+    expect hands.all(hand => hand.size == 4) and Set.of(hands).size == 3
+
+    for turn, move in [
+      "fold 1 down under", "unfold", "fold B right", "fold A right", "fold 1 down",
+    ] {
+      heard[turn % 3].add(send(names[turn % 3], move))
+      for player, name in names { heard[player].add(send(name, "look")) }
+    }
+
+    for player, text in heard {
+      for journey in hands.flat_map(hand => hand) {
+        expect text.contains(journey) == hands[player].has(journey)
+      }
+    }
+
+    ending = send("cy", "fold 2 up")
+    expect hands.all(hand => hand.all(journey => ending.contains(journey)))
+    expect ending.contains("-1 for an unfold")
+  })
+}
+
+test "a refused move is explained to its player, and changes nothing" with scenarios {
+  with_server(() => {
+    _ = start_pocket_game(["ann", "bob"])
+    _ = send("ann", "fold B right")
+    _ = receive("bob")
+    before = send("bob", "look")
+
+    expect send("ann", "fold A right") == "Refused: it isn't your turn.\n"
+    expect send("bob", "fold 1 down 1") == "Refused: that would tear the paper.\n"
+    expect send("bob", "fold B right").starts_with("Refused: there's no crease there")
+    expect send("bob", "start") == "Refused: a game is under way at that table.\n"
+    expect send("cy", "join kitchen cy").ends_with("Refused: a game is under way at that table.\n")
+    expect send("cy", "fold A right").starts_with("Refused: you aren't at a table")
+    expect send("bob", "look") == before
+    expect receive("ann") == ""
+  })
+}
+
+test "an unfold shows the board as it was" with scenarios {
+  with_server(() => {
+    _ = start_pocket_game(["ann", "bob"])
+    before = board_in(send("ann", "fold B right"))
+    _ = send("bob", "fold B left 1")
+    expect board_in(receive("ann")) != before
+
+    reply = send("ann", "unfold")
+    expect reply.starts_with("ann pays 1 point to undo the last fold.\n")
+    expect reply.contains("ann: 0 points, 1 unfold left")
+    expect board_in(reply) == before
+  })
+}
+
+test "the game goes on when a player drops out on their turn" with scenarios {
+  with_server(() => {
+    views = start_pocket_game(["ann", "bob", "cy"])
+    close("ann")
+    for player, name in ["bob", "cy"] {
+      view = receive(name)
+      expect view.starts_with("ann leaves the table.\n")
+      expect view.ends_with(if name == "bob" { "Your turn.\n" } else { "Waiting for bob.\n" })
+      expect journeys_in(view) == journeys_in(views[player + 1])
+    }
+
+    close("bob")
+    close("cy")
+    expect send("dee", "join kitchen dee").ends_with("At kitchen: dee.\n")
+  })
+}
+
+test "of two players who start at once, one does, and only the leader can fold" with scenarios {
+  with_server(() => {
+    names = ["ann", "bob"]
+    seat("kitchen", names)
+    replies =
+      simulate(only: [], () => tasks.map(names, name => send(name, "start pocket\nfold D left")))
+    expect replies.sum(reply => reply.count("Refused: a game is under way")) == 1
+    expect replies.all(reply => reply.count("starts a game") == 1)
+    expect replies.all(reply => reply.count(" folds D left.") == 1 and reply.contains("ann folds"))
+  })
+}

@@ -5,6 +5,8 @@ import tasks
 import server/listener
 import ./command
 import ./lobby { ClientId, Shared }
+import ./paper { FoldRefusal }
+import ./round { MoveRefusal }
 
 const max_line_size = 256
 const unseated_timeout = 10m
@@ -60,7 +62,11 @@ fn run_line(client: ClientId, line: Str) {
   if line.is_blank() { return }
   request = command.parse(line) catch e { return refuse(client, e.advice) }
   shared_state.change(Shared, (state, tx) => state.run(edit tx, client, request)) catch e {
-    refuse(client, e.reason)
+    refuse(client, match e {
+      lobby.Refusal(refusal) => refusal.reason
+      MoveRefusal(refusal) => refusal.reason
+      FoldRefusal(refusal) => refusal.reason
+    })
   }
 }
 

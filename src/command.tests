@@ -1,0 +1,37 @@
+expect parse("  JOIN Kitchen   Ann ") == :join("kitchen", "ann")
+expect parse("join kitchen") fails BadLine { .. }
+expect parse("join kitchen \u{1b}[2J") fails BadLine { .. }
+expect parse("join kitchen {"a".repeat(17)}") fails BadLine { .. }
+expect parse("start") == :start(:touring)
+expect parse("start atlas") == :start(:atlas)
+expect parse("start huge") fails BadLine { .. }
+expect parse("fold B right") == :play(:fold(Fold { direction: :right, line: 1 }))
+expect parse("fold 3 up over 2") == :play(:fold(Fold { direction: :up, line: 2, layers: 2 }))
+
+test "a fold that's badly written gets advice" {
+  rest = each(
+    "",
+    "b",
+    "b up",
+    "2 left",
+    "0 down",
+    "bb right",
+    "b right 0",
+    "b right 1 under",
+    "b right under 1 1",
+    "-9223372036854775808 down",
+    "99999999999999999999 down",
+    "é left",
+  )
+  expect parse("fold {rest}") fails BadLine { .. }
+}
+
+test "every fold reads back as it's written" {
+  for fold in paper.flat(8, 6).folded(Fold { direction: :down, line: 1 }).folds_to_try() {
+    expect parse("fold {fold_text(fold)}") == :play(:fold(fold))
+  }
+}
+
+test "no line makes the parser panic" (verb: Bool, words: List<Text>) {
+  _ = parse("{if verb { "fold" } else { "" }} {words.join(" ")}") catch _ { return }
+}

@@ -1,0 +1,59 @@
+// The words in which players are told about a game. `names` are by seat.
+import ./board
+import ./command { Move }
+import ./game { Game, Outcome }
+import ./round { Score }
+
+// What the player in one seat sees.
+pub fn view(playing: Game, names: [Text], seat: Size) -> Text {
+  current = playing.round
+  hand = current.secret_hand(seat)
+  players = List.filled_by(names.size, other => {
+    unfolds = current.unfolds_left(other).with_noun("unfold", "unfolds")
+    "  {names[other]}: {points(playing.totals()[other])}, {unfolds} left"
+  })
+
+  [
+    "\nRound {playing.round_number} of {playing.round_count()}",
+    players.join("\n"),
+    board.surfaces(current.stack, hand),
+    board.journey_list(current.stack, hand),
+    if current.turn == seat { "Your turn." } else { "Waiting for {names[current.turn]}." },
+  ].join("\n")
+}
+
+pub fn move(name: Str, played: Move) -> Text {
+  match played {
+    :fold(fold) => "{name} folds {command.fold_text(fold)}."
+    :unfold => "{name} pays {points(round.unfold_price)} to undo the last fold."
+  }
+}
+
+// The end of a round, when everyone's journeys are shown.
+pub fn outcome(names: [Text], ended: Outcome) -> Text {
+  var lines: List<Text> = ["The bundle is finished.", board.surfaces(ended.bundle, [])]
+  for seat, score in ended.scores {
+    lines.push(
+      "{names[seat]} scores {points(score.points())}, for a total of {ended.totals[seat]}:"
+    )
+    lines.append(score_lines(score))
+  }
+
+  if ended.winners is some(seats) {
+    winners = seats.map(seat => names[seat]).join(" and ")
+    verb = if seats.size == 1 { "wins" } else { "share the win" }
+    lines.push("Game over: {winners} {verb}, with {points(ended.totals[seats[0]])}.")
+    lines.push("Type start to play again.")
+  }
+
+  lines.join("\n")
+}
+
+fn score_lines(score: Score) -> List<Text> {
+  var lines = score.completed.map(journey => "  +{journey.points()} {board.journey_name(journey)}")
+  for journey in score.missed { lines.push("   0 {board.journey_name(journey)}, missed") }
+  for _ in 0..score.unfolds { lines.push("  -{round.unfold_price} for an unfold") }
+  lines
+}
+
+fn points(count: Int) -> Text { count.with_noun("point", "points") }
