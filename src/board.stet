@@ -74,3 +74,16 @@ fn depth_word(pile: [Panel], town: Town) -> Str {
   if towns.facing_up(pile[0]) == town { return "top" }
   if towns.facing_down(pile[pile.size - 1]) == town { "under" } else { "inside" }
 }
+
+// A pile's layers from the top down, each with its two faces. Returns none if it's off the bundle.
+pub fn cross_section(stack: Stack, hand: [Journey], column: Int, row: Int) -> Text? {
+  if not (0 <= column < stack.extent(:x) and 0 <= row < stack.extent(:y)) { return none }
+
+  var lines: List<Text> = ["Pile {pile_name(column, row)}, from the top down:"]
+  for index, panel in stack.pile(column, row) {
+    (upper, lower) = (cell(towns.facing_up(panel), hand), cell(towns.facing_down(panel), hand))
+    lines.push("  layer {"{index + 1}".pad_start(2)}   {upper} faces up, {lower} faces down")
+  }
+
+  lines.join("\n")
+}

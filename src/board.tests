@@ -39,3 +39,14 @@ test "the list of journeys says where each town is" {
 test "the largest map fits a terminal of 80 columns" {
   expect surfaces(paper.flat(8, 6), sample_hand()).lines().all(line => line.size <= 80)
 }
+
+test "a cross-section shows the faces that are hidden" {
+  expect cross_section(sample_stack(), sample_hand(), 0, 0) == """
+    Pile A1, from the top down:
+      layer  1   Marsh    faces up, Ashby*1  faces down
+      layer  2   Brook*1  faces up, Nook     faces down
+    """
+
+  (column, row) = each((2, 0), (0, 2), (-1, 0), (0, Int.max_value()))
+  expect cross_section(sample_stack(), sample_hand(), column, row) is none
+}

@@ -9,11 +9,14 @@ pub type Name = Text
 
 pub type Move = fold(Fold) | unfold
 
+// What a player may ask at any point in a game. It costs nothing, and the others aren't told.
+pub type Question = look | preview(Fold) | folds | pile(column: Int, row: Int) | flat_map
+
 pub type Command =
   | join(table_name: Name, player_name: Name)
   | start(MapSize)
   | play(Move)
-  | look
+  | ask(Question)
   | leave
   | help
   | quit
@@ -34,13 +37,17 @@ pub const help = """
     fold B right 1        fold just the top layer (with under, the bottom one).
                           Layers are counted in column B's thickest pile
     unfold                undo the last fold, for 1 point, at most twice a round
-    look                  show the map and your journeys again
+    try B right           see in private what a fold would do, without making it
+    folds                 list the folds that can be made now
+    look                  show the stack and your journeys again
+    pile B2               list a pile's layers, from the top down
+    map                   show the map as it's printed, lying flat
     leave                 get up from the table, even during a game
     quit                  close the connection
   """
 
 const fold_advice = "write a column and left or right, or a row and up or down, and then "
-  + "perhaps under and a number of layers, as in: fold B right, or: fold 3 up under 2"
+  + "perhaps under and a number of layers, as in B right or 3 up under 2"
 
 pub fn parse(line: Str) -> Command {
   lowered = line.lower_ascii()
@@ -52,7 +59,12 @@ pub fn parse(line: Str) -> Command {
     ["start", size] => :start(parse_size(size))
     ["fold", ..] => :play(:fold(parse_fold(words[1..]) else fail BadLine { advice: fold_advice }))
     ["unfold"] => :play(:unfold)
-    ["look"] => :look
+    ["look"] => :ask(:look)
+    ["try", ..] => :ask(:preview(parse_fold(words[1..]) else fail BadLine { advice: fold_advice }))
+    ["folds"] => :ask(:folds)
+    ["pile", place] if parse_pile(place) is some(question) => :ask(question)
+    ["pile", ..] => fail BadLine { advice: "write a column and a row, as in: pile B2" }
+    ["map"] => :ask(:flat_map)
     ["leave"] => :leave
     ["help"] => :help
     ["quit"] => :quit
@@ -82,6 +94,11 @@ fn parse_fold(words: [Str]) -> Fold? {
     [way, layers] => Fold { ..fold, way: try Way.from_name(way), layers: try parse_count(layers) }
     else => none
   }
+}
+
+fn parse_pile(word: Str) -> Question? {
+  letter = word.first_bytes(1)
+  :pile(try parse_column(letter), try parse_row(word[letter.size..]))
 }
 
 fn parse_column(word: Str) -> Int? {

@@ -8,6 +8,12 @@ expect parse("start huge") fails BadLine { .. }
 expect parse("fold B right") == :play(:fold(Fold { direction: :right, line: 1 }))
 expect parse("fold 3 up over 2") == :play(:fold(Fold { direction: :up, line: 2, layers: 2 }))
 
+expect parse("try a right under")
+  == :ask(:preview(Fold { direction: :right, line: 0, way: :under }))
+
+expect parse("pile C2") == :ask(:pile(2, 1))
+expect parse(each("pile", "pile c", "pile 2c", "pile c0", "pile é1")) fails BadLine { .. }
+
 test "a fold that's badly written gets advice" {
   rest = each(
     "",
@@ -32,6 +38,6 @@ test "every fold reads back as it's written" {
   }
 }
 
-test "no line makes the parser panic" (verb: Bool, words: List<Text>) {
-  _ = parse("{if verb { "fold" } else { "" }} {words.join(" ")}") catch _ { return }
+test "no line makes the parser panic" (words: List<Text>) {
+  _ = parse("{each("", "fold", "try", "pile", "join")} {words.join(" ")}") catch _ { return }
 }

@@ -2,7 +2,7 @@
 // A change runs on a draft, so a command that's refused leaves everything as it was.
 import shared_state { SharedState, Table, Tx, Visitor }
 import tasks
-import ./command { Command, Move, Name }
+import ./command { Command, Move, Name, Question }
 import ./game { Game }
 import ./journeys { MapSize }
 import ./narration
@@ -86,10 +86,7 @@ pub fn Lobby.run(edit self, edit tx: Tx, client: ClientId, request: Command) {
     :join(table_name, player_name) => @join(edit tx, client, table_name, player_name)
     :start(size) => @start(edit tx, client, size)
     :play(move) => @play(edit tx, client, move)
-    :look => {
-      game_table = @tables.at(@table_name_of(client))
-      @tell(edit tx, client, game_table.view(game_table.position_of(client)))
-    }
+    :ask(question) => @tell(edit tx, client, @answer(client, question))
     :leave => {
       table_name = @table_name_of(client)
       @unseat(edit tx, client, table_name)
@@ -160,6 +157,12 @@ fn Lobby.play(edit self, edit tx: Tx, client: ClientId, move: Move) {
   @announce(edit tx, table_name, news)
 }
 
+fn Lobby.answer(self, client: ClientId, question: Question) -> Text {
+  game_table = @tables.at(@table_name_of(client))
+  playing = game_table.game else fail Refusal.no_game
+  narration.answer(playing, game_table.names(), game_table.position_of(client), question)
+}
+
 // Gives everyone the same news, and then, during a game, gives each their own view of it.
 fn Lobby.announce(edit self, edit tx: Tx, table_name: Str, news: Str) {
   game_table = copy @tables.at(table_name)
@@ -169,10 +172,6 @@ fn Lobby.announce(edit self, edit tx: Tx, table_name: Str, news: Str) {
       @tell(edit tx, member.client, narration.view(playing, game_table.names(), seat))
     }
   }
-}
-
-fn GameTable.view(self, seat: Size) -> Text {
-  narration.view(@game else fail Refusal.no_game, @names(), seat)
 }
 
 fn GameTable.names(self) -> List<Text> { @members.map(member => "{member.name}") }

@@ -171,7 +171,9 @@ test "nobody is sent another player's journeys until the bundle is finished" wit
       "fold 1 down under", "unfold", "fold B right", "fold A right", "fold 1 down",
     ] {
       heard[turn % 3].add(send(names[turn % 3], move))
-      for player, name in names { heard[player].add(send(name, "look")) }
+      for player, name in names {
+        heard[player].add(send(name, "look\nmap\nfolds\npile A1\ntry 1 down under"))
+      }
     }
 
     for player, text in heard {
@@ -244,5 +246,29 @@ test "of two players who start at once, one does, and only the leader can fold" 
     expect replies.sum(reply => reply.count("Refused: a game is under way")) == 1
     expect replies.all(reply => reply.count("starts a game") == 1)
     expect replies.all(reply => reply.count(" folds D left.") == 1 and reply.contains("ann folds"))
+  })
+}
+
+test "a player can study the stack in private, even out of turn" with scenarios {
+  with_server(() => {
+    views = start_pocket_game(["ann", "bob"])
+    preview = send("ann", "try B right")
+    expect send("bob", "try A left").starts_with("Refused: there's no crease there")
+    expect send("bob", "pile E1") == "Refused: the bundle has no such pile.\n"
+    expect receive("ann") == ""
+    expect board_in(send("ann", "fold B right")) == board_in(preview)
+
+    expect board_in(send("ann", "map")) == board_in(views[0])
+    expect send("ann", "pile B3").lines().size == 3
+    expect send("ann", "folds") == """
+      Folds that can be made now:
+        B left, B left 1, B left under, B left under 1
+        A right, A right under
+        2 up, 2 up under
+        3 up, 3 up under
+        1 down, 1 down under
+        2 down, 2 down under
+
+      """
   })
 }

@@ -1,7 +1,8 @@
 // The words in which players are told about a game. `names` are by seat.
 import ./board
-import ./command { Move }
+import ./command { Move, Question }
 import ./game { Game, Outcome }
+import ./paper { Fold }
 import ./round { Score }
 
 // What the player in one seat sees.
@@ -20,6 +21,40 @@ pub fn view(playing: Game, names: [Text], seat: Size) -> Text {
     board.journey_list(current.stack, hand),
     if current.turn == seat { "Your turn." } else { "Waiting for {names[current.turn]}." },
   ].join("\n")
+}
+
+pub data NoSuchPile {}
+
+// Answers the player in one seat.
+pub fn answer(playing: Game, names: [Text], seat: Size, question: Question) -> Text {
+  current = playing.round
+  hand = current.secret_hand(seat)
+  match question {
+    :look => view(playing, names, seat)
+    :preview(fold) => {
+      stack = current.preview(fold)
+      [
+        "Folding {command.fold_text(fold)} would give:",
+        board.surfaces(stack, hand),
+        board.journey_list(stack, hand),
+        "Nothing has been folded.",
+      ].join("\n")
+    }
+    :folds => fold_list(current.possible_folds())
+    :pile(column, row) => board.cross_section(current.stack, hand, column, row)
+      else fail NoSuchPile {}
+    :flat_map => "The map as it's printed:\n{board.surfaces(playing.size.flat(), hand)}"
+  }
+}
+
+// Folds that move the same line in the same direction share a line of the list.
+fn fold_list(folds: [Fold]) -> Text {
+  var lines: List<Text> = ["Folds that can be made now:"]
+  for group in folds.chunks_by(fold => (fold.direction, fold.line)) {
+    lines.push("  {group.map(command.fold_text).join(", ")}")
+  }
+
+  lines.join("\n")
 }
 
 pub fn move(name: Str, played: Move) -> Text {

@@ -5,6 +5,7 @@ import tasks
 import server/listener
 import ./command
 import ./lobby { ClientId, Shared }
+import ./narration { NoSuchPile }
 import ./paper { FoldRefusal }
 import ./round { MoveRefusal }
 
@@ -66,6 +67,7 @@ fn run_line(client: ClientId, line: Str) {
       lobby.Refusal(refusal) => refusal.reason
       MoveRefusal(refusal) => refusal.reason
       FoldRefusal(refusal) => refusal.reason
+      NoSuchPile(_) => "the bundle has no such pile"
     })
   }
 }
