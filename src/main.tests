@@ -82,6 +82,20 @@ test "only a client with no seat is dropped for being quiet" with scenarios {
   })
 }
 
+test "a player who stops reading holds up nobody, and loses their seat" with scenarios {
+  with_server(() => {
+    seat("kitchen", ["ann", "bob"])
+    for _ in 0..40 {
+      reply = send("cy", "join kitchen cy\nleave\n".repeat(100))
+      expect reply.count("You left kitchen.") == 100
+      _ = receive("bob")
+    }
+
+    wait(2m)
+    expect receive("bob") == "ann leaves the table.\n"
+  })
+}
+
 test "a shutdown doesn't wait for a seated player" with scenarios {
   with_server(() => {
     seat("kitchen", ["ann"])

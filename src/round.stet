@@ -105,6 +105,7 @@ fn Round.pass_turn(edit self) { @turn = (@turn + 1) % @players.size }
 // Later players move up a seat. If it was the leaver's turn, it passes on.
 pub fn Round.remove_player(edit self, seat: Size) {
   require seat < @players.size, @players.size >= 2
+  claim @stack == old @stack and @earlier == old @earlier
 
   _ = @players.remove(seat)
   if seat < @turn { @turn -= 1 } else if @turn == @players.size { @turn = 0 }
