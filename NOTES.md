@@ -9,14 +9,33 @@ SPEC.md is a short brief. These choices shape the game most, and the owner may w
   finishes it can't be undone.
 - **Does a journey stay completed if a later fold parts its towns?** No. Only the finished bundle
   is scored.
-- **What's the price of unfolding?** One point. Each player may do it twice in a game, so that
-  nobody can keep a game going for ever.
+- **What's the price of unfolding?** One point. Each player may do it twice in a round, so that
+  nobody can keep a game going for ever. The next player can't simply redo the fold.
+- **Is a game one bundle?** No, it's one for each player. In trials between players who took the
+  best fold in sight, whoever folded first scored nearly twice as much as the second.
+- **Should there be a turn clock, or a way back in after a dropped connection?** There's neither. A
+  player who never moves holds up their table, and the others can only leave it.
 
 ## Rules that must always hold
 1. The paper never tears.
 2. The paper never passes through itself.
 3. A journey scores only if its two towns are face to face, with no layer between them.
 4. Unfolding gives back exactly the stack from before the last fold, and is always paid for.
-5. Nobody sees my journeys until the game is over.
+5. Nobody sees my journeys until the bundle is finished.
 6. Nobody moves out of turn, and a move that's refused changes nothing.
 7. Every game can be finished, and my journeys could all be completed in one bundle.
+
+## Other rules
+- Names of players and tables are 1 to 16 letters, digits, `-` or `_`, and are put in lower case.
+- Anyone who knows a table's name can join it between games, and anyone at it can start one.
+- Play goes in the order in which players sat down. Equal best totals share the win.
+- Every hand on a map is worth the same. Two players may happen to hold the same journey.
+- A journey is worth 2 points if its panels are neighbors on the flat map, 3 if they're two or three
+  steps apart, and 5 beyond that.
+- Unfolds in a row take back earlier folds in turn. Their price comes off when the round is scored,
+  and a score can be negative.
+- A player who leaves or is disconnected is out of the game, with their points and any round that
+  they had yet to lead. Their journeys aren't shown. The others play on, even if only one is left.
+- A line that isn't a command, or is over 256 bytes, is refused, and the connection stays open.
+- A client with no seat is disconnected after 10 quiet minutes. Any client is disconnected if it
+  falls 64 KB behind, or takes none of its waiting output for a minute.
