@@ -1,6 +1,7 @@
 // A slow model of paper, which shares no code with paper.stet. It keeps each pile as a list, tries
 // lifting every number of layers from every pile, and keeps the results in which the paper is
 // whole.
+import ./journeys { MapSize }
 import ./paper { Stack }
 
 // Places are in half panels, so that a panel's center and the middles of its edges are whole.
@@ -21,17 +22,18 @@ fn flat_model(columns: Size, rows: Size) -> Model {
   model
 }
 
-fn is_whole(model: Model) -> Bool {
-  model.all(a => model.all(b => {
-    if b.row == a.row and b.column == a.column + 1 {
-      a.x + a.east == b.x - b.east and a.y == b.y and a.south == b.south
-    } else if b.column == a.column and b.row == a.row + 1 {
-      a.y + a.south == b.y - b.south and a.x == b.x and a.east == b.east
-    } else {
-      true
-    }
-  }))
+// If b comes just after a on the flat map, they still meet along their edge.
+fn meets(a: Piece, b: Piece) -> Bool {
+  if b.row == a.row and b.column == a.column + 1 {
+    a.x + a.east == b.x - b.east and a.y == b.y and a.south == b.south
+  } else if b.column == a.column and b.row == a.row + 1 {
+    a.y + a.south == b.y - b.south and a.x == b.x and a.east == b.east
+  } else {
+    true
+  }
 }
+
+fn is_whole(model: Model) -> Bool { model.all(a => model.all(b => meets(a, b))) }
 
 // Each pair of neighbors that's folded together, by their places on the flat map.
 fn bends(model: Model) -> Set<(Int, Int, Int, Int)> {
@@ -46,17 +48,36 @@ fn bends(model: Model) -> Set<(Int, Int, Int, Int)> {
   found
 }
 
+// The pieces that have been lifted so far, and where each piece so far ends up, lifted or not.
+data Attempt { lifted: List<Piece> = [], placed: List<Piece> = [] }
+
+fn Attempt.fits(self, piece: Piece) -> Bool {
+  @placed.all(other => meets(piece, other) and meets(other, piece))
+}
+
 // Every set of these pieces that could be lifted with none left lying on it. `pieces` are in order
-// from the outside in.
-fn liftable(pieces: [Piece]) -> List<List<Piece>> {
-  var choices: List<List<Piece>> = [[]]
+// from the outside in. An attempt is dropped as soon as it tears, or the flat atlas would have
+// 2^42.
+fn liftable(pieces: [Piece], is_upright: Bool, crease: Int) -> List<List<Piece>> {
+  var attempts: List<Attempt> = [Attempt {}]
   for at, piece in pieces {
     cover = pieces[..at].filter(other => other.x == piece.x and other.y == piece.y)
-    uncovered = choices.filter(choice => cover.all(other => choice.has(other)))
-    for choice in uncovered { choices.push(choice + [piece]) }
+    swung = mirrored(piece, is_upright, crease)
+    var longer = List<Attempt>()
+    for attempt in attempts {
+      if attempt.fits(piece) {
+        longer.push(Attempt { ..attempt, placed: attempt.placed + [piece] })
+      }
+
+      if attempt.fits(swung) and cover.all(other => attempt.lifted.has(other)) {
+        longer.push(Attempt { lifted: attempt.lifted + [piece], placed: attempt.placed + [swung] })
+      }
+    }
+
+    attempts = longer
   }
 
-  choices
+  attempts.map(attempt => attempt.lifted)
 }
 
 fn model_folds(model: Model) -> List<Model> {
@@ -68,7 +89,7 @@ fn model_folds(model: Model) -> List<Model> {
       for crease in (place.min() else 0) + 1..(place.max() else 0) by 2 {
         for is_low in [true, false] {
           side = outside_in.filter(p => ((if is_upright { p.x } else { p.y }) < crease) == is_low)
-          for lifted in liftable(side) {
+          for lifted in liftable(side, is_upright, crease) {
             flap = lifted.map(piece => mirrored(piece, is_upright, crease))
             rest = model.filter(piece => not lifted.has(piece))
             next = if is_over { rest + flap } else { flap.reversed() + rest }
@@ -105,8 +126,8 @@ fn model_of(stack: Stack) -> Model {
   }))
 }
 
-test "the folds that are allowed are just those that the model can make" (choices: [u16; 8]) {
-  (columns, rows) = each((4, 3), (2, 5), (9, 1))
+// Folds a map to the end, and compares the folds that are on offer at each step with the model's.
+fn compare_with_model(columns: Size, rows: Size, choices: [u16]) {
   var stack = paper.flat(columns, rows)
   expect model_of(stack) == by_pile(flat_model(columns, rows))
 
@@ -120,6 +141,21 @@ test "the folds that are allowed are just those that the model can make" (choice
     stack = results[Int(choice) % results.size]
   }
 
-  // Each fold bends at least one more of the map's creases, and none has more than eight.
+  // Each fold bends at least one more of the map's creases, and there's a choice for each crease.
   expect stack.is_finished()
+}
+
+test "the folds that are allowed are just those that the model can make" (choices: [u16; 8]) {
+  (columns, rows) = each((4, 3), (2, 5), (9, 1))
+  compare_with_model(columns, rows, choices)
+}
+
+test "the model agrees on the touring map" (choices: [u16; 8]) {
+  set_time_limit(120s)
+  compare_with_model(MapSize.touring.columns, MapSize.touring.rows, choices)
+}
+
+test "the model agrees on the atlas map" (choices: [u16; 12]) {
+  set_time_limit(120s)
+  compare_with_model(MapSize.atlas.columns, MapSize.atlas.rows, choices)
 }

@@ -1,3 +1,4 @@
+import ./journeys { MapSize }
 import ./towns { Side, Town }
 
 fn journey(a: (Size, Side), b: (Size, Side)) -> Journey {
@@ -77,9 +78,14 @@ test "when a player leaves, the turn stays with the same player or passes to the
   expect round.turn == expected
 }
 
-test "there's always a move, and every round ends" (wishes: [(Bool, u16); 17]) {
-  var round = empty_handed(4, 3, 3, 0), seen = List<Stack>()
-  for (wants_to_unfold, choice) in wishes {
+test "there's always a move, and every round ends" (wishes: [(Bool, u16); 28]) {
+  set_time_limit(120s)
+  (size, players) = each((MapSize.pocket, 3), (MapSize.touring, 4), (MapSize.atlas, 4))
+  var round = empty_handed(size.columns, size.rows, players, 0), seen = List<Stack>()
+
+  // Each fold bends at least one more of the map's creases, and each unfold adds two moves.
+  most_moves = (size.columns - 1) + (size.rows - 1) + 2 * (2 * players)
+  for (wants_to_unfold, choice) in wishes[..most_moves] {
     if round.stack.is_finished() { break }
     folds = round.possible_folds()
     expect not folds.is_empty()
@@ -92,6 +98,5 @@ test "there's always a move, and every round ends" (wishes: [(Bool, u16); 17]) {
     }
   }
 
-  // The map has five creases, and each of the six unfolds adds two moves.
   expect round.stack.is_finished()
 }
