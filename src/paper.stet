@@ -1,6 +1,6 @@
 // The paper: where each panel lies, and how a fold moves it. On the table, x grows to the right,
 // y grows toward the player, and height grows upward.
-part paper_rules, paper_proof
+part paper_rules, fold_rules, paper_proof
 
 pub type Axis = x | y
 
@@ -101,22 +101,34 @@ pub fn flat(columns: Size, rows: Size) -> Stack {
 
 // Where the bundle's first column or row lies on the table.
 pub fn Stack.start(self, axis: Axis) -> Int {
+  claim every panel in @panels { place(axis, panel) >= result }
+  claim any panel in @panels { place(axis, panel) == result }
+
   @panels.map(panel => panel.span(axis).at).min() else panic("a stack has panels")
 }
 
 // The bundle's width or height, in panels.
 pub fn Stack.extent(self, axis: Axis) -> Int {
+  claim every panel in @panels { place(axis, panel) < @start(axis) + result }
+  claim any panel in @panels { place(axis, panel) == @start(axis) + result - 1 }
+
   last = @panels.map(panel => panel.span(axis).at).max() else panic("a stack has panels")
   last - @start(axis) + 1
 }
 
-pub fn Stack.is_finished(self) -> Bool { @extent(:x) == 1 and @extent(:y) == 1 }
+pub fn Stack.is_finished(self) -> Bool {
+  claim result == every panel in @panels { same_pile(panel, @panels[0]) }
+
+  @extent(:x) == 1 and @extent(:y) == 1
+}
 
 // The panels in a column and row of the bundle, from the top down.
 pub fn Stack.pile(self, column: Int, row: Int) -> List<Panel> {
   claim every panel in result {
     @panels.has(panel) and panel.x.at == @start(:x) + column and panel.y.at == @start(:y) + row
   }
+
+  claim is_pile_from(:over, @panels, result)
 
   x = @start(:x) + column
   y = @start(:y) + row
@@ -127,6 +139,12 @@ pub fn Stack.pile(self, column: Int, row: Int) -> List<Panel> {
 fn Stack.thickest_pile(self, axis: Axis, line: Int) -> List<Panel> {
   claim every panel in result {
     @panels.has(panel) and panel.span(axis).at == @start(axis) + line
+  }
+
+  claim is_pile_from(:over, @panels, result)
+  claim match axis {
+    :x => every row in 0..@extent(:y) { @pile(line, row).size <= result.size }
+    :y => every column in 0..@extent(:x) { @pile(column, line).size <= result.size }
   }
 
   piles = match axis {
@@ -142,6 +160,12 @@ pub fn Stack.folded(self, fold: Fold) -> Stack fails FoldRefusal {
   claim if succeeds { has_same_panels(@panels, result.panels) }
   claim if succeeds { moved_from_outside(fold.way, @panels, result.panels) }
 
+  // It's the fold that was asked for: at that crease, and with that many layers.
+  claim if succeeds { turned_about(@crease_of(fold), @panels, result.panels) }
+  claim if succeeds {
+    took_layers(fold, @thickest_pile(fold.direction.axis, fold.line), @panels, result.panels)
+  }
+
   axis = fold.direction.axis
   (first, last) = if fold.direction.is_forward {
     (0, @extent(axis) - 2)
@@ -150,7 +174,7 @@ pub fn Stack.folded(self, fold: Fold) -> Stack fails FoldRefusal {
   }
 
   if not first <= fold.line <= last { fail FoldRefusal.no_crease }
-  crease = Crease { direction: fold.direction, at: @start(axis) + fold.line }
+  crease = @crease_of(fold)
 
   var pile = @thickest_pile(axis, fold.line)
   if fold.way is :under { pile.reverse() }
@@ -158,6 +182,12 @@ pub fn Stack.folded(self, fold: Fold) -> Stack fails FoldRefusal {
   if not 1 <= layers <= pile.size { fail FoldRefusal.no_such_layers }
 
   @swung(crease, fold.way, @flap(crease, pile[..layers], pile[layers..]))
+}
+
+fn Stack.crease_of(self, fold: Fold) -> Crease {
+  claim result.direction == fold.direction and result.at == @start(fold.direction.axis) + fold.line
+
+  Crease { direction: fold.direction, at: @start(fold.direction.axis) + fold.line }
 }
 
 // Every fold that `folded` accepts. One that takes all of the layers is listed with no count.
@@ -194,13 +224,17 @@ fn Stack.flap(self, crease: Crease, lifted: [Panel], held: [Panel]) -> List<Bool
     if result[i] { is_behind(crease, @panels[i]) }
   }
 
+  claim lifts_and_holds(lifted, held, @panels, result)
+
   var moves = @panels.map(panel => lifted.has(panel))
   var pending = copy lifted
   while pending.pop() is some(panel) {
     invariant is_flap_behind(crease, @panels, moves, pending)
+    invariant lifts_and_holds(lifted, held, @panels, moves)
 
     for index, other in @panels {
       invariant is_flap_behind(crease, @panels, moves, pending)
+      invariant lifts_and_holds(lifted, held, @panels, moves)
 
       if moves[index] or panel.hinge_to(other) is none { continue }
       if crease.runs_between(panel, other) or held.has(other) { continue }
@@ -217,6 +251,11 @@ fn Stack.swung(self, crease: Crease, way: Way, moves: [Bool]) -> Stack fails Fol
   require moves.size == @panels.size
   proved require every i in 0..@panels.size {
     if moves[i] { is_behind(crease, @panels[i]) }
+  }
+
+  claim if succeeds { turned_about(crease, @panels, result.panels) }
+  claim if succeeds {
+    every i in 0..@panels.size { (result.panels[i] != @panels[i]) == moves[i] }
   }
 
   // Of several reasons, give the one that FoldRefusal lists first.

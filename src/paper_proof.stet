@@ -1,21 +1,6 @@
 // Why a fold that passes the tests in `Stack.swung` leaves the paper whole and uncrossed.
 part of paper
 
-// Where the panel lies along the crease's axis.
-spec fn along(crease: Crease, panel: Panel) -> Span {
-  if crease.direction.axis is :x { panel.x } else { panel.y }
-}
-
-spec fn across(crease: Crease, panel: Panel) -> Span {
-  if crease.direction.axis is :x { panel.y } else { panel.x }
-}
-
-// The panel is on the side of the crease that a flap starts from.
-spec fn is_behind(crease: Crease, panel: Panel) -> Bool {
-  at = along(crease, panel).at
-  if crease.direction.is_forward { at <= crease.at } else { at >= crease.at }
-}
-
 // The part of a flap that has been found so far is all behind the crease.
 spec fn is_flap_behind(crease: Crease, panels: [Panel], moves: [Bool], pending: [Panel]) -> Bool {
   moves.size == panels.size
@@ -25,13 +10,10 @@ spec fn is_flap_behind(crease: Crease, panels: [Panel], moves: [Bool], pending: 
     and every panel in pending { panels.has(panel) and is_behind(crease, panel) }
 }
 
-// `after` is `before`, mirrored in the crease and turned over.
-spec fn is_mirror_image(crease: Crease, before: Panel, after: Panel) -> Bool {
-  (was, now) = (along(crease, before), along(crease, after))
-  same_panel(before, after)
-    and across(crease, after) == across(crease, before)
-    and now.is_mirrored != was.is_mirrored
-    and now.at + was.at == 2 * crease.at + if crease.direction.is_forward { 1 } else { -1 }
+spec fn lifts_and_holds(lifted: [Panel], held: [Panel], panels: [Panel], moves: [Bool]) -> Bool {
+  moves.size == panels.size and every i in 0..panels.size {
+    if lifted.has(panels[i]) { moves[i] } else if held.has(panels[i]) { not moves[i] }
+  }
 }
 
 // What a fold does to one panel.
