@@ -29,18 +29,30 @@ pub type Round {
 
 pub fn Round.new(take stack: Stack, hands: [List<Journey>], leader: Size) -> Round {
   require leader < hands.size
+  claim result.stack == old stack and result.turn == leader
+  claim result.earlier.is_empty() and result.undone is none
+  claim result.players.size == hands.size
+    and every seat, player in result.players { player.hand == hands[seat] and player.unfolds == 0 }
 
   Round { stack, turn: leader, players: hands.map(hand => Player { hand }) }
 }
 
 // Returns the stack as it would be if this fold were played now.
 pub fn Round.preview(self, fold: Fold) -> Stack {
+  claim succeeds == @permits(fold)
+  claim if succeeds { result == @stack.folded(fold) }
+
   next = @stack.folded(fold)
 
   // Otherwise the next player could simply redo the fold, or its mirror image, and an unfold would
   // buy nothing.
   if @undone == Set.of(towns.contacts(next)) { fail MoveRefusal.repeats_undone_fold }
   next
+}
+
+// The paper allows the fold, and it doesn't press together what the last move, an unfold, parted.
+pub spec fn Round.permits(self, fold: Fold) -> Bool {
+  @stack.folded(fold) returns next and @undone != Set.of(towns.contacts(next))
 }
 
 pub fn Round.possible_folds(self) -> List<Fold> {
@@ -52,12 +64,14 @@ pub fn Round.possible_folds(self) -> List<Fold> {
 
 pub fn Round.fold(edit self, seat: Size, fold: Fold) {
   claim if fails { identical(self, old self) }
-  claim if succeeds { seat == old @turn and @turn == (seat + 1) % @players.size }
+  claim succeeds
+    == (seat == old @turn and not (old @stack).is_finished() and (old self).permits(fold))
+  claim if succeeds { @turn == (seat + 1) % @players.size }
   claim if succeeds {
     @stack == (old @stack).folded(fold) and @players == old @players
   }
 
-  claim if succeeds { @earlier == old @earlier + [old @stack] }
+  claim if succeeds { @earlier == old @earlier + [old @stack] and @undone is none }
 
   @check_turn(seat)
   next = @preview(fold)
@@ -78,6 +92,7 @@ pub fn Round.unfold(edit self, seat: Size) {
   }
 
   claim if succeeds { @earlier + [@stack] == old @earlier }
+  claim if succeeds { @undone == Set.of(towns.contacts(old @stack)) }
   claim if succeeds {
     every other, player in old @players {
       @players[other].hand == player.hand
@@ -105,10 +120,17 @@ fn Round.pass_turn(edit self) { @turn = (@turn + 1) % @players.size }
 // Later players move up a seat. If it was the leaver's turn, it passes on.
 pub fn Round.remove_player(edit self, seat: Size) {
   require seat < @players.size, @players.size >= 2
-  claim @stack == old @stack and @earlier == old @earlier
+  claim @stack == old @stack and @earlier == old @earlier and identical(@undone, old @undone)
+  claim @players == (old @players).without(seat)
+  claim @turn == if seat == old @turn { seat % @players.size } else { moved_up(old @turn, seat) }
 
   _ = @players.remove(seat)
   if seat < @turn { @turn -= 1 } else if @turn == @players.size { @turn = 0 }
+}
+
+// Where the player in `seat` sits once another has left.
+pub spec fn moved_up(seat: Int, leaver: Int) -> Int {
+  if seat > leaver { seat - 1 } else { seat }
 }
 
 pub fn Round.unfolds_left(self, seat: Size) -> Int { max_unfolds - @players[seat].unfolds }
@@ -119,6 +141,9 @@ pub fn Round.secret_hand(self, seat: Size) -> [Journey] { @players[seat].hand }
 pub data Score { completed: List<Journey>, missed: List<Journey>, unfolds: Size }
 
 pub fn Score.points(self) -> Int {
+  // Each unfold costs one point, even if that makes the score negative.
+  claim result == @completed.sum(journey => journey.points()) - @unfolds
+
   @completed.sum(journey => journey.points()) - @unfolds * unfold_price
 }
 
