@@ -1,7 +1,7 @@
 // A whole game. Whoever folds first has a large advantage, so there's a round for each player to
 // lead, on a fresh map with fresh journeys, and the highest total wins.
-import ./journeys { MapSize }
-import ./paper { Stack }
+import ./journeys { Journey, MapSize }
+import ./paper { Fold, Stack }
 import ./round { Round, Score }
 
 data Standing { total: Int = 0, has_led: Bool = false }
@@ -9,12 +9,28 @@ data Standing { total: Int = 0, has_led: Bool = false }
 pub type Game {
   pub readonly size: MapSize,
   pub readonly round_number: Int,
-  pub round: Round,
+  pub readonly round: Round,
   standings: List<Standing>,  // by seat
+}
+  claim @standings.size == @round.seats()
+
+// All that belongs to one player in a game.
+pub spec data Holding { hand: List<Journey>, unfolds_left: Int, total: Int, has_led: Bool }
+
+pub spec fn Game.holding(self, seat: Int) -> Holding? {
+  if not 0 <= seat < @standings.size { return none }
+  Holding {
+    hand: @round.secret_hand(seat),
+    unfolds_left: @round.unfolds_left(seat),
+    total: @standings[seat].total,
+    has_led: @standings[seat].has_led,
+  }
 }
 
 pub fn Game.new(size: MapSize, players: Size) -> Game {
   require players >= 1
+  claim result.standings.size == players
+    and every standing in result.standings { standing.total == 0 }
 
   var standings = List.filled(players, Standing {})
   standings[0].has_led = true
@@ -35,9 +51,57 @@ pub fn Game.totals(self) -> List<Int> { @standings.map(standing => standing.tota
 // How a round ended. The game is over if it has `winners`, who are the seats with the best total.
 pub data Outcome { bundle: Stack, scores: List<Score>, totals: List<Int>, winners: List<Size>? }
 
-// Call this after each fold. If the bundle is finished, it adds the scores to the totals, and deals
-// the next round if there is one.
-pub fn Game.settle(edit self) -> Outcome? {
+// Returns how the round ended, if this fold finished it.
+pub fn Game.fold(edit self, seat: Size, fold: Fold) -> Outcome? {
+  spec was = old @round
+  claim succeeds == was.may_fold(seat, fold)
+  claim if fails { identical(self, old self) }
+  claim if succeeds { (result is not none) == was.stack.folded(fold).is_finished() }
+  claim if succeeds and result is none {
+    @round.stack == was.stack.folded(fold)
+      and @round.turn == (seat + 1) % was.seats()
+      and every other: Int { @holding(other) == (old self).holding(other) }
+  }
+
+  // The fold that finishes a round adds it to the totals, less a point for each unfold.
+  claim if succeeds and result is some(outcome) {
+    outcome.bundle == was.stack.folded(fold)
+      and outcome.totals == @totals()
+      and @standings.size == was.seats()
+      and every other, standing in old @standings {
+        @standings[other].total == standing.total + was.earnings(other, outcome.bundle)
+      }
+  }
+
+  // It can't be added again. The last round stays finished, so it refuses every move, and any other
+  // gives way to a fresh one.
+  claim if succeeds and result is some(outcome) {
+    if outcome.winners is none {
+      @round.stack == @size.flat()
+        and every other in 0..@standings.size { @round.unfolds_left(other) == round.max_unfolds }
+    } else {
+      @round.stack.is_finished() and outcome.winners == winners(outcome.totals)
+    }
+  }
+
+  @round.fold(seat, fold)
+  @settle()
+}
+
+pub fn Game.unfold(edit self, seat: Size) {
+  claim succeeds == (old @round).may_unfold(seat)
+  claim if fails { identical(self, old self) }
+  claim @standings == old @standings
+  claim if succeeds {
+    @round.unfolds_left(seat) == (old @round).unfolds_left(seat) - 1
+  }
+
+  @round.unfold(seat)
+}
+
+// If the bundle is finished, adds the scores to the totals, and deals the next round if there is
+// one.
+fn Game.settle(edit self) -> Outcome? {
   scores = try @round.scores()
   for seat, score in scores { @standings[seat].total += score.points() }
   (bundle, totals) = (copy @round.stack, @totals())
@@ -61,6 +125,11 @@ fn winners(totals: [Int]) -> List<Size> {
 // The others play on. The leaver's points go with them, as does any round that they had yet to
 // lead.
 pub fn Game.remove_player(edit self, seat: Size) {
+  claim @standings.size == (old @standings).size - 1
+  claim every other in 0..(old @standings).size {
+    other == seat or @holding(round.moved_up(other, seat)) == (old self).holding(other)
+  }
+
   @round.remove_player(seat)
   _ = @standings.remove(seat)
 }

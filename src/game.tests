@@ -1,7 +1,7 @@
 fn finish_round(edit game: Game) -> Outcome {
   loop {
-    game.round.fold(game.round.turn, game.round.possible_folds()[0])
-    if game.settle() is some(outcome) { return outcome }
+    fold = game.round.possible_folds()[0]
+    if game.fold(game.round.turn, fold) is some(outcome) { return outcome }
   }
 }
 
@@ -33,5 +33,42 @@ test "a player who leaves takes their round with them, unless they've begun it" 
   expect game.round_count() == round_count
   for number in 1..=round_count {
     expect (finish_round(edit game).winners is not none) == (number == round_count)
+  }
+}
+
+test "the last round can't be scored a second time" {
+  var game = Game(:pocket, 1)
+  outcome = finish_round(edit game)
+  expect game.fold(0, Fold { direction: :right, line: 0 }) fails :finished
+  expect game.unfold(0) fails :finished
+  expect game.totals() == outcome.totals
+}
+
+// A game of three in its second round. In the first, nobody had a journey, and seats 0, 1 and 2
+// unfolded once, twice and never.
+fn uneven_game() -> Game {
+  hands = List.filled(3, List<Journey>())
+  var game = Game { ..Game(:pocket, 3), round: Round(MapSize.pocket.flat(), hands, 0) }
+  for is_unfold in [false, true, false, true, false, false, false, true] {
+    if is_unfold {
+      game.unfold(game.round.turn)
+    } else {
+      expect game.fold(game.round.turn, game.round.possible_folds()[0]) is none
+    }
+  }
+
+  expect finish_round(edit game).totals == [-1, -2, 0]
+  game
+}
+
+test "when a player leaves, the others keep their own totals" {
+  (leaver, kept) = each((0, [-2, 0]), (1, [-1, 0]), (2, [-1, -2]))
+  var game = uneven_game()
+  game.remove_player(Size(leaver))
+  expect game.totals() == kept
+
+  outcome = finish_round(edit game)
+  for seat, score in outcome.scores {
+    expect score.unfolds == 0 and outcome.totals[seat] == kept[seat] + score.points()
   }
 }

@@ -3,7 +3,7 @@
 import shared_state { SharedState, Table, Tx, Visitor }
 import tasks
 import ./command { Command, Move, Name, Question }
-import ./game { Game }
+import ./game { Game, Outcome }
 import ./journeys { MapSize }
 import ./narration
 
@@ -143,13 +143,14 @@ fn Lobby.play(edit self, edit tx: Tx, client: ClientId, move: Move) {
   edit game_table = @tables.at_to_edit(table_name)
   (seat, names) = (game_table.position_of(client), game_table.names())
   edit playing = game_table.game else fail Refusal.no_game
+  var ended: Outcome? = none
   match move {
-    :fold(fold) => playing.round.fold(seat, fold)
-    :unfold => playing.round.unfold(seat)
+    :fold(fold) => ended = playing.fold(seat, fold)
+    :unfold => playing.unfold(seat)
   }
 
   var news = narration.move(names[seat], move)
-  if playing.settle() is some(outcome) {
+  if ended is some(outcome) {
     news.add("\n{narration.outcome(names, outcome)}")
     if outcome.winners is not none { game_table.game = none }
   }

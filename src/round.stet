@@ -62,10 +62,13 @@ pub fn Round.possible_folds(self) -> List<Fold> {
   })
 }
 
+pub spec fn Round.may_fold(self, seat: Int, fold: Fold) -> Bool {
+  seat == @turn and not @stack.is_finished() and @permits(fold)
+}
+
 pub fn Round.fold(edit self, seat: Size, fold: Fold) {
   claim if fails { identical(self, old self) }
-  claim succeeds
-    == (seat == old @turn and not (old @stack).is_finished() and (old self).permits(fold))
+  claim succeeds == (old self).may_fold(seat, fold)
   claim if succeeds { @turn == (seat + 1) % @players.size }
   claim if succeeds {
     @stack == (old @stack).folded(fold) and @players == old @players
@@ -80,13 +83,16 @@ pub fn Round.fold(edit self, seat: Size, fold: Fold) {
   @pass_turn()
 }
 
+pub spec fn Round.may_unfold(self, seat: Int) -> Bool {
+  seat == @turn
+    and not @stack.is_finished()
+    and not @earlier.is_empty()
+    and @players[seat].unfolds < max_unfolds
+}
+
 pub fn Round.unfold(edit self, seat: Size) {
   claim if fails { identical(self, old self) }
-  claim succeeds
-    == (seat == old @turn
-      and not (old @stack).is_finished()
-      and not (old @earlier).is_empty()
-      and (old @players)[seat].unfolds < max_unfolds)
+  claim succeeds == (old self).may_unfold(seat)
   claim if succeeds {
     @turn == (seat + 1) % @players.size and @players.size == (old @players).size
   }
@@ -133,6 +139,8 @@ pub spec fn moved_up(seat: Int, leaver: Int) -> Int {
   if seat > leaver { seat - 1 } else { seat }
 }
 
+pub spec fn Round.seats(self) -> Int { @players.size }
+
 pub fn Round.unfolds_left(self, seat: Size) -> Int { max_unfolds - @players[seat].unfolds }
 
 // Show this only to the player in that seat.
@@ -164,6 +172,13 @@ pub fn Round.scores(self) -> List<Score>? {
     missed: player.hand.filter(journey => not journey.ends.touches_in(@stack)),
     unfolds: player.unfolds,
   })
+}
+
+// What a seat earns if this round ends in `bundle`: its journeys that are made, less its unfolds.
+pub spec fn Round.earnings(self, seat: Int, bundle: Stack) -> Int {
+  player = @players.get(seat) else return 0
+  made = player.hand.filter(journey => is_made(bundle, journey))
+  made.sum(journey => journey.points()) - player.unfolds
 }
 
 spec fn is_made(stack: Stack, journey: Journey) -> Bool {
