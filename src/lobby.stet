@@ -3,33 +3,16 @@
 import shared_state { SharedState, Table, Tx, Visitor }
 import tasks
 import ./command { Command, Move, Name, Question }
-import ./game { Game, Outcome }
 import ./journeys { MapSize }
-import ./narration
+import ./seating { ClientId, GameTable, Refusal }
 
-const max_players = 4
 const max_outbox_size = 64 << 10  // A client that falls further behind than this is disconnected.
 const output_added = tasks.Notify.new()
-
-pub type ClientId = distinct Int
 
 // What a client has yet to be sent. If `is_last` is set, its connection ends after that.
 pub data Outbox { text: Text = "", is_last: Bool = false }
 
 data Client { outbox: Outbox = Outbox {}, table_name: Name? = none }
-data Member { client: ClientId, name: Name }
-
-// Nobody joins during a game, so a member's position is their seat in it.
-data GameTable { members: List<Member> = [], game: Game? = none }
-
-pub table Refusal | reason: Str {
-  not_seated      | "you aren't at a table. Type join TABLE NAME"
-  already_seated  | "you're already at a table. Type leave first"
-  name_taken      | "someone at that table has that name"
-  table_full      | "that table is full"
-  game_under_way  | "a game is under way at that table"
-  no_game         | "no game is under way. Type start when everyone is here"
-}
 
 pub shared port Shared = SharedState<Lobby>
 
@@ -106,78 +89,42 @@ fn Lobby.table_name_of(self, client: ClientId) -> Name {
 
 fn Lobby.join(edit self, edit tx: Tx, client: ClientId, table_name: Name, name: Name) {
   if @is_seated(client) { fail Refusal.already_seated }
-  edit game_table = @tables.get_or_insert(table_name, GameTable {})
-  if game_table.game is not none { fail Refusal.game_under_way }
-  if game_table.members.size >= max_players { fail Refusal.table_full }
-  if game_table.members.any(member => member.name == name) { fail Refusal.name_taken }
-
-  game_table.members.push(Member { client, name })
+  edit game_table = @tables.get_or_insert(table_name, GameTable())
+  news = game_table.join(client, name)
   names = game_table.names().join(", ")
   @clients.at_to_edit(client).table_name = table_name
-  @announce(edit tx, table_name, "{name} sits down. At {table_name}: {names}.")
+  @announce(edit tx, table_name, "{news} At {table_name}: {names}.")
 }
 
 fn Lobby.unseat(edit self, edit tx: Tx, client: ClientId, table_name: Name) {
   @clients.at_to_edit(client).table_name = none
   edit game_table = @tables.at_to_edit(table_name)
-  seat = game_table.position_of(client)
-  leaver = game_table.members.remove(seat)
+  news = game_table.leave(client)
   if game_table.members.is_empty() { return @tables.remove(table_name) }
-
-  if edit game_table.game is some(playing) { playing.remove_player(seat) }
-  @announce(edit tx, table_name, "{leaver.name} leaves the table.")
+  @announce(edit tx, table_name, news)
 }
 
 fn Lobby.start(edit self, edit tx: Tx, client: ClientId, size: MapSize) {
   table_name = @table_name_of(client)
-  edit game_table = @tables.at_to_edit(table_name)
-  if game_table.game is not none { fail Refusal.game_under_way }
-
-  game_table.game = Game(size, game_table.members.size)
-  name = game_table.members[game_table.position_of(client)].name
-  @announce(edit tx, table_name, "{name} starts a game on the {size.name} map.")
+  news = @tables.at_to_edit(table_name).start(client, size)
+  @announce(edit tx, table_name, news)
 }
 
 fn Lobby.play(edit self, edit tx: Tx, client: ClientId, move: Move) {
   table_name = @table_name_of(client)
-  edit game_table = @tables.at_to_edit(table_name)
-  (seat, names) = (game_table.position_of(client), game_table.names())
-  edit playing = game_table.game else fail Refusal.no_game
-  var ended: Outcome? = none
-  match move {
-    :fold(fold) => ended = playing.fold(seat, fold)
-    :unfold => playing.unfold(seat)
-  }
-
-  var news = narration.move(names[seat], move)
-  if ended is some(outcome) {
-    news.add("\n{narration.outcome(names, outcome)}")
-    if outcome.winners is not none { game_table.game = none }
-  }
-
+  news = @tables.at_to_edit(table_name).play(client, move)
   @announce(edit tx, table_name, news)
 }
 
 fn Lobby.answer(self, client: ClientId, question: Question) -> Text {
-  game_table = @tables.at(@table_name_of(client))
-  playing = game_table.game else fail Refusal.no_game
-  narration.answer(playing, game_table.names(), game_table.position_of(client), question)
+  @tables.at(@table_name_of(client)).answer(client, question)
 }
 
 // Gives everyone the same news, and then, during a game, gives each their own view of it.
 fn Lobby.announce(edit self, edit tx: Tx, table_name: Str, news: Str) {
   game_table = copy @tables.at(table_name)
-  for seat, member in game_table.members {
+  for member in game_table.members {
     @tell(edit tx, member.client, news)
-    if game_table.game is some(playing) {
-      @tell(edit tx, member.client, narration.view(playing, game_table.names(), seat))
-    }
+    if game_table.view(member.client) is some(view) { @tell(edit tx, member.client, view) }
   }
-}
-
-fn GameTable.names(self) -> List<Text> { @members.map(member => "{member.name}") }
-
-fn GameTable.position_of(self, client: ClientId) -> Size {
-  @members.find_where(member => member.client == client)
-    else panic("a seated client is a member of its table")
 }

@@ -4,10 +4,11 @@ import shared_state
 import tasks
 import server/listener
 import ./command
-import ./lobby { ClientId, Shared }
+import ./lobby { Shared }
 import ./narration { NoSuchPile }
 import ./paper { FoldRefusal }
 import ./round { MoveRefusal }
+import ./seating { ClientId }
 
 const max_line_size = 256
 const unseated_timeout = 10m
@@ -64,7 +65,7 @@ fn run_line(client: ClientId, line: Str) {
   request = command.parse(line) catch e { return refuse(client, e.advice) }
   shared_state.change(Shared, (state, tx) => state.run(edit tx, client, request)) catch e {
     refuse(client, match e {
-      lobby.Refusal(refusal) => refusal.reason
+      seating.Refusal(refusal) => refusal.reason
       MoveRefusal(refusal) => refusal.reason
       FoldRefusal(refusal) => refusal.reason
       NoSuchPile(_) => "the bundle has no such pile"
