@@ -1,9 +1,10 @@
 // One table: who sits in which seat, and the game that they're playing. Only this module turns a
 // client into a seat, and the lobby can't reach a game except through it.
 import ./command { Move, Name, Question }
-import ./game { Game, Outcome }
+import ./game { Game, Holding, Outcome }
 import ./journeys { MapSize }
 import ./narration
+import ./paper { Stack }
 
 const max_players = 4
 
@@ -23,10 +24,55 @@ pub data Member { client: ClientId, name: Name }
 // Nobody joins during a game, so a member's position is their seat in it. Each method that changes
 // a table returns the news for everyone at it.
 pub type GameTable { pub readonly members: List<Member> = [], game: Game? = none }
+  claim if @game is some(playing) { playing.round.seats() == @members.size }
+  claim @members.size <= max_players
+  claim every j in 0..@members.size {
+    every i in 0..j {
+      @members[i].client != @members[j].client and @members[i].name != @members[j].name
+    }
+  }
+
+spec fn GameTable.seat(self, client: ClientId) -> Size? {
+  @members.find_where(member => member.client == client)
+}
+
+// The client whose turn it is.
+spec fn GameTable.mover(self) -> ClientId? { (try @members.get((try @game).round.turn)).client }
+
+// The client who sat down next after this one, or else first.
+spec fn GameTable.next_after(self, client: ClientId) -> ClientId? {
+  @members[((try @seat(client)) + 1) % @members.size].client
+}
+
+spec fn GameTable.holding(self, client: ClientId) -> Holding? {
+  (try @game).holding(try @seat(client))
+}
+
+spec fn GameTable.may_play(self, client: ClientId, move: Move) -> Bool {
+  playing = @game else return false
+  seat = @seat(client) else return false
+  match move {
+    :fold(fold) => playing.round.may_fold(seat, fold)
+    :unfold => playing.round.may_unfold(seat)
+  }
+}
+
+// The finished bundle, if this move would end the round.
+spec fn GameTable.bundle_after(self, move: Move) -> Stack? {
+  playing = try @game
+  :fold(fold) = move else return none
+  if playing.round.stack.folded(fold) returns next and next.is_finished() { next } else { none }
+}
 
 pub fn GameTable.new() -> GameTable { GameTable {} }
 
 pub fn GameTable.join(edit self, client: ClientId, name: Name) -> Text {
+  require @members.all(member => member.client != client)
+  claim if fails { identical(self, old self) }
+  claim if succeeds {
+    old @game is none and @members == old @members + [Member { client, name }]
+  }
+
   if @game is not none { fail Refusal.game_under_way }
   if @members.size >= max_players { fail Refusal.table_full }
   if @members.any(member => member.name == name) { fail Refusal.name_taken }
@@ -36,6 +82,21 @@ pub fn GameTable.join(edit self, client: ClientId, name: Name) -> Text {
 }
 
 pub fn GameTable.leave(edit self, client: ClientId) -> Text {
+  claim (old self).seat(client) is some(gone) and @members == (old @members).without(gone)
+
+  // The others keep their journeys, unfolds and totals, and any round that they have yet to lead.
+  claim every member in @members { @holding(member.client) == (old self).holding(member.client) }
+
+  // The turn stays where it was, unless it was the leaver's.
+  claim if not @members.is_empty() {
+    @mover()
+      == if (old self).mover() == client {
+        (old self).next_after(client)
+      } else {
+        (old self).mover()
+      }
+  }
+
   seat = @seat_of(client)
   leaver = @members.remove(seat)
   if @members.is_empty() { @game = none }
@@ -44,6 +105,10 @@ pub fn GameTable.leave(edit self, client: ClientId) -> Text {
 }
 
 pub fn GameTable.start(edit self, client: ClientId, size: MapSize) -> Text {
+  claim succeeds == (old @game is none)
+  claim if fails { identical(self, old self) }
+  claim if succeeds { @members == old @members and @mover() == @members[0].client }
+
   if @game is not none { fail Refusal.game_under_way }
 
   @game = Game(size, @members.size)
@@ -51,6 +116,28 @@ pub fn GameTable.start(edit self, client: ClientId, size: MapSize) -> Text {
 }
 
 pub fn GameTable.play(edit self, client: ClientId, move: Move) -> Text {
+  spec was = old self
+  claim succeeds == was.may_play(client, move)
+  claim if fails { identical(self, was) }
+  claim if succeeds { was.mover() == client and @members == was.members }
+
+  // Within a round the turn passes on, and an unfold is counted against its own client alone.
+  claim if succeeds and was.bundle_after(move) is none {
+    @mover() == was.next_after(client) and every member in @members {
+      used = if move is :unfold and member.client == client { 1 } else { 0 }
+      was.holding(member.client) is some(held)
+        and @holding(member.client) == Holding { ..held, unfolds_left: held.unfolds_left - used }
+    }
+  }
+
+  // Between rounds, each client's own earnings go to their own total.
+  claim if succeeds and was.bundle_after(move) is some(bundle) and @game is not none {
+    was.game is some(before) and every seat, member in @members {
+      was.holding(member.client) is some(held)
+        and @holding(member.client)?.total == held.total + before.round.earnings(seat, bundle)
+    }
+  }
+
   (seat, names) = (@seat_of(client), @names())
   edit playing = @game else fail Refusal.no_game
   var ended: Outcome? = none
