@@ -34,6 +34,8 @@ pub fn new() -> SharedState<Lobby> { shared_state.new(Lobby {}, Lobby.visit_tabl
 pub fn output_notice(client: ClientId) -> tasks.Notify { output_added.derive(Int(client)) }
 
 pub fn Lobby.connect(edit self) -> ClientId {
+  claim Int(result) == @clients_seen and @clients_seen > old @clients_seen
+
   @clients_seen += 1
   client = ClientId(@clients_seen)
   @clients.put(client, Client {})
@@ -65,6 +67,16 @@ pub fn Lobby.tell(edit self, edit tx: Tx, client: ClientId, message: Str) {
 }
 
 pub fn Lobby.run(edit self, edit tx: Tx, client: ClientId, request: Command) {
+  // A command acts only for the client who sent it, and only they get the answer to a question.
+  claim before GameTable.join(_, joiner, _) { joiner == client }
+  claim before GameTable.leave(_, leaver) { leaver == client }
+  claim before GameTable.play(_, mover, move) { mover == client and request == :play(move) }
+  claim before GameTable.answer(_, asker, question) {
+    asker == client and request == :ask(question)
+  }
+
+  claim before Lobby.tell(_, _, hearer, _) { hearer == client or request is not :ask(_) }
+
   match request {
     :join(table_name, player_name) => @join(edit tx, client, table_name, player_name)
     :start(size) => @start(edit tx, client, size)
@@ -122,6 +134,13 @@ fn Lobby.answer(self, client: ClientId, question: Question) -> Text {
 
 // Gives everyone the same news, and then, during a game, gives each their own view of it.
 fn Lobby.announce(edit self, edit tx: Tx, table_name: Str, news: Str) {
+  claim before Lobby.tell(_, _, hearer, message) {
+    message == news
+      or (last GameTable.view(_, viewer) returned some(view)
+        and viewer == hearer
+        and view == message)
+  }
+
   game_table = copy @tables.at(table_name)
   for member in game_table.members {
     @tell(edit tx, member.client, news)

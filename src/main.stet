@@ -7,7 +7,12 @@ import net
 import tasks
 import server/listener
 import ./lobby { Shared }
+import ./seating
 import ./talk
+
+// A player's journeys are drawn only where it's proved that the text goes to that player.
+claim never uses seating.GameTable.view except [lobby.Lobby.announce]
+claim never uses seating.GameTable.answer except [lobby.Lobby.run]
 
 data Options is cli.Cli {
   listen: net.Address,  // where players connect

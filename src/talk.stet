@@ -30,6 +30,15 @@ fn disconnect(client: ClientId) {
 }
 
 pub fn handle_connection(edit connection: listener.Connection) {
+  // A connection acts and reads only as the client that it was given when it connected.
+  claim before lobby.Lobby.run(_, _, client, _) {
+    any lobby.Lobby.connect(_) returned own { own == client }
+  }
+
+  claim before lobby.Lobby.take_outbox(_, client) {
+    any lobby.Lobby.connect(_) returned own { own == client }
+  }
+
   session = Session { client: shared_state.change(Shared, (state, _) => state.connect()) }
   connection.send(welcome)
   loop {
