@@ -27,6 +27,14 @@ pub spec fn Game.holding(self, seat: Int) -> Holding? {
   }
 }
 
+// The two games are the same, but for the journeys of seats other than this one.
+pub spec fn Game.looks_like(self, other: Game, seat: Int) -> Bool {
+  @size == other.size
+    and @round_number == other.round_number
+    and @standings == other.standings
+    and @round.looks_like(other.round, seat)
+}
+
 pub fn Game.new(size: MapSize, players: Size) -> Game {
   require players >= 1
   claim result.standings.size == players
@@ -102,6 +110,8 @@ pub fn Game.unfold(edit self, seat: Size) {
 // If the bundle is finished, adds the scores to the totals, and deals the next round if there is
 // one.
 fn Game.settle(edit self) -> Outcome? {
+  claim if result is none { identical(self, old self) }
+
   scores = try @round.scores()
   for seat, score in scores { @standings[seat].total += score.points() }
   (bundle, totals) = (copy @round.stack, @totals())

@@ -98,7 +98,10 @@ pub fn Round.unfold(edit self, seat: Size) {
   }
 
   claim if succeeds { @earlier + [@stack] == old @earlier }
-  claim if succeeds { @undone == Set.of(towns.contacts(old @stack)) }
+  claim if succeeds {
+    @undone is some(parted) and identical(parted, Set.of(towns.contacts(old @stack)))
+  }
+
   claim if succeeds {
     every other, player in old @players {
       @players[other].hand == player.hand
@@ -145,6 +148,19 @@ pub fn Round.unfolds_left(self, seat: Size) -> Int { max_unfolds - @players[seat
 
 // Show this only to the player in that seat.
 pub fn Round.secret_hand(self, seat: Size) -> [Journey] { @players[seat].hand }
+
+// The two rounds are the same, but for the journeys of seats other than this one.
+pub spec fn Round.looks_like(self, other: Round, seat: Int) -> Bool {
+  @stack == other.stack
+    and @turn == other.turn
+    and @earlier == other.earlier
+    and identical(@undone, other.undone)
+    and @players.size == other.players.size
+    and every at, player in @players {
+      player.unfolds == other.players[at].unfolds
+        and (at != seat or player.hand == other.players[at].hand)
+    }
+}
 
 pub data Score { completed: List<Journey>, missed: List<Journey>, unfolds: Size }
 

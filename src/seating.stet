@@ -1,10 +1,13 @@
 // One table: who sits in which seat, and the game that they're playing. Only this module turns a
 // client into a seat, and the lobby can't reach a game except through it.
+part secrecy
+
 import ./command { Move, Name, Question }
 import ./game { Game, Holding, Outcome }
 import ./journeys { MapSize }
 import ./narration
 import ./paper { Stack }
+import ./round
 
 const max_players = 4
 

@@ -1,0 +1,105 @@
+// Proves that nothing a table tells a player depends on the others' journeys, until the bundle is
+// finished. Take two tables that differ only in those. They give that player the same words, and
+// after any move or departure they still differ only in those. Nothing calls this code.
+part of seating
+
+spec fn GameTable.looks_like(self, other: GameTable, viewer: ClientId) -> Bool {
+  seat = @seat(viewer) else return false
+  @members == other.members
+    and @game is some(one)
+    and other.game is some(another)
+    and one.looks_like(another, seat)
+}
+
+// A refusal could give a secret away too, so it's compared like any other reply.
+type Reply =
+  | said(Text)
+  | table_refuses(Refusal)
+  | round_refuses(round.MoveRefusal)
+  | paper_refuses(paper.FoldRefusal)
+  | no_such_pile(narration.NoSuchPile)
+
+fn reply_to_question(at: GameTable, asker: ClientId, question: Question) -> Reply {
+  :said(at.answer(asker, question) catch failure {
+    return match failure {
+      Refusal(refusal) => :table_refuses(refusal)
+      round.MoveRefusal(refusal) => :round_refuses(refusal)
+      paper.FoldRefusal(refusal) => :paper_refuses(refusal)
+      narration.NoSuchPile(refusal) => :no_such_pile(refusal)
+    }
+  })
+}
+
+fn reply_to_move(edit at: GameTable, mover: ClientId, move: Move) -> Reply {
+  :said(at.play(mover, move) catch failure {
+    return match failure {
+      Refusal(refusal) => :table_refuses(refusal)
+      round.MoveRefusal(refusal) => :round_refuses(refusal)
+      paper.FoldRefusal(refusal) => :paper_refuses(refusal)
+    }
+  })
+}
+
+pub fn views_keep_secrets(a: GameTable, b: GameTable, viewer: ClientId) -> Bool fails nothing {
+  proved require a.looks_like(b, viewer)
+  claim result
+
+  a.view(viewer) == b.view(viewer)
+}
+
+pub fn answers_keep_secrets(
+  a: GameTable,
+  b: GameTable,
+  viewer: ClientId,
+  question: Question,
+) -> ProofOnly<Bool> fails nothing {
+  proved require a.looks_like(b, viewer)
+  claim result
+
+  at_a = reply_to_question(a, viewer, question)
+  at_b = reply_to_question(b, viewer, question)
+  proof_only(identical(at_a, at_b))
+}
+
+pub fn moves_keep_secrets(
+  edit a: GameTable,
+  edit b: GameTable,
+  viewer: ClientId,
+  mover: ClientId,
+  move: Move,
+) -> ProofOnly<Bool> fails nothing {
+  proved require a.looks_like(b, viewer)
+  claim result
+
+  proof maps_go_by_entries()
+  at_a = reply_to_move(edit a, mover, move)
+  at_b = reply_to_move(edit b, mover, move)
+  spec ends_round = at_a is :said(_) and (old a).bundle_after(move) is not none
+  prove (old a).seat(mover) == (old b).seat(mover)
+  prove (at_a is :said(_)) == (at_b is :said(_))
+  prove if at_a is not :said(_) { identical(at_a, at_b) }
+  prove if at_a is :said(_) and not ends_round { identical(at_a, at_b) }
+  prove if at_a is not :said(_) { a.looks_like(b, viewer) }
+  prove if move is :unfold { a.looks_like(b, viewer) }
+  prove ends_round or a.looks_like(b, viewer)
+  proof_only(ends_round or (identical(at_a, at_b) and a.looks_like(b, viewer)))
+}
+
+pub fn leaving_keeps_secrets(
+  edit a: GameTable,
+  edit b: GameTable,
+  viewer: ClientId,
+  leaver: ClientId,
+) -> ProofOnly<Bool> fails nothing {
+  proved require a.looks_like(b, viewer), leaver != viewer
+  claim result
+
+  (at_a, at_b) = (a.leave(leaver), b.leave(leaver))
+  prove at_a == at_b
+  prove a.members == b.members
+  prove (old a).seat(viewer) is some(was)
+    and (old a).seat(leaver) is some(gone)
+    and a.seat(viewer) is some(now)
+    and now == round.moved_up(was, gone)
+  proof_only(at_a == at_b and a.looks_like(b, viewer))
+}
