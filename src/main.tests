@@ -251,6 +251,59 @@ test "the game goes on when a player drops out on their turn" with scenarios {
   })
 }
 
+// Sends a move, and returns what each of the players is then sent.
+fn play(names: [Str], mover: Int, move: Str) -> List<Text> {
+  reply = send(names[mover], move)
+  expect not reply.starts_with("Refused")
+  names.map(name => if name == names[mover] { copy reply } else { receive(name) })
+}
+
+test "a player drops out once totals differ, and the others keep what's theirs" with scenarios {
+  leaver = each(0, 1, 2)
+  with_server(() => {
+    var names: List<Str> = ["ann", "bob", "cy"]
+    var views = start_pocket_game(names)
+
+    // In the first round, Ann unfolds once, Bob twice and Cy never.
+    var totals = List.filled_by(3, player => points_for(views[player]) - [1, 2, 0][player])
+    moves = [
+      "fold 1 down", "unfold", "fold 3 up", "unfold", "fold B right", "fold A right", "fold 3 up",
+      "unfold", "fold 1 down", "fold 2 up",
+    ]
+    for turn, move in moves { views = play(names, turn % 3, move) }
+    expect Set.of(totals).size == 3
+
+    // In the second, Bob leads and Cy unfolds, so it's Ann's turn.
+    _ = play(names, 1, "fold 1 down")
+    views = play(names, 2, "unfold")
+    var unfolds: List<Str> = ["2 unfolds", "2 unfolds", "1 unfold"]
+
+    close(names.remove(leaver))
+    _ = (views.remove(leaver), totals.remove(leaver), unfolds.remove(leaver))
+    standings = List.filled_by(2, player => {
+      "  {names[player]}: {totals[player].with_noun("point", "points")}, {unfolds[player]} left"
+    })
+
+    for player, name in names {
+      view = receive(name)
+      expect view.contains(standings.join("\n"))
+      expect journeys_in(view) == journeys_in(views[player])
+      expect view.ends_with(if player == 0 { "Your turn.\n" } else { "Waiting for {names[0]}.\n" })
+    }
+
+    scores = List.filled_by(2, player => {
+      points_for(views[player]) - if names[player] == "cy" { 1 } else { 0 }
+    })
+
+    for turn, fold in finishing_folds { views = play(names, turn % 2, fold) }
+    for player, name in names {
+      score = scores[player].with_noun("point", "points")
+      line = "{name} scores {score}, for a total of {totals[player] + scores[player]}:"
+      expect views.all(view => view.contains(line))
+    }
+  })
+}
+
 test "of two players who start at once, one does, and only the leader can fold" with scenarios {
   with_server(() => {
     names = ["ann", "bob"]

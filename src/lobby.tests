@@ -1,0 +1,104 @@
+// Clients come and go at two tables, beside a plain model of who sits where and whose turn it is.
+import ./paper { Fold }
+
+type Person = ann | bob | cy | dee
+type Room = kitchen | porch
+type Action = join(Room) | start | fold | look | leave | reconnect
+
+data ModelTable { seated: List<Person> = [], mover: Person? = none, folds: Int = 0 }
+
+fn ModelTable.next_after(self, person: Person) -> Person {
+  at = @seated.find(person) else panic("they're seated")
+  @seated[(at + 1) % @seated.size]
+}
+
+// Returns who should be sent something, or none if the action should be refused.
+fn act_in_model(edit tables: List<ModelTable>, person: Person, action: Action) -> List<Person>? {
+  place = tables.find_where(model => model.seated.has(person))
+  if action is :join(room) {
+    if place is not none or tables[Int(room)].mover is not none { return none }
+    tables[Int(room)].seated.push(person)
+    return tables[Int(room)].seated
+  }
+
+  if place is none and action is :reconnect { return List<Person>() }
+  edit model = tables[try place]
+  match action {
+    :start if model.mover is none => model.mover = model.seated[0]
+    :look if model.mover is not none => return List.filled(1, person)
+    // The pocket map has only three creases to fold rightward, so no round ever ends here.
+    :fold if model.mover == person and model.folds < 3 => {
+      model.mover = model.next_after(person)
+      model.folds += 1
+    }
+    :leave | :reconnect => {
+      if model.mover == person { model.mover = model.next_after(person) }
+      model.seated.retain(other => other != person)
+      if model.seated.is_empty() { model = ModelTable {} }
+      if action is :leave { return model.seated + [person] }
+    }
+    else => return none
+  }
+
+  model.seated
+}
+
+// Returns whether the action was accepted. A refusal drops the draft, as it does in the server.
+fn act(edit lobby: Lobby, edit client: ClientId, person: Person, action: Action) -> Bool {
+  var draft = copy lobby, tx = Tx.for_test()
+  request: Command = match action {
+    :join(room) => :join(room.name, person.name)
+    :start => :start(:pocket)
+    :fold => :play(:fold(Fold { direction: :right, line: 0 }))
+    :look => :ask(:look)
+    :leave => :leave
+    :reconnect => {
+      lobby.disconnect(edit tx, client)
+      client = lobby.connect()
+      return true
+    }
+  }
+
+  draft.run(edit tx, client, request) catch _ { return false }
+  lobby = draft
+  true
+}
+
+fn compare_with_model(steps: [(Person, Action)]) {
+  var lobby = Lobby {}, tables = List.filled(2, ModelTable {})
+  var clients = Person.all.map(_ => lobby.connect())
+  for (actor, action) in steps {
+    hearers = act_in_model(edit tables, actor, action)
+    expect act(edit lobby, edit clients[Int(actor)], actor, action) == (hearers is not none)
+    expect lobby.tables.size() == tables.count(model => not model.seated.is_empty())
+    expect lobby.clients.size() == clients.size
+
+    for person in Person.all {
+      text = lobby.take_outbox(clients[Int(person)]).text
+      expect (text != "") == (hearers?.has(person) else false)
+      if text != ""
+          and tables.first_where(model => model.seated.has(person))?.mover is some(mover) {
+        expect text.ends_with(
+          if mover == person { "Your turn.\n" } else { "Waiting for {mover.name}.\n" }
+        )
+      }
+    }
+  }
+}
+
+test "clients come and go, and each hears only their own table" (steps: List<(Person, Action)>) {
+  compare_with_model(steps)
+}
+
+test "the same holds with games under way at both tables" (steps: List<(Person, Action)>) {
+  opening: List<(Person, Action)> = [
+    (:cy, :join(:kitchen)),
+    (:dee, :join(:porch)),
+    (:ann, :join(:kitchen)),
+    (:bob, :join(:kitchen)),
+    (:bob, :start),
+    (:dee, :start),
+    (:cy, :fold),
+  ]
+  compare_with_model(opening + steps)
+}
