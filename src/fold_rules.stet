@@ -6,6 +6,12 @@ spec fn place(axis: Axis, panel: Panel) -> Int {
   if axis is :x { panel.x.at } else { panel.y.at }
 }
 
+// The fold's line and the next one in its direction are both in a bundle of this extent.
+spec fn has_crease(fold: Fold, extent: Int) -> Bool {
+  next = fold.line + if fold.direction.is_forward { 1 } else { -1 }
+  0 <= fold.line < extent and 0 <= next < extent
+}
+
 // Where the panel lies along the crease's axis.
 spec fn along(crease: Crease, panel: Panel) -> Span {
   if crease.direction.axis is :x { panel.x } else { panel.y }

@@ -1,6 +1,6 @@
 // The paper: where each panel lies, and how a fold moves it. On the table, x grows to the right,
 // y grows toward the player, and height grows upward.
-part paper_rules, fold_rules, paper_proof
+part paper_rules, fold_rules, paper_proof, flap_proof
 
 pub type Axis = x | y
 
@@ -83,6 +83,7 @@ fn Crease.swing(self, panel: Panel, way: Way, outer_height: Int) -> Panel {
 pub type Stack { pub readonly panels: List<Panel> } where panels.size > 0
   // The paper never tears.
   claim is_whole(@panels)
+  claim is_one_sheet(@panels)
   // The paper never passes through itself, either within a pile or at a fold.
   claim has_distinct_layers(@panels)
   claim has_no_crossing(@panels)
@@ -90,13 +91,14 @@ pub type Stack { pub readonly panels: List<Panel> } where panels.size > 0
 pub fn flat(columns: Size, rows: Size) -> Stack {
   require columns >= 1, rows >= 1
 
-  Stack {
-    panels: List.filled_by(columns * rows, index => {
-      column = index % columns
-      row = index / columns
-      Panel { column, row, x: Span { at: column }, y: Span { at: row } }
-    }),
-  }
+  panels = List.filled_by(columns * rows, index => {
+    column = index % columns
+    row = index / columns
+    Panel { column, row, x: Span { at: column }, y: Span { at: row } }
+  })
+
+  proof rectangle_is_one_sheet(panels, columns, rows)
+  Stack { panels }
 }
 
 // Where the bundle's first column or row lies on the table.
@@ -128,6 +130,10 @@ pub fn Stack.pile(self, column: Int, row: Int) -> List<Panel> {
     @panels.has(panel) and panel.x.at == @start(:x) + column and panel.y.at == @start(:y) + row
   }
 
+  claim every panel in @panels {
+    if panel.x.at == @start(:x) + column and panel.y.at == @start(:y) + row { result.has(panel) }
+  }
+
   claim is_pile_from(:over, @panels, result)
 
   x = @start(:x) + column
@@ -142,6 +148,7 @@ fn Stack.thickest_pile(self, axis: Axis, line: Int) -> List<Panel> {
   }
 
   claim is_pile_from(:over, @panels, result)
+  claim if 0 <= line < @extent(axis) { result.size > 0 }
   claim match axis {
     :x => every row in 0..@extent(:y) { @pile(line, row).size <= result.size }
     :y => every column in 0..@extent(:x) { @pile(column, line).size <= result.size }
@@ -150,6 +157,14 @@ fn Stack.thickest_pile(self, axis: Axis, line: Int) -> List<Panel> {
   piles = match axis {
     :x => List.filled_by(@extent(:y), row => @pile(line, row))
     :y => List.filled_by(@extent(:x), column => @pile(column, line))
+  }
+
+  proof line_has_paper(axis, @start(axis) + line, @panels)
+  prove every panel in @panels {
+    if place(axis, panel) == @start(axis) + line {
+      index = if axis is :x { panel.y.at - @start(:y) } else { panel.x.at - @start(:x) }
+      0 <= index < piles.size and piles[index].has(panel)
+    }
   }
 
   piles.max_by(pile => pile.size) else panic("a bundle has piles")
@@ -166,6 +181,9 @@ pub fn Stack.folded(self, fold: Fold) -> Stack fails FoldRefusal {
     took_layers(fold, @thickest_pile(fold.direction.axis, fold.line), @panels, result.panels)
   }
 
+  // All of the layers can always be folded together, at any crease inside the bundle.
+  claim if fold.layers is none and has_crease(fold, @extent(fold.direction.axis)) { succeeds }
+
   axis = fold.direction.axis
   (first, last) = if fold.direction.is_forward {
     (0, @extent(axis) - 2)
@@ -177,11 +195,22 @@ pub fn Stack.folded(self, fold: Fold) -> Stack fails FoldRefusal {
   crease = @crease_of(fold)
 
   var pile = @thickest_pile(axis, fold.line)
+  prove pile.size > 0
   if fold.way is :under { pile.reverse() }
   layers = fold.layers else pile.size
   if not 1 <= layers <= pile.size { fail FoldRefusal.no_such_layers }
 
-  @swung(crease, fold.way, @flap(crease, pile[..layers], pile[layers..]))
+  moves = @flap(crease, pile[..layers], pile[layers..])
+  prove every depth in 0..pile.size {
+    pile[..layers].has(pile[depth]) == (depth < layers)
+      and (depth < layers or pile[layers..].has(pile[depth]))
+  }
+
+  prove if layers == pile.size { can_swing(crease, fold.way, @panels, moves) } by {
+    whole_flap_can_swing(crease, fold.way, @panels, moves, pile[0])
+  }
+
+  @swung(crease, fold.way, moves)
 }
 
 fn Stack.crease_of(self, fold: Fold) -> Crease {
@@ -225,16 +254,22 @@ fn Stack.flap(self, crease: Crease, lifted: [Panel], held: [Panel]) -> List<Bool
   }
 
   claim lifts_and_holds(lifted, held, @panels, result)
+  claim is_closed(crease, held, @panels, result, [])
 
   var moves = @panels.map(panel => lifted.has(panel))
   var pending = copy lifted
   while pending.pop() is some(panel) {
     invariant is_flap_behind(crease, @panels, moves, pending)
     invariant lifts_and_holds(lifted, held, @panels, moves)
+    invariant is_closed(crease, held, @panels, moves, pending)
 
     for index, other in @panels {
       invariant is_flap_behind(crease, @panels, moves, pending)
       invariant lifts_and_holds(lifted, held, @panels, moves)
+      invariant is_closed(crease, held, @panels, moves, pending + [panel])
+      invariant every j in 0..index {
+        if pulls(crease, panel, @panels[j]) { moves[j] or held.has(@panels[j]) }
+      }
 
       if moves[index] or panel.hinge_to(other) is none { continue }
       if crease.runs_between(panel, other) or held.has(other) { continue }
@@ -253,6 +288,8 @@ fn Stack.swung(self, crease: Crease, way: Way, moves: [Bool]) -> Stack fails Fol
     if moves[i] { is_behind(crease, @panels[i]) }
   }
 
+  claim succeeds == can_swing(crease, way, @panels, moves)
+  claim if succeeds { moved_from_outside(way, @panels, result.panels) }
   claim if succeeds { turned_about(crease, @panels, result.panels) }
   claim if succeeds {
     every i in 0..@panels.size { (result.panels[i] != @panels[i]) == moves[i] }
@@ -269,17 +306,14 @@ fn Stack.swung(self, crease: Crease, way: Way, moves: [Bool]) -> Stack fails Fol
   })
 
   proof fold_keeps_rules(Motion { crease, way, outer_height }, @panels, moves, panels)
+  proof stays_one_sheet(@panels, panels)
   Stack { panels }
 }
 
 // A reason for each panel that moves and each that stays still, if those two can't be parted.
 fn Stack.obstacles(self, crease: Crease, way: Way, moves: [Bool]) -> List<FoldRefusal> {
   require moves.size == @panels.size
-  claim result.is_empty() == every i in 0..@panels.size {
-    every j in 0..@panels.size {
-      if moves[i] and not moves[j] { can_part(crease, way, @panels[i], @panels[j]) }
-    }
-  }
+  claim result.is_empty() == can_swing(crease, way, @panels, moves)
 
   var reasons = List<FoldRefusal>()
   for i, moved in @panels {

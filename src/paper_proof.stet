@@ -46,6 +46,14 @@ spec fn can_part(crease: Crease, way: Way, moved: Panel, still: Panel) -> Bool {
     or (side_toward(moved, still) == crease.direction and along(crease, moved).at == crease.at)
 }
 
+spec fn can_swing(crease: Crease, way: Way, panels: [Panel], moves: [Bool]) -> Bool {
+  moves.size == panels.size and every i in 0..panels.size {
+    every j in 0..panels.size {
+      if moves[i] and not moves[j] { can_part(crease, way, panels[i], panels[j]) }
+    }
+  }
+}
+
 // All that's known about two panels in a fold, in either order.
 spec fn is_sound_pair(motion: Motion, a: Step, b: Step) -> Bool {
   follows(motion, a)
@@ -95,12 +103,7 @@ proof fn fold_keeps_rules(motion: Motion, before: [Panel], moves: [Bool], after:
   require moves.size == before.size, after.size == before.size
   require is_whole(before), has_distinct_layers(before), has_no_crossing(before)
   require every i in 0..before.size { follows(motion, step_at(before, moves, after, i)) }
-  require every i in 0..before.size {
-    every j in 0..before.size {
-      if moves[i] and not moves[j] { can_part(motion.crease, motion.way, before[i], before[j]) }
-    }
-  }
-
+  require can_swing(motion.crease, motion.way, before, moves)
   claim is_whole(after), has_distinct_layers(after), has_no_crossing(after)
 
   spec steps = range_list(0, before.size).map(i => step_at(before, moves, after, i))
@@ -124,5 +127,29 @@ proof fn fold_keeps_rules(motion: Motion, before: [Panel], moves: [Bool], after:
     }
   } by {
     hinges_stay_clear(motion, steps[i], steps[j], steps[k], steps[l])
+  }
+}
+
+proof fn rectangle_is_one_sheet(panels: [Panel], columns: Int, rows: Int) {
+  require columns >= 1, rows >= 1, panels.size == columns * rows
+  require every i, panel in panels { panel.column == i % columns and panel.row == i / columns }
+  claim is_one_sheet(panels)
+
+  prove every panel in panels { panel.column < columns and panel.row < rows }
+  prove every column in 0..columns {
+    every row in 0..rows { has_panel(panels, column, row) }
+  } by {
+    prove 0 <= row * columns + column < panels.size
+    prove panels[row * columns + column].row == row
+    prove panels[row * columns + column].column == column
+  }
+}
+
+proof fn stays_one_sheet(before: [Panel], after: [Panel]) {
+  require is_one_sheet(before), has_same_panels(before, after)
+  claim is_one_sheet(after)
+
+  prove every i in 0..before.size { has_panel(after, before[i].column, before[i].row) } by {
+    prove same_panel(before[i], after[i])
   }
 }

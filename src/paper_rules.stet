@@ -73,6 +73,25 @@ spec fn is_whole(panels: [Panel]) -> Bool {
   }
 }
 
+spec fn has_panel(panels: [Panel], column: Int, row: Int) -> Bool {
+  any panel in panels { panel.column == column and panel.row == row }
+}
+
+// No panel is missing. On the flat map, there's paper a step from any panel toward any other.
+spec fn is_one_sheet(panels: [Panel]) -> Bool {
+  opaque
+  every a in panels {
+    every b in panels {
+      has_panel(panels, step_toward(a.column, b.column), a.row)
+        and has_panel(panels, a.column, step_toward(a.row, b.row))
+    }
+  }
+}
+
+spec fn step_toward(from: Int, to: Int) -> Int {
+  if from < to { from + 1 } else if from > to { from - 1 } else { from }
+}
+
 spec fn has_distinct_layers(panels: [Panel]) -> Bool {
   every i in 0..panels.size {
     every j in 0..panels.size { i == j or are_apart(panels[i], panels[j]) }
