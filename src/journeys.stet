@@ -46,6 +46,8 @@ pub fn Journey.points(self) -> Size { @length().points }
 pub fn deal(size: MapSize) -> List<Journey> { deal_with_bundle(size).0 }
 
 fn deal_with_bundle(size: MapSize) -> (List<Journey>, Stack) {
+  claim result.1.is_finished() and every journey in result.0 { journey.ends.meets_in(result.1) }
+
   loop {
     bundle = random_bundle(size)
     if draw_hand(size, bundle) is some(hand) { return (hand, bundle) }
@@ -64,12 +66,22 @@ fn random_bundle(size: MapSize) -> Stack {
 
 // Returns none if the bundle has too few journeys of some length.
 fn draw_hand(size: MapSize, bundle: Stack) -> List<Journey>? {
+  claim if result is some(hand) {
+    every journey in hand { journey.ends.meets_in(bundle) }
+  }
+
   completed = towns.contacts(bundle).map(ends => Journey { ends })
   var hand = List<Journey>()
   for length in Length.all {
+    invariant every journey in hand { completed.has(journey) }
+
     var deck = completed.filter(journey => journey.length() == length)
     if deck.size < size.journeys_of(length) { return none }
-    for _ in 0..size.journeys_of(length) { hand.push(deck.swap_remove(Random.below(deck.size))) }
+    for _ in 0..size.journeys_of(length) {
+      invariant every journey in hand + deck { completed.has(journey) }
+
+      hand.push(deck.swap_remove(Random.below(deck.size)))
+    }
   }
 
   hand

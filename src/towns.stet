@@ -64,7 +64,7 @@ pub fn Pair.has(self, town: Town) -> Bool { town == @first or town == @second }
 
 // Whether the two towns are face to face, with no layer between them.
 pub fn Pair.touches_in(self, stack: Stack) -> Bool {
-  claim result == (lies_on(stack.panels, @first, @second) or lies_on(stack.panels, @second, @first))
+  claim result == @meets_in(stack)
 
   rests_on(stack, @first, @second) or rests_on(stack, @second, @first)
 }
@@ -87,14 +87,30 @@ fn is_directly_above(stack: Stack, top: Panel, bottom: Panel) -> Bool {
 
 // Every pair of towns that touch.
 pub fn contacts(stack: Stack) -> List<Pair> {
+  claim every pair in result { pair.meets_in(stack) }
+
   panels = stack.panels.sorted_by(panel => (panel.x.at, panel.y.at, panel.height))
   var pairs = List<Pair>()
   for index in 1..panels.size {
+    invariant every pair in pairs { pair.meets_in(stack) }
+
     (bottom, top) = (panels[index - 1], panels[index])
+    prove if top.shares_pile(bottom) { top.height > bottom.height }
+    prove if top.shares_pile(bottom) {
+      every other in panels {
+        not other.shares_pile(top) or other.height >= top.height or other.height <= bottom.height
+      }
+    }
+
+    prove if top.shares_pile(bottom) { lies_on(stack.panels, facing_down(top), facing_up(bottom)) }
     if top.shares_pile(bottom) { pairs.push(Pair(facing_up(bottom), facing_down(top))) }
   }
 
   pairs
+}
+
+pub spec fn Pair.meets_in(self, stack: Stack) -> Bool {
+  lies_on(stack.panels, @first, @second) or lies_on(stack.panels, @second, @first)
 }
 
 // The rule for touching, for claims. `upper` looks down at `lower`, and nothing is between them.
