@@ -313,7 +313,11 @@ fn Stack.swung(self, crease: Crease, way: Way, moves: [Bool]) -> Stack fails Fol
 // A reason for each panel that moves and each that stays still, if those two can't be parted.
 fn Stack.obstacles(self, crease: Crease, way: Way, moves: [Bool]) -> List<FoldRefusal> {
   require moves.size == @panels.size
-  claim result.is_empty() == can_swing(crease, way, @panels, moves)
+  claim result.is_empty() == every i in 0..@panels.size {
+    every j in 0..@panels.size {
+      if moves[i] and not moves[j] { can_part(crease, way, @panels[i], @panels[j]) }
+    }
+  }
 
   var reasons = List<FoldRefusal>()
   for i, moved in @panels {
