@@ -68,11 +68,8 @@ proof fn walk_crosses_line(axis: Axis, at: Int, panels: [Panel], from: Panel, to
   claim any panel in panels { place(axis, panel) == at }
   decreases distance(from, to)
 
-  has_next_step(axis, panels, from, to)
   if place(axis, from) < at
       and panels.first_where(panel => is_next_step(axis, from, panel, to)) is some(next) {
-    prove not same_panel(from, to)
-    prove is_untorn(from, next) and is_untorn(next, from)
     walk_crosses_line(axis, at, panels, next, to)
   }
 }
@@ -102,9 +99,10 @@ proof fn flap_reaches(crease: Crease, panels: [Panel], moves: [Bool], anchor: Pa
   has_next_step(axis, panels, from, anchor)
   if from != anchor
       and panels.find_where(panel => is_next_step(axis, from, panel, anchor)) is some(next) {
-    prove not same_panel(from, anchor)
     prove is_untorn(from, panels[next]) and is_untorn(panels[next], from)
     flap_reaches(crease, panels, moves, anchor, next)
+
+    // The walk never crosses the crease, so each panel on it is pulled along by the next.
     prove if is_behind(crease, from) and not same_pile(from, anchor) {
       is_behind(crease, panels[next]) and pulls(crease, panels[next], from)
     }

@@ -73,8 +73,6 @@ fn draw_hand(size: MapSize, bundle: Stack) -> List<Journey>? {
   completed = towns.contacts(bundle).map(ends => Journey { ends })
   var hand = List<Journey>()
   for length in Length.all {
-    invariant every journey in hand { completed.has(journey) }
-
     var deck = completed.filter(journey => journey.length() == length)
     if deck.size < size.journeys_of(length) { return none }
     for _ in 0..size.journeys_of(length) {

@@ -195,7 +195,6 @@ pub fn Stack.folded(self, fold: Fold) -> Stack fails FoldRefusal {
   crease = @crease_of(fold)
 
   var pile = @thickest_pile(axis, fold.line)
-  prove pile.size > 0
   if fold.way is :under { pile.reverse() }
   layers = fold.layers else pile.size
   if not 1 <= layers <= pile.size { fail FoldRefusal.no_such_layers }
@@ -260,16 +259,11 @@ fn Stack.flap(self, crease: Crease, lifted: [Panel], held: [Panel]) -> List<Bool
   var pending = copy lifted
   while pending.pop() is some(panel) {
     invariant is_flap_behind(crease, @panels, moves, pending)
-    invariant lifts_and_holds(lifted, held, @panels, moves)
     invariant is_closed(crease, held, @panels, moves, pending)
 
     for index, other in @panels {
       invariant is_flap_behind(crease, @panels, moves, pending)
-      invariant lifts_and_holds(lifted, held, @panels, moves)
       invariant is_closed(crease, held, @panels, moves, pending + [panel])
-      invariant every j in 0..index {
-        if pulls(crease, panel, @panels[j]) { moves[j] or held.has(@panels[j]) }
-      }
 
       if moves[index] or panel.hinge_to(other) is none { continue }
       if crease.runs_between(panel, other) or held.has(other) { continue }

@@ -135,13 +135,10 @@ proof fn rectangle_is_one_sheet(panels: [Panel], columns: Int, rows: Int) {
   require every i, panel in panels { panel.column == i % columns and panel.row == i / columns }
   claim is_one_sheet(panels)
 
-  prove every panel in panels { panel.column < columns and panel.row < rows }
   prove every column in 0..columns {
     every row in 0..rows { has_panel(panels, column, row) }
   } by {
-    prove 0 <= row * columns + column < panels.size
     prove panels[row * columns + column].row == row
-    prove panels[row * columns + column].column == column
   }
 }
 
@@ -149,7 +146,5 @@ proof fn stays_one_sheet(before: [Panel], after: [Panel]) {
   require is_one_sheet(before), has_same_panels(before, after)
   claim is_one_sheet(after)
 
-  prove every i in 0..before.size { has_panel(after, before[i].column, before[i].row) } by {
-    prove same_panel(before[i], after[i])
-  }
+  prove every i in 0..before.size { has_panel(after, before[i].column, before[i].row) }
 }

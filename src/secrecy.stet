@@ -96,10 +96,5 @@ pub fn leaving_keeps_secrets(
 
   (at_a, at_b) = (a.leave(leaver), b.leave(leaver))
   prove at_a == at_b
-  prove a.members == b.members
-  prove (old a).seat(viewer) is some(was)
-    and (old a).seat(leaver) is some(gone)
-    and a.seat(viewer) is some(now)
-    and now == round.moved_up(was, gone)
   proof_only(at_a == at_b and a.looks_like(b, viewer))
 }

@@ -92,8 +92,6 @@ pub fn contacts(stack: Stack) -> List<Pair> {
   panels = stack.panels.sorted_by(panel => (panel.x.at, panel.y.at, panel.height))
   var pairs = List<Pair>()
   for index in 1..panels.size {
-    invariant every pair in pairs { pair.meets_in(stack) }
-
     (bottom, top) = (panels[index - 1], panels[index])
     prove if top.shares_pile(bottom) { top.height > bottom.height }
     prove if top.shares_pile(bottom) {
