@@ -2,7 +2,7 @@
 // lifting every number of layers from every pile, and keeps the results in which the paper is
 // whole.
 import ./journeys { MapSize }
-import ./paper { Stack }
+import ./paper { Fold, Stack }
 
 // Places are in half panels, so that a panel's center and the middles of its edges are whole.
 // `east` and `south` are 1 or -1, for the way in which the print's own east and south now point.
@@ -127,9 +127,10 @@ fn model_of(stack: Stack) -> Model {
 }
 
 // Folds a map to the end, and compares the folds that are on offer at each step with the model's.
-fn compare_with_model(columns: Size, rows: Size, choices: [u16]) {
+fn compare_with_model(columns: Size, rows: Size, choices: [u16], opening: [Fold] = []) {
   var stack = paper.flat(columns, rows)
   expect model_of(stack) == by_pile(flat_model(columns, rows))
+  for fold in opening { stack = stack.folded(fold) }
 
   for choice in choices {
     expected = Set.of(model_folds(model_of(stack)).map(by_pile))
@@ -158,4 +159,12 @@ test "the model agrees on the touring map" (choices: [u16; 8]) {
 test "the model agrees on the atlas map" (choices: [u16; 12]) {
   set_time_limit(120s)
   compare_with_model(MapSize.atlas.columns, MapSize.atlas.rows, choices)
+}
+
+// Random play seldom builds a thick pile while there's still a choice of layers.
+test "the model agrees on piles of 6, 12 and 24 layers" (choices: [u16; 7]) {
+  set_time_limit(120s)
+  var opening = List.filled(5, Fold { direction: :down, line: 0 })
+  for line in [3, 1] { opening.push(Fold { direction: :right, line }) }
+  compare_with_model(8, 6, choices, opening[..each(5, 6, 7)])
 }
