@@ -21,7 +21,7 @@ SPEC.md is a short brief. These choices shape the game most, and the owner may w
 2. The paper never passes through itself.
 3. A journey scores only if its two towns are face to face, with no layer between them.
 4. Unfolding gives back exactly the stack from before the last fold, and is always paid for.
-5. Nobody sees my journeys until the bundle is finished.
+5. Nobody sees my journeys, or is sent anything that depends on them, until the bundle is finished.
 6. Nobody moves out of turn, and a move that's refused changes nothing.
 7. Every game can be finished, and my journeys could all be completed in one bundle.
 

@@ -61,29 +61,62 @@ border above. Columns and rows are named afresh after each fold, from the bundle
 
 ## What's proved
 
-- The paper never tears: panels that are neighbors on the flat map always meet along their edge.
-- The paper never passes through itself. No two panels share a layer of a pile, no paper pierces a
-  fold, and a flap always leaves from the outside of its piles and lands on the outside.
-- A journey counts as completed exactly when its towns are face to face with no layer between.
-- Unfolding gives back exactly the previous stack, and is counted against the player who did it.
-- Within a round, only the seat whose turn it is can move, and a refused move changes nothing.
+The proofs are about calls that return. They don't rule out a panic, which would end one connection
+and leave its command undone.
+
+- **The paper never tears.** Panels that are neighbors on the flat map always meet along their edge.
+- **The paper never passes through itself.** No two panels share a layer of a pile, no paper pierces
+  a fold, and a flap always leaves from the outside of its piles and lands on the outside.
+- **A fold is the one that was asked for.** All that moves is turned over about the crease that was
+  named, and in that line's thickest pile, just the layers that were named move. The paper always
+  allows a fold of all the layers, at any crease inside the bundle. That it allows every possible
+  fold of fewer layers is only tested.
+- **A journey is completed** exactly when its towns are face to face with no layer between.
+- **Unfolding gives back exactly the previous stack,** and is counted against the player who did it.
+- **A round goes into the totals once,** with the fold that finishes it. Each player gets the points
+  of their completed journeys, less one for each unfold, and the best totals win. What a journey is
+  worth, who leads each round, and the words that announce the result are only tested.
+- **Only the player whose turn it is can move,** and a refused move changes nothing. Their fold is
+  accepted exactly when the paper allows it and it doesn't repeat the contacts that were just
+  undone. That the list of contacts misses none is only tested. Their unfold is accepted exactly
+  when there's a fold to undo and they have an unfold left.
+- **When a player leaves,** the others keep their own journeys, unfolds and totals. The turn stays
+  where it was, or passes to the next player if it was the leaver's.
+- **A connection's commands are run only for its own client,** who has one seat at most at a table.
+  Finding that client's table and outbox is only tested.
+- **Journeys are secret.** Until the fold that finishes the bundle, the others' journeys make no
+  difference to your view, to the answer to any of your questions, to the news of a move or a
+  departure, or to why a move or a question is refused. A view or an answer is addressed only to the
+  client that it was made for. Delivering it is only tested, as are the replies to `join` and
+  `start`. Nothing checks how long a reply takes.
+- **A whole hand can be completed.** All of its journeys touch in the finished bundle that it's
+  drawn from. That dealing ends, with a full hand for the right map, is only tested.
 
 ## What's only tested
 
-- That every fold which real paper allows is accepted, unless it opens an earlier one. The folds are
-  compared with a separate, slow model of paper.
-- That nobody is sent another player's journeys before the round ends.
-- That every hand can be completed, that there's always a move, and that every round ends.
-- Telling when the bundle is finished, and adding up points, unfolds and totals.
-- Reading commands, drawing the board, matching connections to seats, and players who race, stall
-  or drop out. test/run.stet plays 25 full tables at once against the built server.
+Besides what's named above:
+
+- That every fold which real paper allows is accepted, unless it opens an earlier one, and that
+  `folds` lists it. The folds are compared with a separate, slow model of paper, on all three maps.
+- That there's always a move, even just after an unfold, and that every round ends, on all three maps.
+- Secrecy from the line that's typed to the outbox. The same game is played with different journeys
+  for the others, and every byte that one player is sent is compared.
+- That news goes to everyone at a table and nobody else, against a model of who sits where.
+- Reading commands, drawing the board, and players who race, stall or drop out. test/run.stet plays
+  25 full tables at once against the built server.
+
+It's checked at run time that a client who joins a table isn't at it already, and that a seated
+client is among its members.
 
 ## The code
 
 | In src/ | |
 |-|-|
-| paper | Panels and folds. paper_rules says what whole paper is, and paper_proof why folds keep it so |
+| paper | Panels and folds |
+| paper_rules, paper_proof | What whole paper is, and why folds keep it so |
+| fold_rules, flap_proof | What a fold has to do, and why all of the layers can always be folded |
 | towns, journeys | The towns and which of them touch; the maps and the dealing |
 | round, game | Turns, unfolds and scores; rounds and totals |
+| seating, secrecy | One table's seats and game; the proof that it keeps journeys secret |
 | command, board, narration | What players type, and what they read |
-| lobby, talk, main | Tables and outboxes; one connection; the listener |
+| lobby, talk, main | All the tables, and outboxes; one connection; the listener |

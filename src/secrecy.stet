@@ -1,6 +1,7 @@
 // Proves that nothing a table tells a player depends on the others' journeys, until the bundle is
 // finished. Take two tables that differ only in those. They give that player the same words, and
 // after any move or departure they still differ only in those. Nothing calls this code.
+// If GameTable gets another method that speaks during a game, add a proof for it here.
 part of seating
 
 spec fn GameTable.looks_like(self, other: GameTable, viewer: ClientId) -> Bool {
