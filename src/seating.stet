@@ -70,12 +70,12 @@ spec fn GameTable.bundle_after(self, move: Move) -> Stack? {
 pub fn GameTable.new() -> GameTable { GameTable {} }
 
 pub fn GameTable.join(edit self, client: ClientId, name: Name) -> Text {
-  require @members.all(member => member.client != client)
   claim if fails { identical(self, old self) }
   claim if succeeds {
     old @game is none and @members == old @members + [Member { client, name }]
   }
 
+  if @members.any(member => member.client == client) { panic("the lobby seats a client only once") }
   if @game is not none { fail Refusal.game_under_way }
   if @members.size >= max_players { fail Refusal.table_full }
   if @members.any(member => member.name == name) { fail Refusal.name_taken }
