@@ -304,6 +304,46 @@ test "a player drops out once totals differ, and the others keep what's theirs" 
   })
 }
 
+// Plays one round from the flat map, and returns what each of the players is sent at its end.
+fn play_round(names: [Str], leader: Int) -> List<Text> {
+  var views = List<Text>()
+  for turn, fold in finishing_folds { views = play(names, (leader + turn) % names.size, fold) }
+  views
+}
+
+test "if a leader leaves before folding, the next player doesn't lead twice" with scenarios {
+  with_server(() => {
+    _ = start_pocket_game(["ann", "bob", "cy"])
+    dealt = play_round(["ann", "bob", "cy"], 0)[2]
+    expect dealt.contains("Round 2 of 3") and dealt.ends_with("Waiting for bob.\n")
+
+    close("bob")
+    view = receive("cy")
+    expect view.starts_with("bob leaves the table.\n\nRound 2 of 2\n")
+    expect view.ends_with("Your turn.\n") and journeys_in(view) == journeys_in(dealt)
+    expect play_round(["ann", "cy"], 1).all(ending => ending.contains("Game over"))
+  })
+}
+
+test "if the last leader leaves before folding, the game is over" with scenarios {
+  with_server(() => {
+    names = ["ann", "bob"]
+    score = points_for(start_pocket_game(names)[0]).with_noun("point", "points")
+    _ = play_round(names, 0)
+
+    expect send("bob", "leave") == "You left kitchen.\n"
+    expect receive("ann") == """
+      bob leaves the table.
+      Everyone else has led a round, so this one won't be played.
+      Game over: ann wins, with {score}.
+      Type start to play again.
+
+      """
+    expect send("ann", "look").starts_with("Refused: no game is under way")
+    expect send("bob", "join kitchen bob") == "bob sits down. At kitchen: ann, bob.\n"
+  })
+}
+
 test "of two players who start at once, one does, and only the leader can fold" with scenarios {
   with_server(() => {
     names = ["ann", "bob"]
