@@ -13,6 +13,9 @@ SPEC.md is a short brief. These choices shape the game most, and the owner may w
   nobody can keep a game going for ever. The next player can't simply redo the fold.
 - **Is a game one bundle?** No, it's one for each player. In trials between players who took the
   best fold in sight, whoever folded first scored nearly twice as much as the second.
+- **What if the leader leaves before the first fold?** Nobody leads twice, so the round becomes the
+  next leader's. If everyone else has led, the game ends on the totals so far. The alternative is to
+  play the round anyway, and give someone a second lead.
 - **Should there be a turn clock, or a way back in after a dropped connection?** There's neither. A
   player who never moves holds up their table, and the others can only leave it.
 
@@ -24,6 +27,7 @@ SPEC.md is a short brief. These choices shape the game most, and the owner may w
 5. Nobody sees my journeys, or is sent anything that depends on them, until the bundle is finished.
 6. Nobody moves out of turn, and a move that's refused changes nothing.
 7. Every game can be finished, and my journeys could all be completed in one bundle.
+8. Each player who stays to the end of a game leads exactly one round.
 
 ## Other rules
 - Names of players and tables are 1 to 16 letters, digits, `-` or `_`, and are put in lower case.
@@ -35,7 +39,8 @@ SPEC.md is a short brief. These choices shape the game most, and the owner may w
 - Unfolds in a row take back earlier folds in turn. Their price comes off when the round is scored,
   and a score can be negative.
 - A player who leaves or is disconnected is out of the game, with their points and any round that
-  they had yet to lead. Their journeys aren't shown. The others play on, even if only one is left.
+  they had yet to lead. Their journeys aren't shown. The others play any round that's begun or is
+  theirs to lead, even if only one is left.
 - A line that isn't a command, or is over 256 bytes, is refused, and the connection stays open.
 - A client with no seat is disconnected after 10 quiet minutes. Any client is disconnected if it
   falls 64 KB behind, or takes none of its waiting output for a minute.

@@ -4,6 +4,7 @@ import ./journeys { Journey, MapSize }
 import ./paper { Fold, Stack }
 import ./round { Round, Score }
 
+// A player has led once they've made the first fold of a round.
 data Standing { total: Int = 0, has_led: Bool = false }
 
 pub type Game {
@@ -40,8 +41,7 @@ pub fn Game.new(size: MapSize, players: Size) -> Game {
   claim result.standings.size == players
     and every standing in result.standings { standing.total == 0 }
 
-  var standings = List.filled(players, Standing {})
-  standings[0].has_led = true
+  standings = List.filled(players, Standing {})
   Game { size, round_number: 1, round: deal_round(size, players, 0), standings }
 }
 
@@ -50,7 +50,8 @@ fn deal_round(size: MapSize, players: Size, leader: Size) -> Round {
 }
 
 pub fn Game.round_count(self) -> Int {
-  @round_number + @standings.count(standing => not standing.has_led)
+  begun = if @round.is_begun() { @round_number } else { @round_number - 1 }
+  begun + @standings.count(standing => not standing.has_led)
 }
 
 // Each seat's points from the rounds that have been settled.
@@ -68,7 +69,11 @@ pub fn Game.fold(edit self, seat: Size, fold: Fold) -> Outcome? {
   claim if succeeds and result is none {
     @round.stack == was.stack.folded(fold)
       and @round.turn == (seat + 1) % was.seats()
-      and every other: Int { @holding(other) == (old self).holding(other) }
+      and every other in 0..was.seats() {
+        leads = other == seat and not was.is_begun()
+        (old self).holding(other) is some(held)
+          and @holding(other) == Holding { ..held, has_led: held.has_led or leads }
+      }
   }
 
   // The fold that finishes a round adds it to the totals, less a point for each unfold.
@@ -92,7 +97,9 @@ pub fn Game.fold(edit self, seat: Size, fold: Fold) -> Outcome? {
     }
   }
 
+  is_leading = not @round.is_begun()
   @round.fold(seat, fold)
+  if is_leading { @standings[seat].has_led = true }
   @settle()
 }
 
@@ -118,7 +125,6 @@ fn Game.settle(edit self) -> Outcome? {
 
   leader = @standings.find_where(standing => not standing.has_led)
     else return Outcome { bundle, scores, totals, winners: winners(totals) }
-  @standings[leader].has_led = true
   @round_number += 1
   @round = deal_round(@size, @standings.size, leader)
   Outcome { bundle, scores, totals, winners: none }
@@ -133,8 +139,9 @@ fn winners(totals: [Int]) -> List<Size> {
 }
 
 // The others play on. The leaver's points go with them, as does any round that they had yet to
-// lead.
-pub fn Game.remove_player(edit self, seat: Size) {
+// lead. If that's this round, it becomes the next leader's. If there's no next leader, the game is
+// over, and this returns the winners.
+pub fn Game.remove_player(edit self, seat: Size) -> List<Size>? {
   claim @standings.size == (old @standings).size - 1
   claim every other in 0..(old @standings).size {
     other == seat or @holding(round.moved_up(other, seat)) == (old self).holding(other)
@@ -142,4 +149,6 @@ pub fn Game.remove_player(edit self, seat: Size) {
 
   @round.remove_player(seat)
   _ = @standings.remove(seat)
+  if @round.is_begun() or @standings.any(standing => not standing.has_led) { return none }
+  winners(@totals())
 }

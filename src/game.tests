@@ -23,11 +23,13 @@ test "each player leads one round, and the totals add up" {
 }
 
 test "a player who leaves takes their round with them, unless they've begun it" {
-  (leaver, round_count) = each((0, 3), (1, 2), (2, 2))
+  (leaver, is_begun) = (each(0, 1, 2), each(false, true))
+  round_count = if leaver == 0 and is_begun { 3 } else { 2 }
   var game = Game(:pocket, 3)
+  if is_begun { _ = game.fold(0, Fold { direction: :right, line: 0 }) }
   kept =
     [0, 1, 2].filter(seat => seat != leaver).map(seat => copy game.round.secret_hand(Size(seat)))
-  game.remove_player(Size(leaver))
+  expect game.remove_player(Size(leaver)) is none
   expect game.round.secret_hand(0) == kept[0] and game.round.secret_hand(1) == kept[1]
 
   expect game.round_count() == round_count
@@ -64,11 +66,18 @@ fn uneven_game() -> Game {
 test "when a player leaves, the others keep their own totals" {
   (leaver, kept) = each((0, [-2, 0]), (1, [-1, 0]), (2, [-1, -2]))
   var game = uneven_game()
-  game.remove_player(Size(leaver))
+  expect game.remove_player(Size(leaver)) is none
   expect game.totals() == kept
 
   outcome = finish_round(edit game)
   for seat, score in outcome.scores {
     expect score.unfolds == 0 and outcome.totals[seat] == kept[seat] + score.points()
   }
+}
+
+test "if the last leader leaves before folding, the best total that's left wins" {
+  var game = uneven_game()
+  _ = finish_round(edit game)
+  for seat, total in [3, 8, 20] { game.standings[seat].total = total }
+  expect game.remove_player(2) == [1]
 }

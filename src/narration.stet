@@ -74,14 +74,19 @@ pub fn outcome(names: [Text], ended: Outcome) -> Text {
     lines.append(score_lines(score))
   }
 
-  if ended.winners is some(seats) {
-    winners = seats.map(seat => names[seat]).join(" and ")
-    verb = if seats.size == 1 { "wins" } else { "share the win" }
-    lines.push("Game over: {winners} {verb}, with {points(ended.totals[seats[0]])}.")
-    lines.push("Type start to play again.")
-  }
-
+  if ended.winners is some(seats) { lines.push(game_over(names, ended.totals, seats)) }
   lines.join("\n")
+}
+
+// The end of a game whose last leader has left without folding.
+pub fn early_end(names: [Text], totals: [Int], winners: [Size]) -> Text {
+  "Everyone else has led a round, so this one won't be played.\n{game_over(names, totals, winners)}"
+}
+
+fn game_over(names: [Text], totals: [Int], winners: [Size]) -> Text {
+  who = winners.map(seat => names[seat]).join(" and ")
+  verb = if winners.size == 1 { "wins" } else { "share the win" }
+  "Game over: {who} {verb}, with {points(totals[winners[0]])}.\nType start to play again."
 }
 
 fn score_lines(score: Score) -> List<Text> {

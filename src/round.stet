@@ -37,6 +37,9 @@ pub fn Round.new(take stack: Stack, hands: [List<Journey>], leader: Size) -> Rou
   Round { stack, turn: leader, players: hands.map(hand => Player { hand }) }
 }
 
+// Whether anyone has moved. Unfolding back to the flat map doesn't change that.
+pub fn Round.is_begun(self) -> Bool { not @earlier.is_empty() or @undone is not none }
+
 // Returns the stack as it would be if this fold were played now.
 pub fn Round.preview(self, fold: Fold) -> Stack {
   claim succeeds == @permits(fold)

@@ -51,6 +51,14 @@ spec fn GameTable.holding(self, client: ClientId) -> Holding? {
   (try @game).holding(try @seat(client))
 }
 
+// Nobody has moved in this round, and all but this client have led one.
+spec fn GameTable.waits_for_last_leader(self, client: ClientId) -> Bool {
+  playing = @game else return false
+  not playing.round.is_begun() and every seat, member in @members {
+    member.client == client or playing.holding(seat)?.has_led == true
+  }
+}
+
 spec fn GameTable.may_play(self, client: ClientId, move: Move) -> Bool {
   playing = @game else return false
   seat = @seat(client) else return false
@@ -87,11 +95,20 @@ pub fn GameTable.join(edit self, client: ClientId, name: Name) -> Text {
 pub fn GameTable.leave(edit self, client: ClientId) -> Text {
   claim (old self).seat(client) is some(gone) and @members == (old @members).without(gone)
 
+  // A game goes on, unless all that's left of it is the round that the leaver was about to lead.
+  claim if old @game is none or @members.is_empty() {
+    @game is none
+  } else {
+    (@game is none) == (old self).waits_for_last_leader(client)
+  }
+
   // The others keep their journeys, unfolds and totals, and any round that they have yet to lead.
-  claim every member in @members { @holding(member.client) == (old self).holding(member.client) }
+  claim if @game is not none {
+    every member in @members { @holding(member.client) == (old self).holding(member.client) }
+  }
 
   // The turn stays where it was, unless it was the leaver's.
-  claim if not @members.is_empty() {
+  claim if @game is not none {
     @mover()
       == if (old self).mover() == client {
         (old self).next_after(client)
@@ -103,8 +120,13 @@ pub fn GameTable.leave(edit self, client: ClientId) -> Text {
   seat = @seat_of(client)
   leaver = @members.remove(seat)
   if @members.is_empty() { @game = none }
-  if edit @game is some(playing) { playing.remove_player(seat) }
-  "{leaver.name} leaves the table."
+
+  news = "{leaver.name} leaves the table."
+  edit playing = @game else return news
+  winners = playing.remove_player(seat) else return news
+  totals = playing.totals()
+  @game = none
+  "{news}\n{narration.early_end(@names(), totals, winners)}"
 }
 
 pub fn GameTable.start(edit self, client: ClientId, size: MapSize) -> Text {
@@ -128,8 +150,13 @@ pub fn GameTable.play(edit self, client: ClientId, move: Move) -> Text {
   claim if succeeds and was.bundle_after(move) is none {
     @mover() == was.next_after(client) and every member in @members {
       used = if move is :unfold and member.client == client { 1 } else { 0 }
+      leads = member.client == client and was.game?.round.is_begun() == false
       was.holding(member.client) is some(held)
-        and @holding(member.client) == Holding { ..held, unfolds_left: held.unfolds_left - used }
+        and @holding(member.client) == Holding {
+          ..held,
+          unfolds_left: held.unfolds_left - used,
+          has_led: held.has_led or leads,
+        }
     }
   }
 

@@ -1,6 +1,6 @@
 // Proves that nothing a table tells a player depends on the others' journeys, until the bundle is
 // finished. Take two tables that differ only in those. They give that player the same words, and
-// after any move or departure they still differ only in those. Nothing calls this code.
+// after any move or departure they differ at most in those. Nothing calls this code.
 // If GameTable gets another method that speaks during a game, add a proof for it here.
 part of seating
 
@@ -97,5 +97,5 @@ pub fn leaving_keeps_secrets(
 
   (at_a, at_b) = (a.leave(leaver), b.leave(leaver))
   prove at_a == at_b
-  proof_only(at_a == at_b and a.looks_like(b, viewer))
+  proof_only(at_a == at_b and (a.looks_like(b, viewer) or (a.game is none and identical(a, b))))
 }
