@@ -57,6 +57,7 @@ border above. Columns and rows are named afresh after each fold, from the bundle
 - A round ends when the map is a single pile. A journey then scores 2, 3 or 5 points, by its length,
   if its towns are face to face with no layer between.
 - Each player leads one round, with a fresh map and fresh journeys. The highest total wins.
+  A leader who leaves before folding takes their round with them, so that can end the game.
 - Your journeys can always all be completed together, so a game alone is a puzzle.
 
 ## What's proved
@@ -75,13 +76,16 @@ and leave its command undone.
 - **Unfolding gives back exactly the previous stack,** and is counted against the player who did it.
 - **A round goes into the totals once,** with the fold that finishes it. Each player gets the points
   of their completed journeys, less one for each unfold, and the best totals win. What a journey is
-  worth, who leads each round, and the words that announce the result are only tested.
+  worth, the count of rounds that's shown, and the words that announce the result are only tested.
+- **Nobody leads twice,** whoever leaves, and a game has winners only once everyone who's still in it
+  has led.
 - **Only the player whose turn it is can move,** and a refused move changes nothing. Their fold is
   accepted exactly when the paper allows it and it doesn't repeat the contacts that were just
   undone. That the list of contacts misses none is only tested. Their unfold is accepted exactly
   when there's a fold to undo and they have an unfold left.
 - **When a player leaves,** the others keep their own journeys, unfolds and totals. The turn stays
-  where it was, or passes to the next player if it was the leaver's.
+  where it was, or passes to the next player if it was the leaver's. The game ends only if all that
+  was left of it was the round that the leaver was about to lead.
 - **A connection's commands are run only for its own client,** who has one seat at most at a table.
   Finding that client's table and outbox is only tested.
 - **Journeys are secret.** Until the fold that finishes the bundle, the others' journeys make no

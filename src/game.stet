@@ -14,6 +14,18 @@ pub type Game {
   standings: List<Standing>,  // by seat
 }
   claim @standings.size == @round.seats()
+  // Players lead in the order of their seats, so a fresh map waits for the first who hasn't.
+  claim every j in 0..@standings.size {
+    every i in 0..j { @standings[i].has_led or not @standings[j].has_led }
+  }
+
+  claim @round.is_begun()
+    or @have_all_led()
+    or every seat, standing in @standings { standing.has_led == (seat < @round.turn) }
+
+pub spec fn Game.have_all_led(self) -> Bool {
+  every standing in @standings { standing.has_led }
+}
 
 // All that belongs to one player in a game.
 pub spec data Holding { hand: List<Journey>, unfolds_left: Int, total: Int, has_led: Bool }
@@ -39,7 +51,8 @@ pub spec fn Game.looks_like(self, other: Game, seat: Int) -> Bool {
 pub fn Game.new(size: MapSize, players: Size) -> Game {
   require players >= 1
   claim result.standings.size == players
-    and every standing in result.standings { standing.total == 0 }
+    and every standing in result.standings { standing.total == 0 and not standing.has_led }
+  claim not result.round.is_begun()
 
   standings = List.filled(players, Standing {})
   Game { size, round_number: 1, round: deal_round(size, players, 0), standings }
@@ -91,9 +104,19 @@ pub fn Game.fold(edit self, seat: Size, fold: Fold) -> Outcome? {
   claim if succeeds and result is some(outcome) {
     if outcome.winners is none {
       @round.stack == @size.flat()
+        and not @round.is_begun()
         and every other in 0..@standings.size { @round.unfolds_left(other) == round.max_unfolds }
     } else {
       @round.stack.is_finished() and outcome.winners == winners(outcome.totals)
+    }
+  }
+
+  // The game ends with the first round after which everyone has led.
+  claim if succeeds and result is some(outcome) { (outcome.winners is not none) == @have_all_led() }
+
+  claim if succeeds {
+    every other, standing in old @standings {
+      @standings[other].has_led == (standing.has_led or (other == seat and not was.is_begun()))
     }
   }
 
@@ -146,6 +169,8 @@ pub fn Game.remove_player(edit self, seat: Size) -> List<Size>? {
   claim every other in 0..(old @standings).size {
     other == seat or @holding(round.moved_up(other, seat)) == (old self).holding(other)
   }
+
+  claim if result is some(seats) { @have_all_led() and seats == winners(@totals()) }
 
   @round.remove_player(seat)
   _ = @standings.remove(seat)

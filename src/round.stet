@@ -30,7 +30,7 @@ pub type Round {
 pub fn Round.new(take stack: Stack, hands: [List<Journey>], leader: Size) -> Round {
   require leader < hands.size
   claim result.stack == old stack and result.turn == leader
-  claim result.earlier.is_empty() and result.undone is none
+  claim result.earlier.is_empty() and result.undone is none and not result.is_begun()
   claim result.players.size == hands.size
     and every seat, player in result.players { player.hand == hands[seat] and player.unfolds == 0 }
 
@@ -72,7 +72,7 @@ pub spec fn Round.may_fold(self, seat: Int, fold: Fold) -> Bool {
 pub fn Round.fold(edit self, seat: Size, fold: Fold) {
   claim if fails { identical(self, old self) }
   claim succeeds == (old self).may_fold(seat, fold)
-  claim if succeeds { @turn == (seat + 1) % @players.size }
+  claim if succeeds { @turn == (seat + 1) % @players.size and @is_begun() }
   claim if succeeds {
     @stack == (old @stack).folded(fold) and @players == old @players
   }
@@ -97,7 +97,7 @@ pub fn Round.unfold(edit self, seat: Size) {
   claim if fails { identical(self, old self) }
   claim succeeds == (old self).may_unfold(seat)
   claim if succeeds {
-    @turn == (seat + 1) % @players.size and @players.size == (old @players).size
+    @turn == (seat + 1) % @players.size and @players.size == (old @players).size and @is_begun()
   }
 
   claim if succeeds { @earlier + [@stack] == old @earlier }

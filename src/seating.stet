@@ -28,6 +28,11 @@ pub data Member { client: ClientId, name: Name }
 // a table returns the news for everyone at it.
 pub type GameTable { pub readonly members: List<Member> = [], game: Game? = none }
   claim if @game is some(playing) { playing.round.seats() == @members.size }
+  // Nobody is given the first fold of a second round.
+  claim if @game is some(playing) and not playing.round.is_begun() {
+    playing.holding(playing.round.turn)?.has_led == false
+  }
+
   claim @members.size <= max_players
   claim every j in 0..@members.size {
     every i in 0..j {
