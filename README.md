@@ -77,8 +77,7 @@ and leave its command undone.
 - **A round goes into the totals once,** with the fold that finishes it. Each player gets the points
   of their completed journeys, less one for each unfold, and the best totals win. What a journey is
   worth, the count of rounds that's shown, and the words that announce the result are only tested.
-- **Nobody leads twice,** whoever leaves, and a game has winners only once everyone who's still in it
-  has led.
+- **Nobody leads twice,** whoever leaves, and a game ends only once everyone who's still in it has led.
 - **Only the player whose turn it is can move,** and a refused move changes nothing. Their fold is
   accepted exactly when the paper allows it and it doesn't repeat the contacts that were just
   undone. That the list of contacts misses none is only tested. Their unfold is accepted exactly

@@ -81,6 +81,7 @@ pub fn Game.fold(edit self, seat: Size, fold: Fold) -> Outcome? {
   claim if succeeds { (result is not none) == was.stack.folded(fold).is_finished() }
   claim if succeeds and result is none {
     @round.stack == was.stack.folded(fold)
+      and @round.stacks() == was.stacks() + [@round.stack]
       and @round.turn == (seat + 1) % was.seats()
       and every other in 0..was.seats() {
         leads = other == seat and not was.is_begun()
@@ -131,6 +132,10 @@ pub fn Game.unfold(edit self, seat: Size) {
   claim if fails { identical(self, old self) }
   claim @standings == old @standings
   claim if succeeds {
+    @round.stacks() + [(old @round).stack] == (old @round).stacks()
+  }
+
+  claim if succeeds {
     @round.unfolds_left(seat) == (old @round).unfolds_left(seat) - 1
   }
 
@@ -166,6 +171,7 @@ fn winners(totals: [Int]) -> List<Size> {
 // over, and this returns the winners.
 pub fn Game.remove_player(edit self, seat: Size) -> List<Size>? {
   claim @standings.size == (old @standings).size - 1
+  claim @round.stacks() == (old @round).stacks()
   claim every other in 0..(old @standings).size {
     other == seat or @holding(round.moved_up(other, seat)) == (old self).holding(other)
   }

@@ -145,6 +145,9 @@ pub spec fn moved_up(seat: Int, leaver: Int) -> Int {
   if seat > leaver { seat - 1 } else { seat }
 }
 
+// The stack before each fold that still stands, and then the present one.
+pub spec fn Round.stacks(self) -> [Stack] { @earlier + [@stack] }
+
 pub spec fn Round.seats(self) -> Int { @players.size }
 
 pub fn Round.unfolds_left(self, seat: Size) -> Int { max_unfolds - @players[seat].unfolds }

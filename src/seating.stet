@@ -112,6 +112,11 @@ pub fn GameTable.leave(edit self, client: ClientId) -> Text {
     every member in @members { @holding(member.client) == (old self).holding(member.client) }
   }
 
+  // The paper stays as it was, and so does all that could be unfolded.
+  claim if @game is some(after) {
+    old @game is some(before) and after.round.stacks() == before.round.stacks()
+  }
+
   // The turn stays where it was, unless it was the leaver's.
   claim if @game is not none {
     @mover()
@@ -163,6 +168,25 @@ pub fn GameTable.play(edit self, client: ClientId, move: Move) -> Text {
           has_led: held.has_led or leads,
         }
     }
+  }
+
+  // Within a round, the paper that the players see has had that very move made, and no other.
+  claim if succeeds and was.bundle_after(move) is none {
+    was.game is some(before) and @game is some(after) and match move {
+      :fold(fold) =>
+        after.round.stacks() == before.round.stacks() + [before.round.stack.folded(fold)]
+      :unfold => after.round.stacks() + [before.round.stack] == before.round.stacks()
+    }
+  }
+
+  // A move ends the game only if it finishes a round, and everyone has then led.
+  claim if succeeds and @game is none {
+    was.bundle_after(move) is not none
+      and was.game is some(before)
+      and every seat, member in @members {
+        leads = member.client == client and not before.round.is_begun()
+        leads or before.holding(seat)?.has_led == true
+      }
   }
 
   // Between rounds, each client's own earnings go to their own total.
