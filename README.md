@@ -91,7 +91,8 @@ and leave its command undone.
   difference to your view, to the answer to any of your questions, to the news of a move or a
   departure, or to why a move or a question is refused. A view or an answer is addressed only to the
   client that it was made for. Delivering it is only tested, as are the replies to `join` and
-  `start`. Nothing checks how long a reply takes.
+  `start`, and that the news of a finished round gives away nothing of the next. Nothing checks how
+  long a reply takes.
 - **A whole hand can be completed.** All of its journeys touch in the finished bundle that it's
   drawn from. That dealing ends, with a full hand for the right map, is only tested.
 

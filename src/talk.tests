@@ -119,3 +119,32 @@ test "a player is sent the same bytes whatever the others' journeys are" {
 test "no order of play gives the others' journeys away" (seed: u8, spy: Seat, steps: Steps) {
   compare_worlds(:pocket, seed, spy, steps)
 }
+
+// Three seeds deal each round. Returns all that the spy is sent until the second round's first
+// fold, and each seat's view of that round.
+fn play_into_second_round(seeds: [Int], spy: Seat) -> (Text, List<Text>) {
+  numbers = seeds.flat_map(seed => numbers_for_hand(:pocket, seed))
+  with Shared = lobby.new(), Random = Replayer { numbers } {
+    clients = List.filled_by(3, _ => shared_state.change(Shared, (state, _) => state.connect()))
+    for seat, client in clients { run_line(client, "join kitchen p{seat}") }
+    run_line(clients[0], "start pocket")
+    for turn, fold in ["B right", "A right", "1 down", "2 up"] {
+      run_line(clients[turn % 3], "fold {fold}")
+    }
+
+    heard = received(clients[spy]) + pry(clients[spy])
+    for client in clients { _ = received(client) }
+    (heard, clients.map(client => ask(client, "look")))
+  }
+}
+
+// The proof of secrecy leaves out the fold that finishes a round, which also deals the next.
+test "the end of a round gives away none of the next round's journeys" {
+  spy = each(0, 1, 2)
+  other_seeds = List.filled_by(6, at => if at < 3 or at == 3 + spy { at } else { at + 3 })
+  (heard, views) = play_into_second_round([0, 1, 2, 3, 4, 5], spy)
+  (other_heard, other_views) = play_into_second_round(other_seeds, spy)
+
+  expect heard.contains("Round 2 of 3") and heard.lines() == other_heard.lines()
+  for seat in 0..3 { expect (views[seat] == other_views[seat]) == (seat == spy) }
+}
