@@ -18,6 +18,13 @@ SPEC.md is a short brief. These choices shape the game most, and the owner may w
   play the round anyway, and give someone a second lead.
 - **Should there be a turn clock, or a way back in after a dropped connection?** There's neither. A
   player who never moves holds up their table, and the others can only leave it.
+- **Should a table be private?** None is. A stranger who guesses its name can sit down and start a
+  game, which shuts out a friend who's late, and then never move. Between games, a stranger who joins
+  and leaves over and over can put a player on a slow link 64 KB behind, and so disconnect them. The
+  alternative is a password for each table, or a host who admits players.
+- **Should a seat be held for ever?** It is, however quiet its player. So one person can fill the
+  server with idle seats, or half of it from an Internet address. The alternative is a time limit,
+  which would also drop players who are waiting for a friend.
 
 ## Rules that must always hold
 1. The paper never tears.
@@ -41,6 +48,7 @@ SPEC.md is a short brief. These choices shape the game most, and the owner may w
 - A player who leaves or is disconnected is out of the game, with their points and any round that
   they had yet to lead. Their journeys aren't shown. The others play any round that's begun or is
   theirs to lead, even if only one is left.
-- A line that isn't a command, or is over 256 bytes, is refused, and the connection stays open.
+- A line that isn't a command, or is over 256 bytes, is refused, and the connection stays open. A
+  client that's over 256 bytes into a line is sent nothing until it ends that line.
 - A client with no seat is disconnected after 10 quiet minutes. Any client is disconnected if it
   falls 64 KB behind, or takes none of its waiting output for a minute.
