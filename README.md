@@ -77,14 +77,15 @@ and leave its command undone.
 - **A round goes into the totals once,** with the fold that finishes it. Each player gets the points
   of their completed journeys, less one for each unfold, and the best totals win. What a journey is
   worth, the count of rounds that's shown, and the words that announce the result are only tested.
-- **Nobody leads twice,** whoever leaves, and a game ends only once everyone who's still in it has led.
+- **Nobody leads twice,** whoever leaves, and a game ends only once everyone who's still in it
+  has led.
 - **Only the player whose turn it is can move,** and a refused move changes nothing. Their fold is
   accepted exactly when the paper allows it and it doesn't repeat the contacts that were just
   undone. That the list of contacts misses none is only tested. Their unfold is accepted exactly
   when there's a fold to undo and they have an unfold left.
-- **When a player leaves,** the others keep their own journeys, unfolds and totals. The turn stays
-  where it was, or passes to the next player if it was the leaver's. The game ends only if all that
-  was left of it was the round that the leaver was about to lead.
+- **When a player leaves,** the others keep their own journeys, unfolds and totals, and the paper
+  stays as it was. The turn stays where it was, or passes to the next player if it was the leaver's.
+  The game ends only if nobody is left, or all that remained was the leaver's own round, unbegun.
 - **A connection's commands are run only for its own client,** who has one seat at most at a table.
   Finding that client's table and outbox is only tested.
 - **Journeys are secret.** Until the fold that finishes the bundle, the others' journeys make no
