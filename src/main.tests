@@ -379,3 +379,38 @@ test "a player can study the stack in private, even out of turn" with scenarios 
       """
   })
 }
+
+const needs_password = "Refused: that table needs its password.\n"
+
+// Opens each connection, and reads its welcome.
+fn connect(names: [Str]) {
+  for name in names { expect receive(name).starts_with("Folding the Road Map.") }
+}
+
+test "a stranger can't flood a player who waits at a private table" with scenarios {
+  with_server(() => {
+    connect(["ann", "mal"])
+    expect send("ann", "join den ann Plum7") == "ann sits down. At den (private): ann.\n"
+    for line in ["join den mal", "join den mal pear", "join den ann pear"] {
+      expect send("mal", line) == needs_password
+    }
+
+    refusals = needs_password + "Refused: you aren't at a table. Type join TABLE NAME.\n"
+    for _ in 0..20 {
+      expect send("mal", "join den mal\nleave\n".repeat(500)) == refusals.repeat(500)
+    }
+
+    expect receive("ann") == ""
+    expect send("ann", "leave") == "You left den.\n"
+  })
+}
+
+test "a stranger can't shut a friend out of a private table" with scenarios {
+  with_server(() => {
+    connect(["ann", "bob", "mal"])
+    _ = send("ann", "join kitchen ann plum7")
+    expect send("mal", "join kitchen mal\nstart").starts_with(needs_password)
+    expect send("bob", "join kitchen bob plum7")
+      == "bob sits down. At kitchen (private): ann, bob.\n"
+  })
+}
