@@ -18,10 +18,9 @@ SPEC.md is a short brief. These choices shape the game most, and the owner may w
   play the round anyway, and give someone a second lead.
 - **Should there be a turn clock, or a way back in after a dropped connection?** There's neither. A
   player who never moves holds up their table, and the others can only leave it.
-- **Should a table be private?** None is. A stranger who guesses its name can sit down and start a
-  game, which shuts out a friend who's late, and then never move. Between games, a stranger who joins
-  and leaves over and over can put a player on a slow link 64 KB behind, and so disconnect them. The
-  alternative is a password for each table, or a host who admits players.
+- **What's a seated player told about a `join` with a badly formed password?** What a password looks
+  like, as with a badly formed name. They're told that they're seated before any refusal that
+  depends on the table.
 - **Should a seat be held for ever?** It is, however quiet its player. So one person can fill the
   server with idle seats, or half of it from an Internet address. The alternative is a time limit,
   which would also drop players who are waiting for a friend.
@@ -35,10 +34,17 @@ SPEC.md is a short brief. These choices shape the game most, and the owner may w
 6. Nobody moves out of turn, and a move that's refused changes nothing.
 7. Every game can be finished, and my journeys could all be completed in one bundle.
 8. Each player who stays to the end of a game leads exactly one round.
+9. Nobody sits at a private table without its password, and its players are sent nothing because of
+   someone who lacks it.
+10. The server never sends a password to anyone.
 
 ## Other rules
 - Names of players and tables are 1 to 16 letters, digits, `-` or `_`, and are put in lower case.
-- Anyone who knows a table's name can join it between games, and anyone at it can start one.
+- A password has the form of a name, and its case doesn't matter.
+- A missing or wrong password gets the same refusal whether the table is full, is playing or has
+  someone of that name. A password at an open table is refused, so that nobody thinks it private.
+- Anyone who knows a table's name, and its password if it has one, can join it between games. Anyone
+  at it can start one.
 - Play goes in the order in which players sat down. Equal best totals share the win.
 - Every hand on a map is worth the same. Two players may happen to hold the same journey.
 - A journey is worth 2 points if its panels are neighbors on the flat map, 3 if they're two or three

@@ -40,6 +40,7 @@ border above. Columns and rows are named afresh after each fold, from the bundle
 | Command | What it does |
 |-|-|
 | `join TABLE NAME` | Sits you down at a table, which is set up if it's new |
+| `join TABLE NAME PASSWORD` | The same for a private table, which seats only those who give its password. A table stays private or open, as it was set up, until it's empty |
 | `start`, `start pocket`, `start atlas` | Begins a game on a map of 6×4, 4×3 or 8×6 panels |
 | `fold B right` | Folds columns A to B over to the right. Columns go `left` or `right` |
 | `fold 3 up` | Folds row 3 and all below it upward. Rows go `up` or `down` |
@@ -123,5 +124,5 @@ client is among its members.
 | towns, journeys | The towns and which of them touch; the maps and the dealing |
 | round, game | Turns, unfolds and scores; rounds and totals |
 | seating, secrecy | One table's seats and game; the proof that it keeps journeys secret |
-| command, board, narration | What players type, and what they read |
+| command, password, board, narration | What players type, and what they read |
 | lobby, talk, main | All the tables, and outboxes; one connection; the listener |

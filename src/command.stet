@@ -2,6 +2,7 @@
 import ./board
 import ./journeys { MapSize }
 import ./paper { Direction, Fold, Way }
+import ./password { Password }
 
 // Other players see a name, so it has nothing that could pass for a message or steer a terminal.
 pub type Name = Text
@@ -13,7 +14,7 @@ pub type Move = fold(Fold) | unfold
 pub type Question = look | preview(Fold) | folds | pile(column: Int, row: Int) | flat_map
 
 pub type Command =
-  | join(table_name: Name, player_name: Name)
+  | join(table_name: Name, player_name: Name, password: Password?)
   | start(MapSize)
   | play(Move)
   | ask(Question)
@@ -29,6 +30,9 @@ pub const help = """
   towns are then face to face, with no layer between. Each player leads one round.
 
     join TABLE NAME       sit down at a table, which is set up if it's new
+    join TABLE NAME PASSWORD
+                          the same for a private table, which keeps out anyone
+                          who doesn't give its password
     start [SIZE]          begin a game on a pocket, touring (usual) or atlas map
     fold B right          fold columns A to B over to the right
     fold E left           fold column E and all beyond it over to the left
@@ -53,7 +57,9 @@ pub fn parse(line: Str) -> Command {
   lowered = line.lower_ascii()
   words = lowered.words().list()
   match words {
-    ["join", table_name, player_name] => :join(parse_name(table_name), parse_name(player_name))
+    ["join", table_name, name] => :join(parse_name(table_name), parse_name(name), none)
+    ["join", table_name, name, word] =>
+      :join(parse_name(table_name), parse_name(name), parse_password(word))
     ["join", ..] => fail BadLine { advice: "write join TABLE NAME, as in: join kitchen ann" }
     ["start"] => :start(:touring)
     ["start", size] => :start(parse_size(size))
@@ -74,6 +80,10 @@ pub fn parse(line: Str) -> Command {
 
 fn parse_name(word: Str) -> Name {
   Name.of(word) else fail BadLine { advice: "a name is 1 to 16 letters, digits, - or _" }
+}
+
+fn parse_password(word: Str) -> Password {
+  password.parse(word) else fail BadLine { advice: "a password is 1 to 16 letters, digits, - or _" }
 }
 
 fn parse_size(word: Str) -> MapSize {

@@ -1,4 +1,8 @@
-expect parse("  JOIN Kitchen   Ann ") == :join("kitchen", "ann")
+expect parse("  JOIN Kitchen   Ann ") == :join("kitchen", "ann", none)
+expect parse("join kitchen ann Plum7") == :join("kitchen", "ann", password.parse("plum7"))
+expect parse("join kitchen ann plum7") != parse("join kitchen ann plum8")
+expect parse("join kitchen ann {"a".repeat(16)}") is :join(_, _, some(_))
+expect parse("join kitchen ann plum 7") fails BadLine { .. }
 expect parse("join kitchen") fails BadLine { .. }
 expect parse("join kitchen \u{1b}[2J") fails BadLine { .. }
 expect parse("join kitchen {"a".repeat(17)}") fails BadLine { .. }

@@ -4,6 +4,7 @@ import shared_state { SharedState, Table, Tx, Visitor }
 import tasks
 import ./command { Command, Move, Name, Question }
 import ./journeys { MapSize }
+import ./password { Password }
 import ./seating { ClientId, GameTable, Refusal }
 
 const max_outbox_size = 64 << 10  // A client that falls further behind than this is disconnected.
@@ -68,7 +69,10 @@ pub fn Lobby.tell(edit self, edit tx: Tx, client: ClientId, message: Str) {
 
 pub fn Lobby.run(edit self, edit tx: Tx, client: ClientId, request: Command) {
   // A command acts only for the client who sent it, and only they get the answer to a question.
-  claim before GameTable.join(_, joiner, _) { joiner == client }
+  claim before GameTable.join(_, joiner, _, offered) {
+    joiner == client and request is :join(_, _, typed) and offered == typed
+  }
+
   claim before GameTable.leave(_, leaver) { leaver == client }
   claim before GameTable.play(_, mover, move) { mover == client and request == :play(move) }
   claim before GameTable.answer(_, asker, question) {
@@ -77,8 +81,11 @@ pub fn Lobby.run(edit self, edit tx: Tx, client: ClientId, request: Command) {
 
   claim before Lobby.tell(_, _, hearer, _) { hearer == client or request is not :ask(_) }
 
+  // A join that's refused tells nobody anything.
+  claim before Lobby.tell(_, _, _, _) { request is not :join(_, _, _) or GameTable.join returned _ }
+
   match request {
-    :join(table_name, player_name) => @join(edit tx, client, table_name, player_name)
+    :join(table_name, name, offered) => @join(edit tx, client, table_name, name, offered)
     :start(size) => @start(edit tx, client, size)
     :play(move) => @play(edit tx, client, move)
     :ask(question) => @tell(edit tx, client, @answer(client, question))
@@ -99,13 +106,21 @@ fn Lobby.table_name_of(self, client: ClientId) -> Name {
   @clients.at(client).table_name else fail Refusal.not_seated
 }
 
-fn Lobby.join(edit self, edit tx: Tx, client: ClientId, table_name: Name, name: Name) {
+fn Lobby.join(
+  edit self,
+  edit tx: Tx,
+  client: ClientId,
+  table_name: Name,
+  name: Name,
+  offered: Password?,
+) {
   if @is_seated(client) { fail Refusal.already_seated }
-  edit game_table = @tables.get_or_insert(table_name, GameTable())
-  news = game_table.join(client, name)
+  edit game_table = @tables.get_or_insert(table_name, GameTable(offered))
+  news = game_table.join(client, name, offered)
   names = game_table.names().join(", ")
+  mark = if game_table.is_private() { " (private)" } else { "" }
   @clients.at_to_edit(client).table_name = table_name
-  @announce(edit tx, table_name, "{news} At {table_name}: {names}.")
+  @announce(edit tx, table_name, "{news} At {table_name}{mark}: {names}.")
 }
 
 fn Lobby.unseat(edit self, edit tx: Tx, client: ClientId, table_name: Name) {

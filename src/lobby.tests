@@ -47,7 +47,7 @@ fn act_in_model(edit tables: List<ModelTable>, person: Person, action: Action) -
 fn act(edit lobby: Lobby, edit client: ClientId, person: Person, action: Action) -> Bool {
   var draft = copy lobby, tx = Tx.for_test()
   request: Command = match action {
-    :join(room) => :join(room.name, person.name)
+    :join(room) => :join(room.name, person.name, none)
     :start => :start(:pocket)
     :fold => :play(:fold(Fold { direction: :right, line: 0 }))
     :look => :ask(:look)

@@ -414,3 +414,54 @@ test "a stranger can't shut a friend out of a private table" with scenarios {
       == "bob sits down. At kitchen (private): ann, bob.\n"
   })
 }
+
+test "a table stays private or open, as it was set up, until it's empty" with scenarios {
+  with_server(() => {
+    connect(["ann", "bob", "cy", "mal"])
+    _ = send("ann", "join den ann Plum7")
+    expect send("bob", "join den ann plum7") == "Refused: someone at that table has that name.\n"
+    expect send("bob", "join den bob PLUM7") == "bob sits down. At den (private): ann, bob.\n"
+    expect receive("ann") == "bob sits down. At den (private): ann, bob.\n"
+
+    _ = send("ann", "start pocket")
+    expect send("mal", "join den mal") == needs_password
+    expect send("cy", "join den cy plum7") == "Refused: a game is under way at that table.\n"
+
+    expect send("ann", "leave") == "You left den.\n"
+    expect send("mal", "join den mal") == needs_password
+    expect send("bob", "leave").ends_with("You left den.\n")
+    expect send("mal", "join den mal") == "mal sits down. At den: mal.\n"
+    expect send("cy", "join den cy plum7") == "Refused: that table has no password.\n"
+    expect receive("mal") == ""
+
+    for word in ["a.b", "abcdefghijklmnopq"] {
+      expect send("cy", "join attic cy {word}")
+        == "Refused: a password is 1 to 16 letters, digits, - or _.\n"
+    }
+
+    expect send("cy", "join attic cy") == "cy sits down. At attic: cy.\n"
+    expect send("cy", "help").contains("join TABLE NAME PASSWORD")
+  })
+}
+
+test "a seated player is told so before any password is checked" with scenarios {
+  with_server(() => {
+    _ = send("ann", "join den ann plum7")
+    seat("attic", ["cy"])
+    for line in ["join den cy", "join den cy pear", "join den cy plum7", "join attic cy pear"] {
+      expect send("cy", line) == "Refused: you're already at a table. Type leave first.\n"
+    }
+  })
+}
+
+test "of players who set up one table at once, only those who agree sit together" with scenarios {
+  with_server(() => {
+    words = ["plum", "pear", "", "plum", "pear", ""]
+    replies =
+      simulate(only: [], () => tasks.map_index(6, i => send("p{i}", "join den p{i} {words[i]}")))
+    expect replies.count(reply => reply.contains("sits down")) == 2
+    for i in 0..3 {
+      expect replies[i].contains("sits down") == replies[i + 3].contains("sits down")
+    }
+  })
+}

@@ -7,6 +7,7 @@ import ./game { Game, Holding, Outcome }
 import ./journeys { MapSize }
 import ./narration
 import ./paper { Stack }
+import ./password { Password }
 import ./round
 
 const max_players = 4
@@ -16,6 +17,8 @@ pub type ClientId = distinct Int
 pub table Refusal | reason: Str {
   not_seated      | "you aren't at a table. Type join TABLE NAME"
   already_seated  | "you're already at a table. Type leave first"
+  needs_password  | "that table needs its password"
+  has_no_password | "that table has no password"
   name_taken      | "someone at that table has that name"
   table_full      | "that table is full"
   game_under_way  | "a game is under way at that table"
@@ -26,7 +29,16 @@ pub data Member { client: ClientId, name: Name }
 
 // Nobody joins during a game, so a member's position is their seat in it. Each method that changes
 // a table returns the news for everyone at it.
-pub type GameTable { pub readonly members: List<Member> = [], game: Game? = none }
+pub type GameTable {
+  password: Password?,
+  pub readonly members: List<Member> = [],
+  game: Game? = none,
+}
+  // A table stays as it was set up, and `join` is the only way to a seat.
+  claim every method { @password == old @password }
+  claim every method except [join] {
+    every member in @members { (old @members).has(member) }
+  }
   claim if @game is some(playing) { playing.round.seats() == @members.size }
   // Nobody is given the first fold of a second round.
   claim if @game is some(playing) and not playing.round.is_begun() {
@@ -80,15 +92,34 @@ spec fn GameTable.bundle_after(self, move: Move) -> Stack? {
   if playing.round.stack.folded(fold) returns next and next.is_finished() { next } else { none }
 }
 
-pub fn GameTable.new() -> GameTable { GameTable {} }
+// A table with no password is open to all.
+pub fn GameTable.new(password: Password?) -> GameTable {
+  claim result.password == password and result.members.is_empty()
 
-pub fn GameTable.join(edit self, client: ClientId, name: Name) -> Text {
+  GameTable { password }
+}
+
+pub fn GameTable.is_private(self) -> Bool { @password is not none }
+
+pub fn GameTable.join(edit self, client: ClientId, name: Name, offered: Password?) -> Text {
+  // Someone who lacks the password gets no seat, and learns nothing else about the table.
+  claim if @password is not none and offered != @password { fails Refusal.needs_password }
+  claim succeeds
+    == (offered == @password
+      and old @game is none
+      and old @members.size < max_players
+      and every member in old @members { member.name != name })
+
   claim if fails { identical(self, old self) }
   claim if succeeds {
     old @game is none and @members == old @members + [Member { client, name }]
   }
 
   if @members.any(member => member.client == client) { panic("the lobby seats a client only once") }
+  if offered != @password {
+    fail if @is_private() { Refusal.needs_password } else { Refusal.has_no_password }
+  }
+
   if @game is not none { fail Refusal.game_under_way }
   if @members.size >= max_players { fail Refusal.table_full }
   if @members.any(member => member.name == name) { fail Refusal.name_taken }

@@ -42,9 +42,9 @@ fn Watched.act(edit self, action: Action) {
 }
 
 fn watch_game(players: Players, actions: [Action]) {
-  var watched = Watched { at: GameTable() }
+  var watched = Watched { at: GameTable(none) }
   for seat in 0..players {
-    _ = watched.at.join(ClientId(seat), Name.of("p{seat}") else panic("it's a name"))
+    _ = watched.at.join(ClientId(seat), Name.of("p{seat}") else panic("it's a name"), none)
   }
 
   _ = watched.at.start(ClientId(0), :pocket)

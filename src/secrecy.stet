@@ -7,6 +7,7 @@ part of seating
 spec fn GameTable.looks_like(self, other: GameTable, viewer: ClientId) -> Bool {
   seat = @seat(viewer) else return false
   @members == other.members
+    and @password == other.password
     and @game is some(one)
     and other.game is some(another)
     and one.looks_like(another, seat)
