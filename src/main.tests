@@ -465,3 +465,24 @@ test "of players who set up one table at once, only those who agree sit together
     }
   })
 }
+
+const table_goodbye = "Your table has been quiet for too long. Goodbye.\n"
+
+// Expects that the connection is sent just the goodbye, and is closed.
+fn expect_cleared(name: Str) {
+  reply = write_bytes(name, "", 1s)
+  expect reply.bytes().utf8_lossy() == table_goodbye
+  expect reply.is_closed()
+}
+
+test "players who say nothing for an hour lose their seats" with scenarios {
+  with_server(() => {
+    seat("den", ["ann", "bob"])
+    wait(59m + 55s)
+    expect receive("ann") == ""
+
+    wait(4s)
+    for name in ["ann", "bob"] { expect_cleared(name) }
+    expect send("mal", "join den ann").ends_with("ann sits down. At den: ann.\n")
+  })
+}
