@@ -21,9 +21,8 @@ SPEC.md is a short brief. These choices shape the game most, and the owner may w
 - **What's a seated player told about a `join` with a badly formed password?** What a password looks
   like, as with a badly formed name. They're told that they're seated before any refusal that
   depends on the table.
-- **Should a seat be held for ever?** It is, however quiet its player. So one person can fill the
-  server with idle seats, or half of it from an Internet address. The alternative is a time limit,
-  which would also drop players who are waiting for a friend.
+- **Do a player's lines still keep a table once that player has gone?** Yes, and so does their
+  `leave`. Otherwise a patient player could be disconnected the moment a talkative one got up.
 
 ## Rules that must always hold
 1. The paper never tears.
@@ -37,6 +36,7 @@ SPEC.md is a short brief. These choices shape the game most, and the owner may w
 9. Nobody sits at a private table without its password, and its players are sent nothing because of
    someone who lacks it.
 10. The server never sends a password to anyone.
+11. A table is never cleared while one of its players has sent a line within the time limit.
 
 ## Other rules
 - Names of players and tables are 1 to 16 letters, digits, `-` or `_`, and are put in lower case.
@@ -56,5 +56,9 @@ SPEC.md is a short brief. These choices shape the game most, and the owner may w
   theirs to lead, even if only one is left.
 - A line that isn't a command, or is over 256 bytes, is refused, and the connection stays open. A
   client that's over 256 bytes into a line is sent nothing until it ends that line.
+- Any whole line from a player keeps their table, even a blank, refused or overlong one, and so does
+  the join that seats them. A dropped connection doesn't, nor does anything that an outsider sends.
+- A quiet table is cleared at most a second late. Its players get a goodbye, and no departures,
+  winner or journeys.
 - A client with no seat is disconnected after 10 quiet minutes. Any client is disconnected if it
   falls 64 KB behind, or takes none of its waiting output for a minute.

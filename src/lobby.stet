@@ -21,12 +21,16 @@ pub shared port Shared = SharedState<Lobby>
 pub type Lobby {
   clients: Table<ClientId, Client> = Table(),
   tables: Table<Text, GameTable> = Table(),
+  // When a player at each table last sent a line. It's kept apart, as editing a row copies its
+  // game.
+  heard_at: Table<Text, MonotonicTime> = Table(),
   clients_seen: Int = 0,
 }
 
 fn Lobby.visit_tables(edit self, edit visitor: Visitor) {
   @clients.visit(edit visitor)
   @tables.visit(edit visitor)
+  @heard_at.visit(edit visitor)
 }
 
 pub fn new() -> SharedState<Lobby> { shared_state.new(Lobby {}, Lobby.visit_tables) }
@@ -67,6 +71,37 @@ pub fn Lobby.tell(edit self, edit tx: Tx, client: ClientId, message: Str) {
   tx.wake_all(output_notice(client))
 }
 
+// Ends the client's connection once it has been sent the message.
+fn Lobby.dismiss(edit self, edit tx: Tx, client: ClientId, message: Str) {
+  @tell(edit tx, client, message)
+  @clients.at_to_edit(client).outbox.is_last = true
+}
+
+// Notes that the client has sent a line. This is a change of its own, since a refused line counts.
+pub fn Lobby.hear(edit self, client: ClientId) {
+  if @clients.at(client).table_name is some(table_name) {
+    @heard_at.put(table_name, Clock.monotonic())
+  }
+}
+
+// Clears each table whose players have sent no line since the cutoff.
+pub fn Lobby.clear_quiet_tables(edit self, edit tx: Tx, cutoff: MonotonicTime) {
+  for table_name in @heard_at.keys_where((_, heard_at) => heard_at < cutoff) {
+    // Nobody leaves the game, so there's no news of departures or winners.
+    for member in copy @tables.at(table_name).members {
+      @clients.at_to_edit(member.client).table_name = none
+      @dismiss(edit tx, member.client, "Your table has been quiet for too long. Goodbye.")
+    }
+
+    @remove_table(table_name)
+  }
+}
+
+fn Lobby.remove_table(edit self, table_name: Str) {
+  @tables.remove(table_name)
+  @heard_at.remove(table_name)
+}
+
 pub fn Lobby.run(edit self, edit tx: Tx, client: ClientId, request: Command) {
   // A command acts only for the client who sent it, and only they get the answer to a question.
   claim before GameTable.join(_, joiner, _, offered) {
@@ -95,10 +130,7 @@ pub fn Lobby.run(edit self, edit tx: Tx, client: ClientId, request: Command) {
       @tell(edit tx, client, "You left {table_name}.")
     }
     :help => @tell(edit tx, client, command.help)
-    :quit => {
-      @tell(edit tx, client, "Goodbye.")
-      @clients.at_to_edit(client).outbox.is_last = true
-    }
+    :quit => @dismiss(edit tx, client, "Goodbye.")
   }
 }
 
@@ -115,11 +147,16 @@ fn Lobby.join(
   offered: Password?,
 ) {
   if @is_seated(client) { fail Refusal.already_seated }
+
+  // A line can arrive just as its player's table is cleared, and mustn't seat them again.
+  if @clients.at(client).outbox.is_last { return }
+
   edit game_table = @tables.get_or_insert(table_name, GameTable(offered))
   news = game_table.join(client, name, offered)
   names = game_table.names().join(", ")
   mark = if game_table.is_private() { " (private)" } else { "" }
   @clients.at_to_edit(client).table_name = table_name
+  @hear(client)
   @announce(edit tx, table_name, "{news} At {table_name}{mark}: {names}.")
 }
 
@@ -127,7 +164,7 @@ fn Lobby.unseat(edit self, edit tx: Tx, client: ClientId, table_name: Name) {
   @clients.at_to_edit(client).table_name = none
   edit game_table = @tables.at_to_edit(table_name)
   news = game_table.leave(client)
-  if game_table.members.is_empty() { return @tables.remove(table_name) }
+  if game_table.members.is_empty() { return @remove_table(table_name) }
   @announce(edit tx, table_name, news)
 }
 

@@ -71,6 +71,7 @@ fn compare_with_model(steps: [(Person, Action)]) {
     hearers = act_in_model(edit tables, actor, action)
     expect act(edit lobby, edit clients[Int(actor)], actor, action) == (hearers is not none)
     expect lobby.tables.size() == tables.count(model => not model.seated.is_empty())
+    expect lobby.heard_at.keys().sorted() == lobby.tables.keys().sorted()
     expect lobby.clients.size() == clients.size
 
     for person in Person.all {
@@ -101,4 +102,20 @@ test "the same holds with games under way at both tables" (steps: List<(Person, 
     (:cy, :fold),
   ]
   compare_with_model(opening + steps)
+}
+
+test "a join that arrives just as its player's table is cleared seats nobody" {
+  var lobby = Lobby {}, tx = Tx.for_test()
+  (ann, bob) = (lobby.connect(), lobby.connect())
+  lobby.run(edit tx, ann, :join("den", "ann", none))
+  _ = lobby.take_outbox(ann)
+  lobby.clear_quiet_tables(edit tx, MonotonicTime.distant_future())
+
+  lobby.run(edit tx, bob, :join("den", "bob", none))
+  lobby.run(edit tx, ann, :join("den", "ann", none))
+  expect lobby.take_outbox(ann)
+    == Outbox { text: "Your table has been quiet for too long. Goodbye.\n", is_last: true }
+
+  lobby.disconnect(edit tx, ann)
+  expect lobby.take_outbox(bob).text == "bob sits down. At den: bob.\n"
 }

@@ -72,11 +72,13 @@ test "a bad line costs a player nothing" with scenarios {
   })
 }
 
-test "only a client with no seat is dropped for being quiet" with scenarios {
+test "only a client with no seat is dropped after ten quiet minutes" with scenarios {
   with_server(() => {
     seat("kitchen", ["ann"])
     _ = send("lurker", "help")
-    wait(1h)
+    wait(9m + 55s)
+    expect receive("lurker") == ""
+    wait(49m)
     expect receive("lurker") == "You've been quiet for too long. Goodbye.\n"
     expect send("ann", "leave") == "You left kitchen.\n"
   })

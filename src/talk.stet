@@ -1,4 +1,5 @@
 // Handles one connection: it runs each line that arrives, and sends what's in the client's outbox.
+// It also keeps the time for tables that have gone quiet.
 import net
 import shared_state
 import tasks
@@ -12,6 +13,7 @@ import ./seating { ClientId }
 
 const max_line_size = 256
 const unseated_timeout = 10m
+const sweep_interval = 250ms  // A quiet table is cleared between one and two of these late.
 const welcome = "Folding the Road Map. Type join TABLE NAME to sit down, or help.\n"
 
 // A connection's memory includes its outbox, and a table that it may have to itself.
@@ -48,6 +50,7 @@ pub fn handle_connection(edit connection: listener.Connection) {
 
     line = next_line(edit connection, session.client) catch :too_long {
       connection.skip_line()
+      hear(session.client)
       refuse(session.client, "that line is too long")
       continue
     }
@@ -58,7 +61,7 @@ pub fn handle_connection(edit connection: listener.Connection) {
 
 // Returns none if there's something to send first.
 fn next_line(edit connection: listener.Connection, client: ClientId) -> List<u8>? {
-  // A player may wait a long time for the others. TCP keepalive drops one that's dead.
+  // A player may wait a long time for the others, so their time limit is the table's.
   is_seated = shared_state.read(Shared, state => state.is_seated(client))
   connection.idle_timeout = if is_seated { forever } else { unseated_timeout }
   connection.mark_idle()
@@ -69,7 +72,12 @@ fn next_line(edit connection: listener.Connection, client: ClientId) -> List<u8>
   )
 }
 
+fn hear(client: ClientId) {
+  shared_state.change(Shared, (state, _) => state.hear(client))
+}
+
 fn run_line(client: ClientId, line: Str) {
+  hear(client)
   if line.is_blank() { return }
   request = command.parse(line) catch e { return refuse(client, e.advice) }
   shared_state.change(Shared, (state, tx) => state.run(edit tx, client, request)) catch e {
@@ -84,6 +92,20 @@ fn run_line(client: ClientId, line: Str) {
 
 fn refuse(client: ClientId, reason: Str) {
   shared_state.change(Shared, (state, tx) => state.tell(edit tx, client, "Refused: {reason}."))
+}
+
+// Runs until the server shuts down.
+pub fn sweep_tables(timeout: Duration) {
+  loop {
+    // The cutoff is taken before the sleep, so that a line which came just in time has been read.
+    cutoff = Clock.monotonic() - timeout
+    if tasks.sleep(sweep_interval) is not :woke { return }
+    tasks.isolated(() => {
+      shared_state.change(Shared, (state, tx) => state.clear_quiet_tables(edit tx, cutoff))
+    }) catch why {
+      Log.line("couldn't clear the quiet tables: {why}")
+    }
+  }
 }
 
 // The listener calls this whenever a connection ends, unless handle_connection returned normally.
