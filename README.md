@@ -13,6 +13,9 @@ Each player connects with any line client, such as `nc 127.0.0.1 9000`, and type
 `join kitchen NAME`. When everyone is there, one of them types `start`. Games are kept only in
 memory, and the connection isn't encrypted.
 
+A table is cleared, and everyone at it is disconnected, once none of its players has sent a line for
+an hour. `--table-timeout SECONDS`, from 1 to 86400, replaces the hour.
+
 ## Playing
 
 After `start pocket` and `fold B right`, a player sees something like this:

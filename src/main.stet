@@ -1,4 +1,4 @@
-// roadmap --listen HOST:PORT
+// roadmap --listen HOST:PORT [--table-timeout SECONDS]
 //
 // Serves Folding the Road Map to players with a plain line-by-line client.
 
@@ -14,13 +14,16 @@ import ./talk
 claim never uses seating.GameTable.view except [lobby.Lobby.announce]
 claim never uses seating.GameTable.answer except [lobby.Lobby.run]
 
+type TimeoutSeconds = Int where 1 <= it <= 86_400
+
 data Options is cli.Cli {
-  listen: net.Address,  // where players connect
+  listen: net.Address,                   // where players connect
+  table_timeout: TimeoutSeconds = 3600,  // seconds of quiet after which a table is cleared
 }
 
 // The exit code is 2 for a bad option, and 1 for any other failure.
 fn main() {
-  Options { listen: address } = cli.read<Options>("roadmap")
+  Options { listen: address, table_timeout } = cli.read<Options>("roadmap")
   with Shared = lobby.new() {
     has_listened = listener.serve(
       address.host,
@@ -29,7 +32,7 @@ fn main() {
       port => Console.line("listening on {address.line_with_port(port)}"),
       connection => talk.handle_connection(edit connection),
       talk.send_goodbye,
-      background: () => talk.sweep_tables(1h),
+      background: () => talk.sweep_tables(Duration.from_seconds(table_timeout)),
     )
     if not has_listened { tasks.quit(1) }
   }

@@ -1,7 +1,7 @@
 // These tests run the real main on a simulated network and clock, so a wait takes no time and a
 // race can be repeated.
 import tasks
-import server/scenarios { checkpoint, close, send_sigterm, wait, write_bytes }
+import server/scenarios { checkpoint, close, send_sigterm, wait, write_bytes, write_bytes_until }
 
 fn with_server(scenario: fn()) {
   scenarios.run(main, settings: ["--listen", "127.0.0.1:8090"], scenario)
@@ -574,4 +574,84 @@ test "any line from a player keeps the table, and nothing else does" with scenar
     :act(each(Person.bob, :cy), each(actions)),
     :pause(5),
   ])
+}
+
+fn with_table_timeout(seconds: Int, scenario: fn()) {
+  settings = ["--listen", "127.0.0.1:8090", "--table-timeout", "{seconds}"]
+  scenarios.run(main, settings: settings, scenario)
+}
+
+// Expects just the goodbye, within a second of when it's due. Times are the scene's milliseconds.
+fn expect_cleared_at(name: Str, due: Int) {
+  reply = write_bytes_until(name, "", 10s, so_far => so_far.is_closed())
+  expect reply.bytes().utf8_lossy() == table_goodbye and reply.is_closed()
+  expect due <= scenarios.now() <= due + 1000
+}
+
+test "one player's lines keep a table, and a stranger's don't" with scenarios {
+  with_table_timeout(3, () => {
+    connect(["mal"])
+    for name in ["ann", "bob"] { _ = send(name, "join den {name} plum7") }
+    _ = send("ann", "start")
+    _ = receive("bob")
+
+    var last_line_at = 0
+    for _ in 0..8 {
+      wait(900ms)
+      last_line_at = scenarios.now()
+      expect send("ann", "look").ends_with("Your turn.\n")
+    }
+
+    _ = tasks.all(
+      () => tasks.each_index(2, i => expect_cleared_at(["ann", "bob"][i], last_line_at + 3000)),
+      () => {
+        for _ in 0..6 {
+          expect send("mal", "join den mal") == needs_password
+          wait(400ms)
+        }
+      },
+    )
+    expect send("mal", "join den mal") == "mal sits down. At den: mal.\n"
+  })
+}
+
+test "a table is never cleared early, nor over a second late" with scenarios {
+  (seconds, delay) = (each(1, 3), 50ms * each(0..6))
+  with_table_timeout(seconds, () => {
+    connect(["ann"])
+    wait(delay)
+    joined_at = scenarios.now()
+    _ = send("ann", "join den ann")
+    expect_cleared_at("ann", joined_at + 1000 * seconds)
+  })
+}
+
+test "a player who has left isn't cleared with the table" with scenarios {
+  others: List<Str> = if each(false, true) { ["bob"] } else { [] }
+  with_table_timeout(3, () => {
+    seat("den", others)
+    _ = send("ann", "join den ann")
+    wait(1s)
+    expect send("ann", "leave") == "You left den.\n"
+    wait(5s)
+    expect send("ann", "help").starts_with("Take turns folding")
+  })
+}
+
+test "a table can be given a whole day" with scenarios {
+  with_table_timeout(86_400, () => {
+    seat("den", ["ann"])
+    wait(24h - 5s)
+    expect receive("ann") == ""
+    wait(4s)
+    expect_cleared("ann")
+  })
+}
+
+test "a bad table timeout stops the server from starting" with scenarios {
+  value = each("0", "86401", "soon", "-1", "1.5", "3s", "''")
+  scenarios.run(main, autostart: false, () => {
+    run = scenarios.run_command("--listen 127.0.0.1:8090 --table-timeout {value}")
+    expect run.exit_code == 2 and run.stdout == "" and run.stderr.contains("--table-timeout")
+  })
 }
