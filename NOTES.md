@@ -55,7 +55,8 @@ SPEC.md is a short brief. These choices shape the game most, and the owner may w
   they had yet to lead. Their journeys aren't shown. The others play any round that's begun or is
   theirs to lead, even if only one is left.
 - A line that isn't a command, or is over 256 bytes, is refused, and the connection stays open. A
-  client that's over 256 bytes into a line is sent nothing until it ends that line.
+  client that's over 256 bytes into a line may have to wait for its news, but not for its table's
+  goodbye.
 - Any whole line from a player keeps their table, even a blank, refused or overlong one, and so does
   the join that seats them. A dropped connection doesn't, nor does anything that an outsider sends.
 - A quiet table is cleared at most a second late. Its players get a goodbye, and no departures,

@@ -655,3 +655,41 @@ test "a bad table timeout stops the server from starting" with scenarios {
     expect run.exit_code == 2 and run.stdout == "" and run.stderr.contains("--table-timeout")
   })
 }
+
+test "a player part-way through a line is cleared on time" with scenarios {
+  size = each(5, 256, 257, 300, 5000)
+  with_table_timeout(3, () => {
+    connect(["cy", "ann"])
+    joined_at = scenarios.now()
+    _ = send("ann", "join den ann")
+    for _ in 0..2 {
+      expect write_bytes("ann", "x".repeat(size), 1s).bytes().is_empty()
+    }
+
+    expect_cleared_at("ann", joined_at + 3000)
+    expect send("cy", "help").starts_with("Take turns folding")
+  })
+}
+
+test "no part of a line that's too long is run, even if news comes in the middle" with scenarios {
+  with_server(() => {
+    seat("den", ["ann"])
+    _ = write_bytes("ann", " ".repeat(300), 1s)
+    seat("den", ["bob"])
+    expect send("ann", "leave")
+      == "bob sits down. At den: ann, bob.\nRefused: that line is too long.\n"
+
+    expect send("ann", "leave".pad_end(257)) == "Refused: that line is too long.\n"
+    expect send("ann", "leave".pad_end(256)) == "You left den.\n"
+  })
+}
+
+test "a client with no seat has ten minutes, even in a line that's too long" with scenarios {
+  with_server(() => {
+    _ = write_bytes("cy", "x".repeat(300), 1s)
+    wait(9m + 55s)
+    expect receive("cy") == ""
+    wait(10s)
+    expect receive("cy") == "You've been quiet for too long. Goodbye.\n"
+  })
+}

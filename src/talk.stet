@@ -43,19 +43,27 @@ pub fn handle_connection(edit connection: listener.Connection) {
 
   session = Session { client: shared_state.change(Shared, (state, _) => state.connect()) }
   connection.send(welcome)
+  var is_too_long = false
   loop {
     outbox = shared_state.change(Shared, (state, _) => state.take_outbox(session.client))
     connection.send(outbox.text)
     if outbox.is_last { return }
 
     line = next_line(edit connection, session.client) catch :too_long {
-      connection.skip_line()
-      hear(session.client)
-      refuse(session.client, "that line is too long")
+      // `skip_line` would wait for the line's end, and so miss the clearing of the table.
+      connection.skip(connection.buffered().find_or_end('\n'))
+      is_too_long = true
       continue
     }
 
-    if line is some(bytes) { run_line(session.client, bytes.utf8_lossy()) }
+    bytes = line else continue
+    if is_too_long {
+      is_too_long = false
+      hear(session.client)
+      refuse(session.client, "that line is too long")
+    } else {
+      run_line(session.client, bytes.utf8_lossy())
+    }
   }
 }
 
