@@ -61,5 +61,8 @@ SPEC.md is a short brief. These choices shape the game most, and the owner may w
   the join that seats them. A dropped connection doesn't, nor does anything that an outsider sends.
 - A quiet table is cleared at most a second late. Its players get a goodbye, and no departures,
   winner or journeys.
+- A player who's slow to take their replies waits for their next lines to be run. Those lines count
+  as they arrive, and again as they're run. The server looks about 100 KB ahead, and a player who
+  has sent more than that counts as typing until they catch up or are disconnected.
 - A client with no seat is disconnected after 10 quiet minutes. Any client is disconnected if it
   falls 64 KB behind, or takes none of its waiting output for a minute.

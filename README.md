@@ -128,4 +128,4 @@ client is among its members.
 | round, game | Turns, unfolds and scores; rounds and totals |
 | seating, secrecy | One table's seats and game; the proof that it keeps journeys secret |
 | command, password, board, narration | What players type, and what they read |
-| lobby, talk, main | All the tables, and outboxes; one connection; the listener |
+| lobby, talk, sending, main | All the tables, and outboxes; one connection; writing to it; the listener |

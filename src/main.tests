@@ -1,5 +1,6 @@
 // These tests run the real main on a simulated network and clock, so a wait takes no time and a
 // race can be repeated.
+import net
 import tasks
 import server/scenarios { checkpoint, close, send_sigterm, wait, write_bytes, write_bytes_until }
 
@@ -691,5 +692,58 @@ test "a client with no seat has ten minutes, even in a line that's too long" wit
     expect receive("cy") == ""
     wait(10s)
     expect receive("cy") == "You've been quiet for too long. Goodbye.\n"
+  })
+}
+
+// Seats bob, and then ann on a socket that's never read. She asks for more than it can hold.
+fn seat_player_who_stops_reading(requests: Int) -> net.Conn {
+  seat("den", ["bob"])
+  socket = net.connect("127.0.0.1", scenarios.port)
+  socket.add("join den ann\n" + "help\n".repeat(requests))
+  expect receive("bob") == "ann sits down. At den: bob, ann.\n"
+  socket
+}
+
+test "a player who has stopped reading keeps the table for just as long as they type"
+    with scenarios {
+  lines = each(1, 8)
+  with_table_timeout(3, () => {
+    ann = seat_player_who_stops_reading(5000)
+    var last_line_at = 0
+    for _ in 0..lines {
+      expect receive("bob") == ""
+      last_line_at = scenarios.now()
+      ann.add("help\n")
+    }
+
+    wait(2s)
+    ann.add("hel")
+    expect_cleared_at("bob", last_line_at + 3000)
+  })
+}
+
+test "one who sends more than can be read ahead keeps it until they're dropped" with scenarios {
+  with_table_timeout(3, () => {
+    ann = seat_player_who_stops_reading(32_000)
+    wait(55s)
+    ann.add("help\n")
+    expect receive("bob") == ""
+    wait(15s)
+    expect receive("bob") == "ann leaves the table.\n{table_goodbye}"
+  })
+}
+
+test "a player who reads late gets every reply, even after they've finished sending"
+    with scenarios {
+  with_server(() => {
+    ann = seat_player_who_stops_reading(300)
+    ann.add("leave\n")
+    Net.shutdown(ann)
+    wait(30s)
+
+    var heard = List<u8>()
+    while ann.next() is some(bytes) { heard.append(bytes) }
+    expect heard.utf8_lossy().count("Take turns folding") == 300
+    expect heard.ends_with("You left den.\n")
   })
 }

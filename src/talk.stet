@@ -10,8 +10,10 @@ import ./narration { NoSuchPile }
 import ./paper { FoldRefusal }
 import ./round { MoveRefusal }
 import ./seating { ClientId }
+import ./sending
 
 const max_line_size = 256
+const batch_size = 64 << 10
 const unseated_timeout = 10m
 const sweep_interval = 250ms  // A quiet table is cleared between one and two of these late.
 const welcome = "Folding the Road Map. Type join TABLE NAME to sit down, or help.\n"
@@ -42,12 +44,18 @@ pub fn handle_connection(edit connection: listener.Connection) {
   }
 
   session = Session { client: shared_state.change(Shared, (state, _) => state.connect()) }
-  connection.send(welcome)
-  var is_too_long = false
+  var unsent: Text = welcome, is_too_long = false
   loop {
     outbox = shared_state.change(Shared, (state, _) => state.take_outbox(session.client))
-    connection.send(outbox.text)
-    if outbox.is_last { return }
+    unsent.add(outbox.text)
+
+    // The replies to a burst of lines go out together.
+    if outbox.is_last or unsent.size >= batch_size or not connection.buffered().has('\n') {
+      sending.send(edit connection, unsent, options.write_timeout, () => hear(session.client))
+      if outbox.is_last { return }
+      unsent = ""
+      connection.mark_idle()
+    }
 
     line = next_line(edit connection, session.client) catch :too_long {
       // `skip_line` would wait for the line's end, and so miss the clearing of the table.
@@ -72,7 +80,6 @@ fn next_line(edit connection: listener.Connection, client: ClientId) -> List<u8>
   // A player may wait a long time for the others, so their time limit is the table's.
   is_seated = shared_state.read(Shared, state => state.is_seated(client))
   connection.idle_timeout = if is_seated { forever } else { unseated_timeout }
-  connection.mark_idle()
   connection.read_line_or(
     max_line_size,
     lobby.output_notice(client),
