@@ -86,15 +86,29 @@ pub fn Lobby.hear(edit self, client: ClientId) {
 
 // Clears each table whose players have sent no line since the cutoff.
 pub fn Lobby.clear_quiet_tables(edit self, edit tx: Tx, cutoff: MonotonicTime) {
-  for table_name in @heard_at.keys_where((_, heard_at) => heard_at < cutoff) {
-    // Nobody leaves the game, so there's no news of departures or winners.
-    for member in copy @tables.at(table_name).members {
-      @clients.at_to_edit(member.client).table_name = none
-      @dismiss(edit tx, member.client, "Your table has been quiet for too long. Goodbye.")
-    }
+  for table_name in @heard_at.keys() { @clear_if_quiet(edit tx, table_name, cutoff) }
+}
 
-    @remove_table(table_name)
+fn Lobby.clear_if_quiet(edit self, edit tx: Tx, table_name: Str, cutoff: MonotonicTime) {
+  claim if old @heard_at.at(table_name) >= cutoff {
+    identical(self, old self)
+  } else {
+    not @tables.has(table_name)
   }
+
+  claim every other: Text {
+    other == table_name or identical(@tables.get(other), (old self).tables.get(other))
+  }
+
+  if @heard_at.at(table_name) >= cutoff { return }
+
+  // Nobody leaves the game, so there's no news of departures or winners.
+  for member in copy @tables.at(table_name).members {
+    @clients.at_to_edit(member.client).table_name = none
+    @dismiss(edit tx, member.client, "Your table has been quiet for too long. Goodbye.")
+  }
+
+  @remove_table(table_name)
 }
 
 fn Lobby.remove_table(edit self, table_name: Str) {

@@ -43,6 +43,11 @@ pub fn handle_connection(edit connection: listener.Connection) {
     any lobby.Lobby.connect(_) returned own { own == client }
   }
 
+  // Only its own lines can keep a table.
+  claim before lobby.Lobby.hear(_, client) {
+    any lobby.Lobby.connect(_) returned own { own == client }
+  }
+
   session = Session { client: shared_state.change(Shared, (state, _) => state.connect()) }
   var unsent: Text = welcome, is_too_long = false
   loop {
