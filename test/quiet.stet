@@ -1,0 +1,51 @@
+// Leaves many private tables quiet in mid-game, against the built server and the real clock.
+//
+// This runs in an empty folder, with the program's path in PROGRAM and a free port in PORT.
+import exec
+import net
+import settings
+import tasks
+import server/listener
+
+const tables = 100
+const timeout = 2s
+
+// Starts a game alone, and then says nothing more, or else never finishes a long line.
+fn go_quiet(port: net.Port, table_number: Int) {
+  socket = net.connect("127.0.0.1", port)
+  var connection = listener.wrap_outgoing(socket.id(), 60s)
+  sent_at = Clock.monotonic()
+  connection.send("join table{table_number} ann {"p".repeat(16)}\nstart pocket\n")
+  while connection.read_line(1000) != "Your turn." {}
+  answered_at = Clock.monotonic()
+  if table_number % 2 == 0 { connection.send("x".repeat(100_000)) }
+
+  line = connection.read_line(1000).utf8_lossy()
+  if line != "Your table has been quiet for too long. Goodbye." { panic("it was sent: {line}") }
+  if Clock.monotonic() < sent_at + timeout { panic("a table was cleared early") }
+  if Clock.monotonic() > answered_at + timeout + 1s { panic("a table was cleared late") }
+
+  _ = connection.read_some(1) catch :closed { return }
+  panic("something came after the goodbye")
+}
+
+fn main() {
+  program = Env.get("PROGRAM") else panic("PROGRAM isn't set")
+  port = settings.port("PORT") else panic("PORT isn't set")
+  command = exec.any_program(program, [
+    "--listen",
+    "127.0.0.1:{port}",
+    "--table-timeout",
+    "{timeout.seconds()}",
+  ])
+  :started(server) = exec.start(command, exec.Start { output: :pipe, error: :inherit })
+    else panic("the server didn't start")
+  if Exec.stream(server, :output)?.next() is none { panic("the server didn't start") }
+
+  // The second round finds every name free again.
+  for _ in 0..2 {
+    tasks.each_index(tables, table_number => go_quiet(port, table_number))
+  }
+
+  _ = exec.stop(server, :term, 10s)
+}
