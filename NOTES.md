@@ -1,23 +1,6 @@
 # Notes
 
 ## Open questions
-SPEC.md is a short brief. These choices shape the game most, and the owner may want others.
-
-- **May a fold open a crease that's already folded?** Here it may not, though real paper would
-  allow it. It would be a way to undo a fold without paying the price.
-- **When is the bundle finished?** When it's one panel wide and one panel tall. The fold that
-  finishes it can't be undone.
-- **Does a journey stay completed if a later fold parts its towns?** No. Only the finished bundle
-  is scored.
-- **What's the price of unfolding?** One point. Each player may do it twice in a round, so that
-  nobody can keep a game going for ever. The next player can't simply redo the fold.
-- **Is a game one bundle?** No, it's one for each player. In trials between players who took the
-  best fold in sight, whoever folded first scored nearly twice as much as the second.
-- **What if the leader leaves before the first fold?** Nobody leads twice, so the round becomes the
-  next leader's. If everyone else has led, the game ends on the totals so far. The alternative is to
-  play the round anyway, and give someone a second lead.
-- **Should there be a turn clock, or a way back in after a dropped connection?** There's neither. A
-  player who never moves holds up their table, and the others can only leave it.
 - **What's a seated player told about a `join` with a badly formed password?** What a password looks
   like, as with a badly formed name. They're told that they're seated before any refusal that
   depends on the table.
@@ -39,6 +22,14 @@ SPEC.md is a short brief. These choices shape the game most, and the owner may w
 11. A table is never cleared while one of its players has sent a line within the time limit.
 
 ## Other rules
+- No fold opens an earlier one, though real paper would allow it.
+- The bundle is finished when it's one pile, and the fold that finishes it can't be undone. Only the
+  finished bundle is scored, so a journey whose towns a later fold parts is worth nothing.
+- An unfold costs a point, and each player may do it twice in a round at most. The next player can't
+  simply redo the fold.
+- If a leader leaves before the first fold, the round becomes the next leader's. If everyone else
+  has led, the game ends on the totals so far.
+- There's no turn clock, and no way back in after a dropped connection.
 - Names of players and tables are 1 to 16 letters, digits, `-` or `_`, and are put in lower case.
 - A password has the form of a name, and its case doesn't matter.
 - A missing or wrong password gets the same refusal whether the table is full, is playing or has

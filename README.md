@@ -64,10 +64,16 @@ border above. Columns and rows are named afresh after each fold, from the bundle
   A leader who leaves before folding takes their round with them, so that can end the game.
 - Your journeys can always all be completed together, so a game alone is a puzzle.
 
+## Limits
+
+- Anyone can disturb an open table, by starting a game there or by joining and leaving over and over.
+- Guesses at a password aren't limited.
+- Someone who keeps typing keeps their seat, even if they never move.
+
 ## What's proved
 
 The proofs are about calls that return. They don't rule out a panic, which would end one connection
-and leave its command undone.
+and leave its command undone, or put off the clearing of quiet tables.
 
 - **The paper never tears.** Panels that are neighbors on the flat map always meet along their edge.
 - **The paper never passes through itself.** No two panels share a layer of a pile, no paper pierces
@@ -98,6 +104,14 @@ and leave its command undone.
   client that it was made for. Delivering it is only tested, as are the replies to `join` and
   `start`, and that the news of a finished round gives away nothing of the next. Nothing checks how
   long a reply takes.
+- **A private table seats only those who give its password,** which never changes. Anyone else gets
+  the same refusal whatever is going on there, and a refused join sends the table no news. With the
+  password, a join is accepted exactly when there's no game, a free seat and nobody of that name.
+  Reading the password from the line, and setting up a new table with it, are only tested, as is
+  that a stranger's other commands send the table nothing.
+- **A table is cleared for being quiet** exactly when the last line noted for it is older than the
+  sweep's cutoff, and no other table goes with it. That the right lines are noted, that the cutoff
+  and the sweep keep time, and what the players are sent are only tested.
 - **A whole hand can be completed.** All of its journeys touch in the finished bundle that it's
   drawn from. That dealing ends, with a full hand for the right map, is only tested.
 
@@ -111,6 +125,10 @@ Besides what's named above:
 - Secrecy from the line that's typed to the outbox. The same game is played with different journeys
   for the others, and every byte that one player is sent is compared.
 - That news goes to everyone at a table and nobody else, against a model of who sits where.
+- That a private table's players are sent the same bytes with a stranger about as without.
+- That nobody is sent a password. Once one is read, the compiler lets no other module print it.
+- That each table goes an hour after its players' last line, against a model. test/quiet.stet times
+  100 tables at once on the built server.
 - Reading commands, drawing the board, and players who race, stall or drop out. test/run.stet plays
   25 full tables at once against the built server.
 
