@@ -1,11 +1,7 @@
 # Notes
 
 ## Open questions
-- **What's a seated player told about a `join` with a badly formed password?** What a password looks
-  like, as with a badly formed name. They're told that they're seated before any refusal that
-  depends on the table.
-- **Do a player's lines still keep a table once that player has gone?** Yes, and so does their
-  `leave`. Otherwise a patient player could be disconnected the moment a talkative one got up.
+None.
 
 ## Rules that must always hold
 1. The paper never tears.
@@ -16,10 +12,17 @@
 6. Nobody moves out of turn, and a move that's refused changes nothing.
 7. Every game can be finished, and my journeys could all be completed in one bundle.
 8. Each player who stays to the end of a game leads exactly one round.
-9. Nobody sits at a private table without its password, and its players are sent nothing because of
-   someone who lacks it.
+9. Nobody sits at a private table without its password or a seat's key, and its players are sent
+   nothing because of someone who has neither.
 10. The server never sends a password to anyone.
-11. A table is never cleared while one of its players has sent a line within the time limit.
+11. A table is never cleared for being quiet while one of its players has sent a line within the
+    time limit.
+12. Only a seat's key takes it back, only its player is ever sent that key, and no seat is ever held
+    by two connections at once.
+13. Dropping out and coming back changes nobody's journeys, points, unfolds or place in the order of
+    play.
+14. The clock never acts early, and no turn gets two moves, even when a move arrives just as time
+    runs out.
 
 ## Other rules
 - No fold opens an earlier one, though real paper would allow it.
@@ -29,11 +32,12 @@
   simply redo the fold.
 - If a leader leaves before the first fold, the round becomes the next leader's. If everyone else
   has led, the game ends on the totals so far.
-- There's no turn clock, and no way back in after a dropped connection.
 - Names of players and tables are 1 to 16 letters, digits, `-` or `_`, and are put in lower case.
 - A password has the form of a name, and its case doesn't matter.
 - A missing or wrong password gets the same refusal whether the table is full, is playing or has
   someone of that name. A password at an open table is refused, so that nobody thinks it private.
+- A seated player who sends `join` with a badly formed name or password is told its form. They're
+  told that they're seated before any refusal that depends on the table, and before any key is tried.
 - Anyone who knows a table's name, and its password if it has one, can join it between games. Anyone
   at it can start one.
 - Play goes in the order in which players sat down. Equal best totals share the win.
@@ -42,16 +46,26 @@
   steps apart, and 5 beyond that.
 - Unfolds in a row take back earlier folds in turn. Their price comes off when the round is scored,
   and a score can be negative.
-- A player who leaves or is disconnected is out of the game, with their points and any round that
-  they had yet to lead. Their journeys aren't shown. The others play any round that's begun or is
-  theirs to lead, even if only one is left.
+- A player who leaves, quits or misses two turns in a row is out of the game, with their points and
+  any round that they had yet to lead. Their journeys aren't shown. The others play any round that's
+  begun or is theirs to lead, even if only one is left.
+- A key is 12 letters and digits, and its case doesn't matter. It lasts until its player leaves or
+  the game ends. A wrong key of any form, and an unknown table, get the same refusal.
+- A connection that ends during a game, other than by `quit`, has its seat held. An away player is
+  scored as usual and can win, and leaves the table after the game's result.
+- At most 1,000 tables are held with everyone away. A further one ends, as if its players had left.
+- The clock starts afresh with each turn. It stops while everyone is away, and starts afresh when one
+  returns. Nothing else restarts it. A player isn't alone while another's seat is held.
+- The clock acts at most a second late. The server's fold is the player's own in every way, and costs
+  nothing. Two missed turns are in a row even if they're in different rounds of a game.
 - A line that isn't a command, or is over 256 bytes, is refused, and the connection stays open. A
   client that's over 256 bytes into a line may have to wait for its news, but not for its table's
   goodbye.
 - Any whole line from a player keeps their table, even a blank, refused or overlong one, and so does
-  the join that seats them. A dropped connection doesn't, nor does anything that an outsider sends.
-- A quiet table is cleared at most a second late. Its players get a goodbye, and no departures,
-  winner or journeys.
+  the `join` or `rejoin` that seats them. Their lines, including `leave`, still count once they've
+  gone. A dropped connection doesn't, nor does anything that the clock does or an outsider sends.
+- A quiet table is cleared at most a second late, held seats and all. Its players get a goodbye, and
+  no departures, winner or journeys.
 - A player who's slow to take their replies waits for their next lines to be run. Those lines count
   as they arrive, and again as they're run. The server looks about 100 KB ahead, and a player who
   has sent more than that counts as typing until they catch up or are disconnected.
