@@ -3,6 +3,7 @@ import ./board
 import ./journeys { MapSize }
 import ./paper { Direction, Fold, Way }
 import ./password { Password }
+import ./seat_key { Key }
 
 // Other players see a name, so it has nothing that could pass for a message or steer a terminal.
 pub type Name = Text
@@ -15,6 +16,7 @@ pub type Question = look | preview(Fold) | folds | pile(column: Int, row: Int) |
 
 pub type Command =
   | join(table_name: Name, player_name: Name, password: Password?)
+  | rejoin(table_name: Text, key: Key?)  // The key is none if what was typed couldn't be one.
   | start(MapSize)
   | play(Move)
   | ask(Question)
@@ -33,6 +35,7 @@ pub const help = """
     join TABLE NAME PASSWORD
                           the same for a private table, which keeps out anyone
                           who doesn't give its password
+    rejoin TABLE KEY      take your seat back, with the key that you got at the start
     start [SIZE]          begin a game on a pocket, touring (usual) or atlas map
     fold B right          fold columns A to B over to the right
     fold E left           fold column E and all beyond it over to the left
@@ -61,6 +64,8 @@ pub fn parse(line: Str) -> Command {
     ["join", table_name, name, word] =>
       :join(parse_name(table_name), parse_name(name), parse_password(word))
     ["join", ..] => fail BadLine { advice: "write join TABLE NAME, as in: join kitchen ann" }
+    ["rejoin", table_name, _, ..] => :rejoin(table_name, seat_key.parse(words[2..].join(" ")))
+    ["rejoin", ..] => fail BadLine { advice: "write rejoin TABLE KEY" }
     ["start"] => :start(:touring)
     ["start", size] => :start(parse_size(size))
     ["fold", ..] => :play(:fold(parse_fold(words[1..]) else fail BadLine { advice: fold_advice }))

@@ -6,6 +6,9 @@ expect parse("join kitchen ann plum 7") fails BadLine { .. }
 expect parse("join kitchen") fails BadLine { .. }
 expect parse("join kitchen \u{1b}[2J") fails BadLine { .. }
 expect parse("join kitchen {"a".repeat(17)}") fails BadLine { .. }
+expect parse("REJOIN Den 0123456789AB") == :rejoin("den", seat_key.parse("0123456789ab"))
+expect parse("rejoin d.n {each("plum7", "0123456789a!", "0123456789ab c")}") == :rejoin("d.n", none)
+expect parse(each("rejoin", "rejoin den")) fails BadLine { .. }
 expect parse("start") == :start(:touring)
 expect parse("start atlas") == :start(:atlas)
 expect parse("start huge") fails BadLine { .. }
@@ -43,5 +46,7 @@ test "every fold reads back as it's written" {
 }
 
 test "no line makes the parser panic" (words: List<Text>) {
-  _ = parse("{each("", "fold", "try", "pile", "join")} {words.join(" ")}") catch _ { return }
+  _ = parse("{each("", "fold", "try", "pile", "join", "rejoin")} {words.join(" ")}") catch _ {
+    return
+  }
 }

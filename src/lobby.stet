@@ -5,6 +5,7 @@ import tasks
 import ./command { Command, Move, Name, Question }
 import ./journeys { MapSize }
 import ./password { Password }
+import ./seat_key { Key }
 import ./seating { ClientId, GameTable, Refusal }
 
 const max_outbox_size = 64 << 10  // A client that falls further behind than this is disconnected.
@@ -135,6 +136,7 @@ pub fn Lobby.run(edit self, edit tx: Tx, client: ClientId, request: Command) {
 
   match request {
     :join(table_name, name, offered) => @join(edit tx, client, table_name, name, offered)
+    :rejoin(table_name, offered) => @rejoin(edit tx, client, table_name, offered)
     :start(size) => @start(edit tx, client, size)
     :play(move) => @play(edit tx, client, move)
     :ask(question) => @tell(edit tx, client, @answer(client, question))
@@ -174,6 +176,24 @@ fn Lobby.join(
   @announce(edit tx, table_name, "{news} At {table_name}{mark}: {names}.")
 }
 
+fn Lobby.rejoin(edit self, edit tx: Tx, client: ClientId, table_name: Str, offered: Key?) {
+  if @is_seated(client) { fail Refusal.already_seated }
+
+  // A line can arrive just as its player's seat moves, and mustn't take the seat back to a
+  // connection that's closing.
+  if @clients.at(client).outbox.is_last { return }
+
+  edit game_table = @tables.get_to_edit(table_name) else fail Refusal.wrong_key
+  former = game_table.rejoin(client, offered)
+  @clients.at_to_edit(former.client).table_name = none
+  @dismiss(edit tx, former.client, "Your seat has moved to another connection. Goodbye.")
+
+  @clients.at_to_edit(client).table_name = Name(table_name)
+  @hear(client)
+  @tell_table(edit tx, table_name, "{former.name} is back.")
+  @send_view(edit tx, table_name, client)
+}
+
 fn Lobby.unseat(edit self, edit tx: Tx, client: ClientId, table_name: Name) {
   @clients.at_to_edit(client).table_name = none
   edit game_table = @tables.at_to_edit(table_name)
@@ -185,7 +205,11 @@ fn Lobby.unseat(edit self, edit tx: Tx, client: ClientId, table_name: Name) {
 fn Lobby.start(edit self, edit tx: Tx, client: ClientId, size: MapSize) {
   table_name = @table_name_of(client)
   news = @tables.at_to_edit(table_name).start(client, size)
-  @announce(edit tx, table_name, news)
+  @tell_table(edit tx, table_name, news)
+  for player in @tables.at(table_name).clients() {
+    @send_key(edit tx, table_name, player)
+    @send_view(edit tx, table_name, player)
+  }
 }
 
 fn Lobby.play(edit self, edit tx: Tx, client: ClientId, move: Move) {
@@ -200,16 +224,28 @@ fn Lobby.answer(self, client: ClientId, question: Question) -> Text {
 
 // Gives everyone the same news, and then, during a game, gives each their own view of it.
 fn Lobby.announce(edit self, edit tx: Tx, table_name: Str, news: Str) {
+  @tell_table(edit tx, table_name, news)
+  for client in @tables.at(table_name).clients() { @send_view(edit tx, table_name, client) }
+}
+
+fn Lobby.tell_table(edit self, edit tx: Tx, table_name: Str, news: Str) {
+  claim before Lobby.tell(_, _, _, message) { message == news }
+
+  for client in @tables.at(table_name).clients() { @tell(edit tx, client, news) }
+}
+
+fn Lobby.send_view(edit self, edit tx: Tx, table_name: Str, client: ClientId) {
   claim before Lobby.tell(_, _, hearer, message) {
-    message == news
-      or (last GameTable.view(_, viewer) returned some(view)
-        and viewer == hearer
-        and view == message)
+    last GameTable.view(_, viewer) returned some(view) and viewer == hearer and view == message
   }
 
-  game_table = copy @tables.at(table_name)
-  for member in game_table.members {
-    @tell(edit tx, member.client, news)
-    if game_table.view(member.client) is some(view) { @tell(edit tx, member.client, view) }
+  if @tables.at(table_name).view(client) is some(view) { @tell(edit tx, client, view) }
+}
+
+fn Lobby.send_key(edit self, edit tx: Tx, table_name: Str, client: ClientId) {
+  claim before Lobby.tell(_, _, hearer, _) {
+    last GameTable.key_notice(_, owner, _) returned _ and owner == hearer
   }
+
+  @tell(edit tx, client, @tables.at(table_name).key_notice(client, table_name))
 }

@@ -119,3 +119,17 @@ test "a join that arrives just as its player's table is cleared seats nobody" {
   lobby.disconnect(edit tx, ann)
   expect lobby.take_outbox(bob).text == "bob sits down. At den: bob.\n"
 }
+
+test "lines that arrive just as their seat moves neither play nor take it back" {
+  var lobby = Lobby {}, tx = Tx.for_test()
+  (laptop, phone) = (lobby.connect(), lobby.connect())
+  for line in ["join den ann", "start"] { lobby.run(edit tx, laptop, command.parse(line)) }
+  rejoin = Command.rejoin("den", lobby.tables.at("den").members[0].key)
+  lobby.run(edit tx, phone, rejoin)
+  _ = lobby.take_outbox(phone)
+
+  expect lobby.run(edit tx, laptop, command.parse("fold A right")) fails Refusal.not_seated
+  lobby.run(edit tx, laptop, rejoin)
+  lobby.disconnect(edit tx, laptop)
+  expect lobby.is_seated(phone) and not lobby.has_output(phone)
+}

@@ -7,12 +7,17 @@ import net
 import tasks
 import server/listener
 import ./lobby { Shared }
+import ./seat_key
 import ./seating
 import ./talk
 
 // A player's journeys are drawn only where it's proved that the text goes to that player.
-claim never uses seating.GameTable.view except [lobby.Lobby.announce]
+claim never uses seating.GameTable.view except [lobby.Lobby.send_view]
 claim never uses seating.GameTable.answer except [lobby.Lobby.run]
+
+// The same goes for their key.
+claim never uses seat_key.Key.spelled except [seating.GameTable.key_notice]
+claim never uses seating.GameTable.key_notice except [lobby.Lobby.send_key]
 
 type TimeoutSeconds = Int where 1 <= it <= 86_400
 

@@ -747,3 +747,73 @@ test "a player who reads late gets every reply, even after they've finished send
     expect heard.ends_with("You left den.\n")
   })
 }
+
+const wrong_key = "Refused: no seat there has that key.\n"
+const seat_moved = "Your seat has moved to another connection. Goodbye.\n"
+
+fn key_in(text: Str) -> Text {
+  rest = text.cut_text("Your key is ").1 else panic("no key was sent")
+  rest.first_bytes(12)
+}
+
+test "each player alone is sent their own key, between the news and their view" with scenarios {
+  with_server(() => {
+    names = ["ann", "bob"]
+    openings = start_pocket_game(names)
+    keys = openings.map(opening => key_in(opening))
+    for player, opening in openings {
+      (news, rest) = opening.cut('\n')
+      key = keys[player]
+      expect news.starts_with("ann starts a game on the pocket map")
+      expect rest
+        == "Your key is {key}. If you're cut off, type: rejoin kitchen {key}\n"
+          + send(names[player], "look")
+      expect not opening.contains(keys[1 - player])
+    }
+  })
+}
+
+test "a key moves its seat to a new connection, and the old one is closed" with scenarios {
+  with_server(() => {
+    key = key_in(start_pocket_game(["ann", "bob"])[1])
+    view = play(["ann", "bob"], 0, "fold B right")[1].trim_prefix("ann folds B right.\n")
+    connect(["phone"])
+    expect send("phone", "rejoin KITCHEN {key.upper_ascii()}") == "bob is back.\n{view}"
+    expect receive("ann") == "bob is back.\n"
+
+    reply = write_bytes("bob", "", 1s)
+    expect reply.bytes().utf8_lossy() == seat_moved and reply.is_closed()
+    close("bob")
+    expect receive("ann") == ""
+    expect send("phone", "unfold").starts_with("bob pays 1 point")
+  })
+}
+
+test "a key lasts until its player leaves or the game ends" with scenarios {
+  with_server(() => {
+    names = ["ann", "bob"]
+    keys = start_pocket_game(["ann", "bob", "cy"]).map(opening => key_in(opening))
+    _ = send("cy", "leave")
+    expect send("cy", "rejoin kitchen {keys[2]}") == wrong_key
+
+    for leader in 0..2 { _ = play_round(names, leader) }
+    expect send("cy", "rejoin kitchen {keys[0]}") == wrong_key
+    key = key_in(send("ann", "start"))
+    expect send("cy", "rejoin kitchen {keys[0]}") == wrong_key
+    expect send("cy", "rejoin kitchen {key}").starts_with("ann is back.")
+  })
+}
+
+test "of connections that use one key at once, just one is left with the seat" with scenarios {
+  with_server(() => {
+    key = key_in(start_pocket_game(["ann", "bob"])[1])
+    line = "rejoin kitchen {key}\n"
+    replies = simulate(only: [], () => tasks.map_index(4, i => write_bytes("p{i}", line, 1s)))
+    expect replies.count(reply => reply.bytes().ends_with(seat_moved) and reply.is_closed()) == 3
+    expect receive("ann") == "bob is back.\n".repeat(4)
+
+    holder = replies.find_where(reply => not reply.is_closed()) else panic("nobody has the seat")
+    _ = send("ann", "fold B right")
+    expect receive("p{holder}").ends_with("Your turn.\n")
+  })
+}

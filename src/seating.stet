@@ -9,6 +9,7 @@ import ./narration
 import ./paper { Stack }
 import ./password { Password }
 import ./round
+import ./seat_key { Key }
 
 const max_players = 4
 
@@ -23,9 +24,14 @@ pub table Refusal | reason: Str {
   table_full      | "that table is full"
   game_under_way  | "a game is under way at that table"
   no_game         | "no game is under way. Type start when everyone is here"
+  wrong_key       | "no seat there has that key"
 }
 
-pub data Member { client: ClientId, name: Name }
+pub data Member {
+  client: ClientId,
+  name: Name,
+  key: Key? = none,  // Each game draws new ones, and they open nothing once it's over.
+}
 
 // Nobody joins during a game, so a member's position is their seat in it. Each method that changes
 // a table returns the news for everyone at it.
@@ -34,10 +40,14 @@ pub type GameTable {
   pub readonly members: List<Member> = [],
   game: Game? = none,
 }
-  // A table stays as it was set up, and `join` is the only way to a seat.
+  // A table stays as it was set up, and `join` and `rejoin` are the only ways to a seat.
   claim every method { @password == old @password }
-  claim every method except [join] {
-    every member in @members { (old @members).has(member) }
+  claim every method except [join, rejoin] {
+    every member in @members {
+      any before in old @members {
+        before.client == member.client and before.name == member.name
+      }
+    }
   }
   claim if @game is some(playing) { playing.round.seats() == @members.size }
   // Nobody is given the first fold of a second round.
@@ -128,6 +138,15 @@ pub fn GameTable.join(edit self, client: ClientId, name: Name, offered: Password
   "{name} sits down."
 }
 
+// Gives the client the seat that has this key. Returns its member as they were before.
+pub fn GameTable.rejoin(edit self, client: ClientId, offered: Key?) -> Member {
+  if @members.any(member => member.client == client) { panic("the lobby seats a client only once") }
+  if @game is none or offered is none { fail Refusal.wrong_key }
+  seat = @members.find_where(member => member.key == offered) else fail Refusal.wrong_key
+
+  replace(edit @members[seat], Member { ..@members[seat], client })
+}
+
 pub fn GameTable.leave(edit self, client: ClientId) -> Text {
   claim (old self).seat(client) is some(gone) and @members == (old @members).without(gone)
 
@@ -173,11 +192,20 @@ pub fn GameTable.leave(edit self, client: ClientId) -> Text {
 pub fn GameTable.start(edit self, client: ClientId, size: MapSize) -> Text {
   claim succeeds == (old @game is none)
   claim if fails { identical(self, old self) }
-  claim if succeeds { @members == old @members and @mover() == @members[0].client }
+  claim if succeeds {
+    @members.size == (old @members).size and @mover() == @members[0].client
+  }
+
+  claim if succeeds {
+    every seat, member in old @members {
+      @members[seat].client == member.client and @members[seat].name == member.name
+    }
+  }
 
   if @game is not none { fail Refusal.game_under_way }
 
   @game = Game(size, @members.size)
+  for edit member in @members { member.key = seat_key.draw() }
   "{@members[@seat_of(client)].name} starts a game on the {size.name} map."
 }
 
@@ -254,6 +282,14 @@ pub fn GameTable.answer(self, client: ClientId, question: Question) -> Text {
 pub fn GameTable.view(self, client: ClientId) -> Text? {
   narration.view(try @game, @names(), @seat_of(client))
 }
+
+// This shows the client's key, so send it to nobody else.
+pub fn GameTable.key_notice(self, client: ClientId, table_name: Str) -> Text {
+  key = @members[@seat_of(client)].key else panic("a game has been started")
+  "Your key is {key.spelled()}. If you're cut off, type: rejoin {table_name} {key.spelled()}"
+}
+
+pub fn GameTable.clients(self) -> List<ClientId> { @members.map(member => member.client) }
 
 pub fn GameTable.names(self) -> List<Text> { @members.map(member => "{member.name}") }
 

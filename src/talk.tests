@@ -3,7 +3,7 @@
 import random
 import ./journeys { MapSize }
 
-// Draws numbers from a seed, and keeps them.
+// Draws numbers from a seed, and keeps them. Its keys come from the seed too.
 type Recorder { rng: random.Rng, drawn: List<Int> = [] }
 
 Recorder is Random {
@@ -13,10 +13,11 @@ Recorder is Random {
     number
   }
 
-  forward bytes
+  fn bytes(edit self, n: Int) -> List<u8> { @rng.bytes(n) }
 }
 
-type Replayer { numbers: List<Int>, next: Size = 0 }
+// Every world that uses one of these has the same keys.
+type Replayer { numbers: List<Int>, next: Size = 0, for_keys: random.Rng = random.new(0) }
 
 Replayer is Random {
   fn below(edit self, n: Int) -> Int {
@@ -24,7 +25,7 @@ Replayer is Random {
     @numbers.get(@next - 1) else Random.below(n)
   }
 
-  forward bytes
+  fn bytes(edit self, n: Int) -> List<u8> { @for_keys.bytes(n) }
 }
 
 // The random numbers that deal one hand.
@@ -159,6 +160,7 @@ table Deed | line: Str {
   help     | "help"
   mistype  | "join den NAME plum7 plum7"
   misplace | "jion den NAME plum7"
+  rejoin   | "rejoin den aaaaaaaaaaaa"
 }
 
 type Friend = Int where 0 <= it < 5
