@@ -18,7 +18,7 @@ data Client { outbox: Outbox = Outbox {}, table_name: Name? = none }
 
 pub shared port Shared = SharedState<Lobby>
 
-// A table goes when its last member does, so the listener's limit on connections bounds both.
+// A table goes when its last member does. A member who's away has no row in `clients`.
 pub type Lobby {
   clients: Table<ClientId, Client> = Table(),
   tables: Table<Text, GameTable> = Table(),
@@ -49,7 +49,13 @@ pub fn Lobby.connect(edit self) -> ClientId {
 }
 
 pub fn Lobby.disconnect(edit self, edit tx: Tx, client: ClientId) {
-  if @clients.at(client).table_name is some(table_name) { @unseat(edit tx, client, table_name) }
+  if @clients.at(client).table_name is some(table_name) {
+    match @tables.at_to_edit(table_name).hold_seat(client) {
+      some(news) => @tell_table(edit tx, table_name, news)
+      none => @unseat(edit tx, client, table_name)
+    }
+  }
+
   @clients.remove(client)
 }
 
@@ -104,9 +110,9 @@ fn Lobby.clear_if_quiet(edit self, edit tx: Tx, table_name: Str, cutoff: Monoton
   if @heard_at.at(table_name) >= cutoff { return }
 
   // Nobody leaves the game, so there's no news of departures or winners.
-  for member in copy @tables.at(table_name).members {
-    @clients.at_to_edit(member.client).table_name = none
-    @dismiss(edit tx, member.client, "Your table has been quiet for too long. Goodbye.")
+  for client in @tables.at(table_name).clients() {
+    @clients.at_to_edit(client).table_name = none
+    @dismiss(edit tx, client, "Your table has been quiet for too long. Goodbye.")
   }
 
   @remove_table(table_name)
@@ -146,7 +152,10 @@ pub fn Lobby.run(edit self, edit tx: Tx, client: ClientId, request: Command) {
       @tell(edit tx, client, "You left {table_name}.")
     }
     :help => @tell(edit tx, client, command.help)
-    :quit => @dismiss(edit tx, client, "Goodbye.")
+    :quit => {
+      if @clients.at(client).table_name is some(table_name) { @unseat(edit tx, client, table_name) }
+      @dismiss(edit tx, client, "Goodbye.")
+    }
   }
 }
 
@@ -185,8 +194,10 @@ fn Lobby.rejoin(edit self, edit tx: Tx, client: ClientId, table_name: Str, offer
 
   edit game_table = @tables.get_to_edit(table_name) else fail Refusal.wrong_key
   former = game_table.rejoin(client, offered)
-  @clients.at_to_edit(former.client).table_name = none
-  @dismiss(edit tx, former.client, "Your seat has moved to another connection. Goodbye.")
+  if not former.is_away {
+    @clients.at_to_edit(former.client).table_name = none
+    @dismiss(edit tx, former.client, "Your seat has moved to another connection. Goodbye.")
+  }
 
   @clients.at_to_edit(client).table_name = Name(table_name)
   @hear(client)
@@ -196,10 +207,18 @@ fn Lobby.rejoin(edit self, edit tx: Tx, client: ClientId, table_name: Str, offer
 
 fn Lobby.unseat(edit self, edit tx: Tx, client: ClientId, table_name: Name) {
   @clients.at_to_edit(client).table_name = none
-  edit game_table = @tables.at_to_edit(table_name)
-  news = game_table.leave(client)
-  if game_table.members.is_empty() { return @remove_table(table_name) }
+  news = @tables.at_to_edit(table_name).leave(client)
   @announce(edit tx, table_name, news)
+  @tidy(edit tx, table_name)
+}
+
+// Call this after anything that can end a game or leave a table with nobody at it.
+fn Lobby.tidy(edit self, edit tx: Tx, table_name: Str) {
+  if @tables.at_to_edit(table_name).release_seats() is some(news) {
+    @tell_table(edit tx, table_name, news)
+  }
+
+  if @tables.at(table_name).members.is_empty() { @remove_table(table_name) }
 }
 
 fn Lobby.start(edit self, edit tx: Tx, client: ClientId, size: MapSize) {
@@ -216,6 +235,7 @@ fn Lobby.play(edit self, edit tx: Tx, client: ClientId, move: Move) {
   table_name = @table_name_of(client)
   news = @tables.at_to_edit(table_name).play(client, move)
   @announce(edit tx, table_name, news)
+  @tidy(edit tx, table_name)
 }
 
 fn Lobby.answer(self, client: ClientId, question: Question) -> Text {

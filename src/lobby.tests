@@ -3,9 +3,16 @@ import ./paper { Fold }
 
 type Person = ann | bob | cy | dee
 type Room = kitchen | porch
-type Action = join(Room) | start | fold | look | leave | reconnect
+type Action = join(Room) | start | fold | look | leave | quit | reconnect | rejoin(Room)
 
-data ModelTable { seated: List<Person> = [], mover: Person? = none, folds: Int = 0 }
+data ModelTable {
+  seated: List<Person> = [],
+  away: List<Person> = [],
+  mover: Person? = none,
+  folds: Int = 0,
+}
+
+fn ModelTable.present(self) -> List<Person> { @seated.filter(person => not @away.has(person)) }
 
 fn ModelTable.next_after(self, person: Person) -> Person {
   at = @seated.find(person) else panic("they're seated")
@@ -14,14 +21,21 @@ fn ModelTable.next_after(self, person: Person) -> Person {
 
 // Returns who should be sent something, or none if the action should be refused.
 fn act_in_model(edit tables: List<ModelTable>, person: Person, action: Action) -> List<Person>? {
-  place = tables.find_where(model => model.seated.has(person))
+  place = tables.find_where(model => model.present().has(person))
   if action is :join(room) {
     if place is not none or tables[Int(room)].mover is not none { return none }
     tables[Int(room)].seated.push(person)
     return tables[Int(room)].seated
   }
 
+  if action is :rejoin(room) {
+    if place is not none or not tables[Int(room)].away.has(person) { return none }
+    tables[Int(room)].away.retain(other => other != person)
+    return tables[Int(room)].present()
+  }
+
   if place is none and action is :reconnect { return List<Person>() }
+  if place is none and action is :quit { return List.filled(1, person) }
   edit model = tables[try place]
   match action {
     :start if model.mover is none => model.mover = model.seated[0]
@@ -31,20 +45,30 @@ fn act_in_model(edit tables: List<ModelTable>, person: Person, action: Action) -
       model.mover = model.next_after(person)
       model.folds += 1
     }
-    :leave | :reconnect => {
+    :reconnect if model.mover is not none => model.away.push(person)
+    :leave | :quit | :reconnect => {
       if model.mover == person { model.mover = model.next_after(person) }
       model.seated.retain(other => other != person)
       if model.seated.is_empty() { model = ModelTable {} }
-      if action is :leave { return model.seated + [person] }
+      if action is not :reconnect { return model.present() + [person] }
     }
     else => return none
   }
 
-  model.seated
+  model.present()
 }
 
+// The last key that each person was sent for each table.
+type Keys = Map<(Person, Room), Text>
+
 // Returns whether the action was accepted. A refusal drops the draft, as it does in the server.
-fn act(edit lobby: Lobby, edit client: ClientId, person: Person, action: Action) -> Bool {
+fn act(
+  edit lobby: Lobby,
+  edit client: ClientId,
+  person: Person,
+  action: Action,
+  keys: Keys,
+) -> Bool {
   var draft = copy lobby, tx = Tx.for_test()
   request: Command = match action {
     :join(room) => :join(room.name, person.name, none)
@@ -52,6 +76,8 @@ fn act(edit lobby: Lobby, edit client: ClientId, person: Person, action: Action)
     :fold => :play(:fold(Fold { direction: :right, line: 0 }))
     :look => :ask(:look)
     :leave => :leave
+    :quit => :quit
+    :rejoin(room) => :rejoin(room.name, seat_key.parse(keys.get((person, room)) else ""))
     :reconnect => {
       lobby.disconnect(edit tx, client)
       client = lobby.connect()
@@ -65,11 +91,11 @@ fn act(edit lobby: Lobby, edit client: ClientId, person: Person, action: Action)
 }
 
 fn compare_with_model(steps: [(Person, Action)]) {
-  var lobby = Lobby {}, tables = List.filled(2, ModelTable {})
+  var lobby = Lobby {}, tables = List.filled(2, ModelTable {}), keys: Keys = Map()
   var clients = Person.all.map(_ => lobby.connect())
   for (actor, action) in steps {
     hearers = act_in_model(edit tables, actor, action)
-    expect act(edit lobby, edit clients[Int(actor)], actor, action) == (hearers is not none)
+    expect act(edit lobby, edit clients[Int(actor)], actor, action, keys) == (hearers is not none)
     expect lobby.tables.size() == tables.count(model => not model.seated.is_empty())
     expect lobby.heard_at.keys().sorted() == lobby.tables.keys().sorted()
     expect lobby.clients.size() == clients.size
@@ -77,12 +103,31 @@ fn compare_with_model(steps: [(Person, Action)]) {
     for person in Person.all {
       text = lobby.take_outbox(clients[Int(person)]).text
       expect (text != "") == (hearers?.has(person) else false)
-      if text != ""
-          and tables.first_where(model => model.seated.has(person))?.mover is some(mover) {
+      if text.lines().first_where(line => line.starts_with("Your key is")) is some(line) {
+        [.., room, key] = line.words().list() else panic("it has more words")
+        keys[(person, Room.from_name(room) else panic("it's a room"))] = key
+      }
+
+      expect keys.all((owner, key) => owner.0 == person or not text.contains(key))
+      model = tables.first_where(model => model.present().has(person))
+      expect lobby.is_seated(clients[Int(person)]) == (model is not none)
+      if text == "" { continue }
+      mover = model?.mover else continue
+
+      if action is :reconnect {
+        expect text == "{actor.name} is away.\n"
+      } else if action is :rejoin(_) and person != actor {
+        expect text == "{actor.name} is back.\n"
+      } else {
+        expect text.count(", away\n") == model?.away.size
         expect text.ends_with(
           if mover == person { "Your turn.\n" } else { "Waiting for {mover.name}.\n" }
         )
       }
+    }
+
+    if action is :quit {
+      _ = act(edit lobby, edit clients[Int(actor)], actor, :reconnect, keys)
     }
   }
 }

@@ -15,6 +15,8 @@ fn send(connection: Str, line: Str) -> Text {
 
 fn receive(connection: Str) -> Text { write_bytes(connection, "", 1s).bytes().utf8_lossy() }
 
+fn quit(connection: Str) { expect send(connection, "quit").ends_with("Goodbye.\n") }
+
 // Seats each player at the table, on a connection with their name, and reads all that they're sent.
 fn seat(table_name: Str, names: [Str]) {
   for name in names {
@@ -237,10 +239,10 @@ test "an unfold shows the board as it was" with scenarios {
   })
 }
 
-test "the game goes on when a player drops out on their turn" with scenarios {
+test "the game goes on when a player quits on their turn" with scenarios {
   with_server(() => {
     views = start_pocket_game(["ann", "bob", "cy"])
-    close("ann")
+    quit("ann")
     for player, name in ["bob", "cy"] {
       view = receive(name)
       expect view.starts_with("ann leaves the table.\n")
@@ -248,8 +250,8 @@ test "the game goes on when a player drops out on their turn" with scenarios {
       expect journeys_in(view) == journeys_in(views[player + 1])
     }
 
-    close("bob")
-    close("cy")
+    quit("bob")
+    quit("cy")
     expect send("dee", "join kitchen dee").ends_with("At kitchen: dee.\n")
   })
 }
@@ -261,7 +263,7 @@ fn play(names: [Str], mover: Int, move: Str) -> List<Text> {
   names.map(name => if name == names[mover] { copy reply } else { receive(name) })
 }
 
-test "a player drops out once totals differ, and the others keep what's theirs" with scenarios {
+test "a player quits once totals differ, and the others keep what's theirs" with scenarios {
   leaver = each(0, 1, 2)
   with_server(() => {
     var names: List<Str> = ["ann", "bob", "cy"]
@@ -281,7 +283,7 @@ test "a player drops out once totals differ, and the others keep what's theirs" 
     views = play(names, 2, "unfold")
     var unfolds: List<Str> = ["2 unfolds", "2 unfolds", "1 unfold"]
 
-    close(names.remove(leaver))
+    quit(names.remove(leaver))
     _ = (views.remove(leaver), totals.remove(leaver), unfolds.remove(leaver))
     standings = List.filled_by(2, player => {
       "  {names[player]}: {totals[player].with_noun("point", "points")}, {unfolds[player]} left"
@@ -320,7 +322,7 @@ test "if a leader leaves before folding, the next player doesn't lead twice" wit
     dealt = play_round(["ann", "bob", "cy"], 0)[2]
     expect dealt.contains("Round 2 of 3") and dealt.ends_with("Waiting for bob.\n")
 
-    close("bob")
+    quit("bob")
     view = receive("cy")
     expect view.starts_with("bob leaves the table.\n\nRound 2 of 2\n")
     expect view.ends_with("Your turn.\n") and journeys_in(view) == journeys_in(dealt)
@@ -815,5 +817,143 @@ test "of connections that use one key at once, just one is left with the seat" w
     holder = replies.find_where(reply => not reply.is_closed()) else panic("nobody has the seat")
     _ = send("ann", "fold B right")
     expect receive("p{holder}").ends_with("Your turn.\n")
+  })
+}
+
+test "a player drops out of a private game, and only their key gets the seat" with scenarios {
+  with_server(() => {
+    connect(["mal", "second", "third"])
+    for name in ["ann", "bob"] { _ = send(name, "join den {name} plum7") }
+    _ = send("ann", "start pocket")
+    opening = receive("bob")
+    key = key_in(opening)
+    for turn, move in ["fold B right", "unfold"] { _ = play(["ann", "bob"], turn, move) }
+    close("bob")
+    expect receive("ann") == "bob is away.\n"
+    expect send("ann", "look").lines().has("  bob: 0 points, 1 unfold left, away")
+
+    for words in ["den aaaaaaaaaaaa", "den plum7", "attic {key}", "den {key}!", "d.n {key}"] {
+      expect send("mal", "rejoin {words}") == wrong_key
+      expect send("ann", "rejoin {words}")
+        == "Refused: you're already at a table. Type leave first.\n"
+    }
+
+    expect send("ann", "rejoin den {key}")
+      == "Refused: you're already at a table. Type leave first.\n"
+
+    view = send("second", "rejoin den {key.upper_ascii()}")
+    expect receive("ann") == "bob is back.\n"
+    expect view.starts_with("bob is back.\n") and view.ends_with("Waiting for ann.\n")
+    expect journeys_in(view).size == 4 and journeys_in(view) == journeys_in(opening)
+    expect view.lines().has("  bob: 0 points, 1 unfold left")
+
+    expect send("third", "rejoin den {key}") == view
+    reply = write_bytes("second", "", 1s)
+    expect reply.bytes().utf8_lossy() == seat_moved and reply.is_closed()
+    expect receive("ann") == "bob is back.\n"
+
+    expect send("third", "quit") == "Goodbye.\n"
+    expect receive("ann") == "bob leaves the table.\n" + send("ann", "look")
+    expect send("mal", "rejoin den {key}") == wrong_key
+  })
+}
+
+test "an away player is scored, and leaves after the result" with scenarios {
+  with_server(() => {
+    names = ["ann", "bob"]
+    key = key_in(start_pocket_game(names)[1])
+    var views = List<Text>()
+    for turn, fold in ["A right", "A right", "A right", "1 down", "1 down"] {
+      views = play(names, turn % 2, "fold {fold}")
+    }
+
+    total_line = views[1].lines().first_where(line => line.starts_with("  bob: "))
+    first_total = total_line?.words().get(1)?.to_int() else panic("bob has no total")
+    hands = views.map(view => journeys_in(view))
+    for turn, fold in ["B right", "A right", "1 down"] {
+      _ = play(names, (turn + 1) % 2, "fold {fold}")
+    }
+
+    close("bob")
+    expect receive("ann") == "bob is away.\n"
+    ending = send("ann", "fold 1 down")
+    expect hands.all(hand => hand.size == 4 and hand.all(journey => ending.contains(journey)))
+    expect ending.ends_with("Type start to play again.\nbob leaves the table.\n")
+
+    (ann, bob) = (score_in(ending, "ann"), score_in(ending, "bob"))
+    expect bob.total == first_total + bob.points
+    expect ending.contains("Game over: bob wins") == (bob.total > ann.total)
+
+    connect(["bob"])
+    expect send("bob", "rejoin kitchen {key}") == wrong_key
+    expect send("bob", "join kitchen bob") == "bob sits down. At kitchen: ann, bob.\n"
+  })
+}
+
+data Scored { points: Int, total: Int }
+
+// Reads "ann scores 4 points, for a total of 6:".
+fn score_in(ending: Str, name: Str) -> Scored {
+  line = ending.lines().first_where(line => line.starts_with("{name} scores "))
+  numbers = line?.trim_suffix(":").words().filter_map(word => word.to_int())
+  some([points, total]) = numbers else panic("{name} wasn't scored")
+  Scored { points, total }
+}
+
+test "away players leave when a departure ends the game" with scenarios {
+  is_ann_away = each(false, true)
+  with_server(() => {
+    names = ["ann", "bob", "cy"]
+    _ = start_pocket_game(names)
+    for leader in 0..2 { _ = play_round(names, leader) }
+    close("bob")
+    if is_ann_away { close("ann") }
+    expect send("cy", "leave").ends_with("You left kitchen.\n")
+
+    if is_ann_away {
+      expect send("cy", "join kitchen cy plum7") == "cy sits down. At kitchen (private): cy.\n"
+    } else {
+      expect receive("ann").ends_with("Type start to play again.\nbob leaves the table.\n")
+      expect send("cy", "join kitchen cy") == "cy sits down. At kitchen: ann, cy.\n"
+    }
+  })
+}
+
+test "a quiet table is cleared, held seats and all" with scenarios {
+  with_table_timeout(3, () => {
+    connect(["cy"])
+    seat("den", ["ann"])
+    opening = send("ann", "start pocket")
+    expect opening.starts_with("ann starts a game on the pocket map.\nYour key is ")
+    close("ann")
+    expect send("cy", "join den cy") == "Refused: a game is under way at that table.\n"
+
+    wait(5s)
+    expect send("cy", "rejoin den {key_in(opening)}") == wrong_key
+    expect send("cy", "join den cy") == "cy sits down. At den: cy.\n"
+  })
+}
+
+test "a rejoin keeps a table, unless it's refused" with scenarios {
+  with_table_timeout(3, () => {
+    key = key_in(start_pocket_game(["ann"])[0])
+    close("ann")
+    wait(2s)
+    back_at = scenarios.now()
+    expect send("ann", "rejoin kitchen {key}").ends_with("Your turn.\n")
+    wait(2s)
+    expect send("mal", "rejoin kitchen aaaaaaaaaaaa").ends_with(wrong_key)
+    expect_cleared_at("ann", back_at + 3000)
+  })
+}
+
+test "a player who's dropped for not reading has their seat held" with scenarios {
+  with_server(() => {
+    key = key_in(start_pocket_game(["ann", "bob"])[1])
+    stalled = net.connect("127.0.0.1", scenarios.port)
+    stalled.add("rejoin kitchen {key}\n" + "help\n".repeat(5000))
+    wait(2m)
+    expect receive("ann") == "bob is back.\nbob is away.\n"
+    expect send("phone", "rejoin kitchen {key}").ends_with("Waiting for ann.\n")
   })
 }

@@ -1,4 +1,4 @@
-// The words in which players are told about a game. `names` are by seat.
+// The words in which players are told about a game. `names` and `is_away` are by seat.
 import ./board
 import ./command { Move, Question }
 import ./game { Game, Outcome }
@@ -6,12 +6,13 @@ import ./paper { Fold }
 import ./round { Score }
 
 // What the player in one seat sees.
-pub fn view(playing: Game, names: [Text], seat: Size) -> Text {
+pub fn view(playing: Game, names: [Text], is_away: [Bool], seat: Size) -> Text {
   current = playing.round
   hand = current.secret_hand(seat)
   players = List.filled_by(names.size, other => {
     unfolds = current.unfolds_left(other).with_noun("unfold", "unfolds")
-    "  {names[other]}: {points(playing.totals()[other])}, {unfolds} left"
+    mark = if is_away[other] { ", away" } else { "" }
+    "  {names[other]}: {points(playing.totals()[other])}, {unfolds} left{mark}"
   })
 
   [
@@ -26,11 +27,17 @@ pub fn view(playing: Game, names: [Text], seat: Size) -> Text {
 pub data NoSuchPile {}
 
 // Answers the player in one seat.
-pub fn answer(playing: Game, names: [Text], seat: Size, question: Question) -> Text {
+pub fn answer(
+  playing: Game,
+  names: [Text],
+  is_away: [Bool],
+  seat: Size,
+  question: Question,
+) -> Text {
   current = playing.round
   hand = current.secret_hand(seat)
   match question {
-    :look => view(playing, names, seat)
+    :look => view(playing, names, is_away, seat)
     :preview(fold) => {
       stack = current.preview(fold)
       [
@@ -63,6 +70,8 @@ pub fn move(name: Str, played: Move) -> Text {
     :unfold => "{name} pays {points(round.unfold_price)} to undo the last fold."
   }
 }
+
+pub fn departure(name: Str) -> Text { "{name} leaves the table." }
 
 // The end of a round, when everyone's journeys are shown.
 pub fn outcome(names: [Text], ended: Outcome) -> Text {

@@ -28,8 +28,9 @@ pub table Refusal | reason: Str {
 }
 
 pub data Member {
-  client: ClientId,
+  client: ClientId,  // While they're away, this is the connection that they last had.
   name: Name,
+  is_away: Bool = false,
   key: Key? = none,  // Each game draws new ones, and they open nothing once it's over.
 }
 
@@ -138,13 +139,31 @@ pub fn GameTable.join(edit self, client: ClientId, name: Name, offered: Password
   "{name} sits down."
 }
 
+// Keeps the seat of a client whose connection has ended. Between games it isn't kept, and there's
+// no news.
+pub fn GameTable.hold_seat(edit self, client: ClientId) -> Text? {
+  if @game is none { return none }
+  edit member = @members[@seat_of(client)]
+  member.is_away = true
+  "{member.name} is away."
+}
+
+// Once the game is over, those who are away leave the table.
+pub fn GameTable.release_seats(edit self) -> Text? {
+  if @game is not none { return none }
+  away = @members.filter(member => member.is_away)
+  if away.is_empty() { return none }
+  @members.retain(member => not member.is_away)
+  away.map(member => narration.departure(member.name)).join("\n")
+}
+
 // Gives the client the seat that has this key. Returns its member as they were before.
 pub fn GameTable.rejoin(edit self, client: ClientId, offered: Key?) -> Member {
   if @members.any(member => member.client == client) { panic("the lobby seats a client only once") }
   if @game is none or offered is none { fail Refusal.wrong_key }
   seat = @members.find_where(member => member.key == offered) else fail Refusal.wrong_key
 
-  replace(edit @members[seat], Member { ..@members[seat], client })
+  replace(edit @members[seat], Member { ..@members[seat], client, is_away: false })
 }
 
 pub fn GameTable.leave(edit self, client: ClientId) -> Text {
@@ -181,7 +200,7 @@ pub fn GameTable.leave(edit self, client: ClientId) -> Text {
   leaver = @members.remove(seat)
   if @members.is_empty() { @game = none }
 
-  news = "{leaver.name} leaves the table."
+  news = narration.departure(leaver.name)
   edit playing = @game else return news
   winners = playing.remove_player(seat) else return news
   totals = playing.totals()
@@ -276,11 +295,11 @@ pub fn GameTable.play(edit self, client: ClientId, move: Move) -> Text {
 // This and `view` show the client's journeys, so send them to nobody else.
 pub fn GameTable.answer(self, client: ClientId, question: Question) -> Text {
   playing = @game else fail Refusal.no_game
-  narration.answer(playing, @names(), @seat_of(client), question)
+  narration.answer(playing, @names(), @absences(), @seat_of(client), question)
 }
 
 pub fn GameTable.view(self, client: ClientId) -> Text? {
-  narration.view(try @game, @names(), @seat_of(client))
+  narration.view(try @game, @names(), @absences(), @seat_of(client))
 }
 
 // This shows the client's key, so send it to nobody else.
@@ -289,7 +308,12 @@ pub fn GameTable.key_notice(self, client: ClientId, table_name: Str) -> Text {
   "Your key is {key.spelled()}. If you're cut off, type: rejoin {table_name} {key.spelled()}"
 }
 
-pub fn GameTable.clients(self) -> List<ClientId> { @members.map(member => member.client) }
+// The clients of those who aren't away.
+pub fn GameTable.clients(self) -> List<ClientId> {
+  @members.filter(member => not member.is_away).map(member => member.client)
+}
+
+fn GameTable.absences(self) -> List<Bool> { @members.map(member => member.is_away) }
 
 pub fn GameTable.names(self) -> List<Text> { @members.map(member => "{member.name}") }
 

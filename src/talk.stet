@@ -26,7 +26,8 @@ pub const options: listener.Options = listener.Options {
   limits: tasks.Limits { cpu: :per_slice(10s), memory: 4 << 20 },
 }
 
-// However the connection ends, even in a panic, its Session is dropped, which frees its seat.
+// However the connection ends, even in a panic, its Session is dropped, which frees or holds its
+// seat.
 unique type Session { client: ClientId } cleanup disconnect(client)
 
 fn disconnect(client: ClientId) {
