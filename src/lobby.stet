@@ -9,6 +9,7 @@ import ./seat_key { Key }
 import ./seating { ClientId, GameTable, Refusal }
 
 const max_outbox_size = 64 << 10  // A client that falls further behind than this is disconnected.
+const max_deserted_tables = 1000
 const output_added = tasks.Notify.new()
 
 // What a client has yet to be sent. If `is_last` is set, its connection ends after that.
@@ -18,13 +19,15 @@ data Client { outbox: Outbox = Outbox {}, table_name: Name? = none }
 
 pub shared port Shared = SharedState<Lobby>
 
-// A table goes when its last member does. A member who's away has no row in `clients`.
+// A table goes when its last member does. A member who's away has no row in `clients`, so the
+// listener's limit on connections bounds all but the deserted tables.
 pub type Lobby {
   clients: Table<ClientId, Client> = Table(),
   tables: Table<Text, GameTable> = Table(),
   // When a player at each table last sent a line. It's kept apart, as editing a row copies its
   // game.
   heard_at: Table<Text, MonotonicTime> = Table(),
+  deserted: Table<Text, ()> = Table(),  // the tables where everyone is away
   clients_seen: Int = 0,
 }
 
@@ -32,6 +35,7 @@ fn Lobby.visit_tables(edit self, edit visitor: Visitor) {
   @clients.visit(edit visitor)
   @tables.visit(edit visitor)
   @heard_at.visit(edit visitor)
+  @deserted.visit(edit visitor)
 }
 
 pub fn new() -> SharedState<Lobby> { shared_state.new(Lobby {}, Lobby.visit_tables) }
@@ -49,14 +53,15 @@ pub fn Lobby.connect(edit self) -> ClientId {
 }
 
 pub fn Lobby.disconnect(edit self, edit tx: Tx, client: ClientId) {
-  if @clients.at(client).table_name is some(table_name) {
-    match @tables.at_to_edit(table_name).hold_seat(client) {
-      some(news) => @tell_table(edit tx, table_name, news)
-      none => @unseat(edit tx, client, table_name)
-    }
-  }
-
+  if @clients.at(client).table_name is some(table_name) { @drop_out(edit tx, client, table_name) }
   @clients.remove(client)
+}
+
+fn Lobby.drop_out(edit self, edit tx: Tx, client: ClientId, table_name: Name) {
+  news = @tables.at_to_edit(table_name).hold_seat(client)
+    else return @unseat(edit tx, client, table_name)
+  @tell_table(edit tx, table_name, news)
+  @tidy(edit tx, table_name)
 }
 
 pub fn Lobby.is_seated(self, client: ClientId) -> Bool {
@@ -121,6 +126,7 @@ fn Lobby.clear_if_quiet(edit self, edit tx: Tx, table_name: Str, cutoff: Monoton
 fn Lobby.remove_table(edit self, table_name: Str) {
   @tables.remove(table_name)
   @heard_at.remove(table_name)
+  @deserted.remove(table_name)
 }
 
 pub fn Lobby.run(edit self, edit tx: Tx, client: ClientId, request: Command) {
@@ -200,6 +206,7 @@ fn Lobby.rejoin(edit self, edit tx: Tx, client: ClientId, table_name: Str, offer
   }
 
   @clients.at_to_edit(client).table_name = Name(table_name)
+  @deserted.remove(table_name)
   @hear(client)
   @tell_table(edit tx, table_name, "{former.name} is back.")
   @send_view(edit tx, table_name, client)
@@ -218,7 +225,13 @@ fn Lobby.tidy(edit self, edit tx: Tx, table_name: Str) {
     @tell_table(edit tx, table_name, news)
   }
 
-  if @tables.at(table_name).members.is_empty() { @remove_table(table_name) }
+  members = @tables.at(table_name).members
+  if members.any(member => not member.is_away) { return }
+  if members.is_empty() or @deserted.size() >= max_deserted_tables {
+    @remove_table(table_name)
+  } else {
+    @deserted.put(table_name, ())
+  }
 }
 
 fn Lobby.start(edit self, edit tx: Tx, client: ClientId, size: MapSize) {

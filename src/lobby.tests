@@ -99,6 +99,11 @@ fn compare_with_model(steps: [(Person, Action)]) {
     expect lobby.tables.size() == tables.count(model => not model.seated.is_empty())
     expect lobby.heard_at.keys().sorted() == lobby.tables.keys().sorted()
     expect lobby.clients.size() == clients.size
+    for room in Room.all {
+      model = tables[Int(room)]
+      expect lobby.deserted.has(room.name)
+        == (model.present().is_empty() and model.mover is not none)
+    }
 
     for person in Person.all {
       text = lobby.take_outbox(clients[Int(person)]).text
@@ -177,4 +182,51 @@ test "lines that arrive just as their seat moves neither play nor take it back" 
   lobby.run(edit tx, laptop, rejoin)
   lobby.disconnect(edit tx, laptop)
   expect lobby.is_seated(phone) and not lobby.has_output(phone)
+}
+
+// Seats new clients at the table and starts a game. Returns them, and the first one's way back in.
+fn Lobby.start_game(edit self, table_name: Str, players: Size) -> (List<ClientId>, Command) {
+  var tx = Tx.for_test()
+  clients = List.filled_by(players, _ => @connect())
+  for seat, client in clients {
+    @run(edit tx, client, command.parse("join {table_name} p{seat}"))
+  }
+
+  @run(edit tx, clients[0], command.parse("start pocket"))
+  (clients, Command.rejoin(table_name, @tables.at(table_name).members[0].key))
+}
+
+// Everyone drops out of a new game, or all but the last, who leaves. Returns whether it's held.
+fn Lobby.desert(edit self, table_name: Str, players: Size = 1, last_leaves: Bool = false) -> Bool {
+  var tx = Tx.for_test()
+  (clients, _) = @start_game(table_name, players)
+  for seat, client in clients {
+    if last_leaves and seat == players - 1 { @run(edit tx, client, :leave) }
+    @disconnect(edit tx, client)
+  }
+
+  @tables.has(table_name)
+}
+
+test "only a thousand tables are held with everyone away" {
+  set_time_limit(120s)
+  var lobby = Lobby {}, tx = Tx.for_test()
+  (first_clients, first_rejoin) = lobby.start_game("first", 1)
+  lobby.disconnect(edit tx, first_clients[0])
+  for number in 1..1000 { expect lobby.desert("t{number}") }
+
+  expect not lobby.desert("late")
+  expect not lobby.desert("late", players: 3)
+  expect not lobby.desert("late", players: 3, last_leaves: true)
+
+  // A seat is still held where someone is left.
+  (clients, rejoin) = lobby.start_game("busy", 2)
+  lobby.disconnect(edit tx, clients[0])
+  lobby.run(edit tx, lobby.connect(), rejoin)
+
+  // A return makes room for one more, and a clearing for many.
+  lobby.run(edit tx, lobby.connect(), first_rejoin)
+  expect lobby.desert("late") and not lobby.desert("later")
+  lobby.clear_quiet_tables(edit tx, MonotonicTime.distant_future())
+  expect lobby.deserted.is_empty() and lobby.desert("later")
 }
