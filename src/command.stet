@@ -4,6 +4,7 @@ import ./journeys { MapSize }
 import ./paper { Direction, Fold, Way }
 import ./password { Password }
 import ./seat_key { Key }
+import ./turn_clock { TurnSeconds }
 
 // Other players see a name, so it has nothing that could pass for a message or steer a terminal.
 pub type Name = Text
@@ -12,12 +13,12 @@ pub type Name = Text
 pub type Move = fold(Fold) | unfold
 
 // What a player may ask at any point in a game. It costs nothing, and the others aren't told.
-pub type Question = look | preview(Fold) | folds | pile(column: Int, row: Int) | flat_map
+pub type Question = look | preview(Fold) | folds | pile(column: Int, row: Int) | flat_map | time
 
 pub type Command =
   | join(table_name: Name, player_name: Name, password: Password?)
   | rejoin(table_name: Text, key: Key?)  // The key is none if what was typed couldn't be one.
-  | start(MapSize)
+  | start(MapSize, TurnSeconds)
   | play(Move)
   | ask(Question)
   | leave
@@ -36,7 +37,9 @@ pub const help = """
                           the same for a private table, which keeps out anyone
                           who doesn't give its password
     rejoin TABLE KEY      take your seat back, with the key that you got at the start
-    start [SIZE]          begin a game on a pocket, touring (usual) or atlas map
+    start [SIZE] [SECONDS]
+                          begin a game on a pocket, touring (usual) or atlas map,
+                          with 1 to 3600 seconds a turn (usually 300)
     fold B right          fold columns A to B over to the right
     fold E left           fold column E and all beyond it over to the left
     fold 1 down           the same for rows, with down or up
@@ -49,6 +52,7 @@ pub const help = """
     look                  show the stack and your journeys again
     pile B2               list a pile's layers, from the top down
     map                   show the map as it's printed, lying flat
+    time                  show how long is left of this turn. Alone, you have no clock
     leave                 get up from the table, even during a game
     quit                  close the connection
   """
@@ -66,8 +70,11 @@ pub fn parse(line: Str) -> Command {
     ["join", ..] => fail BadLine { advice: "write join TABLE NAME, as in: join kitchen ann" }
     ["rejoin", table_name, _, ..] => :rejoin(table_name, seat_key.parse(words[2..].join(" ")))
     ["rejoin", ..] => fail BadLine { advice: "write rejoin TABLE KEY" }
-    ["start"] => :start(:touring)
-    ["start", size] => :start(parse_size(size))
+    ["start"] => :start(:touring, turn_clock.usual_limit)
+    ["start", limit] if limit[0] is '0'..='9' | '+' | '-' | '.' =>
+      :start(:touring, parse_limit(limit))
+    ["start", size] => :start(parse_size(size), turn_clock.usual_limit)
+    ["start", size, limit] => :start(parse_size(size), parse_limit(limit))
     ["fold", ..] => :play(:fold(parse_fold(words[1..]) else fail BadLine { advice: fold_advice }))
     ["unfold"] => :play(:unfold)
     ["look"] => :ask(:look)
@@ -76,6 +83,7 @@ pub fn parse(line: Str) -> Command {
     ["pile", place] if parse_pile(place) is some(question) => :ask(question)
     ["pile", ..] => fail BadLine { advice: "write a column and a row, as in: pile B2" }
     ["map"] => :ask(:flat_map)
+    ["time"] => :ask(:time)
     ["leave"] => :leave
     ["help"] => :help
     ["quit"] => :quit
@@ -93,6 +101,11 @@ fn parse_password(word: Str) -> Password {
 
 fn parse_size(word: Str) -> MapSize {
   MapSize.from_name(word) else fail BadLine { advice: "the sizes are pocket, touring and atlas" }
+}
+
+fn parse_limit(word: Str) -> TurnSeconds {
+  if word.to_int() is some(seconds) and TurnSeconds.of(seconds) is some(limit) { return limit }
+  fail BadLine { advice: "a turn is 1 to 3600 seconds" }
 }
 
 // Reads LINE DIRECTION [WAY] [LAYERS].

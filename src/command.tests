@@ -9,9 +9,19 @@ expect parse("join kitchen {"a".repeat(17)}") fails BadLine { .. }
 expect parse("REJOIN Den 0123456789AB") == :rejoin("den", seat_key.parse("0123456789ab"))
 expect parse("rejoin d.n {each("plum7", "0123456789a!", "0123456789ab c")}") == :rejoin("d.n", none)
 expect parse(each("rejoin", "rejoin den")) fails BadLine { .. }
-expect parse("start") == :start(:touring)
-expect parse("start atlas") == :start(:atlas)
-expect parse("start huge") fails BadLine { .. }
+expect parse("start") == :start(:touring, 300)
+expect parse("start atlas") == :start(:atlas, 300)
+expect parse("start 1") == :start(:touring, 1)
+expect parse("start pocket 3600") == :start(:pocket, 3600)
+
+expect parse(each("start huge", "start huge 60")) fails BadLine {
+  advice: "the sizes are pocket, touring and atlas",
+}
+
+expect parse(
+  "start {each("", "atlas")} {each("0", "3601", "-5", "1.5", ".5", "60s", "9".repeat(30))}"
+) fails BadLine { advice: "a turn is 1 to 3600 seconds" }
+
 expect parse("fold B right") == :play(:fold(Fold { direction: :right, line: 1 }))
 expect parse("fold 3 up over 2") == :play(:fold(Fold { direction: :up, line: 2, layers: 2 }))
 
@@ -46,7 +56,9 @@ test "every fold reads back as it's written" {
 }
 
 test "no line makes the parser panic" (words: List<Text>) {
-  _ = parse("{each("", "fold", "try", "pile", "join", "rejoin")} {words.join(" ")}") catch _ {
+  _ = parse(
+    "{each("", "fold", "try", "pile", "join", "rejoin", "start")} {words.join(" ")}"
+  ) catch _ {
     return
   }
 }

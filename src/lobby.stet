@@ -7,6 +7,7 @@ import ./journeys { MapSize }
 import ./password { Password }
 import ./seat_key { Key }
 import ./seating { ClientId, GameTable, Refusal }
+import ./turn_clock { TurnSeconds }
 
 const max_outbox_size = 64 << 10  // A client that falls further behind than this is disconnected.
 const max_deserted_tables = 1000
@@ -149,7 +150,7 @@ pub fn Lobby.run(edit self, edit tx: Tx, client: ClientId, request: Command) {
   match request {
     :join(table_name, name, offered) => @join(edit tx, client, table_name, name, offered)
     :rejoin(table_name, offered) => @rejoin(edit tx, client, table_name, offered)
-    :start(size) => @start(edit tx, client, size)
+    :start(size, limit) => @start(edit tx, client, size, limit)
     :play(move) => @play(edit tx, client, move)
     :ask(question) => @tell(edit tx, client, @answer(client, question))
     :leave => {
@@ -199,7 +200,7 @@ fn Lobby.rejoin(edit self, edit tx: Tx, client: ClientId, table_name: Str, offer
   if @clients.at(client).outbox.is_last { return }
 
   edit game_table = @tables.get_to_edit(table_name) else fail Refusal.wrong_key
-  former = game_table.rejoin(client, offered)
+  former = game_table.rejoin(client, offered, Clock.monotonic())
   if not former.is_away {
     @clients.at_to_edit(former.client).table_name = none
     @dismiss(edit tx, former.client, "Your seat has moved to another connection. Goodbye.")
@@ -214,7 +215,7 @@ fn Lobby.rejoin(edit self, edit tx: Tx, client: ClientId, table_name: Str, offer
 
 fn Lobby.unseat(edit self, edit tx: Tx, client: ClientId, table_name: Name) {
   @clients.at_to_edit(client).table_name = none
-  news = @tables.at_to_edit(table_name).leave(client)
+  news = @tables.at_to_edit(table_name).leave(client, Clock.monotonic())
   @announce(edit tx, table_name, news)
   @tidy(edit tx, table_name)
 }
@@ -225,18 +226,18 @@ fn Lobby.tidy(edit self, edit tx: Tx, table_name: Str) {
     @tell_table(edit tx, table_name, news)
   }
 
-  members = @tables.at(table_name).members
-  if members.any(member => not member.is_away) { return }
-  if members.is_empty() or @deserted.size() >= max_deserted_tables {
+  game_table = @tables.at(table_name)
+  if not game_table.is_deserted() { return }
+  if game_table.members.is_empty() or @deserted.size() >= max_deserted_tables {
     @remove_table(table_name)
   } else {
     @deserted.put(table_name, ())
   }
 }
 
-fn Lobby.start(edit self, edit tx: Tx, client: ClientId, size: MapSize) {
+fn Lobby.start(edit self, edit tx: Tx, client: ClientId, size: MapSize, limit: TurnSeconds) {
   table_name = @table_name_of(client)
-  news = @tables.at_to_edit(table_name).start(client, size)
+  news = @tables.at_to_edit(table_name).start(client, size, limit, Clock.monotonic())
   @tell_table(edit tx, table_name, news)
   for player in @tables.at(table_name).clients() {
     @send_key(edit tx, table_name, player)
@@ -246,13 +247,13 @@ fn Lobby.start(edit self, edit tx: Tx, client: ClientId, size: MapSize) {
 
 fn Lobby.play(edit self, edit tx: Tx, client: ClientId, move: Move) {
   table_name = @table_name_of(client)
-  news = @tables.at_to_edit(table_name).play(client, move)
+  news = @tables.at_to_edit(table_name).play(client, move, Clock.monotonic())
   @announce(edit tx, table_name, news)
   @tidy(edit tx, table_name)
 }
 
 fn Lobby.answer(self, client: ClientId, question: Question) -> Text {
-  @tables.at(@table_name_of(client)).answer(client, question)
+  @tables.at(@table_name_of(client)).answer(client, question, Clock.monotonic())
 }
 
 // Gives everyone the same news, and then, during a game, gives each their own view of it.

@@ -72,7 +72,7 @@ fn act(
   var draft = copy lobby, tx = Tx.for_test()
   request: Command = match action {
     :join(room) => :join(room.name, person.name, none)
-    :start => :start(:pocket)
+    :start => :start(:pocket, 300)
     :fold => :play(:fold(Fold { direction: :right, line: 0 }))
     :look => :ask(:look)
     :leave => :leave

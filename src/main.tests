@@ -766,7 +766,7 @@ test "each player alone is sent their own key, between the news and their view" 
     for player, opening in openings {
       (news, rest) = opening.cut('\n')
       key = keys[player]
-      expect news.starts_with("ann starts a game on the pocket map")
+      expect news == "ann starts a game on the pocket map, with 300 seconds a turn."
       expect rest
         == "Your key is {key}. If you're cut off, type: rejoin kitchen {key}\n"
           + send(names[player], "look")
@@ -855,6 +855,7 @@ test "a player drops out of a private game, and only their key gets the seat" wi
     expect send("third", "quit") == "Goodbye.\n"
     expect receive("ann") == "bob leaves the table.\n" + send("ann", "look")
     expect send("mal", "rejoin den {key}") == wrong_key
+    expect send("ann", "time") == "Refused: there's no clock when you play alone.\n"
   })
 }
 
@@ -955,5 +956,63 @@ test "a player who's dropped for not reading has their seat held" with scenarios
     wait(2m)
     expect receive("ann") == "bob is back.\nbob is away.\n"
     expect send("phone", "rejoin kitchen {key}").ends_with("Waiting for ann.\n")
+  })
+}
+
+test "start takes a limit for each turn" with scenarios {
+  (words, pace, left) = each(
+    ("60", "touring map, with 60 seconds", "60 seconds"),
+    ("atlas 3600", "atlas map, with 3600 seconds", "3600 seconds"),
+    ("pocket 1", "pocket map, with 1 second", "1 second"),
+  )
+  with_server(() => {
+    seat("den", ["ann", "bob"])
+    for line in ["start 0", "start atlas 3601", "start pocket soon"] {
+      expect send("ann", line) == "Refused: a turn is 1 to 3600 seconds.\n"
+    }
+
+    expect send("ann", "time").starts_with("Refused: no game is under way")
+    expect send("ann", "start {words}").starts_with("ann starts a game on the {pace} a turn.\n")
+    expect send("bob", "time").ends_with("Waiting for ann.\nann has {left} left.\n")
+  })
+}
+
+test "a game that's begun alone has no clock" with scenarios {
+  with_server(() => {
+    seat("den", ["ann"])
+    expect send("ann", "start pocket 60").starts_with("ann starts a game on the pocket map.\n")
+    wait(5m)
+    expect send("ann", "time") == "Refused: there's no clock when you play alone.\n"
+  })
+}
+
+// The last line of what the connection is sent in answer to `time`.
+fn time_for(name: Str) -> Text {
+  send(name, "time").lines().last() else panic("there's no answer")
+}
+
+test "only a new turn restarts the clock, or a return when everyone was away" with scenarios {
+  with_server(() => {
+    keys = start_pocket_game(["ann", "bob", "cy", "dee"]).map(opening => key_in(opening))
+    started_at = scenarios.now() - 400
+    wait(10s)
+    _ = send("ann", "look\nfolds\nfold Z left\nstart 5")
+    close("ann")
+    _ = send("ann", "rejoin kitchen {keys[0]}")
+    _ = send("phone", "rejoin kitchen {keys[1]}")
+    _ = send("dee", "leave")
+    wait(Duration.from_ms(started_at + 20_500 - scenarios.now()))
+    expect time_for("cy") == "ann has 280 seconds left."
+
+    _ = send("ann", "fold B right")
+    expect time_for("cy") == "bob has 300 seconds left."
+    wait(10s)
+    _ = send("phone", "leave")
+    expect time_for("cy") == "cy has 300 seconds left."
+
+    for name in ["ann", "cy"] { close(name) }
+    wait(10m)
+    _ = send("ann", "rejoin kitchen {keys[0]}")
+    expect time_for("ann") == "cy has 300 seconds left."
   })
 }

@@ -2,6 +2,7 @@
 import ./board
 import ./command { Move, Question }
 import ./game { Game, Outcome }
+import ./journeys { MapSize }
 import ./paper { Fold }
 import ./round { Score }
 
@@ -25,14 +26,16 @@ pub fn view(playing: Game, names: [Text], is_away: [Bool], seat: Size) -> Text {
 }
 
 pub data NoSuchPile {}
+pub data NoClock {}
 
-// Answers the player in one seat.
+// Answers the player in one seat. `seconds_left` is none if the game has no clock.
 pub fn answer(
   playing: Game,
   names: [Text],
   is_away: [Bool],
   seat: Size,
   question: Question,
+  seconds_left: Int?,
 ) -> Text {
   current = playing.round
   hand = current.secret_hand(seat)
@@ -51,6 +54,7 @@ pub fn answer(
     :pile(column, row) => board.cross_section(current.stack, hand, column, row)
       else fail NoSuchPile {}
     :flat_map => "The map as it's printed:\n{board.surfaces(playing.size.flat(), hand)}"
+    :time => "{names[current.turn]} has {seconds(seconds_left else fail NoClock {})} left."
   }
 }
 
@@ -62,6 +66,11 @@ fn fold_list(folds: [Fold]) -> Text {
   }
 
   lines.join("\n")
+}
+
+pub fn opening(name: Str, size: MapSize, limit: Int?) -> Text {
+  pace = if limit is some(count) { ", with {seconds(count)} a turn" } else { "" }
+  "{name} starts a game on the {size.name} map{pace}."
 }
 
 pub fn move(name: Str, played: Move) -> Text {
@@ -106,3 +115,8 @@ fn score_lines(score: Score) -> List<Text> {
 }
 
 fn points(count: Int) -> Text { count.with_noun("point", "points") }
+
+// `with_noun` would write 3,600, which isn't how a limit is typed.
+fn seconds(count: Int) -> Text {
+  if count == 1 { "1 second" } else { "{count} seconds" }
+}

@@ -10,6 +10,7 @@ import ./paper { Stack }
 import ./password { Password }
 import ./round
 import ./seat_key { Key }
+import ./turn_clock { TurnClock, TurnSeconds }
 
 const max_players = 4
 
@@ -40,6 +41,8 @@ pub type GameTable {
   password: Password?,
   pub readonly members: List<Member> = [],
   game: Game? = none,
+  // This means nothing unless `is_timed()`.
+  clock: TurnClock = TurnClock(turn_clock.usual_limit, MonotonicTime.distant_past()),
 }
   // A table stays as it was set up, and `join` and `rejoin` are the only ways to a seat.
   claim every method { @password == old @password }
@@ -112,6 +115,13 @@ pub fn GameTable.new(password: Password?) -> GameTable {
 
 pub fn GameTable.is_private(self) -> Bool { @password is not none }
 
+pub fn GameTable.is_deserted(self) -> Bool { @members.all(member => member.is_away) }
+
+// A player who's alone has no clock, and it stops while everyone is away.
+fn GameTable.is_timed(self) -> Bool {
+  @game is not none and @members.size > 1 and not @is_deserted()
+}
+
 pub fn GameTable.join(edit self, client: ClientId, name: Name, offered: Password?) -> Text {
   // Someone who lacks the password gets no seat, and learns nothing else about the table.
   claim if @password is not none and offered != @password { fails Refusal.needs_password }
@@ -158,15 +168,16 @@ pub fn GameTable.release_seats(edit self) -> Text? {
 }
 
 // Gives the client the seat that has this key. Returns its member as they were before.
-pub fn GameTable.rejoin(edit self, client: ClientId, offered: Key?) -> Member {
+pub fn GameTable.rejoin(edit self, client: ClientId, offered: Key?, now: MonotonicTime) -> Member {
   if @members.any(member => member.client == client) { panic("the lobby seats a client only once") }
   if @game is none or offered is none { fail Refusal.wrong_key }
   seat = @members.find_where(member => member.key == offered) else fail Refusal.wrong_key
 
+  if @is_deserted() { @clock.restart(now) }
   replace(edit @members[seat], Member { ..@members[seat], client, is_away: false })
 }
 
-pub fn GameTable.leave(edit self, client: ClientId) -> Text {
+pub fn GameTable.leave(edit self, client: ClientId, now: MonotonicTime) -> Text {
   claim (old self).seat(client) is some(gone) and @members == (old @members).without(gone)
 
   // A game goes on, unless all that's left of it is the round that the leaver was about to lead.
@@ -202,13 +213,20 @@ pub fn GameTable.leave(edit self, client: ClientId) -> Text {
 
   news = narration.departure(leaver.name)
   edit playing = @game else return news
+  if playing.round.turn == seat { @clock.restart(now) }
   winners = playing.remove_player(seat) else return news
   totals = playing.totals()
   @game = none
   "{news}\n{narration.early_end(@names(), totals, winners)}"
 }
 
-pub fn GameTable.start(edit self, client: ClientId, size: MapSize) -> Text {
+pub fn GameTable.start(
+  edit self,
+  client: ClientId,
+  size: MapSize,
+  limit: TurnSeconds,
+  now: MonotonicTime,
+) -> Text {
   claim succeeds == (old @game is none)
   claim if fails { identical(self, old self) }
   claim if succeeds {
@@ -225,10 +243,11 @@ pub fn GameTable.start(edit self, client: ClientId, size: MapSize) -> Text {
 
   @game = Game(size, @members.size)
   for edit member in @members { member.key = seat_key.draw() }
-  "{@members[@seat_of(client)].name} starts a game on the {size.name} map."
+  @clock = TurnClock(limit, now)
+  narration.opening(@members[@seat_of(client)].name, size, if @is_timed() { limit } else { none })
 }
 
-pub fn GameTable.play(edit self, client: ClientId, move: Move) -> Text {
+pub fn GameTable.play(edit self, client: ClientId, move: Move, now: MonotonicTime) -> Text {
   spec was = old self
   claim succeeds == was.may_play(client, move)
   claim if fails { identical(self, was) }
@@ -283,6 +302,7 @@ pub fn GameTable.play(edit self, client: ClientId, move: Move) -> Text {
     :unfold => playing.unfold(seat)
   }
 
+  @clock.restart(now)
   var news = narration.move(names[seat], move)
   if ended is some(outcome) {
     news.add("\n{narration.outcome(names, outcome)}")
@@ -293,9 +313,10 @@ pub fn GameTable.play(edit self, client: ClientId, move: Move) -> Text {
 }
 
 // This and `view` show the client's journeys, so send them to nobody else.
-pub fn GameTable.answer(self, client: ClientId, question: Question) -> Text {
+pub fn GameTable.answer(self, client: ClientId, question: Question, now: MonotonicTime) -> Text {
   playing = @game else fail Refusal.no_game
-  narration.answer(playing, @names(), @absences(), @seat_of(client), question)
+  seconds_left = if @is_timed() { some(@clock.seconds_left(now)) } else { none }
+  narration.answer(playing, @names(), @absences(), @seat_of(client), question, seconds_left)
 }
 
 pub fn GameTable.view(self, client: ClientId) -> Text? {

@@ -15,7 +15,7 @@ type Watched {
 fn Watched.play(edit self, move: Move) {
   playing = @at.game else panic("a game is under way")
   mover = @at.members[playing.round.turn].client
-  @news = @at.play(mover, move)
+  @news = @at.play(mover, move, Clock.monotonic())
   if not @is_begun {
     expect not @leaders.has(mover)
     @leaders.push(mover)
@@ -37,7 +37,8 @@ fn Watched.act(edit self, action: Action) {
       @fold(0)
       while @is_begun { @fold(0) }
     }
-    :leave(choice) => @news = @at.leave(@at.members[Int(choice) % @at.members.size].client)
+    :leave(choice) =>
+      @news = @at.leave(@at.members[Int(choice) % @at.members.size].client, Clock.monotonic())
   }
 }
 
@@ -47,7 +48,7 @@ fn watch_game(players: Players, actions: [Action]) {
     _ = watched.at.join(ClientId(seat), Name.of("p{seat}") else panic("it's a name"), none)
   }
 
-  _ = watched.at.start(ClientId(0), :pocket)
+  _ = watched.at.start(ClientId(0), :pocket, 300, Clock.monotonic())
   for action in actions + List.filled(players, Action.finish_round) {
     if watched.at.members.is_empty() { return }
     if watched.at.game is none { break }

@@ -8,6 +8,7 @@ spec fn GameTable.looks_like(self, other: GameTable, viewer: ClientId) -> Bool {
   seat = @seat(viewer) else return false
   @members == other.members
     and @password == other.password
+    and @clock == other.clock
     and @game is some(one)
     and other.game is some(another)
     and one.looks_like(another, seat)
@@ -20,20 +21,27 @@ type Reply =
   | round_refuses(round.MoveRefusal)
   | paper_refuses(paper.FoldRefusal)
   | no_such_pile(narration.NoSuchPile)
+  | no_clock(narration.NoClock)
 
-fn reply_to_question(at: GameTable, asker: ClientId, question: Question) -> Reply {
-  :said(at.answer(asker, question) catch failure {
+fn reply_to_question(
+  at: GameTable,
+  asker: ClientId,
+  question: Question,
+  now: MonotonicTime,
+) -> Reply {
+  :said(at.answer(asker, question, now) catch failure {
     return match failure {
       Refusal(refusal) => :table_refuses(refusal)
       round.MoveRefusal(refusal) => :round_refuses(refusal)
       paper.FoldRefusal(refusal) => :paper_refuses(refusal)
       narration.NoSuchPile(refusal) => :no_such_pile(refusal)
+      narration.NoClock(refusal) => :no_clock(refusal)
     }
   })
 }
 
-fn reply_to_move(edit at: GameTable, mover: ClientId, move: Move) -> Reply {
-  :said(at.play(mover, move) catch failure {
+fn reply_to_move(edit at: GameTable, mover: ClientId, move: Move, now: MonotonicTime) -> Reply {
+  :said(at.play(mover, move, now) catch failure {
     return match failure {
       Refusal(refusal) => :table_refuses(refusal)
       round.MoveRefusal(refusal) => :round_refuses(refusal)
@@ -54,12 +62,13 @@ pub fn answers_keep_secrets(
   b: GameTable,
   viewer: ClientId,
   question: Question,
+  now: MonotonicTime,
 ) -> ProofOnly<Bool> fails nothing {
   proved require a.looks_like(b, viewer)
   claim result
 
-  at_a = reply_to_question(a, viewer, question)
-  at_b = reply_to_question(b, viewer, question)
+  at_a = reply_to_question(a, viewer, question, now)
+  at_b = reply_to_question(b, viewer, question, now)
   proof_only(identical(at_a, at_b))
 }
 
@@ -69,13 +78,14 @@ pub fn moves_keep_secrets(
   viewer: ClientId,
   mover: ClientId,
   move: Move,
+  now: MonotonicTime,
 ) -> ProofOnly<Bool> fails nothing {
   proved require a.looks_like(b, viewer)
   claim result
 
   proof maps_go_by_entries()
-  at_a = reply_to_move(edit a, mover, move)
-  at_b = reply_to_move(edit b, mover, move)
+  at_a = reply_to_move(edit a, mover, move, now)
+  at_b = reply_to_move(edit b, mover, move, now)
   spec ends_round = at_a is :said(_) and (old a).bundle_after(move) is not none
   prove (old a).seat(mover) == (old b).seat(mover)
   prove (at_a is :said(_)) == (at_b is :said(_))
@@ -92,11 +102,12 @@ pub fn leaving_keeps_secrets(
   edit b: GameTable,
   viewer: ClientId,
   leaver: ClientId,
+  now: MonotonicTime,
 ) -> ProofOnly<Bool> fails nothing {
   proved require a.looks_like(b, viewer), leaver != viewer
   claim result
 
-  (at_a, at_b) = (a.leave(leaver), b.leave(leaver))
+  (at_a, at_b) = (a.leave(leaver, now), b.leave(leaver, now))
   prove at_a == at_b
   proof_only(at_a == at_b and (a.looks_like(b, viewer) or (a.game is none and identical(a, b))))
 }

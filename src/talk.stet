@@ -6,7 +6,7 @@ import tasks
 import server/listener
 import ./command
 import ./lobby { Shared }
-import ./narration { NoSuchPile }
+import ./narration { NoClock, NoSuchPile }
 import ./paper { FoldRefusal }
 import ./round { MoveRefusal }
 import ./seating { ClientId }
@@ -107,6 +107,7 @@ fn run_line(client: ClientId, line: Str) {
       MoveRefusal(refusal) => refusal.reason
       FoldRefusal(refusal) => refusal.reason
       NoSuchPile(_) => "the bundle has no such pile"
+      NoClock(_) => "there's no clock when you play alone"
     })
   }
 }

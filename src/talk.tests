@@ -56,7 +56,9 @@ fn folds_in(list: Str) -> List<Text> {
 fn pry(spy: ClientId) -> Text {
   var heard = ask(spy, "folds")
   for fold in folds_in(copy heard) { heard.add(ask(spy, "try {fold}")) }
-  for line in ["look", "map", "try A right 1", "try 1 down 1", "try H right", "start", "help"] {
+  for line in [
+    "look", "map", "try A right 1", "try 1 down 1", "try H right", "time", "start", "help",
+  ] {
     heard.add(ask(spy, line))
   }
 
