@@ -130,6 +130,18 @@ fn Lobby.remove_table(edit self, table_name: Str) {
   @deserted.remove(table_name)
 }
 
+pub fn Lobby.tables_with_clock_due(self, cutoff: MonotonicTime) -> List<Text> {
+  @tables.keys_where((_, game_table) => game_table.is_clock_due(cutoff))
+}
+
+// The table may have changed, or gone, since it was found to be due.
+pub fn Lobby.run_clock(edit self, edit tx: Tx, table_name: Str, cutoff: MonotonicTime) {
+  edit game_table = @tables.get_to_edit(table_name) else return
+  news = game_table.run_clock(cutoff, Clock.monotonic()) else return
+  @announce(edit tx, table_name, news)
+  @tidy(edit tx, table_name)
+}
+
 pub fn Lobby.run(edit self, edit tx: Tx, client: ClientId, request: Command) {
   // A command acts only for the client who sent it, and only they get the answer to a question.
   claim before GameTable.join(_, joiner, _, offered) {

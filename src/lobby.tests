@@ -230,3 +230,17 @@ test "only a thousand tables are held with everyone away" {
   lobby.clear_quiet_tables(edit tx, MonotonicTime.distant_future())
   expect lobby.deserted.is_empty() and lobby.desert("later")
 }
+
+test "a clock that was found to be due does nothing if a move or a departure gets in first" {
+  var lobby = Lobby {}, tx = Tx.for_test()
+  (clients, _) = lobby.start_game("den", 3)
+  _ = tasks.sleep(300s)
+  cutoff = Clock.monotonic()
+  expect lobby.tables_with_clock_due(cutoff) == ["den"]
+
+  (line, senders) = each(("fold A right", 1), ("leave", 1), ("leave", 3))
+  for client in clients[..senders] { lobby.run(edit tx, client, command.parse(line)) }
+  for client in clients { _ = lobby.take_outbox(client) }
+  lobby.run_clock(edit tx, "den", cutoff)
+  expect clients.all(client => not lobby.has_output(client))
+}

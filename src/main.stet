@@ -37,7 +37,12 @@ fn main() {
       port => Console.line("listening on {address.line_with_port(port)}"),
       connection => talk.handle_connection(edit connection),
       talk.send_goodbye,
-      background: () => talk.sweep_tables(Duration.from_seconds(table_timeout)),
+      background: () => {
+        _ = tasks.all(
+          () => talk.sweep_tables(Duration.from_seconds(table_timeout)),
+          talk.run_clocks,
+        )
+      },
     )
     if not has_listened { tasks.quit(1) }
   }

@@ -1016,3 +1016,115 @@ test "only a new turn restarts the clock, or a return when everyone was away" wi
     expect time_for("ann") == "cy has 300 seconds left."
   })
 }
+
+// Seats ann and bob at den, and starts a pocket game. Returns when that was, and their keys.
+fn start_timed_game(seconds: Int) -> (Int, List<Text>) {
+  seat("den", ["ann", "bob"])
+  started_at = scenarios.now()
+  (started_at, [key_in(send("ann", "start pocket {seconds}")), key_in(receive("bob"))])
+}
+
+fn wait_till(moment: Int) { wait(Duration.from_ms(moment - scenarios.now())) }
+
+// Expects that nothing is sent until `due`, and that this line comes first, within a second.
+// Returns the rest. A reply ends 100 ms after it has arrived.
+fn expect_line_at(name: Str, line: Str, due: Int) -> Text {
+  reply = write_bytes_until(name, "", 2h, so_far => not so_far.bytes().is_empty())
+  expect due <= scenarios.now() - 100 <= due + 1000
+  text = reply.bytes().utf8_lossy()
+  expect text.starts_with("{line}\n")
+  text.trim_prefix("{line}\n")
+}
+
+const folded_for_ann = "ann is out of time, so the server folds B left."
+const folded_for_bob = "bob is out of time, so the server folds B left."
+
+test "the server folds for a player who's out of time, never early nor over a second late"
+    with scenarios {
+  (seconds, delay) = (each(1, 59), 30ms * each(0..4))
+  with_server(() => {
+    wait(delay)
+    (started_at, _) = start_timed_game(seconds)
+    view = expect_line_at("ann", folded_for_ann, started_at + 1000 * seconds)
+    expect view == send("ann", "look") and view.ends_with("Waiting for bob.\n")
+    expect view.contains("  ann: 0 points, 2 unfolds left\n")
+  })
+}
+
+test "the clock stops while everyone is away, and runs for one who's away alone" with scenarios {
+  with_server(() => {
+    (_, keys) = start_timed_game(3)
+    flat = board_in(send("ann", "look"))
+    for name in ["ann", "bob"] { close(name) }
+    wait(5s)
+    view = send("ann", "rejoin den {keys[0]}")
+    expect board_in(view) == flat and view.contains("  bob: 0 points, 2 unfolds left, away\n")
+    expect send("ann", "time") == "ann has 3 seconds left.\n"
+
+    folded_at = scenarios.now()
+    _ = send("ann", "fold A right")
+    wait_till(folded_at + 2000)
+    _ = (send("bob", "rejoin den {keys[1]}"), receive("ann"))
+    _ = tasks.map(["ann", "bob"], name => expect_line_at(name, folded_for_bob, folded_at + 3000))
+  })
+}
+
+test "the server's fold can finish a round, and lead the next" with scenarios {
+  with_server(() => {
+    names = ["ann", "bob"]
+    _ = start_timed_game(5)
+    for turn, fold in ["A right", "A right", "A right", "1 down"] {
+      _ = play(names, turn % 2, "fold {fold}")
+    }
+
+    wait(5s)
+    ending = receive("bob")
+    expect ending.starts_with(
+      "ann is out of time, so the server folds 2 up.\nThe bundle is finished."
+    )
+    expect ending.contains("Round 2 of 2") and not ending.contains("for an unfold")
+
+    wait(5s)
+    expect receive("bob").starts_with(folded_for_bob)
+    var views = List<Text>()
+    for turn, fold in ["A right", "A right", "1 down", "1 down"] {
+      views = play(names, turn % 2, "fold {fold}")
+    }
+
+    expect views.all(view => view.contains("Game over"))
+    wait(1m)
+    expect receive("bob") == ""
+  })
+}
+
+test "the server doesn't redo a fold that was just undone" with scenarios {
+  with_server(() => {
+    _ = start_timed_game(5)
+    for turn, move in ["fold B left", "unfold"] { _ = play(["ann", "bob"], turn, move) }
+    expect send("ann", "folds").lines()[1] == "  B left under"
+    wait(5s)
+    expect receive("ann").starts_with("ann is out of time, so the server folds B left under.\n")
+  })
+}
+
+test "a turn gets one move, even if the player's arrives just as time runs out" with scenarios {
+  offset = 50 * each(-2..=6)
+  with_server(() => {
+    (started_at, _) = start_timed_game(2)
+    wait_till(started_at + 2000 + offset)
+    reply = simulate(only: [], () => send("ann", "fold 1 down"))
+    wait(1s)
+    news = receive("bob")
+    expect news.count(" folds ") == 1 and news.ends_with("Your turn.\n")
+    expect news.starts_with(folded_for_ann) == reply.contains("Refused: it isn't your turn.")
+    expect offset >= 0 or news.starts_with("ann folds 1 down.")
+  })
+}
+
+test "the server's folds don't keep a table" with scenarios {
+  with_table_timeout(3, () => {
+    (started_at, _) = start_timed_game(2)
+    _ = expect_line_at("bob", folded_for_ann, started_at + 2000)
+    expect_cleared_at("bob", started_at + 3000)
+  })
+}

@@ -73,8 +73,10 @@ pub fn opening(name: Str, size: MapSize, limit: Int?) -> Text {
   "{name} starts a game on the {size.name} map{pace}."
 }
 
-pub fn move(name: Str, played: Move) -> Text {
+pub fn move(name: Str, played: Move, is_forced: Bool) -> Text {
   match played {
+    :fold(fold) if is_forced =>
+      "{name} is out of time, so the server folds {command.fold_text(fold)}."
     :fold(fold) => "{name} folds {command.fold_text(fold)}."
     :unfold => "{name} pays {points(round.unfold_price)} to undo the last fold."
   }

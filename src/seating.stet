@@ -247,7 +247,14 @@ pub fn GameTable.start(
   narration.opening(@members[@seat_of(client)].name, size, if @is_timed() { limit } else { none })
 }
 
-pub fn GameTable.play(edit self, client: ClientId, move: Move, now: MonotonicTime) -> Text {
+// A move that `is_forced` is the server's, for a player who's out of time.
+pub fn GameTable.play(
+  edit self,
+  client: ClientId,
+  move: Move,
+  now: MonotonicTime,
+  is_forced: Bool = false,
+) -> Text {
   spec was = old self
   claim succeeds == was.may_play(client, move)
   claim if fails { identical(self, was) }
@@ -303,13 +310,27 @@ pub fn GameTable.play(edit self, client: ClientId, move: Move, now: MonotonicTim
   }
 
   @clock.restart(now)
-  var news = narration.move(names[seat], move)
+  var news = narration.move(names[seat], move, is_forced)
   if ended is some(outcome) {
     news.add("\n{narration.outcome(names, outcome)}")
     if outcome.winners is not none { @game = none }
   }
 
   news
+}
+
+// Whether the clock had something to do by the cutoff.
+pub fn GameTable.is_clock_due(self, cutoff: MonotonicTime) -> Bool {
+  @is_timed() and @clock.ends_at <= cutoff
+}
+
+// Folds for a player whose time had run out by the cutoff.
+pub fn GameTable.run_clock(edit self, cutoff: MonotonicTime, now: MonotonicTime) -> Text? {
+  if not @is_clock_due(cutoff) { return none }
+  playing = try @game
+  mover = @members[playing.round.turn].client
+  fold = playing.round.possible_folds().first() else panic("there's always a fold")
+  @play(mover, :fold(fold), now, is_forced: true) catch _ { panic("a listed fold is accepted") }
 }
 
 // This and `view` show the client's journeys, so send them to nobody else.

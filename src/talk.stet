@@ -1,5 +1,5 @@
 // Handles one connection: it runs each line that arrives, and sends what's in the client's outbox.
-// It also keeps the time for tables that have gone quiet.
+// It also keeps the time for turns, and for tables that have gone quiet.
 import net
 import shared_state
 import tasks
@@ -16,6 +16,7 @@ const max_line_size = 256
 const batch_size = 64 << 10
 const unseated_timeout = 10m
 const sweep_interval = 250ms  // A quiet table is cleared between one and two of these late.
+const clock_interval = 100ms  // A turn's clock acts between one and two of these late.
 const welcome = "Folding the Road Map. Type join TABLE NAME to sit down, or help.\n"
 
 // A connection's memory includes its outbox, and a table that it may have to itself.
@@ -127,6 +128,26 @@ pub fn sweep_tables(timeout: Duration) {
     }) catch why {
       Log.line("couldn't clear the quiet tables: {why}")
     }
+  }
+}
+
+// Runs until the server shuts down.
+pub fn run_clocks() {
+  loop {
+    // As in the sweep, a move that came just in time is read during the sleep.
+    cutoff = Clock.monotonic()
+    if tasks.sleep(clock_interval) is not :woke { return }
+    due = shared_state.read(Shared, state => state.tables_with_clock_due(cutoff))
+    tasks.each_index(due.size, at => run_clock(due[at], cutoff))
+  }
+}
+
+// A panic at one table doesn't stop the others' clocks.
+fn run_clock(table_name: Str, cutoff: MonotonicTime) {
+  tasks.isolated(() => {
+    shared_state.change(Shared, (state, tx) => state.run_clock(edit tx, table_name, cutoff))
+  }) catch why {
+    Log.line("couldn't run the clock at {table_name}: {why}")
   }
 }
 
