@@ -54,7 +54,10 @@ pub const help = """
     map                   show the map as it's printed, lying flat
     time                  show how long is left of this turn. Alone, you have no clock
     leave                 get up from the table, even during a game
-    quit                  close the connection
+    quit                  leave, and close the connection
+
+  If your connection drops during a game, your seat is held. If you run out of time,
+  the server folds for you. If you do it twice in a row, you leave the table.
   """
 
 const fold_advice = "write a column and left or right, or a row and up or down, and then "

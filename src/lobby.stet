@@ -137,9 +137,18 @@ pub fn Lobby.tables_with_clock_due(self, cutoff: MonotonicTime) -> List<Text> {
 // The table may have changed, or gone, since it was found to be due.
 pub fn Lobby.run_clock(edit self, edit tx: Tx, table_name: Str, cutoff: MonotonicTime) {
   edit game_table = @tables.get_to_edit(table_name) else return
-  news = game_table.run_clock(cutoff, Clock.monotonic()) else return
-  @announce(edit tx, table_name, news)
-  @tidy(edit tx, table_name)
+  event = game_table.run_clock(cutoff, Clock.monotonic()) else return
+  match event {
+    :folded(news) => @announce(edit tx, table_name, news)
+    :missed_again(mover) => {
+      @tell_table(edit tx, table_name, "{mover.name} is out of time again.")
+      if mover.is_away {
+        @remove_member(edit tx, mover.client, table_name)
+      } else {
+        @leave(edit tx, mover.client, table_name)
+      }
+    }
+  }
 }
 
 pub fn Lobby.run(edit self, edit tx: Tx, client: ClientId, request: Command) {
@@ -165,11 +174,7 @@ pub fn Lobby.run(edit self, edit tx: Tx, client: ClientId, request: Command) {
     :start(size, limit) => @start(edit tx, client, size, limit)
     :play(move) => @play(edit tx, client, move)
     :ask(question) => @tell(edit tx, client, @answer(client, question))
-    :leave => {
-      table_name = @table_name_of(client)
-      @unseat(edit tx, client, table_name)
-      @tell(edit tx, client, "You left {table_name}.")
-    }
+    :leave => @leave(edit tx, client, @table_name_of(client))
     :help => @tell(edit tx, client, command.help)
     :quit => {
       if @clients.at(client).table_name is some(table_name) { @unseat(edit tx, client, table_name) }
@@ -201,7 +206,7 @@ fn Lobby.join(
   mark = if game_table.is_private() { " (private)" } else { "" }
   @clients.at_to_edit(client).table_name = table_name
   @hear(client)
-  @announce(edit tx, table_name, "{news} At {table_name}{mark}: {names}.")
+  @tell_table(edit tx, table_name, "{news} At {table_name}{mark}: {names}.")
 }
 
 fn Lobby.rejoin(edit self, edit tx: Tx, client: ClientId, table_name: Str, offered: Key?) {
@@ -225,11 +230,19 @@ fn Lobby.rejoin(edit self, edit tx: Tx, client: ClientId, table_name: Str, offer
   @send_view(edit tx, table_name, client)
 }
 
-fn Lobby.unseat(edit self, edit tx: Tx, client: ClientId, table_name: Name) {
+fn Lobby.leave(edit self, edit tx: Tx, client: ClientId, table_name: Str) {
+  @unseat(edit tx, client, table_name)
+  @tell(edit tx, client, "You left {table_name}.")
+}
+
+fn Lobby.unseat(edit self, edit tx: Tx, client: ClientId, table_name: Str) {
   @clients.at_to_edit(client).table_name = none
+  @remove_member(edit tx, client, table_name)
+}
+
+fn Lobby.remove_member(edit self, edit tx: Tx, client: ClientId, table_name: Str) {
   news = @tables.at_to_edit(table_name).leave(client, Clock.monotonic())
   @announce(edit tx, table_name, news)
-  @tidy(edit tx, table_name)
 }
 
 // Call this after anything that can end a game or leave a table with nobody at it.
@@ -261,17 +274,17 @@ fn Lobby.play(edit self, edit tx: Tx, client: ClientId, move: Move) {
   table_name = @table_name_of(client)
   news = @tables.at_to_edit(table_name).play(client, move, Clock.monotonic())
   @announce(edit tx, table_name, news)
-  @tidy(edit tx, table_name)
 }
 
 fn Lobby.answer(self, client: ClientId, question: Question) -> Text {
   @tables.at(@table_name_of(client)).answer(client, question, Clock.monotonic())
 }
 
-// Gives everyone the same news, and then, during a game, gives each their own view of it.
+// Gives everyone the news of a move or a departure, and then, during a game, their own view of it.
 fn Lobby.announce(edit self, edit tx: Tx, table_name: Str, news: Str) {
   @tell_table(edit tx, table_name, news)
   for client in @tables.at(table_name).clients() { @send_view(edit tx, table_name, client) }
+  @tidy(edit tx, table_name)
 }
 
 fn Lobby.tell_table(edit self, edit tx: Tx, table_name: Str, news: Str) {

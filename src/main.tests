@@ -1128,3 +1128,65 @@ test "the server's folds don't keep a table" with scenarios {
     expect_cleared_at("bob", started_at + 3000)
   })
 }
+
+test "a player who misses two turns in a row leaves, whatever else they type" with scenarios {
+  with_server(() => {
+    (started_at, keys) = start_timed_game(2)
+    var heard = ""
+    _ = tasks.cancel_when_with(
+      edit heard,
+      () => {
+        expect expect_line_at("bob", folded_for_ann, started_at + 2000).ends_with("Your turn.\n")
+        folded_at = scenarios.now()
+        _ = send("bob", "fold 1 down")
+        rest = expect_line_at("bob", "ann is out of time again.", folded_at + 2000)
+        expect rest == "ann leaves the table.\n" + send("bob", "look")
+      },
+      so_far => {
+        while tasks.sleep(400ms) is :woke { so_far.add(send("ann", "look\nfold Z left")) }
+      },
+    )
+    heard.add(receive("ann"))
+    expect heard.contains("{folded_for_ann}\n\nRound 1 of 2")
+    expect heard.contains("ann is out of time again.\nYou left den.\n")
+    expect send("ann", "help").starts_with("Take turns folding")
+    expect send("ann", "rejoin den {keys[0]}") == wrong_key
+
+    wait(5s)
+    expect receive("bob") == ""
+  })
+}
+
+test "a missed turn is remembered into the next round, even for an away player" with scenarios {
+  is_away = each(false, true)
+  with_server(() => {
+    _ = start_timed_game(5)
+    for turn, fold in ["A right", "A right", "A right", "1 down"] {
+      _ = play(["ann", "bob"], turn % 2, "fold {fold}")
+    }
+
+    if is_away { close("ann") }
+    wait(5s)
+    expect send("bob", "fold B right").contains("Round 2 of 2")
+    wait(5s)
+    expect receive("bob").starts_with("ann is out of time again.\nann leaves the table.\n")
+  })
+}
+
+test "a missed turn is forgotten after a move, and in the next game" with scenarios {
+  with_server(() => {
+    names = ["ann", "bob"]
+    _ = start_timed_game(5)
+    wait(5s)
+    for turn, move in ["fold A right", "unfold", "fold 1 down", "fold 1 down", "fold A right"] {
+      _ = play(names, (turn + 1) % 2, move)
+    }
+
+    wait(5s)
+    expect receive("ann").starts_with("{folded_for_ann}\nThe bundle is finished.")
+    _ = send("bob", "leave\njoin den bob\nstart pocket 5")
+    expect receive("ann").contains("Game over")
+    wait(5s)
+    expect receive("ann").starts_with(folded_for_ann)
+  })
+}

@@ -32,6 +32,7 @@ pub data Member {
   client: ClientId,  // While they're away, this is the connection that they last had.
   name: Name,
   is_away: Bool = false,
+  missed_last_turn: Bool = false,
   key: Key? = none,  // Each game draws new ones, and they open nothing once it's over.
 }
 
@@ -242,7 +243,11 @@ pub fn GameTable.start(
   if @game is not none { fail Refusal.game_under_way }
 
   @game = Game(size, @members.size)
-  for edit member in @members { member.key = seat_key.draw() }
+  for edit member in @members {
+    member.key = seat_key.draw()
+    member.missed_last_turn = false
+  }
+
   @clock = TurnClock(limit, now)
   narration.opening(@members[@seat_of(client)].name, size, if @is_timed() { limit } else { none })
 }
@@ -258,7 +263,16 @@ pub fn GameTable.play(
   spec was = old self
   claim succeeds == was.may_play(client, move)
   claim if fails { identical(self, was) }
-  claim if succeeds { was.mover() == client and @members == was.members }
+  claim if succeeds {
+    was.mover() == client
+      and @members == was.members.map(member => {
+        if member.client == client {
+          Member { ..member, missed_last_turn: is_forced }
+        } else {
+          member
+        }
+      })
+  }
 
   // Within a round the turn passes on, and an unfold is counted against its own client alone.
   claim if succeeds and was.bundle_after(move) is none {
@@ -309,6 +323,7 @@ pub fn GameTable.play(
     :unfold => playing.unfold(seat)
   }
 
+  @members[seat].missed_last_turn = is_forced
   @clock.restart(now)
   var news = narration.move(names[seat], move, is_forced)
   if ended is some(outcome) {
@@ -324,13 +339,22 @@ pub fn GameTable.is_clock_due(self, cutoff: MonotonicTime) -> Bool {
   @is_timed() and @clock.ends_at <= cutoff
 }
 
-// Folds for a player whose time had run out by the cutoff.
-pub fn GameTable.run_clock(edit self, cutoff: MonotonicTime, now: MonotonicTime) -> Text? {
+// What the clock has done. It's for the lobby to have a player who `missed_again` leave.
+pub type ClockEvent = folded(news: Text) | missed_again(Member)
+
+// Acts on a turn whose time had run out by the cutoff.
+pub fn GameTable.run_clock(edit self, cutoff: MonotonicTime, now: MonotonicTime) -> ClockEvent? {
   if not @is_clock_due(cutoff) { return none }
   playing = try @game
-  mover = @members[playing.round.turn].client
+  mover = @members[playing.round.turn]
+  if mover.missed_last_turn { return :missed_again(mover) }
+
   fold = playing.round.possible_folds().first() else panic("there's always a fold")
-  @play(mover, :fold(fold), now, is_forced: true) catch _ { panic("a listed fold is accepted") }
+  news = @play(mover.client, :fold(fold), now, is_forced: true) catch _ {
+    panic("a listed fold is accepted")
+  }
+
+  :folded(news)
 }
 
 // This and `view` show the client's journeys, so send them to nobody else.
