@@ -139,6 +139,9 @@ pub fn Lobby.run_clock(edit self, edit tx: Tx, table_name: Str, cutoff: Monotoni
   edit game_table = @tables.get_to_edit(table_name) else return
   event = game_table.run_clock(cutoff, Clock.monotonic()) else return
   match event {
+    :warning(mover) => if not mover.is_away {
+      @tell(edit tx, mover.client, "{turn_clock.warning_seconds} seconds left.")
+    }
     :folded(news) => @announce(edit tx, table_name, news)
     :missed_again(mover) => {
       @tell_table(edit tx, table_name, "{mover.name} is out of time again.")

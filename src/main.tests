@@ -1190,3 +1190,30 @@ test "a missed turn is forgotten after a move, and in the next game" with scenar
     expect receive("ann").starts_with(folded_for_ann)
   })
 }
+
+test "the mover alone is warned, once in each turn, with 30 seconds left" with scenarios {
+  seconds = each(60, 300)
+  with_server(() => {
+    (started_at, _) = start_timed_game(seconds)
+    expect expect_line_at("ann", "30 seconds left.", started_at + 1000 * (seconds - 30)) == ""
+    expect receive("bob") == ""
+    wait(20s)
+    folded_at = scenarios.now()
+    expect send("ann", "fold A right").starts_with("ann folds")
+
+    _ = receive("bob")
+    expect expect_line_at("bob", "30 seconds left.", folded_at + 1000 * (seconds - 30)) == ""
+    _ = expect_line_at("ann", folded_for_bob, folded_at + 1000 * seconds)
+  })
+}
+
+test "a mover who's away misses the warning" with scenarios {
+  with_server(() => {
+    (started_at, keys) = start_timed_game(60)
+    close("ann")
+    wait(40s)
+    expect receive("bob") == "ann is away.\n"
+    expect send("ann", "rejoin den {keys[0]}").ends_with("Your turn.\n")
+    _ = expect_line_at("ann", folded_for_ann, started_at + 60_000)
+  })
+}

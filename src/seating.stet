@@ -336,17 +336,18 @@ pub fn GameTable.play(
 
 // Whether the clock had something to do by the cutoff.
 pub fn GameTable.is_clock_due(self, cutoff: MonotonicTime) -> Bool {
-  @is_timed() and @clock.ends_at <= cutoff
+  @is_timed() and @clock.due_at() <= cutoff
 }
 
 // What the clock has done. It's for the lobby to have a player who `missed_again` leave.
-pub type ClockEvent = folded(news: Text) | missed_again(Member)
+pub type ClockEvent = warning(Member) | folded(news: Text) | missed_again(Member)
 
-// Acts on a turn whose time had run out by the cutoff.
+// Does what had come due by the cutoff.
 pub fn GameTable.run_clock(edit self, cutoff: MonotonicTime, now: MonotonicTime) -> ClockEvent? {
   if not @is_clock_due(cutoff) { return none }
   playing = try @game
   mover = @members[playing.round.turn]
+  if @clock.take_warning() { return :warning(mover) }
   if mover.missed_last_turn { return :missed_again(mover) }
 
   fold = playing.round.possible_folds().first() else panic("there's always a fold")

@@ -2,14 +2,29 @@
 pub type TurnSeconds = Int where 1 <= it <= 3600
 
 pub const usual_limit: TurnSeconds = 300
+const least_limit_with_warning = 60
+pub const warning_seconds = 30
 
-pub type TurnClock { pub readonly limit: TurnSeconds, pub readonly ends_at: MonotonicTime }
+pub type TurnClock {
+  pub readonly limit: TurnSeconds,
+  pub readonly ends_at: MonotonicTime,
+  pub readonly owes_warning: Bool,
+}
 
 pub fn TurnClock.new(limit: TurnSeconds, now: MonotonicTime) -> TurnClock {
-  TurnClock { limit, ends_at: now + Duration.from_seconds(limit) }
+  ends_at = now + Duration.from_seconds(limit)
+  TurnClock { limit, ends_at, owes_warning: limit >= least_limit_with_warning }
 }
 
 pub fn TurnClock.restart(edit self, now: MonotonicTime) { self = TurnClock(@limit, now) }
+
+// When it next has something to do, which is to warn the mover or else to end the turn.
+pub fn TurnClock.due_at(self) -> MonotonicTime {
+  if @owes_warning { @ends_at - Duration.from_seconds(warning_seconds) } else { @ends_at }
+}
+
+// Returns whether the warning was still owed.
+pub fn TurnClock.take_warning(edit self) -> Bool { replace(edit @owes_warning, false) }
 
 // This is rounded up. A turn can outlast its time by a moment, until the server notices.
 pub fn TurnClock.seconds_left(self, now: MonotonicTime) -> Int {
