@@ -101,9 +101,11 @@ test "a player who stops reading holds up nobody, and loses their seat" with sce
   })
 }
 
-test "a shutdown doesn't wait for a seated player" with scenarios {
+test "a shutdown doesn't wait for a seated player, or one who has just left" with scenarios {
+  has_left = each(false, true)
   with_server(() => {
     seat("kitchen", ["ann"])
+    if has_left { _ = send("ann", "leave") }
     since = checkpoint()
     send_sigterm()
     expect since.exit_codes() == [0]
@@ -1215,5 +1217,22 @@ test "a mover who's away misses the warning" with scenarios {
     expect receive("bob") == "ann is away.\n"
     expect send("ann", "rejoin den {keys[0]}").ends_with("Your turn.\n")
     _ = expect_line_at("ann", folded_for_ann, started_at + 60_000)
+  })
+}
+
+test "a player whom the clock unseats has ten minutes, as if they had typed leave" with scenarios {
+  half_line = each("", "he", "x".repeat(300))
+  with_server(() => {
+    _ = start_timed_game(600)
+    _ = write_bytes("ann", half_line, 1s)
+    wait(10m)
+    _ = send("bob", "fold A right")
+    wait(10m + 1s)
+    expect receive("ann").ends_with("ann is out of time again.\nYou left den.\n")
+
+    wait(9m + 55s)
+    expect receive("ann") == ""
+    wait(10s)
+    expect receive("ann") == "You've been quiet for too long. Goodbye.\n"
   })
 }

@@ -86,12 +86,22 @@ pub fn handle_connection(edit connection: listener.Connection) {
 fn next_line(edit connection: listener.Connection, client: ClientId) -> List<u8>? {
   // A player may wait a long time for the others, so their time limit is the table's.
   is_seated = shared_state.read(Shared, state => state.is_seated(client))
+
+  // The listener counts a silence from the client's last input, which can be long ago for a player
+  // whom the clock has unseated. Their ten minutes begin now, as if they had typed `leave`.
+  was_seated = connection.idle_timeout == forever
+  if was_seated and not is_seated and not connection.buffered().has('\n') {
+    if has_output(client) { return none }
+    connection.idle_timeout = unseated_timeout
+    connection.fill_buffer()
+  }
+
   connection.idle_timeout = if is_seated { forever } else { unseated_timeout }
-  connection.read_line_or(
-    max_line_size,
-    lobby.output_notice(client),
-    () => shared_state.read(Shared, state => state.has_output(client)),
-  )
+  connection.read_line_or(max_line_size, lobby.output_notice(client), () => has_output(client))
+}
+
+fn has_output(client: ClientId) -> Bool {
+  shared_state.read(Shared, state => state.has_output(client))
 }
 
 fn hear(client: ClientId) {
