@@ -59,10 +59,15 @@ pub spec fn Round.permits(self, fold: Fold) -> Bool {
 }
 
 pub fn Round.possible_folds(self) -> List<Fold> {
-  @stack.possible_folds().filter(fold => {
-    _ = @preview(fold) catch _ { return false }
-    true
-  })
+  @stack.possible_folds().filter(fold => @allows(fold))
+}
+
+// The first of `possible_folds`, without the cost of trying the rest.
+pub fn Round.first_fold(self) -> Fold? { @stack.folds_to_try().first_where(fold => @allows(fold)) }
+
+fn Round.allows(self, fold: Fold) -> Bool {
+  _ = @preview(fold) catch _ { return false }
+  true
 }
 
 pub spec fn Round.may_fold(self, seat: Int, fold: Fold) -> Bool {

@@ -88,7 +88,7 @@ test "there's always a move, and every round ends" (wishes: [(Bool, u16); 28]) {
   for (wants_to_unfold, choice) in wishes[..most_moves] {
     if round.stack.is_finished() { break }
     folds = round.possible_folds()
-    expect not folds.is_empty()
+    expect not folds.is_empty() and round.first_fold() == folds[0]
     if wants_to_unfold and round.unfolds_left(round.turn) > 0 and seen.pop() is some(previous) {
       round.unfold(round.turn)
       expect round.stack == previous

@@ -350,7 +350,7 @@ pub fn GameTable.run_clock(edit self, cutoff: MonotonicTime, now: MonotonicTime)
   if @clock.take_warning() { return :warning(mover) }
   if mover.missed_last_turn { return :missed_again(mover) }
 
-  fold = playing.round.possible_folds().first() else panic("there's always a fold")
+  fold = playing.round.first_fold() else panic("there's always a fold")
   news = @play(mover.client, :fold(fold), now, is_forced: true) catch _ {
     panic("a listed fold is accepted")
   }
