@@ -1,0 +1,76 @@
+// Lets the time run out at many tables at once, on the largest map, against the built server and
+// the real clock.
+//
+// This runs in an empty folder, with the program's path in PROGRAM and a free port in PORT.
+import exec
+import net
+import settings
+import tasks
+import server/listener { Connection }
+
+const tables = 100
+const limit = 2s
+
+// Returns the first line that starts with these words.
+fn read_until(edit connection: Connection, start: Str) -> Text {
+  loop {
+    line = connection.read_line(1000).utf8_lossy()
+    if line.starts_with(start) { return line }
+  }
+}
+
+// Starts a game, and drops both of its players, which stops its clock. Returns ann's way back in.
+fn set_up(port: net.Port, table_number: Int) -> Text {
+  sockets = List.filled_by(2, _ => net.connect("127.0.0.1", port))
+  var ann = listener.wrap_outgoing(sockets[0].id(), 60s)
+  var bob = listener.wrap_outgoing(sockets[1].id(), 60s)
+  ann.send("join table{table_number} ann\n")
+  _ = read_until(edit ann, "ann sits down")
+  bob.send("join table{table_number} bob\nstart atlas {limit.seconds()}\n")
+  bob.flush()
+
+  notice = read_until(edit ann, "Your key is")
+  for socket in sockets {
+    Net.shutdown(socket)
+    while socket.next() is not none {}
+  }
+
+  "{notice.cut_text("type: ").1 else panic("it was sent: {notice}")}\n"
+}
+
+// Ann comes back, which starts the clock, and then nobody moves.
+fn stall(port: net.Port, rejoin: Str) {
+  socket = net.connect("127.0.0.1", port)
+  var ann = listener.wrap_outgoing(socket.id(), 60s)
+  sent_at = Clock.monotonic()
+  ann.send(rejoin)
+  _ = read_until(edit ann, "ann is back.")
+
+  var turn_seen_at = Clock.monotonic()
+  for turn, news in [
+    "ann is out of time, so the server folds B left.",
+    "bob is out of time, so the server folds B left.",
+    "ann is out of time again.",
+  ] {
+    _ = read_until(edit ann, news)
+    now = Clock.monotonic()
+    if now < sent_at + limit * (turn + 1) { panic("the clock acted early") }
+    if now > turn_seen_at + limit + 1s { panic("the clock acted late") }
+    turn_seen_at = now
+  }
+
+  _ = read_until(edit ann, "You left")
+}
+
+fn main() {
+  program = Env.get("PROGRAM") else panic("PROGRAM isn't set")
+  port = settings.port("PORT") else panic("PORT isn't set")
+  command = exec.any_program(program, ["--listen", "127.0.0.1:{port}"])
+  :started(server) = exec.start(command, exec.Start { output: :pipe, error: :inherit })
+    else panic("the server didn't start")
+  if Exec.stream(server, :output)?.next() is none { panic("the server didn't start") }
+
+  rejoins = List.filled_by(tables, table_number => set_up(port, table_number))
+  tasks.each_index(tables, table_number => stall(port, rejoins[table_number]))
+  _ = exec.stop(server, :term, 10s)
+}
