@@ -136,6 +136,12 @@ pub fn Lobby.tables_with_clock_due(self, cutoff: MonotonicTime) -> List<Text> {
 
 // The table may have changed, or gone, since it was found to be due.
 pub fn Lobby.run_clock(edit self, edit tx: Tx, table_name: Str, cutoff: MonotonicTime) {
+  // Nothing that the clock does counts as a line.
+  claim never uses Lobby.hear
+  claim before GameTable.leave(_, leaver) {
+    last GameTable.run_clock(_) returned some(:missed_again(mover)) and mover.client == leaver
+  }
+
   edit game_table = @tables.get_to_edit(table_name) else return
   event = game_table.run_clock(cutoff, Clock.monotonic()) else return
   match event {
@@ -160,16 +166,26 @@ pub fn Lobby.run(edit self, edit tx: Tx, client: ClientId, request: Command) {
     joiner == client and request is :join(_, _, typed) and offered == typed
   }
 
+  claim before GameTable.rejoin(_, joiner, offered) {
+    joiner == client and request is :rejoin(_, typed) and offered == typed
+  }
+
   claim before GameTable.leave(_, leaver) { leaver == client }
-  claim before GameTable.play(_, mover, move) { mover == client and request == :play(move) }
+  claim before GameTable.play(_, mover, move, _, is_forced) {
+    mover == client and request == :play(move) and not is_forced
+  }
+
   claim before GameTable.answer(_, asker, question) {
     asker == client and request == :ask(question)
   }
 
   claim before Lobby.tell(_, _, hearer, _) { hearer == client or request is not :ask(_) }
 
-  // A join that's refused tells nobody anything.
+  // A join or a rejoin that's refused tells nobody anything.
   claim before Lobby.tell(_, _, _, _) { request is not :join(_, _, _) or GameTable.join returned _ }
+  claim before Lobby.tell(_, _, _, _) {
+    request is not :rejoin(_, _) or GameTable.rejoin returned _
+  }
 
   match request {
     :join(table_name, name, offered) => @join(edit tx, client, table_name, name, offered)

@@ -37,7 +37,7 @@ pub data Member {
 }
 
 // Nobody joins during a game, so a member's position is their seat in it. Each method that changes
-// a table returns the news for everyone at it.
+// a table returns the news for everyone at it, or what the lobby needs to tell it.
 pub type GameTable {
   password: Password?,
   pub readonly members: List<Member> = [],
@@ -153,6 +153,14 @@ pub fn GameTable.join(edit self, client: ClientId, name: Name, offered: Password
 // Keeps the seat of a client whose connection has ended. Between games it isn't kept, and there's
 // no news.
 pub fn GameTable.hold_seat(edit self, client: ClientId) -> Text? {
+  // Dropping out changes nothing in the game, and doesn't restart the clock.
+  claim identical(self, GameTable { ..old self, members: @members })
+  claim (result is not none) == (@game is not none)
+  claim @members.size == (old @members).size and every seat, member in old @members {
+    is_held = member.client == client and @game is not none
+    @members[seat] == Member { ..member, is_away: member.is_away or is_held }
+  }
+
   if @game is none { return none }
   edit member = @members[@seat_of(client)]
   member.is_away = true
@@ -161,6 +169,12 @@ pub fn GameTable.hold_seat(edit self, client: ClientId) -> Text? {
 
 // Once the game is over, those who are away leave the table.
 pub fn GameTable.release_seats(edit self) -> Text? {
+  claim if old @game is none {
+    @members == (old @members).filter(member => not member.is_away)
+  } else {
+    identical(self, old self)
+  }
+
   if @game is not none { return none }
   away = @members.filter(member => member.is_away)
   if away.is_empty() { return none }
@@ -170,6 +184,34 @@ pub fn GameTable.release_seats(edit self) -> Text? {
 
 // Gives the client the seat that has this key. Returns its member as they were before.
 pub fn GameTable.rejoin(edit self, client: ClientId, offered: Key?, now: MonotonicTime) -> Member {
+  // Only a seat's key takes it back, and only during its game.
+  claim succeeds
+    == (old @game is not none
+      and offered is not none
+      and any member in old @members { member.key == offered })
+
+  claim if fails { fails Refusal.wrong_key and identical(self, old self) }
+  claim if succeeds { result.key == offered and (old @members).has(result) }
+
+  // The seat keeps its place and all that it holds, and its last connection has no seat.
+  claim identical(@game, old @game)
+  claim if succeeds {
+    @members.size == (old @members).size and every seat, member in old @members {
+      @members[seat]
+        == if member == result { Member { ..member, client, is_away: false } } else { member }
+    }
+  }
+
+  claim if succeeds {
+    every member in @members { member.client != result.client }
+  }
+
+  claim if succeeds and every member in old @members { member.is_away } {
+    @clock.is_fresh((old @clock).limit, now)
+  } else {
+    @clock == old @clock
+  }
+
   if @members.any(member => member.client == client) { panic("the lobby seats a client only once") }
   if @game is none or offered is none { fail Refusal.wrong_key }
   seat = @members.find_where(member => member.key == offered) else fail Refusal.wrong_key
@@ -208,6 +250,12 @@ pub fn GameTable.leave(edit self, client: ClientId, now: MonotonicTime) -> Text 
       }
   }
 
+  claim if (old self).mover() == client and @game is not none {
+    @clock.is_fresh((old @clock).limit, now)
+  }
+
+  claim if (old self).mover() != client { @clock == old @clock }
+
   seat = @seat_of(client)
   leaver = @members.remove(seat)
   if @members.is_empty() { @game = none }
@@ -236,9 +284,11 @@ pub fn GameTable.start(
 
   claim if succeeds {
     every seat, member in old @members {
-      @members[seat].client == member.client and @members[seat].name == member.name
+      @members[seat] == Member { ..member, key: @members[seat].key, missed_last_turn: false }
     }
   }
+
+  claim if succeeds { @clock.is_fresh(limit, now) }
 
   if @game is not none { fail Refusal.game_under_way }
 
@@ -273,6 +323,9 @@ pub fn GameTable.play(
         }
       })
   }
+
+  // Every move gives the next turn all of its time, even if it's the same player's.
+  claim if succeeds { @clock.is_fresh(was.clock.limit, now) }
 
   // Within a round the turn passes on, and an unfold is counted against its own client alone.
   claim if succeeds and was.bundle_after(move) is none {
@@ -344,6 +397,40 @@ pub type ClockEvent = warning(Member) | folded(news: Text) | missed_again(Member
 
 // Does what had come due by the cutoff.
 pub fn GameTable.run_clock(edit self, cutoff: MonotonicTime, now: MonotonicTime) -> ClockEvent? {
+  spec was = old self
+
+  // It does nothing for a player who's alone, or while everyone is away.
+  spec is_running = was.game is not none
+    and was.members.size >= 2
+    and any member in was.members { not member.is_away }
+  claim (result is not none)
+    == (is_running and cutoff >= was.clock.ends_at - if was.clock.owes_warning { 30s } else { 0s })
+
+  // It never ends a turn early, and it changes the game only by one fold for the player on turn.
+  claim if result is some(:folded(_) | :missed_again(_)) { cutoff >= was.clock.ends_at }
+  claim if result is not some(:folded(_)) {
+    identical(@game, was.game) and @members == was.members and @clock.ends_at == was.clock.ends_at
+  }
+
+  claim if result is some(:folded(_)) { @clock.is_fresh(was.clock.limit, now) }
+  claim GameTable.play.calls.size <= 1
+  claim before GameTable.play(_, mover, move, _, is_forced) {
+    was.mover() == mover and move is :fold(_) and is_forced
+  }
+
+  // It folds on a first miss, and gives a player up only on their second in a row.
+  claim if result is some(:folded(_)) {
+    every member in was.members { was.mover() != member.client or not member.missed_last_turn }
+  }
+
+  claim if result is some(:missed_again(member)) {
+    was.members.has(member) and was.mover() == member.client and member.missed_last_turn
+  }
+
+  claim if result is some(:warning(member)) {
+    was.mover() == member.client and was.clock.owes_warning and not @clock.owes_warning
+  }
+
   if not @is_clock_due(cutoff) { return none }
   playing = try @game
   mover = @members[playing.round.turn]
@@ -356,6 +443,23 @@ pub fn GameTable.run_clock(edit self, cutoff: MonotonicTime, now: MonotonicTime)
   }
 
   :folded(news)
+}
+
+// However a move and the clock race for a turn, if the move gets in first then the clock does
+// nothing. The other way round, the turn has passed, as after any move. Nothing calls this.
+pub fn a_move_stops_the_clock(
+  take at: GameTable,
+  client: ClientId,
+  move: Move,
+  cutoff: MonotonicTime,
+  moved_at: MonotonicTime,
+  now: MonotonicTime,
+) -> Bool {
+  proved require cutoff <= moved_at < MonotonicTime.distant_future() - 1h
+  claim result
+
+  _ = at.play(client, move, moved_at) catch _ { return true }
+  at.run_clock(cutoff, now) is none
 }
 
 // This and `view` show the client's journeys, so send them to nobody else.
@@ -371,6 +475,10 @@ pub fn GameTable.view(self, client: ClientId) -> Text? {
 
 // This shows the client's key, so send it to nobody else.
 pub fn GameTable.key_notice(self, client: ClientId, table_name: Str) -> Text {
+  claim before Key.spelled(shown) {
+    any member in @members { member.client == client and member.key == shown }
+  }
+
   key = @members[@seat_of(client)].key else panic("a game has been started")
   "Your key is {key.spelled()}. If you're cut off, type: rejoin {table_name} {key.spelled()}"
 }

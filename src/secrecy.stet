@@ -40,8 +40,14 @@ fn reply_to_question(
   })
 }
 
-fn reply_to_move(edit at: GameTable, mover: ClientId, move: Move, now: MonotonicTime) -> Reply {
-  :said(at.play(mover, move, now) catch failure {
+fn reply_to_move(
+  edit at: GameTable,
+  mover: ClientId,
+  move: Move,
+  now: MonotonicTime,
+  is_forced: Bool,
+) -> Reply {
+  :said(at.play(mover, move, now, is_forced) catch failure {
     return match failure {
       Refusal(refusal) => :table_refuses(refusal)
       round.MoveRefusal(refusal) => :round_refuses(refusal)
@@ -79,13 +85,15 @@ pub fn moves_keep_secrets(
   mover: ClientId,
   move: Move,
   now: MonotonicTime,
+  is_forced: Bool,
 ) -> ProofOnly<Bool> fails nothing {
   proved require a.looks_like(b, viewer)
   claim result
 
   proof maps_go_by_entries()
-  at_a = reply_to_move(edit a, mover, move, now)
-  at_b = reply_to_move(edit b, mover, move, now)
+  proof unfold GameTable.play
+  at_a = reply_to_move(edit a, mover, move, now, is_forced)
+  at_b = reply_to_move(edit b, mover, move, now, is_forced)
   spec ends_round = at_a is :said(_) and (old a).bundle_after(move) is not none
   prove (old a).seat(mover) == (old b).seat(mover)
   prove (at_a is :said(_)) == (at_b is :said(_))
@@ -110,4 +118,49 @@ pub fn leaving_keeps_secrets(
   (at_a, at_b) = (a.leave(leaver, now), b.leave(leaver, now))
   prove at_a == at_b
   proof_only(at_a == at_b and (a.looks_like(b, viewer) or (a.game is none and identical(a, b))))
+}
+
+pub fn dropping_out_keeps_secrets(
+  edit a: GameTable,
+  edit b: GameTable,
+  viewer: ClientId,
+  dropper: ClientId,
+) -> ProofOnly<Bool> fails nothing {
+  proved require a.looks_like(b, viewer)
+  claim result
+
+  (at_a, at_b) = (a.hold_seat(dropper), b.hold_seat(dropper))
+  proof_only(at_a == at_b and a.looks_like(b, viewer))
+}
+
+// If it's the viewer who comes back, they go on as the new client.
+pub fn coming_back_keeps_secrets(
+  edit a: GameTable,
+  edit b: GameTable,
+  viewer: ClientId,
+  client: ClientId,
+  offered: Key?,
+  now: MonotonicTime,
+) -> ProofOnly<Bool> fails nothing {
+  proved require a.looks_like(b, viewer)
+  claim result
+
+  at_a: Member? = a.rejoin(client, offered, now) catch _ { none }
+  at_b: Member? = b.rejoin(client, offered, now) catch _ { none }
+  proof_only(at_a == at_b and a.looks_like(b, if at_a?.client == viewer { client } else { viewer }))
+}
+
+// The server chooses the same fold at both tables, and then it's a move like any other.
+pub fn the_clock_keeps_secrets(
+  a: GameTable,
+  b: GameTable,
+  viewer: ClientId,
+  cutoff: MonotonicTime,
+) -> Bool fails nothing {
+  proved require a.looks_like(b, viewer)
+  claim result
+
+  proof maps_go_by_entries()
+  a.is_clock_due(cutoff) == b.is_clock_due(cutoff)
+    and a.game?.round.first_fold() == b.game?.round.first_fold()
 }

@@ -11,7 +11,14 @@ pub type TurnClock {
   pub readonly owes_warning: Bool,
 }
 
+// The turn has all of its time from `now`, and a warning to come if it's a minute or more.
+pub spec fn TurnClock.is_fresh(self, limit: Int, now: MonotonicTime) -> Bool {
+  @limit == limit and @ends_at == now + 1s * @limit and @owes_warning == (limit >= 60)
+}
+
 pub fn TurnClock.new(limit: TurnSeconds, now: MonotonicTime) -> TurnClock {
+  claim result.is_fresh(limit, now)
+
   ends_at = now + Duration.from_seconds(limit)
   TurnClock { limit, ends_at, owes_warning: limit >= least_limit_with_warning }
 }
