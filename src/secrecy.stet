@@ -116,7 +116,6 @@ pub fn leaving_keeps_secrets(
   claim result
 
   (at_a, at_b) = (a.leave(leaver, now), b.leave(leaver, now))
-  prove at_a == at_b
   proof_only(at_a == at_b and (a.looks_like(b, viewer) or (a.game is none and identical(a, b))))
 }
 
@@ -160,7 +159,6 @@ pub fn the_clock_keeps_secrets(
   proved require a.looks_like(b, viewer)
   claim result
 
-  proof maps_go_by_entries()
   a.is_clock_due(cutoff) == b.is_clock_due(cutoff)
     and a.game?.round.first_fold() == b.game?.round.first_fold()
 }
