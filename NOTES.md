@@ -1,7 +1,9 @@
 # Notes
 
 ## Open questions
-None.
+- **Is a move in time if it arrives after the deadline, but before the server has folded?** Yes. The
+  gap is usually 0.1 to 0.2 s, and `time` says "0 seconds left" in it. A move that arrives after the
+  server's fold is taken like any other line, so it's played if its sender leads the next round.
 
 ## Rules that must always hold
 1. The paper never tears.
@@ -56,6 +58,9 @@ None.
 - At most 1,000 tables are held with everyone away. A further one ends, as if its players had left.
 - The clock starts afresh with each turn. It stops while everyone is away, and starts afresh when one
   returns. Nothing else restarts it. A player isn't alone while another's seat is held.
+- A mover who's away when 30 seconds are left isn't warned later. One second is written "1 second".
+- A single word after `start` is a limit if it begins like a number, and otherwise a size. All that
+  follows the table in a `rejoin` is its key, and one with no key is told how to write it.
 - The clock acts at most a second late. The server's fold is the player's own in every way, and costs
   nothing. Two missed turns are in a row even if they're in different rounds of a game.
 - A line that isn't a command, or is over 256 bytes, is refused, and the connection stays open. A
@@ -66,8 +71,10 @@ None.
   gone. A dropped connection doesn't, nor does anything that the clock does or an outsider sends.
 - A quiet table is cleared at most a second late, held seats and all. Its players get a goodbye, and
   no departures, winner or journeys.
-- A player who's slow to take their replies waits for their next lines to be run. Those lines count
-  as they arrive, and again as they're run. The server looks about 100 KB ahead, and a player who
-  has sent more than that counts as typing until they catch up or are disconnected.
-- A client with no seat is disconnected after 10 quiet minutes. Any client is disconnected if it
-  falls 64 KB behind, or takes none of its waiting output for a minute.
+- A player who's slow to take their replies waits for their next lines to be run. Those lines keep
+  the table as they arrive, and again as they're run. The server looks about 100 KB ahead, and a
+  player who has sent more than that counts as typing until they catch up or are disconnected. A move
+  or a `quit` takes effect only when it's run, and the clock doesn't wait for it.
+- A client with no seat is disconnected after 10 quiet minutes, which begin afresh if the clock
+  unseats it. Any client is disconnected if it falls 64 KB behind, or takes none of its waiting
+  output for a minute.

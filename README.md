@@ -45,6 +45,9 @@ border above. Columns and rows are named afresh after each fold, from the bundle
 | `join TABLE NAME` | Sits you down at a table, which is set up if it's new |
 | `join TABLE NAME PASSWORD` | The same for a private table, which seats only those who give its password. A table stays private or open, as it was set up, until it's empty |
 | `start`, `start pocket`, `start atlas` | Begins a game on a map of 6×4, 4×3 or 8×6 panels |
+| `start 60`, `start atlas 60` | The same, with a limit for each turn of 1 to 3600 seconds. It's 300 unless given |
+| `rejoin TABLE KEY` | Takes your seat back, even at a private table, with the key that you were sent at the start |
+| `time` | Shows how long is left of this turn |
 | `fold B right` | Folds columns A to B over to the right. Columns go `left` or `right` |
 | `fold 3 up` | Folds row 3 and all below it upward. Rows go `up` or `down` |
 | `fold B right under` | Folds them underneath, so that the undersides meet |
@@ -52,7 +55,7 @@ border above. Columns and rows are named afresh after each fold, from the bundle
 | `unfold` | Undoes the last fold |
 | `try B right` | Shows you alone what a fold would do |
 | `folds`, `look`, `pile B2`, `map` | Show the possible folds, the stack, one pile's layers, and the flat map |
-| `help`, `leave`, `quit` | List the commands, leave the table, and disconnect |
+| `help`, `leave`, `quit` | List the commands, leave the table, and leave and disconnect |
 
 - A turn is a fold or an unfold. A fold is refused if it would tear the paper, pass it through
   itself, or open an earlier fold. A refusal doesn't cost you the turn.
@@ -63,17 +66,28 @@ border above. Columns and rows are named afresh after each fold, from the bundle
 - Each player leads one round, with a fresh map and fresh journeys. The highest total wins.
   A leader who leaves before folding takes their round with them, so that can end the game.
 - Your journeys can always all be completed together, so a game alone is a puzzle.
+- If you run out of time, the server plays the first fold that `folds` lists, as yours and at no
+  cost. If you miss your next turn too, you leave the table. With a limit of 60 or more, you're
+  warned when 30 seconds are left. A player who's alone in a game has no clock.
+- If your connection ends during a game, other than by `quit`, your seat is held and you're shown as
+  away. Your clock still runs, unless everyone is away. You're scored as usual, and leave the table
+  once the game is over. If you rejoin while your old connection is open, it's closed.
 
 ## Limits
 
 - Anyone can disturb an open table, by starting a game there or by joining and leaving over and over.
-- Guesses at a password aren't limited.
-- Someone who keeps typing keeps their seat, even if they never move.
+- Guesses at a password or a key aren't limited. A key is one of 36¹², or about 5 × 10¹⁸.
+- At most 1,000 tables are held with everyone away. A further one ends, as if its players had left.
+  One person can use them all up, until those tables are cleared for being quiet.
+- Someone who keeps typing keeps their seat between games, or in a game alone. A player whose
+  opponents are all away can restart their own clock by dropping out and coming back.
+- Dealing a round holds up the whole server, for about 5 ms a player on the atlas map. If more than
+  about 40 full atlas tables deal in the same moment, clocks can be over a second late.
 
 ## What's proved
 
 The proofs are about calls that return. They don't rule out a panic, which would end one connection
-and leave its command undone, or put off the clearing of quiet tables.
+and leave its command undone, or put off the clearing of quiet tables or one table's clock.
 
 - **The paper never tears.** Panels that are neighbors on the flat map always meet along their edge.
 - **The paper never passes through itself.** No two panels share a layer of a pile, no paper pierces
@@ -99,16 +113,28 @@ and leave its command undone, or put off the clearing of quiet tables.
 - **A connection's commands are run only for its own client,** who has one seat at most at a table.
   Finding that client's table and outbox is only tested.
 - **Journeys are secret.** Until the fold that finishes the bundle, the others' journeys make no
-  difference to your view, to the answer to any of your questions, to the news of a move or a
-  departure, or to why a move or a question is refused. A view or an answer is addressed only to the
-  client that it was made for. Delivering it is only tested, as are the replies to `join` and
-  `start`, and that the news of a finished round gives away nothing of the next. Nothing checks how
-  long a reply takes.
-- **A private table seats only those who give its password,** which never changes. Anyone else gets
+  difference to your view, to the answer to any of your questions, to the news of a move, a
+  departure, a drop or a return, to the fold that the server would play, or to why a move or a
+  question is refused. A view or an answer is addressed only to the client that it was made for.
+  Delivering it is only tested, as are the replies to `join` and `start`, and that the news of a
+  finished round gives away nothing of the next. Nothing checks how long a reply takes.
+- **Only its password joins a private table,** and that never changes. Anyone else who tries gets
   the same refusal whatever is going on there, and a refused join sends the table no news. With the
   password, a join is accepted exactly when there's no game, a free seat and nobody of that name.
   Reading the password from the line, and setting up a new table with it, are only tested, as is
   that a stranger's other commands send the table nothing.
+- **Only a seat's key takes it back,** and only during a game. A table refuses any other key in the
+  same way, and is sent no news of it. The seat's last connection then has no seat there. A key is
+  written out only in its own player's notice, which is addressed only to them. That keys are random
+  and new in each game, reading one from the line, and closing the old connection are only tested.
+- **Dropping out and coming back change nothing in the game,** nor the order of play. They restart
+  the clock only for a return when everyone was away. That a connection's end holds its seat, that
+  away players leave after the result, and the limit of 1,000 tables are only tested.
+- **The clock never ends a turn before its deadline,** and does nothing for a player who's alone or
+  while everyone is away. The start, each move and the mover's leaving give the next turn its whole
+  limit. Once time is up, the clock plays one fold as the mover's, or gives them up if they missed
+  their last turn too. If a move gets in first, it does nothing. That it's given the right time and
+  acts within a second, which fold it plays, and what the players are sent are only tested.
 - **A table is cleared for being quiet** exactly when the last line noted for it is older than the
   sweep's cutoff, and no other table goes with it. That the right lines are noted, that the cutoff
   and the sweep keep time, and what the players are sent are only tested.
@@ -129,11 +155,14 @@ Besides what's named above:
 - That nobody is sent a password. Once one is read, the compiler lets no other module print it.
 - That each table goes an hour after its players' last line, against a model. test/quiet.stet times
   100 tables at once on the built server.
+- All that four players are told as they move, stall, drop out and come back, against a model of the
+  clock. On the built server, test/clocks.stet times 100 clocks at once, and test/held.stet deserts
+  1,001 tables.
 - Reading commands, drawing the board, and players who race, stall or drop out. test/run.stet plays
   25 full tables at once against the built server.
 
-It's checked at run time that a client who joins a table isn't at it already, and that a seated
-client is among its members.
+It's checked at run time that a client who joins a table isn't at it already, that a seated
+client is among its members, and that the server has a fold to play, which is accepted.
 
 ## The code
 
@@ -145,5 +174,6 @@ client is among its members.
 | towns, journeys | The towns and which of them touch; the maps and the dealing |
 | round, game | Turns, unfolds and scores; rounds and totals |
 | seating, secrecy | One table's seats and game; the proof that it keeps journeys secret |
+| seat_key, turn_clock | The key that takes a seat back; the time that's left of a turn |
 | command, password, board, narration | What players type, and what they read |
 | lobby, talk, sending, main | All the tables, and outboxes; one connection; writing to it; the listener |

@@ -56,8 +56,9 @@ pub const help = """
     leave                 get up from the table, even during a game
     quit                  leave, and close the connection
 
-  If your connection drops during a game, your seat is held. If you run out of time,
-  the server folds for you. If you do it twice in a row, you leave the table.
+  If you run out of time, the server folds for you. If you miss your next turn too,
+  you leave the table. If you're cut off during a game, your seat is held, but at
+  most 1,000 tables are held with everyone away.
   """
 
 const fold_advice = "write a column and left or right, or a row and up or down, and then "

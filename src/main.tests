@@ -973,6 +973,11 @@ test "start takes a limit for each turn" with scenarios {
       expect send("ann", line) == "Refused: a turn is 1 to 3600 seconds.\n"
     }
 
+    help = send("ann", "help")
+    for phrase in ["[SECONDS]", "1 to 3600", "  time ", "rejoin TABLE KEY", "1,000 tables"] {
+      expect help.contains(phrase)
+    }
+
     expect send("ann", "time").starts_with("Refused: no game is under way")
     expect send("ann", "start {words}").starts_with("ann starts a game on the {pace} a turn.\n")
     expect send("bob", "time").ends_with("Waiting for ann.\nann has {left} left.\n")
