@@ -413,6 +413,7 @@ pub fn GameTable.run_clock(edit self, cutoff: MonotonicTime, now: MonotonicTime)
   }
 
   claim if result is some(:folded(_)) { @clock.is_fresh(was.clock.limit, now) }
+  claim if result is some(:folded(_)) { GameTable.play returned _ }
   claim GameTable.play.calls.size <= 1
   claim before GameTable.play(_, mover, move, _, is_forced) {
     was.mover() == mover and move is :fold(_) and is_forced
