@@ -116,6 +116,7 @@ pub fn leaving_keeps_secrets(
   claim result
 
   (at_a, at_b) = (a.leave(leaver, now), b.leave(leaver, now))
+  prove at_a == at_b  // The news is the same. Without this step, the search is long and unsteady.
   proof_only(at_a == at_b and (a.looks_like(b, viewer) or (a.game is none and identical(a, b))))
 }
 
