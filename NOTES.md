@@ -1,9 +1,11 @@
 # Notes
 
 ## Open questions
-- **Is a move in time if it arrives after the deadline, but before the server has folded?** Yes. The
-  gap is usually 0.1 to 0.2 s, and `time` says "0 seconds left" in it. A move that arrives after the
-  server's fold is taken like any other line, so it's played if its sender leads the next round.
+- **May a player `say` a password or a key?** No, since rules 10 and 12 outrank the ticket. After
+  its form, seat and speed, a message is refused if any part of it, in any case, is its table's
+  password, or a key in use at any table that would reach someone other than its player. So at a
+  table whose password is `go`, nobody can say "good luck". Other tables' passwords aren't looked
+  for, as a stranger could then ban any word by setting up a table, which would break rule 9.
 
 ## Rules that must always hold
 1. The paper never tears.
@@ -25,6 +27,8 @@
     play.
 14. The clock never acts early, and no turn gets two moves, even when a move arrives just as time
     runs out.
+15. A message goes only to its speaker's table, as one line under the speaker's own name.
+16. Talking changes nothing in the game, and neither stops nor restarts the clock.
 
 ## Other rules
 - No fold opens an earlier one, though real paper would allow it.
@@ -63,6 +67,16 @@
   follows the table in a `rejoin` is its key, and one with no key is told how to write it.
 - The clock acts at most a second late. The server's fold is the player's own in every way, and costs
   nothing. Two missed turns are in a row even if they're in different rounds of a game.
+- A move is in time until the server has folded, which is usually 0.1 to 0.2 s after the deadline.
+  `time` says "0 seconds left" in that gap. A move that arrives after the server's fold is taken like
+  any other line, so it's played if its sender leads the next round.
+- Only spaces are taken off a message's ends, so a tab anywhere after `say` gets it refused. Its form
+  is checked first, then the seat, and then the speed. Its speaker alone is told of a refusal.
+- A message stops counting towards its seat's five when it's ten seconds old. The count lasts through
+  a `rejoin` and from game to game. A player who leaves and joins again has a new seat.
+- A player may talk about their own journeys. A message is never compared with anyone's, as a refusal
+  would give them away.
+- A connection whose first line looks like an HTTP request is closed, even if it begins with `say`.
 - A line that isn't a command, or is over 256 bytes, is refused, and the connection stays open. A
   client that's over 256 bytes into a line may have to wait for its news, but not for its table's
   goodbye.
