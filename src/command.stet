@@ -1,5 +1,6 @@
-// Reads the lines that players type. Case and extra spaces don't matter.
+// Reads the lines that players type. Case and extra spaces don't matter, except in a message.
 import ./board
+import ./chat { Message }
 import ./journeys { MapSize }
 import ./paper { Direction, Fold, Way }
 import ./password { Password }
@@ -21,6 +22,7 @@ pub type Command =
   | start(MapSize, TurnSeconds)
   | play(Move)
   | ask(Question)
+  | say(Message)
   | leave
   | help
   | quit
@@ -53,6 +55,8 @@ pub const help = """
     pile B2               list a pile's layers, from the top down
     map                   show the map as it's printed, lying flat
     time                  show how long is left of this turn. Alone, you have no clock
+    say MESSAGE           tell everyone at your table, in 1 to 200 plain letters,
+                          digits, marks and spaces
     leave                 get up from the table, even during a game
     quit                  leave, and close the connection
 
@@ -88,6 +92,7 @@ pub fn parse(line: Str) -> Command {
     ["pile", ..] => fail BadLine { advice: "write a column and a row, as in: pile B2" }
     ["map"] => :ask(:flat_map)
     ["time"] => :ask(:time)
+    ["say", ..] => :say(parse_message(line.trim_start()["say".size..]))
     ["leave"] => :leave
     ["help"] => :help
     ["quit"] => :quit
@@ -110,6 +115,11 @@ fn parse_size(word: Str) -> MapSize {
 fn parse_limit(word: Str) -> TurnSeconds {
   if word.to_int() is some(seconds) and TurnSeconds.of(seconds) is some(limit) { return limit }
   fail BadLine { advice: "a turn is 1 to 3600 seconds" }
+}
+
+fn parse_message(rest: Str) -> Message {
+  Message.of(rest.trim_chars(" "))
+    else fail BadLine { advice: "a message is 1 to 200 plain letters, digits, marks and spaces" }
 }
 
 // Reads LINE DIRECTION [WAY] [LAYERS].

@@ -31,6 +31,28 @@ expect parse("try a right under")
 expect parse("pile C2") == :ask(:pile(2, 1))
 expect parse(each("pile", "pile c", "pile 2c", "pile c0", "pile é1")) fails BadLine { .. }
 
+expect parse(" \tSaY   Shall we   start, Bob?  ") == :say("Shall we   start, Bob?")
+expect parse("say say") == :say("say")
+expect parse("say  {"x".repeat(200)}  ") is :say(message) and message.size == 200
+expect parse("sayhello") fails BadLine { advice: "that isn't a command. Type help for the list" }
+
+const bad_message = BadLine {
+  advice: "a message is 1 to 200 plain letters, digits, marks and spaces",
+}
+
+expect parse(each("say", "say   ", "say\thello", "say x{" ".repeat(199)}x")) fails bad_message
+
+test "a message may have any printable ASCII character, and no other, in any place" {
+  code = each(0..256)
+  (before, after) = each(("", "z"), ("a", "z"), ("a", ""))
+  text = "{before}{Char(u8(code))}{after}"
+  if 32 <= code <= 126 {
+    expect parse("say {text}") is :say(message) and message == text.trim()
+  } else {
+    expect parse("say {text}") fails bad_message
+  }
+}
+
 test "a fold that's badly written gets advice" {
   rest = each(
     "",
@@ -57,7 +79,7 @@ test "every fold reads back as it's written" {
 
 test "no line makes the parser panic" (words: List<Text>) {
   _ = parse(
-    "{each("", "fold", "try", "pile", "join", "rejoin", "start")} {words.join(" ")}"
+    "{each("", "fold", "try", "pile", "join", "rejoin", "start", "say")} {words.join(" ")}"
   ) catch _ {
     return
   }

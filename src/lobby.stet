@@ -2,6 +2,7 @@
 // A change runs on a draft, so a command that's refused leaves everything as it was.
 import shared_state { SharedState, Table, Tx, Visitor }
 import tasks
+import ./chat { Message }
 import ./command { Command, Move, Name, Question }
 import ./journeys { MapSize }
 import ./password { Password }
@@ -193,6 +194,7 @@ pub fn Lobby.run(edit self, edit tx: Tx, client: ClientId, request: Command) {
     :start(size, limit) => @start(edit tx, client, size, limit)
     :play(move) => @play(edit tx, client, move)
     :ask(question) => @tell(edit tx, client, @answer(client, question))
+    :say(message) => @say(edit tx, client, message)
     :leave => @leave(edit tx, client, @table_name_of(client))
     :help => @tell(edit tx, client, command.help)
     :quit => {
@@ -297,6 +299,12 @@ fn Lobby.play(edit self, edit tx: Tx, client: ClientId, move: Move) {
 
 fn Lobby.answer(self, client: ClientId, question: Question) -> Text {
   @tables.at(@table_name_of(client)).answer(client, question, Clock.monotonic())
+}
+
+fn Lobby.say(edit self, edit tx: Tx, client: ClientId, message: Message) {
+  table_name = @table_name_of(client)
+  line = @tables.at(table_name).say(client, message)
+  @tell_table(edit tx, table_name, line)
 }
 
 // Gives everyone the news of a move or a departure, and then, during a game, their own view of it.

@@ -499,7 +499,7 @@ type Person = ann | bob | cy
 type Room = den | attic
 
 // None of these lines changes who sits where.
-type Chatter = blank | help | nonsense | too_long | refused_join
+type Chatter = blank | message | help | nonsense | too_long | refused_join
 type Action = join(Room) | say(Chatter) | leave | hang_up
 
 // Pauses are multiples of seven minutes, so the seconds that an action takes never matter.
@@ -523,6 +523,7 @@ fn act_beside_model(edit tables: List<ModelTable>, person: Person, action: Actio
   line: Text? = match action {
     :join(room) => "join {room.name} {person.name}"
     :say(:blank) => ""
+    :say(:message) => "say hello"
     :say(:help) => "help"
     :say(:nonsense) => "dance"
     :say(:too_long) => "x".repeat(300)
@@ -1239,5 +1240,96 @@ test "a player whom the clock unseats has ten minutes, as if they had typed leav
     expect receive("ann") == ""
     wait(10s)
     expect receive("ann") == "You've been quiet for too long. Goodbye.\n"
+  })
+}
+
+const not_seated = "Refused: you aren't at a table. Type join TABLE NAME.\n"
+const bad_message = "Refused: a message is 1 to 200 plain letters, digits, marks and spaces.\n"
+
+// Expects that ann and bob, one of whom is the speaker, are each sent just the message.
+fn expect_passed_on(speaker: Str, message: Str) {
+  expect send(speaker, "say {message}") == "{speaker} says: {message}\n"
+  expect receive(if speaker == "ann" { "bob" } else { "ann" }) == "{speaker} says: {message}\n"
+}
+
+test "a message goes to everyone at its speaker's table, and nobody else" with scenarios {
+  with_server(() => {
+    seat("den", ["ann", "bob"])
+    seat("attic", ["cy"])
+    connect(["mal"])
+    expect send("ann", "SAY   Shall we   start, Bob?  \r") == "ann says: Shall we   start, Bob?\n"
+    expect receive("bob") == "ann says: Shall we   start, Bob?\n"
+    expect receive("cy") == "" and receive("mal") == ""
+
+    expect send("cy", "say anyone here?") == "cy says: anyone here?\n"
+    expect send("mal", "say hello") == not_seated
+    expect receive("ann") == "" and receive("bob") == ""
+    expect send("mal", "join den mal") == "mal sits down. At den: ann, bob, mal.\n"
+  })
+}
+
+test "players can talk on anyone's turn, and it changes nothing in the game" with scenarios {
+  with_server(() => {
+    seat("den", ["ann", "bob"])
+    (opening, _) = (send("ann", "start pocket"), receive("bob"))
+    expect_passed_on("bob", "good luck")
+    expect_passed_on("ann", "fold B right")
+    expect opening.ends_with("{key_in(opening)}\n{send("ann", "look")}")
+  })
+}
+
+test "a message that isn't short and plain is refused, even with no seat" with scenarios {
+  with_server(() => {
+    seat("den", ["ann", "bob"])
+    for line in ["say", "say café", "say {"x".repeat(201)}", "say a\u{1b}b", "say a\rb"] {
+      expect send("bob", line) == bad_message
+    }
+
+    expect write_bytes("bob", concat(["say a", [0xff, '\n']]), 1s).bytes() == bad_message
+    expect send("bob", "say {"x".repeat(253)}") == "Refused: that line is too long.\n"
+    expect receive("ann") == ""
+    expect_passed_on("bob", "x".repeat(200))
+
+    connect(["mal"])
+    expect send("mal", "say") == bad_message
+    help = send("mal", "help")
+    expect help.contains("say MESSAGE") and help.contains("1 to 200")
+  })
+}
+
+test "talking neither stops nor restarts the clock" with scenarios {
+  with_server(() => {
+    (started_at, _) = start_timed_game(2)
+    for delay in [500, 1500] {
+      wait_till(started_at + delay)
+      expect_passed_on("ann", "thinking")
+    }
+
+    _ = tasks.map(["ann", "bob"], name => expect_line_at(name, folded_for_ann, started_at + 2000))
+  })
+}
+
+test "a message isn't kept for a player who's away" with scenarios {
+  with_server(() => {
+    (_, keys) = start_timed_game(300)
+    close("bob")
+    expect receive("ann") == "bob is away.\n"
+    expect send("ann", "say still there?") == "ann says: still there?\n"
+
+    connect(["bob"])
+    expect send("bob", "rejoin den {keys[1]}") == "bob is back.\n" + send("bob", "look")
+  })
+}
+
+test "talking keeps a table from being cleared" with scenarios {
+  with_table_timeout(3, () => {
+    seat("den", ["ann", "bob"])
+    first_at = scenarios.now()
+    for count in 0..4 {
+      wait_till(first_at + 2000 * count)
+      expect_passed_on("ann", "hello")
+    }
+
+    tasks.each_index(2, i => expect_cleared_at(["ann", "bob"][i], first_at + 6000 + 3000))
   })
 }

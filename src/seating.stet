@@ -2,6 +2,7 @@
 // client into a seat, and the lobby can't reach a game except through it.
 part secrecy
 
+import ./chat { Message }
 import ./command { Move, Name, Question }
 import ./game { Game, Holding, Outcome }
 import ./journeys { MapSize }
@@ -385,6 +386,10 @@ pub fn GameTable.play(
   }
 
   news
+}
+
+pub fn GameTable.say(self, client: ClientId, message: Message) -> Text {
+  "{@members[@seat_of(client)].name} says: {message}"
 }
 
 // Whether the clock had something to do by the cutoff.
