@@ -56,7 +56,8 @@ pub const help = """
     map                   show the map as it's printed, lying flat
     time                  show how long is left of this turn. Alone, you have no clock
     say MESSAGE           tell everyone at your table, in 1 to 200 plain letters,
-                          digits, marks and spaces
+                          digits, marks and spaces. You may send five messages
+                          in any ten seconds
     leave                 get up from the table, even during a game
     quit                  leave, and close the connection
 

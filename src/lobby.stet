@@ -303,7 +303,7 @@ fn Lobby.answer(self, client: ClientId, question: Question) -> Text {
 
 fn Lobby.say(edit self, edit tx: Tx, client: ClientId, message: Message) {
   table_name = @table_name_of(client)
-  line = @tables.at(table_name).say(client, message)
+  line = @tables.at_to_edit(table_name).say(client, message, Clock.monotonic())
   @tell_table(edit tx, table_name, line)
 }
 

@@ -3,13 +3,14 @@ import ./paper { Fold }
 
 type Person = ann | bob | cy | dee
 type Room = kitchen | porch
-type Action = join(Room) | start | fold | look | leave | quit | reconnect | rejoin(Room)
+type Action = join(Room) | start | fold | look | say | leave | quit | reconnect | rejoin(Room)
 
 data ModelTable {
   seated: List<Person> = [],
   away: List<Person> = [],
   mover: Person? = none,
   folds: Int = 0,
+  speakers: List<Person> = [],  // No time passes here, so every message still counts.
 }
 
 fn ModelTable.present(self) -> List<Person> { @seated.filter(person => not @away.has(person)) }
@@ -40,6 +41,7 @@ fn act_in_model(edit tables: List<ModelTable>, person: Person, action: Action) -
   match action {
     :start if model.mover is none => model.mover = model.seated[0]
     :look if model.mover is not none => return List.filled(1, person)
+    :say if model.speakers.count(other => other == person) < 5 => model.speakers.push(person)
     // The pocket map has only three creases to fold rightward, so no round ever ends here.
     :fold if model.mover == person and model.folds < 3 => {
       model.mover = model.next_after(person)
@@ -49,6 +51,7 @@ fn act_in_model(edit tables: List<ModelTable>, person: Person, action: Action) -
     :leave | :quit | :reconnect => {
       if model.mover == person { model.mover = model.next_after(person) }
       model.seated.retain(other => other != person)
+      model.speakers.retain(other => other != person)
       if model.seated.is_empty() { model = ModelTable {} }
       if action is not :reconnect { return model.present() + [person] }
     }
@@ -75,6 +78,7 @@ fn act(
     :start => :start(:pocket, 300)
     :fold => :play(:fold(Fold { direction: :right, line: 0 }))
     :look => :ask(:look)
+    :say => :say("Hello")
     :leave => :leave
     :quit => :quit
     :rejoin(room) => :rejoin(room.name, seat_key.parse(keys.get((person, room)) else ""))
@@ -117,6 +121,11 @@ fn compare_with_model(steps: [(Person, Action)]) {
       model = tables.first_where(model => model.present().has(person))
       expect lobby.is_seated(clients[Int(person)]) == (model is not none)
       if text == "" { continue }
+      if action is :say {
+        expect text == "{actor.name} says: Hello\n"
+        continue
+      }
+
       mover = model?.mover else continue
 
       if action is :reconnect {
@@ -151,6 +160,18 @@ test "the same holds with games under way at both tables" (steps: List<(Person, 
     (:dee, :start),
     (:cy, :fold),
   ]
+  compare_with_model(opening + steps)
+}
+
+test "the same holds once players have nearly used up their messages" (
+  steps: List<(Person, Action)>,
+) {
+  var opening = List<(Person, Action)>()
+  for person in Person.all {
+    opening.push((person, :join(if person is :dee { :porch } else { :kitchen })))
+    for _ in 0..4 { opening.push((person, :say)) }
+  }
+
   compare_with_model(opening + steps)
 }
 

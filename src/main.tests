@@ -1293,7 +1293,9 @@ test "a message that isn't short and plain is refused, even with no seat" with s
     connect(["mal"])
     expect send("mal", "say") == bad_message
     help = send("mal", "help")
-    expect help.contains("say MESSAGE") and help.contains("1 to 200")
+    for phrase in ["say MESSAGE", "1 to 200", "five messages", "ten seconds"] {
+      expect help.contains(phrase)
+    }
   })
 }
 
@@ -1331,5 +1333,58 @@ test "talking keeps a table from being cleared" with scenarios {
     }
 
     tasks.each_index(2, i => expect_cleared_at(["ann", "bob"][i], first_at + 6000 + 3000))
+  })
+}
+
+const too_fast = "Refused: you're talking too fast.\n"
+
+// Lines that have a number each, from 1 to `count`, after these words.
+fn numbered(words: Str, count: Size) -> Text {
+  List.filled_by(count, at => "{words} {at + 1}\n").join("")
+}
+
+test "a seat passes on five messages in ten seconds, whichever connection has it" with scenarios {
+  with_server(() => {
+    (_, keys) = start_timed_game(300)
+    first_at = scenarios.now()
+    expect send("bob", numbered("say", 6)) == numbered("bob says:", 5) + too_fast
+    expect receive("ann") == numbered("bob says:", 5)
+    expect_passed_on("ann", "slow down")
+    expect send("bob", "say") == bad_message
+
+    _ = send("phone", "rejoin den {keys[1]}")
+    expect send("phone", "say 7") == too_fast
+    expect receive("ann") == "bob is back.\n"
+
+    wait_till(first_at + 11_000)
+    expect send("phone", "say 8") == "bob says: 8\n"
+    expect receive("ann") == "bob says: 8\n"
+  })
+}
+
+test "starting a game and dropping out don't give a seat five more messages" with scenarios {
+  with_server(() => {
+    seat("den", ["ann"])
+    key = key_in(send("ann", numbered("say", 5) + "start pocket"))
+    close("ann")
+    expect send("ann", "rejoin den {key}\nsay 6").ends_with("Your turn.\n{too_fast}")
+    expect send("ann", "leave\nsay 7\njoin den ann\nsay 8")
+      == "You left den.\n{not_seated}ann sits down. At den: ann.\nann says: 8\n"
+  })
+}
+
+test "players who talk at once each get five through, and all hear one order" with scenarios {
+  with_server(() => {
+    names = ["ann", "bob", "cy", "dee"]
+    seat("den", names)
+    replies = simulate(only: [], () => tasks.map(names, name => send(name, numbered("say", 7))))
+    expect replies.all(reply => reply.count(too_fast) == 2)
+
+    heard = replies.map(reply => reply.replace(too_fast, ""))
+    expect heard.all(text => text == heard[0]) and heard[0].lines().size == 20
+    for name in names {
+      expect heard[0].lines().filter(line => line.starts_with(name))
+        == numbered("{name} says:", 5).lines()
+    }
   })
 }

@@ -2,7 +2,7 @@
 // client into a seat, and the lobby can't reach a game except through it.
 part secrecy
 
-import ./chat { Message }
+import ./chat { Message, Pace }
 import ./command { Move, Name, Question }
 import ./game { Game, Holding, Outcome }
 import ./journeys { MapSize }
@@ -27,6 +27,7 @@ pub table Refusal | reason: Str {
   game_under_way  | "a game is under way at that table"
   no_game         | "no game is under way. Type start when everyone is here"
   wrong_key       | "no seat there has that key"
+  too_fast        | "you're talking too fast"
 }
 
 pub data Member {
@@ -35,6 +36,7 @@ pub data Member {
   is_away: Bool = false,
   missed_last_turn: Bool = false,
   key: Key? = none,  // Each game draws new ones, and they open nothing once it's over.
+  pace: Pace = Pace(),
 }
 
 // Nobody joins during a game, so a member's position is their seat in it. Each method that changes
@@ -388,8 +390,10 @@ pub fn GameTable.play(
   news
 }
 
-pub fn GameTable.say(self, client: ClientId, message: Message) -> Text {
-  "{@members[@seat_of(client)].name} says: {message}"
+pub fn GameTable.say(edit self, client: ClientId, message: Message, now: MonotonicTime) -> Text {
+  edit speaker = @members[@seat_of(client)]
+  if not speaker.pace.admit(now) { fail Refusal.too_fast }
+  "{speaker.name} says: {message}"
 }
 
 // Whether the clock had something to do by the cutoff.
