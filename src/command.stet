@@ -57,7 +57,7 @@ pub const help = """
     time                  show how long is left of this turn. Alone, you have no clock
     say MESSAGE           tell everyone at your table, in 1 to 200 plain letters,
                           digits, marks and spaces. You may send five messages
-                          in any ten seconds
+                          in any ten seconds, but not the table's password or a key
     leave                 get up from the table, even during a game
     quit                  leave, and close the connection
 

@@ -304,7 +304,16 @@ fn Lobby.answer(self, client: ClientId, question: Question) -> Text {
 fn Lobby.say(edit self, edit tx: Tx, client: ClientId, message: Message) {
   table_name = @table_name_of(client)
   line = @tables.at_to_edit(table_name).say(client, message, Clock.monotonic())
+
+  // This refusal drops the draft, so the message doesn't count towards the seat's five.
+  if @tells_key(message, @tables.at(table_name).clients()) { fail Refusal.tells_key }
   @tell_table(edit tx, table_name, line)
+}
+
+// A key works from any connection, so every table's keys count. Few messages need that search.
+fn Lobby.tells_key(self, message: Message, hearers: [ClientId]) -> Bool {
+  keys = seat_key.find_all(message)
+  not keys.is_empty() and @tables.any((_, game_table) => game_table.would_lose_key(keys, hearers))
 }
 
 // Gives everyone the news of a move or a departure, and then, during a game, their own view of it.

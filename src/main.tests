@@ -1388,3 +1388,67 @@ test "players who talk at once each get five through, and all hear one order" wi
     }
   })
 }
+
+const tells_password = "Refused: that message has the table's password in it.\n"
+const tells_key = "Refused: that message has a seat's key in it.\n"
+
+test "a message can't carry its table's password, and trying doesn't count" with scenarios {
+  with_server(() => {
+    _ = send("ann", "join den ann plum7")
+    expect send("ann", "say plum7") == tells_password
+    _ = (send("bob", "join den bob plum7"), receive("ann"))
+    for message in ["plum7", "PLUM7", "it's Plum7!", "xplum7x", "join den cy plum7"] {
+      expect send("ann", "say {message}") == tells_password
+    }
+
+    expect receive("bob") == ""
+    for _ in 0..5 { expect_passed_on("ann", "plum8") }
+    expect send("ann", "say plum7") == too_fast
+  })
+}
+
+test "a stranger's password doesn't stop anyone from saying that word" with scenarios {
+  with_server(() => {
+    _ = send("mal", "join attic mal hello")
+    seat("den", ["ann", "bob"])
+    expect_passed_on("ann", "hello")
+  })
+}
+
+test "a message can't carry a key to anyone but its player, and trying doesn't count"
+    with scenarios {
+  with_server(() => {
+    (_, keys) = start_timed_game(300)
+    seat("attic", ["cy"])
+    for key in keys {
+      for message in [copy key, "rejoin den {key.upper_ascii()}", "x{key}7"] {
+        expect send("ann", "say {message}") == tells_key
+        expect send("cy", "say {message}") == tells_key
+      }
+    }
+
+    expect receive("bob") == ""
+    for _ in 0..5 { expect_passed_on("ann", "congratulations") }
+    expect send("ann", "say {keys[0]}") == too_fast
+  })
+}
+
+test "a key can be said if only its player would hear it, or once it opens nothing" with scenarios {
+  with_server(() => {
+    (_, keys) = start_timed_game(300)
+    close("bob")
+    _ = receive("ann")
+    expect send("ann", "say {keys[0]}") == "ann says: {keys[0]}\n"
+    expect send("ann", "say {keys[1]}") == tells_key
+
+    _ = send("bob", "rejoin den {keys[1]}")
+    for leader in 0..2 { _ = play_round(["ann", "bob"], leader) }
+    for key in keys { expect_passed_on("bob", key) }
+  })
+}
+
+test "a message is passed on whether or not it names someone's journey" with scenarios {
+  with_server(() => {
+    for view in start_pocket_game(["ann", "bob"]) { expect_passed_on("ann", journeys_in(view)[0]) }
+  })
+}

@@ -1,7 +1,10 @@
-// A table's password. Other modules can compare two of these, but can't read or print one, so no
-// message can be made to hold it.
+// A table's password. Other modules can compare two of these, and look for one in a text, but can't
+// read or print one.
 import ./command { Name }
 
 pub type Password { word: Name }
 
 pub fn parse(word: Str) -> Password? { Password { word: try Name.of(word) } }
+
+// Whether it's any part of the text, in any case.
+pub fn Password.is_in(self, text: Str) -> Bool { text.lower_ascii().contains(@word) }

@@ -14,5 +14,15 @@ pub fn parse(word: Str) -> Key? {
   Key { number: try word.bytes.parse_digits(radix) }
 }
 
+// Every part of an ASCII text that could be a key, even in the middle of a word.
+pub fn find_all(text: Str) -> Set<Key> {
+  var keys = Set<Key>()
+  for end in key_size..=text.size {
+    if parse(text[end - key_size..end]) is some(key) { keys.add(key) }
+  }
+
+  keys
+}
+
 // Send this to nobody but the key's own player.
 pub fn Key.spelled(self) -> Text { @number.to_radix(radix, key_size) }

@@ -12,3 +12,11 @@ test "keys differ, read back in either case, and have any letter or digit in any
 
   for place in 0..12 { expect Set.of(words.map(word => word[place])).size == 36 }
 }
+
+expect find_all(each("", "00000000001", "000000 000001")).is_empty()
+
+test "a key is found anywhere in a text, in either case" {
+  key = draw()
+  word = each(key.spelled(), key.spelled().upper_ascii())
+  expect find_all("{each("", "x", "my key: ")}{word}{each("", "7", "!")}").has(key)
+}

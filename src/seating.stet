@@ -28,6 +28,8 @@ pub table Refusal | reason: Str {
   no_game         | "no game is under way. Type start when everyone is here"
   wrong_key       | "no seat there has that key"
   too_fast        | "you're talking too fast"
+  tells_password  | "that message has the table's password in it"
+  tells_key       | "that message has a seat's key in it"
 }
 
 pub data Member {
@@ -393,7 +395,15 @@ pub fn GameTable.play(
 pub fn GameTable.say(edit self, client: ClientId, message: Message, now: MonotonicTime) -> Text {
   edit speaker = @members[@seat_of(client)]
   if not speaker.pace.admit(now) { fail Refusal.too_fast }
+  if @password is some(password) and password.is_in(message) { fail Refusal.tells_password }
   "{speaker.name} says: {message}"
+}
+
+// Whether one of these keys opens a seat here, and would reach someone other than its player.
+pub fn GameTable.would_lose_key(self, keys: Set<Key>, hearers: [ClientId]) -> Bool {
+  @game is not none and @members.any(member => {
+    member.key is some(key) and keys.has(key) and hearers.any(hearer => hearer != member.client)
+  })
 }
 
 // Whether the clock had something to do by the cutoff.

@@ -163,6 +163,8 @@ table Deed | line: Str {
   mistype  | "join den NAME plum7 plum7"
   misplace | "jion den NAME plum7"
   rejoin   | "rejoin den aaaaaaaaaaaa"
+  say      | "say hello from NAME"
+  blab     | "say type: join den NAME Plum7"
 }
 
 type Friend = Int where 0 <= it < 5
