@@ -180,6 +180,10 @@ pub fn Lobby.run(edit self, edit tx: Tx, client: ClientId, request: Command) {
     asker == client and request == :ask(question)
   }
 
+  claim before GameTable.say(_, speaker, message, _) {
+    speaker == client and request == :say(message)
+  }
+
   claim before Lobby.tell(_, _, hearer, _) { hearer == client or request is not :ask(_) }
 
   // A join or a rejoin that's refused tells nobody anything.
@@ -302,6 +306,20 @@ fn Lobby.answer(self, client: ClientId, question: Question) -> Text {
 }
 
 fn Lobby.say(edit self, edit tx: Tx, client: ClientId, message: Message) {
+  // Only those at the speaker's table are sent anything, and it's the line that the table made.
+  claim before Lobby.tell(_, _, hearer, text) {
+    (old self).clients.at(client).table_name is some(own)
+      and (old self).tables.at(own).members
+        .any(member => member.client == hearer and not member.is_away)
+      and last GameTable.say(_) returned said
+      and said == text
+  }
+
+  // Nothing is sent until the message has been searched for keys.
+  claim before Lobby.tell(_, _, _, _) {
+    last Lobby.tells_key(_, checked) returned false and checked == message
+  }
+
   table_name = @table_name_of(client)
   line = @tables.at_to_edit(table_name).say(client, message, Clock.monotonic())
 

@@ -19,6 +19,9 @@ claim never uses seating.GameTable.answer except [lobby.Lobby.run]
 claim never uses seat_key.Key.spelled except [seating.GameTable.key_notice]
 claim never uses seating.GameTable.key_notice except [lobby.Lobby.send_key]
 
+// A message is passed on only where it's proved to stay at its speaker's table.
+claim never uses seating.GameTable.say except [lobby.Lobby.say]
+
 type TimeoutSeconds = Int where 1 <= it <= 86_400
 
 data Options is cli.Cli {

@@ -393,6 +393,37 @@ pub fn GameTable.play(
 }
 
 pub fn GameTable.say(edit self, client: ClientId, message: Message, now: MonotonicTime) -> Text {
+  // Talking changes nothing in the game or the clock, and uses up nobody else's messages.
+  claim identical(self, GameTable { ..old self, members: @members })
+  claim @members.size == (old @members).size and every seat, member in old @members {
+    @members[seat]
+      == if member.client == client {
+        Member { ..member, pace: @members[seat].pace }
+      } else {
+        member
+      }
+  }
+
+  // The message goes out whole, as one printable line under its speaker's name.
+  claim if succeeds {
+    any member in @members {
+      member.client == client and result == "{member.name} says: {message}"
+    }
+  }
+
+  claim if succeeds {
+    every byte in result.bytes { ' ' <= byte <= '~' }
+  }
+
+  // Only the speaker's pace or the table's password can stop it.
+  claim Pace.admit.calls.size == 1
+  claim before Pace.admit(pace, time) {
+    time == now and any member in old @members { member.client == client and member.pace == pace }
+  }
+
+  claim succeeds
+    == (Pace.admit returned true and not (@password is some(word) and word.is_in(message)))
+
   edit speaker = @members[@seat_of(client)]
   if not speaker.pace.admit(now) { fail Refusal.too_fast }
   if @password is some(password) and password.is_in(message) { fail Refusal.tells_password }

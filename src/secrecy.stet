@@ -150,6 +150,35 @@ pub fn coming_back_keeps_secrets(
   proof_only(at_a == at_b and a.looks_like(b, if at_a?.client == viewer { client } else { viewer }))
 }
 
+fn reply_to_message(
+  edit at: GameTable,
+  speaker: ClientId,
+  message: Message,
+  now: MonotonicTime,
+) -> Reply {
+  :said(at.say(speaker, message, now) catch refusal { return :table_refuses(refusal) })
+}
+
+// A speaker may give away their own journeys, but no message can be used to test a guess.
+pub fn talking_keeps_secrets(
+  edit a: GameTable,
+  edit b: GameTable,
+  viewer: ClientId,
+  speaker: ClientId,
+  message: Message,
+  now: MonotonicTime,
+  keys: Set<Key>,
+  hearers: [ClientId],
+) -> ProofOnly<Bool> fails nothing {
+  proved require a.looks_like(b, viewer)
+  claim result
+
+  at_a = reply_to_message(edit a, speaker, message, now)
+  at_b = reply_to_message(edit b, speaker, message, now)
+  agree_on_keys = a.would_lose_key(keys, hearers) == b.would_lose_key(keys, hearers)
+  proof_only(identical(at_a, at_b) and agree_on_keys and a.looks_like(b, viewer))
+}
+
 // The server chooses the same fold at both tables, and then it's a move like any other.
 pub fn the_clock_keeps_secrets(
   a: GameTable,
