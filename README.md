@@ -47,6 +47,7 @@ border above. Columns and rows are named afresh after each fold, from the bundle
 | `start`, `start pocket`, `start atlas` | Begins a game on a map of 6×4, 4×3 or 8×6 panels |
 | `start 60`, `start atlas 60` | The same, with a limit for each turn of 1 to 3600 seconds. It's 300 unless given |
 | `rejoin TABLE KEY` | Takes your seat back, even at a private table, with the key that you were sent at the start |
+| `say MESSAGE` | Sends "NAME says: MESSAGE" to everyone at your table, at any time |
 | `time` | Shows how long is left of this turn |
 | `fold B right` | Folds columns A to B over to the right. Columns go `left` or `right` |
 | `fold 3 up` | Folds row 3 and all below it upward. Rows go `up` or `down` |
@@ -72,11 +73,18 @@ border above. Columns and rows are named afresh after each fold, from the bundle
 - If your connection ends during a game, other than by `quit`, your seat is held and you're shown as
   away. Your clock still runs, unless everyone is away. You're scored as usual, and leave the table
   once the game is over. If you rejoin while your old connection is open, it's closed.
+- A message is 1 to 200 printable ASCII characters, without the spaces at its ends. A seat may pass
+  on five in any ten seconds, and refused ones don't count. Messages aren't kept for anyone who's
+  away or sits down later. One is refused if it has the table's password in it, or would give anyone
+  a key that isn't theirs.
 
 ## Limits
 
 - Anyone can disturb an open table, by starting a game there or by joining and leaving over and over.
 - Guesses at a password or a key aren't limited. A key is one of 36¹², or about 5 × 10¹⁸.
+- A password is looked for even inside a message's words, so a very short one gets in the way of talk.
+  Nothing stops a player from spelling out a password or a key, or from telling another table's
+  password.
 - At most 1,000 tables are held with everyone away. A further one ends, as if its players had left.
   One person can use them all up, until those tables are cleared for being quiet.
 - Someone who keeps typing keeps their seat between games, or in a game alone. A player whose
@@ -114,8 +122,9 @@ and leave its command undone, or put off the clearing of quiet tables or one tab
   Finding that client's table and outbox is only tested.
 - **Journeys are secret.** Until the fold that finishes the bundle, the others' journeys make no
   difference to your view, to the answer to any of your questions, to the news of a move, a
-  departure, a drop or a return, to the fold that the server would play, or to why a move or a
-  question is refused. A view or an answer is addressed only to the client that it was made for.
+  departure, a drop or a return, to the fold that the server would play, to what becomes of a
+  message, or to why a move or a question is refused. Players can still tell you their own. A view
+  or an answer is addressed only to the client that it was made for.
   Delivering it is only tested, as are the replies to `join` and `start`, and that the news of a
   finished round gives away nothing of the next. Nothing checks how long a reply takes.
 - **Only its password joins a private table,** and that never changes. Anyone else who tries gets
@@ -124,9 +133,10 @@ and leave its command undone, or put off the clearing of quiet tables or one tab
   Reading the password from the line, and setting up a new table with it, are only tested, as is
   that a stranger's other commands send the table nothing.
 - **Only a seat's key takes it back,** and only during a game. A table refuses any other key in the
-  same way, and is sent no news of it. The seat's last connection then has no seat there. A key is
-  written out only in its own player's notice, which is addressed only to them. That keys are random
-  and new in each game, reading one from the line, and closing the old connection are only tested.
+  same way, and is sent no news of it. The seat's last connection then has no seat there. The server
+  writes a key out only in its own player's notice, which is addressed only to them. That keys are
+  random and new in each game, reading one from the line, finding one in a message, and closing the
+  old connection are only tested.
 - **Dropping out and coming back change nothing in the game,** nor the order of play. They restart
   the clock only for a return when everyone was away. That a connection's end holds its seat, that
   away players leave after the result, and the limit of 1,000 tables are only tested.
@@ -135,6 +145,14 @@ and leave its command undone, or put off the clearing of quiet tables or one tab
   limit. Once time is up, the clock plays one fold as the mover's, or gives them up if they missed
   their last turn too. If a move gets in first, it does nothing. That it's given the right time and
   acts within a second, which fold it plays, and what the players are sent are only tested.
+- **A message is addressed only to those at its speaker's table** who aren't away, as one printable
+  line under the speaker's own name. Reading it from the line, and that all of them get it, are only
+  tested.
+- **A table takes a message with no change to its game or its clock,** or to anyone else's seat. That
+  the rest of the server leaves them alone too is only tested.
+- **A seat's count of messages allows no more than five in ten seconds,** and refuses only when the
+  last five were that recent. That it's given the right time and is kept from one message to the
+  next, and that a message which is refused for another reason doesn't count, are only tested.
 - **A table is cleared for being quiet** exactly when the last line noted for it is older than the
   sweep's cutoff, and no other table goes with it. That the right lines are noted, that the cutoff
   and the sweep keep time, and what the players are sent are only tested.
@@ -152,14 +170,15 @@ Besides what's named above:
   for the others, and every byte that one player is sent is compared.
 - That news goes to everyone at a table and nobody else, against a model of who sits where.
 - That a private table's players are sent the same bytes with a stranger about as without.
-- That nobody is sent a password. Once one is read, the compiler lets no other module print it.
+- That nobody is sent a password, even in a message at its table. Once one is read, the compiler lets
+  no other module print it.
 - That each table goes an hour after its players' last line, against a model. test/quiet.stet times
   100 tables at once on the built server.
 - All that four players are told as they move, stall, drop out and come back, against a model of the
   clock. On the built server, test/clocks.stet times 100 clocks at once, and test/held.stet deserts
   1,001 tables.
 - Reading commands, drawing the board, and players who race, stall or drop out. test/run.stet plays
-  25 full tables at once against the built server.
+  25 full tables at once against the built server, and test/chat.stet has 50 talk at once.
 
 It's checked at run time that a client who joins a table isn't at it already, that a seated
 client is among its members, and that the server has a fold to play, which is accepted.
@@ -175,5 +194,6 @@ client is among its members, and that the server has a fold to play, which is ac
 | round, game | Turns, unfolds and scores; rounds and totals |
 | seating, secrecy | One table's seats and game; the proof that it keeps journeys secret |
 | seat_key, turn_clock | The key that takes a seat back; the time that's left of a turn |
+| chat | What a message may hold, and how often a seat may send one |
 | command, password, board, narration | What players type, and what they read |
 | lobby, talk, sending, main | All the tables, and outboxes; one connection; writing to it; the listener |
