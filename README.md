@@ -94,70 +94,88 @@ border above. Columns and rows are named afresh after each fold, from the bundle
 
 ## What's proved
 
-The proofs are about calls that return. They don't rule out a panic, which would end one connection
-and leave its command undone, or put off the clearing of quiet tables or one table's clock.
+Three gaps apply to all of these rules.
+
+- The proofs start from a command that has been read, and stop at a reply that's ready to send.
+  Reading what players type, finding their table, telling the time, and delivering what they're sent
+  are only tested. So is most of the wording, including the board and the result.
+- The rules of play are proved for what a table does with a move, a departure, a drop or a message.
+  That the rest of the server leaves its game alone is only tested. A game does end unfinished if
+  its table is cleared for being quiet, or can't be held (see Limits).
+- The proofs don't rule out a panic. One would end a connection and leave its command undone, or put
+  off the clearing of quiet tables or one table's clock.
+
+### The paper
 
 - **The paper never tears.** Panels that are neighbors on the flat map always meet along their edge.
 - **The paper never passes through itself.** No two panels share a layer of a pile, no paper pierces
   a fold, and a flap always leaves from the outside of its piles and lands on the outside.
 - **A fold is the one that was asked for.** All that moves is turned over about the crease that was
-  named, and in that line's thickest pile, just the layers that were named move. The paper always
-  allows a fold of all the layers, at any crease inside the bundle. That it allows every possible
-  fold of fewer layers is only tested.
+  named. In the thickest pile of that column or row, just the layers that were named move.
+- **The paper always allows a fold of all the layers,** at any crease inside the bundle. That it
+  allows every possible fold of fewer layers is only tested.
 - **A journey is completed** exactly when its towns are face to face with no layer between.
 - **Unfolding gives back exactly the previous stack,** and is counted against the player who did it.
+
+### The game
+
+- **Only the player whose turn it is can move,** and a refused move changes nothing.
+- **A move is accepted exactly when the rules allow it.** For a fold, the paper has to allow it, and
+  it mustn't recreate the set of touching towns that was just undone. That the set misses no pair is
+  only tested. For an unfold, there has to be a fold to undo, and the player must have an unfold
+  left.
 - **A round goes into the totals once,** with the fold that finishes it. Each player gets the points
   of their completed journeys, less one for each unfold, and the best totals win. What a journey is
-  worth, the count of rounds that's shown, and the words that announce the result are only tested.
-- **Nobody leads twice,** whoever leaves, and a game ends only once everyone who's still in it
-  has led.
-- **Only the player whose turn it is can move,** and a refused move changes nothing. Their fold is
-  accepted exactly when the paper allows it and it doesn't repeat the contacts that were just
-  undone. That the list of contacts misses none is only tested. Their unfold is accepted exactly
-  when there's a fold to undo and they have an unfold left.
+  worth is only tested.
+- **Nobody leads twice,** whoever leaves, and nobody wins until everyone who's still in the game has
+  led.
 - **When a player leaves,** the others keep their own journeys, unfolds and totals, and the paper
-  stays as it was. The turn stays where it was, or passes to the next player if it was the leaver's.
-  The game ends only if nobody is left, or all that remained was the leaver's own round, unbegun.
-- **A connection's commands are run only for its own client,** who has one seat at most at a table.
-  Finding that client's table and outbox is only tested.
+  stays as it was. The turn passes on only if it was the leaver's. The game ends only if nobody is
+  left, or the leaver was to lead the last round and hadn't yet folded.
+- **All the journeys in a hand can be completed together.** They all touch in one finished bundle.
+  That dealing ends, and gives each player a full hand for the right map, is only tested.
 - **Journeys are secret.** Until the fold that finishes the bundle, the others' journeys make no
-  difference to your view, to the answer to any of your questions, to the news of a move, a
-  departure, a drop or a return, to the fold that the server would play, to what becomes of a
-  message, or to why a move or a question is refused. Players can still tell you their own. A view
-  or an answer is addressed only to the client that it was made for.
-  Delivering it is only tested, as are the replies to `join` and `start`, and that the news of a
-  finished round gives away nothing of the next. Nothing checks how long a reply takes.
-- **Only its password joins a private table,** and that never changes. Anyone else who tries gets
-  the same refusal whatever is going on there, and a refused join sends the table no news. With the
-  password, a join is accepted exactly when there's no game, a free seat and nobody of that name.
-  Reading the password from the line, and setting up a new table with it, are only tested, as is
-  that a stranger's other commands send the table nothing.
-- **Only a seat's key takes it back,** and only during a game. A table refuses any other key in the
-  same way, and is sent no news of it. The seat's last connection then has no seat there. The server
-  writes a key out only in its own player's notice, which is addressed only to them. That keys are
-  random and new in each game, reading one from the line, finding one in a message, and closing the
-  old connection are only tested.
-- **Dropping out and coming back change nothing in the game,** nor the order of play. They restart
-  the clock only for a return when everyone was away. That a connection's end holds its seat, that
-  away players leave after the result, and the limit of 1,000 tables are only tested.
+  difference to your view, the answers to your questions, the news of moves and of players coming
+  and going, the server's folds, what becomes of a message, or why a move or a question is refused.
+  Your views and answers are addressed only to you. It's only tested that each hand is drawn
+  separately at random, and that nothing is given away by the replies to `join` and `start`, or by a
+  round's result about the next round. Nothing checks how long a reply takes.
+
+### Seats
+
+- **Your commands act only for you.** That a connection has just one seat at a table is checked on
+  every `join` and `rejoin`.
+- **Only its password joins a private table,** and a table's password never changes. Anyone else who
+  tries gets the same refusal whatever is going on there, and the table isn't told. With the
+  password, you're seated exactly when there's no game, a seat is free and nobody has your name.
+  It's only tested that a new table gets its founder's password, and that a stranger's other
+  commands send the table nothing.
+- **Only a seat's key takes it back,** and only during a game. The old connection then loses the
+  seat. Every wrong key gets the same refusal, and the table isn't told. That keys are random and
+  new in each game, and that the old connection is closed, are only tested.
+- **The server tells a key only to its player.** That doesn't cover what players type. Finding a key
+  or the table's password in a message is only tested, and neither is looked for in a name.
+- **Dropping out and coming back change nothing in the game,** nor the order of play. The clock
+  restarts only for a return when everyone was away. It's only tested that a lost connection's seat
+  is held, that away players leave after the result, and that at most 1,000 tables are held.
+
+### Time and talk
+
 - **The clock never ends a turn before its deadline,** and does nothing for a player who's alone or
   while everyone is away. The start, each move and the mover's leaving give the next turn its whole
-  limit. Once time is up, the clock plays one fold as the mover's, or gives them up if they missed
-  their last turn too. If a move gets in first, it does nothing. That it's given the right time and
-  acts within a second, which fold it plays, and what the players are sent are only tested.
+  limit.
+- **A turn that runs out gets one fold from the server,** unless its player missed their last turn
+  too, or their own move gets in first. It's only tested that the clock acts within a second, which
+  fold it plays, and that a second miss unseats the player.
 - **A message is addressed only to those at its speaker's table** who aren't away, as one printable
-  line under the speaker's own name. Reading it from the line, and that all of them get it, are only
-  tested.
-- **A table takes a message with no change to its game or its clock,** or to anyone else's seat. That
-  the rest of the server leaves them alone too is only tested.
-- **A seat's count of messages allows no more than five in ten seconds,** and refuses only when the
-  last five were that recent. That it's given the right time and is kept from one message to the
-  next, and that a message which is refused for another reason doesn't count, are only tested.
-- **A table is cleared for being quiet** exactly when the last line noted for it is older than the
-  sweep's cutoff, and no other table goes with it. That the right lines are noted, that the cutoff
-  and the sweep keep time, and what the players are sent are only tested.
-- **A whole hand can be completed.** All of its journeys touch in the finished bundle that it's
-  drawn from. That dealing ends, with a full hand for the right map, is only tested.
+  line under the speaker's own name.
+- **Talking changes nothing in the game or the clock,** or in anyone else's seat.
+- **A seat's count of messages allows no more than five in ten seconds,** and refuses one only when
+  it would be the sixth. It's only tested that each message is added to the seat's count, and that
+  one refused for another reason isn't. Leaving and joining again starts a new count.
+- **The check for a quiet table clears it** exactly when the last line noted for it is too old, and
+  removes no other table. It's only tested that the right lines are noted, that "too old" means the
+  table timeout, and that every table is checked on time.
 
 ## What's only tested
 
@@ -170,8 +188,8 @@ Besides what's named above:
   for the others, and every byte that one player is sent is compared.
 - That news goes to everyone at a table and nobody else, against a model of who sits where.
 - That a private table's players are sent the same bytes with a stranger about as without.
-- That nobody is sent a password, even in a message at its table. Once one is read, the compiler lets
-  no other module print it.
+- That no reply shows a table's password, and no message at that table carries it. Once one is read,
+  the compiler lets no other module print it.
 - That each table goes an hour after its players' last line, against a model. test/quiet.stet times
   100 tables at once on the built server.
 - All that four players are told as they move, stall, drop out and come back, against a model of the
