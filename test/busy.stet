@@ -1,0 +1,137 @@
+// Plays at a few tables while thousands of connections from the same address each deal a game on
+// the largest map, against the built server and the real clock.
+//
+// This runs in an empty folder, with the program's path in PROGRAM and a free port in PORT.
+import exec
+import net
+import settings
+import tasks
+import server/listener { Connection }
+
+const burst_size = 5000  // This keeps the server busy for well over three seconds.
+const patience = 5m
+
+fn read_line(edit connection: Connection) -> Text { connection.read_line(1000).utf8_lossy() }
+
+// Skips lines up to the first that starts with these words.
+fn skip_to(socket: net.Conn, start: Str) {
+  var connection = listener.wrap_outgoing(socket.id(), patience)
+  while not read_line(edit connection).starts_with(start) {}
+}
+
+// Expects that this line is the next to be sent. Returns when it came.
+fn expect_line(socket: net.Conn, due: Str) -> MonotonicTime {
+  var connection = listener.wrap_outgoing(socket.id(), patience)
+  line = read_line(edit connection)
+  if line != due { panic("in place of {due}, a player was sent: {line}") }
+  Clock.monotonic()
+}
+
+fn connect(port: net.Port) -> net.Conn {
+  socket = net.connect("127.0.0.1", port)
+  skip_to(socket, "Folding the Road Map")
+  socket
+}
+
+// Returns when the last of it was answered.
+fn burst(crowd: [net.Conn]) -> MonotonicTime {
+  for number, socket in crowd { socket.add("join f{number} m\nstart atlas\nleave\n") }
+  for socket in crowd { skip_to(socket, "You left") }
+  Clock.monotonic()
+}
+
+type Game { ann: net.Conn, bob: net.Conn, started_at: MonotonicTime }
+
+fn start_game(port: net.Port, table_name: Str, seconds: Int) -> Game {
+  (ann, bob) = (connect(port), connect(port))
+  ann.add("join {table_name} ann plumtree7\n")
+  skip_to(ann, "ann sits down")
+  bob.add("join {table_name} bob plumtree7\n")
+  skip_to(bob, "bob sits down")
+
+  started_at = Clock.monotonic()
+  ann.add("start pocket {seconds}\n")
+  skip_to(ann, "Your turn.")
+  skip_to(bob, "Waiting for ann.")
+  Game { ann, bob, started_at }
+}
+
+// Ann asks for the folds this many times just before she moves.
+fn move_in_time(game: Game, questions: Size) {
+  _ = tasks.sleep(1s)
+  game.ann.add("folds\n".repeat(questions) + "fold 1 down\n")
+  _ = expect_line(game.bob, "ann folds 1 down.")
+
+  var ann = listener.wrap_outgoing(game.ann.id(), patience)
+  var line = read_line(edit ann), answers = 0
+  while line.starts_with("Folds that can be made") or line.starts_with("  ") {
+    if line.starts_with("Folds") { answers += 1 }
+    line = read_line(edit ann)
+  }
+
+  if answers != questions or line != "ann folds 1 down." {
+    panic("after {answers} answers, ann was sent: {line}")
+  }
+}
+
+// Returns when both players had been told of the server's fold.
+fn run_out_of_time(game: Game) -> MonotonicTime {
+  news = "ann is out of time, so the server folds B left."
+  if expect_line(game.bob, news) < game.started_at + 3s { panic("the clock acted early") }
+  expect_line(game.ann, news)
+}
+
+fn try_clocks(port: net.Port, crowd: [net.Conn]) {
+  games = ["den", "attic", "porch"].map(table_name => start_game(port, table_name, 3))
+  (answered_at, _, _, folded_at) = tasks.all(
+    () => burst(crowd),
+    () => move_in_time(games[0], 0),
+    () => move_in_time(games[1], 20),
+    () => run_out_of_time(games[2]),
+  )
+  if folded_at > max(answered_at, games[2].started_at + 3s) + 1s { panic("the clock acted late") }
+}
+
+// Ann types all through the burst, and then stops.
+fn try_quiet_table(port: net.Port, crowd: [net.Conn]) {
+  game = start_game(port, "den", 300)
+  var sent_at = List<MonotonicTime>()
+  _ = tasks.cancel_when_with(
+    edit sent_at,
+    () => burst(crowd),
+    times => loop {
+      times.push(Clock.monotonic())
+      game.ann.add("time\n") catch _ { return }
+      if tasks.sleep(500ms) is not :woke { return }
+    },
+  )
+
+  var ann = listener.wrap_outgoing(game.ann.id(), patience)
+  for _ in sent_at {
+    line = read_line(edit ann)
+    if not line.starts_with("ann has ") { panic("while she was typing, ann was sent: {line}") }
+  }
+
+  goodbye = "Your table has been quiet for too long. Goodbye."
+  quiet_for = expect_line(game.bob, goodbye) - sent_at[sent_at.size - 1]
+  if not 3s <= quiet_for <= 4s { panic("the table was cleared after {quiet_for}") }
+  if read_line(edit ann) != goodbye { panic("ann wasn't sent the goodbye") }
+}
+
+fn with_server<E>(table_timeout: Int, trial: fn(net.Port, [net.Conn]) fails E) {
+  program = Env.get("PROGRAM") else panic("PROGRAM isn't set")
+  port = settings.port("PORT") else panic("PORT isn't set")
+  arguments = ["--listen", "127.0.0.1:{port}", "--table-timeout", "{table_timeout}"]
+  command = exec.any_program(program, arguments)
+  :started(server) = exec.start(command, exec.Start { output: :pipe, error: :inherit })
+    else panic("the server didn't start")
+  if Exec.stream(server, :output)?.next() is none { panic("the server didn't start") }
+
+  trial(port, tasks.map_index(burst_size, max_tasks: 50, _ => connect(port)))
+  _ = exec.stop(server, :term, 10s)
+}
+
+fn main() {
+  with_server(3600, try_clocks)
+  with_server(3, try_quiet_table)
+}
