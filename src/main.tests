@@ -1452,3 +1452,132 @@ test "a message is passed on whether or not it names someone's journey" with sce
     for view in start_pocket_game(["ann", "bob"]) { expect_passed_on("ann", journeys_in(view)[0]) }
   })
 }
+
+// Work takes no time in a scene, so this stands in for a busy server. A connection's task is held
+// up for `lag` whenever it's woken from a read, and the tasks that keep the time aren't.
+shared port Load = Crowd { arrive, lag }
+
+type Crowd { delay: Duration = 0s }
+type Lag = Int where 0 <= it <= 8000  // in milliseconds
+
+fn Crowd.arrive(edit self, lag: Lag) { @delay = Duration.from_ms(lag) }
+
+fn Crowd.lag(self) -> Duration { @delay }
+
+data Lagging {}
+
+Lagging is Net {
+  fn read(self, socket: net.Conn, edit into: List<u8>, max_bytes: Int) -> Net.read {
+    has_to_wait = Net.peek(socket) is :quiet
+    outcome = Net.read(socket, edit into, max_bytes)
+    if has_to_wait { _ = tasks.uncanceled(forever, () => tasks.sleep(Load.lag())) }
+    outcome
+  }
+
+  forward listen, listen_as, accept, connect, connect_public, write, write_pieces, write_counted
+  forward read_some, peek, write_some, wait_for_any, wait_for_close, bytes_written, unacked_bytes
+  forward peer_key, cancel_on_close, shutdown, cancel_holder, close, reset_on_close, is_open
+  forward keep_open, attach_to_task
+}
+
+fn with_busy_server(table_timeout: Int, scenario: fn()) {
+  settings = ["--listen", "127.0.0.1:8090", "--table-timeout", "{table_timeout}"]
+  scenarios.run(() => with Net = Lagging {} { main() }, settings: settings, scenario)
+}
+
+// Sends the text, and returns all that arrives until it includes these words.
+fn send_until(name: Str, text: Str, words: Str) -> Text {
+  reply = write_bytes_until(name, text, 2m, so_far => so_far.bytes().contains(words))
+  expect reply.bytes().contains(words)
+  reply.bytes().utf8_lossy()
+}
+
+// Lines that leave the game as it is, even on their player's turn.
+type Aside = blank | folds | help | refused_fold | too_long
+type Repeats = Int where 1 <= it <= 40
+type Asides = List<(Aside, Repeats)> where it.size <= 4
+
+fn Aside.text(self) -> Text {
+  match self {
+    :blank => "\n"
+    :folds => "folds\n"
+    :help => "help\n"
+    :refused_fold => "fold Z left\n"
+    :too_long => "{"x".repeat(300)}\n"
+  }
+}
+
+fn typed(asides: Asides) -> Text {
+  asides.map(((aside, count)) => aside.text().repeat(count)).join("")
+}
+
+type Pause = Int where 300 <= it <= 2900  // in milliseconds
+
+test "however busy the server is, what's sent in time is played" (
+  lag: Lag,
+  pause: Pause,
+  asides: Asides,
+  leaves: Bool,
+) with scenarios, Load = Crowd {} {
+  (line, news) = if leaves {
+    ("leave", "ann leaves the table.")
+  } else {
+    ("fold 1 down", "ann folds 1 down.")
+  }
+
+  with_busy_server(3600, () => {
+    (started_at, _) = start_timed_game(3)
+    Load.arrive(lag)
+    wait_till(started_at + pause)
+    (_, heard) = tasks.all(
+      () => send_until(
+        "ann",
+        "{typed(asides)}{line}\n",
+        if leaves { "You left" } else { "Waiting for bob" },
+      ),
+      () => send_until("bob", "", "\n"),
+    )
+    expect heard.lines()[0] == news
+  })
+}
+
+test "a busy server's clock acts once it has caught up with the players" (lag: Lag, asides: Asides)
+    with scenarios, Load = Crowd {} {
+  with_busy_server(3600, () => {
+    (started_at, _) = start_timed_game(3)
+    Load.arrive(lag)
+    _ = tasks.all(
+      () => send_until("ann", typed(asides), folded_for_ann),
+      () => {
+        expect send_until("bob", "", "\n").lines()[0] == folded_for_ann
+
+        // A connection is held up once as it's caught up with, and once more for the news.
+        expect 3000 <= scenarios.now() - 100 - started_at <= 3000 + 2 * lag + 1000
+      },
+    )
+  })
+}
+
+type Pauses = List<Pause> where it.size <= 8
+
+test "however busy the server is, a table stays for just as long as its players type" (
+  lag: Lag,
+  pauses: Pauses,
+) with scenarios, Load = Crowd {} {
+  with_busy_server(3, () => {
+    var last_line_at = start_timed_game(300).0, heard = List<u8>()
+    Load.arrive(lag)
+    for pause in pauses {
+      wait_till(last_line_at + pause)
+      last_line_at = scenarios.now()
+      heard.append(write_bytes("ann", "time\n", 100ms).bytes())
+    }
+
+    expect send_until("bob", "", "\n") == table_goodbye
+
+    // The last line may be held up too.
+    expect 3000 <= scenarios.now() - 100 - last_line_at <= 3000 + 3 * lag + 1000
+    heard.extend(send_until("ann", "", table_goodbye))
+    expect heard.utf8_lossy().count(" seconds left.") == pauses.size
+  })
+}
