@@ -26,7 +26,8 @@
 13. Dropping out and coming back changes nobody's journeys, points, unfolds or place in the order of
     play.
 14. The clock never acts early, and no turn gets two moves, even when a move arrives just as time
-    runs out.
+    runs out. However busy others keep the server, a move that arrives before its deadline is never
+    replaced by the server's.
 15. A message goes only to its speaker's table, as one line under the speaker's own name.
 16. Talking changes nothing in the game, and neither stops nor restarts the clock.
 
@@ -65,8 +66,12 @@
 - A mover who's away when 30 seconds are left isn't warned later. One second is written "1 second".
 - A single word after `start` is a limit if it begins like a number, and otherwise a size. All that
   follows the table in a `rejoin` is its key, and one with no key is told how to write it.
-- The clock acts at most a second late. The server's fold is the player's own in every way, and costs
-  nothing. Two missed turns are in a row even if they're in different rounds of a game.
+- A line counts once it has reached the server. The clock acts at most a second late, or on a busy
+  server once each `fold`, `unfold`, `leave` and `quit` that its players had sent by then has been
+  run. It looks for those in the first 256 KB that a player has waiting, which is twice what a
+  socket usually holds. Lines that come after it has looked don't put it off again.
+- The server's fold is the player's own in every way, and costs nothing. Two missed turns are in a
+  row even if they're in different rounds of a game.
 - A move is in time until the server has folded, which is usually 0.1 to 0.2 s after the deadline.
   `time` says "0 seconds left" in that gap. A move that arrives after the server's fold is taken like
   any other line, so it's played if its sender leads the next round.
@@ -85,10 +90,11 @@
   gone. A dropped connection doesn't, nor does anything that the clock does or an outsider sends.
 - A quiet table is cleared at most a second late, held seats and all. Its players get a goodbye, and
   no departures, winner or journeys.
-- A player who's slow to take their replies waits for their next lines to be run. Those lines keep
-  the table as they arrive, and again as they're run. The server looks about 100 KB ahead, and a
-  player who has sent more than that counts as typing until they catch up or are disconnected. A move
-  or a `quit` takes effect only when it's run, and the clock doesn't wait for it.
+- A player who's slow to take their replies, so that sending stalls for 0.2 s, waits for their next
+  lines to be run. Those lines keep the table as they arrive, and again as they're run. The server
+  looks about 100 KB ahead, and a player who has sent more than that counts as typing until they
+  catch up or are disconnected. A move or a `quit` takes effect only when it's run, and the clock
+  doesn't wait for it.
 - A client with no seat is disconnected after 10 quiet minutes, which begin afresh if the clock
   unseats it. Any client is disconnected if it falls 64 KB behind, or takes none of its waiting
   output for a minute.

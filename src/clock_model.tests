@@ -125,6 +125,7 @@ fn Server.run_clocks_after(edit self, time: Duration) {
   var tx = Tx.for_test()
   _ = tasks.sleep(time)
   now = Clock.monotonic()
+  for client in @clients { @lobby.catch_up(client, now) }
   for name in @lobby.tables_with_clock_due(now) { @lobby.run_clock(edit tx, name, now) }
 }
 

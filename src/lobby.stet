@@ -15,9 +15,17 @@ const max_deserted_tables = 1000
 const output_added = tasks.Notify.new()
 
 // What a client has yet to be sent. If `is_last` is set, its connection ends after that.
-pub data Outbox { text: Text = "", is_last: Bool = false }
+pub data Outbox {
+  text: Text = "",
+  is_last: Bool = false,
+  wants_catch_up: Bool = false,  // The client's task is asked to look for lines that have arrived.
+}
 
-data Client { outbox: Outbox = Outbox {}, table_name: Name? = none }
+data Client {
+  outbox: Outbox = Outbox {},
+  table_name: Name? = none,
+  caught_up_to: MonotonicTime = MonotonicTime.distant_past(),  // See `Lobby.catch_up`.
+}
 
 pub shared port Shared = SharedState<Lobby>
 
@@ -70,7 +78,7 @@ pub fn Lobby.is_seated(self, client: ClientId) -> Bool {
   @clients.at(client).table_name is not none
 }
 
-pub fn Lobby.has_output(self, client: ClientId) -> Bool { @clients.at(client).outbox.text != "" }
+pub fn Lobby.has_output(self, client: ClientId) -> Bool { @clients.at(client).outbox != Outbox {} }
 
 pub fn Lobby.take_outbox(edit self, client: ClientId) -> Outbox {
   replace(edit @clients.at_to_edit(client).outbox, Outbox {})
@@ -96,6 +104,35 @@ pub fn Lobby.hear(edit self, client: ClientId) {
   if @clients.at(client).table_name is some(table_name) {
     @heard_at.put(table_name, Clock.monotonic())
   }
+}
+
+// On a busy server, a line can wait a long time to be read. So before a table's time is acted on,
+// its players' tasks are woken, and each answers with `catch_up`.
+pub fn Lobby.ask_to_catch_up(edit self, edit tx: Tx, table_names: [Text]) {
+  for table_name in table_names {
+    game_table = @tables.get(table_name) else continue
+    for client in game_table.clients() {
+      @clients.at_to_edit(client).outbox.wants_catch_up = true
+      tx.wake_all(output_notice(client))
+    }
+  }
+}
+
+// Notes that the client's lines which had arrived by then have been heard, and that the clock
+// needn't wait for any of them to be run.
+pub fn Lobby.catch_up(edit self, client: ClientId, time: MonotonicTime) {
+  edit row = @clients.at_to_edit(client)
+  row.caught_up_to = max(row.caught_up_to, time)
+}
+
+// The latest time, up to `now`, that the server has caught up to with everyone who's at the table.
+fn Lobby.caught_up_to(self, table_name: Str, now: MonotonicTime) -> MonotonicTime {
+  var time = now
+  for client in @tables.at(table_name).clients() {
+    time = min(time, @clients.at(client).caught_up_to)
+  }
+
+  time
 }
 
 // Clears each table whose players have sent no line since the cutoff.
@@ -143,8 +180,9 @@ pub fn Lobby.run_clock(edit self, edit tx: Tx, table_name: Str, cutoff: Monotoni
     last GameTable.run_clock(_) returned some(:missed_again(mover)) and mover.client == leaver
   }
 
-  edit game_table = @tables.get_to_edit(table_name) else return
-  event = game_table.run_clock(cutoff, Clock.monotonic()) else return
+  if not @tables.has(table_name) { return }
+  until = @caught_up_to(table_name, cutoff)
+  event = @tables.at_to_edit(table_name).run_clock(until, Clock.monotonic()) else return
   match event {
     :warning(mover) => if not mover.is_away {
       @tell(edit tx, mover.client, "{turn_clock.warning_seconds} seconds left.")

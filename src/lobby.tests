@@ -261,7 +261,11 @@ test "a clock that was found to be due does nothing if a move or a departure get
 
   (line, senders) = each(("fold A right", 1), ("leave", 1), ("leave", 3))
   for client in clients[..senders] { lobby.run(edit tx, client, command.parse(line)) }
-  for client in clients { _ = lobby.take_outbox(client) }
+  for client in clients {
+    _ = lobby.take_outbox(client)
+    lobby.catch_up(client, cutoff)
+  }
+
   lobby.run_clock(edit tx, "den", cutoff)
   expect clients.all(client => not lobby.has_output(client))
 }

@@ -1581,3 +1581,16 @@ test "however busy the server is, a table stays for just as long as its players 
     expect heard.utf8_lossy().count(" seconds left.") == pauses.size
   })
 }
+
+test "the clock doesn't wait for a player who's slow to take their replies" with scenarios {
+  slow_seat = each(0, 1)
+  with_server(() => {
+    (started_at, keys) = start_timed_game(3)
+    stalled = net.connect("127.0.0.1", scenarios.port)
+    stalled.add("rejoin den {keys[slow_seat]}\n" + "help\n".repeat(5000) + "fold 1 down\n")
+
+    other = ["bob", "ann"][slow_seat]
+    expect receive(other).ends_with(" is back.\n")
+    _ = expect_line_at(other, folded_for_ann, started_at + 3000)
+  })
+}

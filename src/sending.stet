@@ -7,8 +7,15 @@ const max_read_ahead = 96 << 10  // This has to fit in a connection's memory, be
 const check_interval = 100ms
 
 // Sends all of the bytes. While that waits, it calls `on_line` as whole lines arrive, and leaves
-// them in the connection's buffer to be run later.
-pub fn send(edit connection: Connection, bytes: [u8], timeout: Duration, on_line: concurrent fn()) {
+// them in the connection's buffer to be run later. Once it's the client who's being slow, it also
+// keeps calling `on_slow`, with a time up to which it has looked for lines.
+pub fn send(
+  edit connection: Connection,
+  bytes: [u8],
+  timeout: Duration,
+  on_line: concurrent fn(),
+  on_slow: concurrent fn(MonotonicTime),
+) {
   if bytes.is_empty() { return }
   socket = connection.socket
   :sent(count) = Net.write_some(socket, bytes) else fail EndReason.aborted
@@ -18,24 +25,35 @@ pub fn send(edit connection: Connection, bytes: [u8], timeout: Duration, on_line
     edit connection,
     () => tasks.idle_write_timeout(timeout, () => Net.write(socket, bytes[count..])),
     reader => {
+      var is_slow = false
       while tasks.sleep(check_interval) is :woke {
-        if read_ahead(edit reader) { on_line() }
+        now = Clock.monotonic()
+        if has_new_line(edit reader) { on_line() }
+        if is_slow { on_slow(now) }
+
+        // On a busy server, the first check may come before the write has had another turn.
+        is_slow = true
       }
     },
   )
   if outcome is not :sent { fail EndReason.aborted }
 }
 
-// Buffers the input that has arrived, without waiting. Returns whether it ends a line. If there's
-// more than fits, the rest might, so that counts too.
-fn read_ahead(edit connection: Connection) -> Bool {
+// Whether the input that has just arrived ends a line. If there's more than fits, the rest might,
+// so that counts too.
+fn has_new_line(edit connection: Connection) -> Bool {
   seen = connection.buffered_size()
+  not read_ahead(edit connection, max_read_ahead) or connection.buffered()[seen..].has('\n')
+}
+
+// Buffers the input that has arrived, without waiting. Returns false if it stopped at the limit.
+pub fn read_ahead(edit connection: Connection, limit: Size) -> Bool {
   while Net.peek(connection.socket) is :has_input {
-    if connection.buffered_size() >= max_read_ahead { return true }
+    if connection.buffered_size() >= limit { return false }
 
     // The next read fails in the same way, once the lines before it have been run.
     connection.fill_buffer() catch _ { break }
   }
 
-  connection.buffered()[seen..].has('\n')
+  true
 }

@@ -14,6 +14,7 @@ import ./sending
 
 const max_line_size = 256
 const batch_size = 64 << 10
+const max_backlog_size = 256 << 10  // This is twice what a socket usually holds.
 const unseated_timeout = 10m
 const sweep_interval = 250ms  // A quiet table is cleared between one and two of these late.
 const clock_interval = 100ms  // A turn's clock acts between one and two of these late.
@@ -50,15 +51,33 @@ pub fn handle_connection(edit connection: listener.Connection) {
     any lobby.Lobby.connect(_) returned own { own == client }
   }
 
+  // And it speaks only for itself when it says that it has caught up.
+  claim before lobby.Lobby.catch_up(_, client, _) {
+    any lobby.Lobby.connect(_) returned own { own == client }
+  }
+
   session = Session { client: shared_state.change(Shared, (state, _) => state.connect()) }
-  var unsent: Text = welcome, is_too_long = false
+  var unsent: Text = welcome, is_too_long = false, backlog: Backlog? = none
   loop {
     outbox = shared_state.change(Shared, (state, _) => state.take_outbox(session.client))
     unsent.add(outbox.text)
 
+    // Lines that come later don't join a backlog, or a player could put off the clock for good.
+    if outbox.wants_catch_up and backlog is none { backlog = find_backlog(edit connection) }
+    if backlog is some(Backlog { as_of, lines: 0 }) {
+      catch_up(session.client, as_of)
+      backlog = none
+    }
+
     // The replies to a burst of lines go out together.
     if outbox.is_last or unsent.size >= batch_size or not connection.buffered().has('\n') {
-      sending.send(edit connection, unsent, options.write_timeout, () => hear(session.client))
+      sending.send(
+        edit connection,
+        unsent,
+        options.write_timeout,
+        () => hear(session.client),
+        time => catch_up(session.client, time),  // The clock doesn't wait for a slow reader.
+      )
       if outbox.is_last { return }
       unsent = ""
       connection.mark_idle()
@@ -72,6 +91,7 @@ pub fn handle_connection(edit connection: listener.Connection) {
     }
 
     bytes = line else continue
+    if edit backlog is some(waiting) { waiting.lines -= 1 }
     if is_too_long {
       is_too_long = false
       hear(session.client)
@@ -82,7 +102,32 @@ pub fn handle_connection(edit connection: listener.Connection) {
   }
 }
 
-// Returns none if there's something to send first.
+// How many more lines have to be run, before the clock needn't wait for any that came by `as_of`.
+data Backlog { as_of: MonotonicTime, lines: Size }
+
+fn find_backlog(edit connection: listener.Connection) -> Backlog {
+  as_of = Clock.monotonic()
+  _ = sending.read_ahead(edit connection, max_backlog_size)
+
+  var lines: Size = 0
+  whole_lines = connection.buffered()[..connection.buffered().find_last('\n') else 0]
+  for at, line in whole_lines.split('\n') {
+    if changes_game(line.utf8_lossy()) { lines = at + 1 }
+  }
+
+  Backlog { as_of, lines }
+}
+
+fn changes_game(line: Str) -> Bool {
+  request = command.parse(line) catch _ { return false }
+  request is :play(_) | :leave | :quit
+}
+
+fn catch_up(client: ClientId, time: MonotonicTime) {
+  shared_state.change(Shared, (state, _) => state.catch_up(client, time))
+}
+
+// Returns none if there's something in the outbox first.
 fn next_line(edit connection: listener.Connection, client: ClientId) -> List<u8>? {
   // A player may wait a long time for the others, so their time limit is the table's.
   is_seated = shared_state.read(Shared, state => state.is_seated(client))
@@ -144,11 +189,21 @@ pub fn sweep_tables(timeout: Duration) {
 // Runs until the server shuts down.
 pub fn run_clocks() {
   loop {
-    // As in the sweep, a move that came just in time is read during the sleep.
     cutoff = Clock.monotonic()
-    if tasks.sleep(clock_interval) is not :woke { return }
     due = shared_state.read(Shared, state => state.tables_with_clock_due(cutoff))
+    ask_to_catch_up(due)
+    if tasks.sleep(clock_interval) is not :woke { return }
     tasks.each_index(due.size, at => run_clock(due[at], cutoff))
+  }
+}
+
+// The players' tasks usually answer during the sleep that follows. If not, they're asked again.
+fn ask_to_catch_up(table_names: [Text]) {
+  if table_names.is_empty() { return }
+  tasks.isolated(() => {
+    shared_state.change(Shared, (state, tx) => state.ask_to_catch_up(edit tx, table_names))
+  }) catch why {
+    Log.line("couldn't ask for the players' lines: {why}")
   }
 }
 

@@ -90,6 +90,28 @@ fn try_clocks(port: net.Port, crowd: [net.Conn]) {
     () => run_out_of_time(games[2]),
   )
   if folded_at > max(answered_at, games[2].started_at + 3s) + 1s { panic("the clock acted late") }
+
+  // The clock waits only for lines that could be moves, and only for those that have come so far.
+  try_flood(port, "hall", "folds", 1s)
+  try_flood(port, "loft", "fold Z left", 5s)
+}
+
+fn discard(socket: net.Conn) {
+  var bytes = List<u8>()
+  while Net.read(socket, edit bytes, 64 << 10) is :ok(_) { bytes.clear() }
+}
+
+// Ann sends one line over and over, faster than it can be run, and takes her replies at once.
+fn try_flood(port: net.Port, table_name: Str, line: Str, delay: Duration) {
+  game = start_game(port, table_name, 1)
+  lines = "{line}\n".repeat(1000)
+  folded_at = tasks.cancel_when(
+    () => expect_line(game.bob, "ann is out of time, so the server folds B left."),
+    () => {
+      _ = tasks.all(() => while Net.write(game.ann, lines) is :sent {}, () => discard(game.ann))
+    },
+  )
+  if folded_at > game.started_at + 1s + delay { panic("a flood of {line} held up the clock") }
 }
 
 // Ann types all through the burst, and then stops.
