@@ -1,6 +1,11 @@
 # Notes
 
 ## Open questions
+- **Should a busy server wait for a `rejoin` that it hasn't read yet?** It doesn't. Until that line
+  is run, the connection is a stranger's, and the ticket has the server act once it has caught up
+  with the table's own players. So an away player whose `rejoin` and move wait behind a burst can
+  still miss the turn, or find the table cleared. Waiting for every unseated connection would let
+  strangers hold up those tables.
 - **May a player `say` a password or a key?** No, since rules 10 and 12 outrank the ticket. After
   its form, seat and speed, a message is refused if any part of it, in any case, is its table's
   password, or a key in use at any table that would reach someone other than its player. So at a
@@ -20,7 +25,7 @@
    nothing because of someone who has neither.
 10. The server never sends a password to anyone.
 11. A table is never cleared for being quiet while one of its players has sent a line within the
-    time limit.
+    time limit, however busy others keep the server.
 12. Only a seat's key takes it back, only its player is ever sent that key, and no seat is ever held
     by two connections at once.
 13. Dropping out and coming back changes nobody's journeys, points, unfolds or place in the order of
@@ -88,8 +93,8 @@
 - Any whole line from a player keeps their table, even a blank, refused or overlong one, and so does
   the `join` or `rejoin` that seats them. Their lines, including `leave`, still count once they've
   gone. A dropped connection doesn't, nor does anything that the clock does or an outsider sends.
-- A quiet table is cleared at most a second late, held seats and all. Its players get a goodbye, and
-  no departures, winner or journeys.
+- A quiet table is cleared at most a second late, held seats and all, or on a busy server once it has
+  caught up with the table's players. They get a goodbye, and no departures, winner or journeys.
 - A player who's slow to take their replies, so that sending stalls for 0.2 s, waits for their next
   lines to be run. Those lines keep the table as they arrive, and again as they're run. The server
   looks about 100 KB ahead, and a player who has sent more than that counts as typing until they

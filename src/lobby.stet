@@ -135,9 +135,16 @@ fn Lobby.caught_up_to(self, table_name: Str, now: MonotonicTime) -> MonotonicTim
   time
 }
 
-// Clears each table whose players have sent no line since the cutoff.
-pub fn Lobby.clear_quiet_tables(edit self, edit tx: Tx, cutoff: MonotonicTime) {
-  for table_name in @heard_at.keys() { @clear_if_quiet(edit tx, table_name, cutoff) }
+// The tables where no line has been heard since the cutoff, though one may be waiting to be read.
+pub fn Lobby.tables_unheard_since(self, cutoff: MonotonicTime) -> List<Text> {
+  @heard_at.keys_where((_, time) => time < cutoff)
+}
+
+// Clears each table whose players are known to have been quiet for the whole timeout, by `now`.
+pub fn Lobby.clear_quiet_tables(edit self, edit tx: Tx, now: MonotonicTime, timeout: Duration) {
+  for table_name in @tables_unheard_since(now - timeout) {
+    @clear_if_quiet(edit tx, table_name, @caught_up_to(table_name, now) - timeout)
+  }
 }
 
 fn Lobby.clear_if_quiet(edit self, edit tx: Tx, table_name: Str, cutoff: MonotonicTime) {

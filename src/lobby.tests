@@ -175,12 +175,20 @@ test "the same holds once players have nearly used up their messages" (
   compare_with_model(opening + steps)
 }
 
+// Nobody types for two hours, and then the quiet tables are cleared.
+fn Lobby.clear_all_tables(edit self) {
+  var tx = Tx.for_test()
+  later = Clock.monotonic() + 2h
+  for client in @clients.keys() { @catch_up(client, later) }
+  @clear_quiet_tables(edit tx, later, 1h)
+}
+
 test "a join that arrives just as its player's table is cleared seats nobody" {
   var lobby = Lobby {}, tx = Tx.for_test()
   (ann, bob) = (lobby.connect(), lobby.connect())
   lobby.run(edit tx, ann, :join("den", "ann", none))
   _ = lobby.take_outbox(ann)
-  lobby.clear_quiet_tables(edit tx, MonotonicTime.distant_future())
+  lobby.clear_all_tables()
 
   lobby.run(edit tx, bob, :join("den", "bob", none))
   lobby.run(edit tx, ann, :join("den", "ann", none))
@@ -248,7 +256,7 @@ test "only a thousand tables are held with everyone away" {
   // A return makes room for one more, and a clearing for many.
   lobby.run(edit tx, lobby.connect(), first_rejoin)
   expect lobby.desert("late") and not lobby.desert("later")
-  lobby.clear_quiet_tables(edit tx, MonotonicTime.distant_future())
+  lobby.clear_all_tables()
   expect lobby.deserted.is_empty() and lobby.desert("later")
 }
 

@@ -16,7 +16,7 @@ const max_line_size = 256
 const batch_size = 64 << 10
 const max_backlog_size = 256 << 10  // This is twice what a socket usually holds.
 const unseated_timeout = 10m
-const sweep_interval = 250ms  // A quiet table is cleared between one and two of these late.
+const sweep_interval = 100ms  // A quiet table is cleared between one and two of these late.
 const clock_interval = 100ms  // A turn's clock acts between one and two of these late.
 const welcome = "Folding the Road Map. Type join TABLE NAME to sit down, or help.\n"
 
@@ -63,7 +63,11 @@ pub fn handle_connection(edit connection: listener.Connection) {
     unsent.add(outbox.text)
 
     // Lines that come later don't join a backlog, or a player could put off the clock for good.
-    if outbox.wants_catch_up and backlog is none { backlog = find_backlog(edit connection) }
+    if outbox.wants_catch_up and backlog is none {
+      backlog = find_backlog(edit connection)
+      if connection.buffered().has('\n') { hear(session.client) }
+    }
+
     if backlog is some(Backlog { as_of, lines: 0 }) {
       catch_up(session.client, as_of)
       backlog = none
@@ -175,11 +179,11 @@ fn refuse(client: ClientId, reason: Str) {
 // Runs until the server shuts down.
 pub fn sweep_tables(timeout: Duration) {
   loop {
-    // The cutoff is taken before the sleep, so that a line which came just in time has been read.
-    cutoff = Clock.monotonic() - timeout
+    now = Clock.monotonic()
+    ask_to_catch_up(shared_state.read(Shared, state => state.tables_unheard_since(now - timeout)))
     if tasks.sleep(sweep_interval) is not :woke { return }
     tasks.isolated(() => {
-      shared_state.change(Shared, (state, tx) => state.clear_quiet_tables(edit tx, cutoff))
+      shared_state.change(Shared, (state, tx) => state.clear_quiet_tables(edit tx, now, timeout))
     }) catch why {
       Log.line("couldn't clear the quiet tables: {why}")
     }
