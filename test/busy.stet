@@ -8,7 +8,7 @@ import settings
 import tasks
 import server/listener { Connection }
 
-const burst_size = 5000  // This keeps the server busy for well over three seconds.
+const burst_size = 2500  // This keeps the server busy for about seven seconds.
 const patience = 5m
 
 fn read_line(edit connection: Connection) -> Text { connection.read_line(1000).utf8_lossy() }
