@@ -1,17 +1,28 @@
-// Deserts one more table than can be held, each with a game on the largest map, against the built
-// server.
+// Deserts more tables than can be held, from one address and from two, against the built server.
 //
 // This runs in an empty folder, with the program's path in PROGRAM and a free port in PORT.
 import exec
 import net
 import settings
+import sockets { Sockets }
+import server/listener
 
 const max_held = 1000
+const wrong_key = "Refused: no seat there has that key."
 
-// Sends the lines on a new connection, and then hangs up. Returns all that the server sent, which
-// it finishes only once it has dealt with the connection's end.
-fn visit(port: net.Port, lines: Str) -> Text {
-  socket = net.connect("127.0.0.1", port)
+type Place = home | elsewhere
+
+fn connect(port: net.Port, from: Place) -> net.Conn {
+  :ok(socket) = Sockets.open(:ipv4) else panic("there's no socket")
+  address: net.Host = if from is :home { "127.0.0.1" } else { "127.0.0.2" }
+  if Sockets.bind(socket, address, 0) is not :done { panic("couldn't take an address") }
+  if Sockets.connect(socket, "127.0.0.1", port) is not :connected { panic("couldn't connect") }
+  socket
+}
+
+// Sends the lines, and then hangs up. Returns all that the server sent, which it finishes only once
+// it has dealt with the connection's end.
+fn hang_up_after(socket: net.Conn, lines: Str) -> Text {
   socket.add(lines)
   Net.shutdown(socket)
 
@@ -20,14 +31,69 @@ fn visit(port: net.Port, lines: Str) -> Text {
   heard.utf8_lossy()
 }
 
-// Starts a game alone and drops out of it. Returns the line that should take the seat back.
-fn desert(port: net.Port, table_number: Int) -> Text {
-  heard = visit(port, "join table{table_number} ann\nstart atlas\nfold D right\n")
+// The line that should take the seat back.
+fn rejoin_in(heard: Str) -> Text {
   rest = heard.cut_text("If you're cut off, type: ").1 else panic("no key was sent: {heard}")
   "{rest.cut('\n').0}\n"
 }
 
-fn main() {
+// Mal starts a game alone at each of t1, t2 and so on, and drops out of it. Returns his rejoins.
+fn desert(port: net.Port, from: Place, count: Size, size: Str = "pocket") -> List<Text> {
+  List.filled_by(count, at => {
+    lines = "join t{at + 1} mal\nstart {size}\nfold B right\n"
+    rejoin_in(hang_up_after(connect(port, from), lines))
+  })
+}
+
+// Ann and bob start a game at den, and both drop out of it. Returns ann's rejoin.
+fn desert_den(port: net.Port) -> Text {
+  (ann, bob) = (connect(port, :home), connect(port, :home))
+  for (socket, name) in [(ann.id(), "ann"), (bob.id(), "bob")] {
+    var connection = listener.wrap_outgoing(socket, 60s)
+    connection.send("join den {name} plumtree7\n")
+    while not connection.read_line(1000).starts_with("{name} sits down") {}
+  }
+
+  rejoin = rejoin_in(hang_up_after(ann, "start pocket\n"))
+  _ = hang_up_after(bob, "")
+  rejoin
+}
+
+fn expect_answer(port: net.Port, from: Place, rejoin: Str, due: Str) {
+  heard = hang_up_after(connect(port, from), rejoin)
+  if not heard.contains(due) { panic("{rejoin} was answered with: {heard}") }
+}
+
+// Every game is on the largest map.
+fn try_one_address(port: net.Port) {
+  for at, rejoin in desert(port, :home, max_held + 1, size: "atlas") {
+    expect_answer(port, :home, rejoin, if at < max_held { "mal is back." } else { wrong_key })
+  }
+}
+
+fn expect_mal_to_lose(port: net.Port, ann: Str, mal: [Text]) {
+  expect_answer(port, :elsewhere, mal[999], wrong_key)
+  expect_answer(port, :elsewhere, mal[998], "mal is back.")
+  expect_answer(port, :home, ann, "ann is back.\n\nRound 1 of 2")
+}
+
+fn try_stranger_first(port: net.Port) {
+  mal = desert(port, :elsewhere, 1000)
+  expect_mal_to_lose(port, desert_den(port), mal)
+}
+
+fn try_stranger_last(port: net.Port) {
+  ann = desert_den(port)
+  expect_mal_to_lose(port, ann, desert(port, :elsewhere, 2000))
+}
+
+fn try_shared_address(port: net.Port) {
+  mal = desert(port, :home, 1000)
+  expect_answer(port, :home, desert_den(port), wrong_key)
+  expect_answer(port, :home, mal[999], "mal is back.")
+}
+
+fn with_server<E>(trial: fn(net.Port) fails E) {
   program = Env.get("PROGRAM") else panic("PROGRAM isn't set")
   port = settings.port("PORT") else panic("PORT isn't set")
   command = exec.any_program(program, ["--listen", "127.0.0.1:{port}"])
@@ -35,12 +101,13 @@ fn main() {
     else panic("the server didn't start")
   if Exec.stream(server, :output)?.next() is none { panic("the server didn't start") }
 
-  rejoins = List.filled_by(max_held + 1, table_number => desert(port, table_number))
-  for table_number, rejoin in rejoins {
-    heard = visit(port, rejoin)
-    due = if table_number < max_held { "ann is back." } else { "no seat there has that key." }
-    if not heard.contains(due) { panic("table {table_number} was sent: {heard}") }
-  }
-
+  trial(port)
   _ = exec.stop(server, :term, 10s)
+}
+
+fn main() {
+  with_server(try_one_address)
+  with_server(try_shared_address)
+  with_server(try_stranger_last)
+  with_server(try_stranger_first)
 }
