@@ -112,7 +112,7 @@ fn Server.act(edit self, person: Person, action: Action) {
   if action is :fold { return @run(person, "fold B left") }
   if action is :time | :leave { return @run(person, action.name) }
 
-  former = replace(edit @clients[Int(person)], @lobby.connect())
+  former = replace(edit @clients[Int(person)], @lobby.connect(none))
   if action is :rejoin {
     @run(person, "rejoin den {@keys[Int(person)]}")
     expect not @lobby.is_seated(former)
@@ -149,7 +149,7 @@ Seeded is Random {
 fn start_server() -> Server {
   var server = Server { lobby: shared_state.current(lobby.new()) }
   for person in Person.all {
-    server.clients.push(server.lobby.connect())
+    server.clients.push(server.lobby.connect(none))
     server.run(person, "join den {person.name}")
   }
 

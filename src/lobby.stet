@@ -1,5 +1,6 @@
 // The state that all connections share: who sits at which table, and what each has yet to be sent.
 // A change runs on a draft, so a command that's refused leaves everything as it was.
+import addr { Addr }
 import shared_state { SharedState, Table, Tx, Visitor }
 import tasks
 import ./chat { Message }
@@ -11,7 +12,6 @@ import ./seating { ClientId, GameTable, Refusal }
 import ./turn_clock { TurnSeconds }
 
 const max_outbox_size = 64 << 10  // A client that falls further behind than this is disconnected.
-const max_deserted_tables = 1000
 const output_added = tasks.Notify.new()
 
 // What a client has yet to be sent. If `is_last` is set, its connection ends after that.
@@ -22,6 +22,7 @@ pub data Outbox {
 }
 
 data Client {
+  address: Addr?,  // This is none if the connection was reset before it could be asked.
   outbox: Outbox = Outbox {},
   table_name: Name? = none,
   caught_up_to: MonotonicTime = MonotonicTime.distant_past(),  // See `Lobby.catch_up`.
@@ -38,6 +39,7 @@ pub type Lobby {
   // game.
   heard_at: Table<Text, MonotonicTime> = Table(),
   deserted: Table<Text, ()> = Table(),  // the tables where everyone is away
+  max_deserted: Size = 1000,
   clients_seen: Int = 0,
 }
 
@@ -53,12 +55,12 @@ pub fn new() -> SharedState<Lobby> { shared_state.new(Lobby {}, Lobby.visit_tabl
 // Wakes the client's task when its outbox has something in it.
 pub fn output_notice(client: ClientId) -> tasks.Notify { output_added.derive(Int(client)) }
 
-pub fn Lobby.connect(edit self) -> ClientId {
+pub fn Lobby.connect(edit self, address: Addr?) -> ClientId {
   claim Int(result) == @clients_seen and @clients_seen > old @clients_seen
 
   @clients_seen += 1
   client = ClientId(@clients_seen)
-  @clients.put(client, Client {})
+  @clients.put(client, Client { address })
   client
 }
 
@@ -323,7 +325,7 @@ fn Lobby.tidy(edit self, edit tx: Tx, table_name: Str) {
 
   game_table = @tables.at(table_name)
   if not game_table.is_deserted() { return }
-  if game_table.members.is_empty() or @deserted.size() >= max_deserted_tables {
+  if game_table.members.is_empty() or @deserted.size() >= @max_deserted {
     @remove_table(table_name)
   } else {
     @deserted.put(table_name, ())

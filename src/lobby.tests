@@ -84,7 +84,7 @@ fn act(
     :rejoin(room) => :rejoin(room.name, seat_key.parse(keys.get((person, room)) else ""))
     :reconnect => {
       lobby.disconnect(edit tx, client)
-      client = lobby.connect()
+      client = lobby.connect(none)
       return true
     }
   }
@@ -96,7 +96,7 @@ fn act(
 
 fn compare_with_model(steps: [(Person, Action)]) {
   var lobby = Lobby {}, tables = List.filled(2, ModelTable {}), keys: Keys = Map()
-  var clients = Person.all.map(_ => lobby.connect())
+  var clients = Person.all.map(_ => lobby.connect(none))
   for (actor, action) in steps {
     hearers = act_in_model(edit tables, actor, action)
     expect act(edit lobby, edit clients[Int(actor)], actor, action, keys) == (hearers is not none)
@@ -185,7 +185,7 @@ fn Lobby.clear_all_tables(edit self) {
 
 test "a join that arrives just as its player's table is cleared seats nobody" {
   var lobby = Lobby {}, tx = Tx.for_test()
-  (ann, bob) = (lobby.connect(), lobby.connect())
+  (ann, bob) = (lobby.connect(none), lobby.connect(none))
   lobby.run(edit tx, ann, :join("den", "ann", none))
   _ = lobby.take_outbox(ann)
   lobby.clear_all_tables()
@@ -201,7 +201,7 @@ test "a join that arrives just as its player's table is cleared seats nobody" {
 
 test "lines that arrive just as their seat moves neither play nor take it back" {
   var lobby = Lobby {}, tx = Tx.for_test()
-  (laptop, phone) = (lobby.connect(), lobby.connect())
+  (laptop, phone) = (lobby.connect(none), lobby.connect(none))
   for line in ["join den ann", "start"] { lobby.run(edit tx, laptop, command.parse(line)) }
   rejoin = Command.rejoin("den", lobby.tables.at("den").members[0].key)
   lobby.run(edit tx, phone, rejoin)
@@ -216,7 +216,7 @@ test "lines that arrive just as their seat moves neither play nor take it back" 
 // Seats new clients at the table and starts a game. Returns them, and the first one's way back in.
 fn Lobby.start_game(edit self, table_name: Str, players: Size) -> (List<ClientId>, Command) {
   var tx = Tx.for_test()
-  clients = List.filled_by(players, _ => @connect())
+  clients = List.filled_by(players, _ => @connect(none))
   for seat, client in clients {
     @run(edit tx, client, command.parse("join {table_name} p{seat}"))
   }
@@ -251,10 +251,10 @@ test "only a thousand tables are held with everyone away" {
   // A seat is still held where someone is left.
   (clients, rejoin) = lobby.start_game("busy", 2)
   lobby.disconnect(edit tx, clients[0])
-  lobby.run(edit tx, lobby.connect(), rejoin)
+  lobby.run(edit tx, lobby.connect(none), rejoin)
 
   // A return makes room for one more, and a clearing for many.
-  lobby.run(edit tx, lobby.connect(), first_rejoin)
+  lobby.run(edit tx, lobby.connect(none), first_rejoin)
   expect lobby.desert("late") and not lobby.desert("later")
   lobby.clear_all_tables()
   expect lobby.deserted.is_empty() and lobby.desert("later")
@@ -276,4 +276,88 @@ test "a clock that was found to be due does nothing if a move or a departure get
 
   lobby.run_clock(edit tx, "den", cutoff)
   expect clients.all(client => not lobby.has_output(client))
+}
+
+// Players at three addresses drop out of games, come back and leave, where only two tables can be
+// held. A plain model says which games should go on.
+type Place = Int where 0 <= it < 3
+type Absence = drop | leave | rejoin(Place)
+
+const table_of_player = [0, 1, 2, 3, 3, 4, 4, 5, 5, 5]
+
+type PlayerNumber = Int where 0 <= it < 10
+type Absences = List<(PlayerNumber, Absence)> where it.size <= 30
+
+// Every table in `held` has everyone away. Both lists have the most recent last.
+data HeldModel {
+  places: List<Place>,
+  seated: List<Int>,
+  away: List<Int> = [],
+  held: List<Int> = [],
+}
+
+fn HeldModel.place_of(self, table_number: Int) -> Place {
+  dropper = @away.last_where(player => table_of_player[player] == table_number)
+  @places[dropper else panic("a held table has someone away")]
+}
+
+fn HeldModel.tables_at(self, place: Place) -> Int { @held.count(held => @place_of(held) == place) }
+
+fn HeldModel.act(edit self, player: Int, absence: Absence) {
+  own = table_of_player[player]
+  @away.retain(other => other != player)
+  @held.retain(held => held != own)
+  match absence {
+    :drop => @away.push(player)
+    :leave => @seated.retain(other => other != player)
+    :rejoin(place) => @places[player] = place
+  }
+
+  members = @seated.filter(other => table_of_player[other] == own)
+  if not members.is_empty() and members.all(member => @away.has(member)) { @held.push(own) }
+  if @held.size <= 2 { return }
+
+  most = max(@tables_at(0), max(@tables_at(1), @tables_at(2)))
+  at = @held.find_last_where(held => @tables_at(@place_of(held)) == most) else panic("one has most")
+  ended = @held.remove(at)
+  @seated.retain(other => table_of_player[other] != ended)
+}
+
+test "the address with the most held tables loses its latest" (
+  places: [Place; 10],
+  steps: Absences,
+) {
+  set_time_limit(120s)
+  var lobby = Lobby { max_deserted: 2 }, tx = Tx.for_test()
+  var clients = places.map(place => lobby.connect(Addr.v4(u32(place))))
+  for player, client in clients {
+    lobby.run(edit tx, client, command.parse("join t{table_of_player[player]} p{player}"))
+  }
+
+  for player in [0, 1, 2, 3, 5, 7] { lobby.run(edit tx, clients[player], :start(:pocket, 300)) }
+  keys = List.filled_by(10, player => {
+    members = lobby.tables.at("t{table_of_player[player]}").members
+    members.first_where(member => member.client == clients[player])?.key
+  })
+
+  // In the end, everyone drops out.
+  var model = HeldModel { places: copy places[..], seated: List.filled_by(10, player => player) }
+  for (player, absence) in steps + List.filled_by(10, at => (PlayerNumber(9 - at), Absence.drop)) {
+    if not model.seated.has(player) or (model.away.has(player) and absence is not :rejoin(_)) {
+      continue
+    }
+
+    match absence {
+      :drop => lobby.disconnect(edit tx, clients[player])
+      :leave => lobby.run(edit tx, clients[player], :leave)
+      :rejoin(place) => {
+        clients[player] = lobby.connect(Addr.v4(u32(place)))
+        lobby.run(edit tx, clients[player], :rejoin("t{table_of_player[player]}", keys[player]))
+      }
+    }
+
+    model.act(player, absence)
+    playing = Set.of(model.seated.map(seated => "t{table_of_player[seated]}"))
+    expect lobby.tables.keys().sorted() == playing.keys().sorted()
+  }
 }

@@ -39,24 +39,25 @@ fn disconnect(client: ClientId) {
 pub fn handle_connection(edit connection: listener.Connection) {
   // A connection acts and reads only as the client that it was given when it connected.
   claim before lobby.Lobby.run(_, _, client, _) {
-    any lobby.Lobby.connect(_) returned own { own == client }
+    any lobby.Lobby.connect(_, _) returned own { own == client }
   }
 
   claim before lobby.Lobby.take_outbox(_, client) {
-    any lobby.Lobby.connect(_) returned own { own == client }
+    any lobby.Lobby.connect(_, _) returned own { own == client }
   }
 
   // Only its own lines can keep a table.
   claim before lobby.Lobby.hear(_, client) {
-    any lobby.Lobby.connect(_) returned own { own == client }
+    any lobby.Lobby.connect(_, _) returned own { own == client }
   }
 
   // And it speaks only for itself when it says that it has caught up.
   claim before lobby.Lobby.catch_up(_, client, _) {
-    any lobby.Lobby.connect(_) returned own { own == client }
+    any lobby.Lobby.connect(_, _) returned own { own == client }
   }
 
-  session = Session { client: shared_state.change(Shared, (state, _) => state.connect()) }
+  address = connection.address()
+  session = Session { client: shared_state.change(Shared, (state, _) => state.connect(address)) }
   var unsent: Text = welcome, is_too_long = false, backlog: Backlog? = none
   loop {
     outbox = shared_state.change(Shared, (state, _) => state.take_outbox(session.client))

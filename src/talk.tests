@@ -73,7 +73,7 @@ fn pry(spy: ClientId) -> Text {
 fn play_world(size: MapSize, seeds: [Int], spy: Seat, steps: Steps) -> (Text, List<Text>) {
   numbers = seeds.flat_map(seed => numbers_for_hand(size, seed))
   with Shared = lobby.new(), Random = Replayer { numbers } {
-    clients = seeds.map(_ => shared_state.change(Shared, (state, _) => state.connect()))
+    clients = seeds.map(_ => shared_state.change(Shared, (state, _) => state.connect(none)))
     for seat, client in clients { run_line(client, "join kitchen p{seat}") }
     run_line(clients[0], "start {size.name}")
     first_views = clients.map(client => received(client))
@@ -128,7 +128,7 @@ test "no order of play gives the others' journeys away" (seed: u8, spy: Seat, st
 fn play_into_second_round(seeds: [Int], spy: Seat) -> (Text, List<Text>) {
   numbers = seeds.flat_map(seed => numbers_for_hand(:pocket, seed))
   with Shared = lobby.new(), Random = Replayer { numbers } {
-    clients = List.filled_by(3, _ => shared_state.change(Shared, (state, _) => state.connect()))
+    clients = List.filled_by(3, _ => shared_state.change(Shared, (state, _) => state.connect(none)))
     for seat, client in clients { run_line(client, "join kitchen p{seat}") }
     run_line(clients[0], "start pocket")
     for turn, fold in ["B right", "A right", "1 down", "2 up"] {
@@ -180,7 +180,9 @@ fn guess_text(guess: Guess) -> Text {
   }
 }
 
-fn new_client() -> ClientId { shared_state.change(Shared, (state, _) => state.connect()) }
+fn new_client() -> ClientId {
+  shared_state.change(Shared, (state, _) => state.connect(none))
+}
 
 // Returns all that each friend is sent, up to the point where the last of them leaves den.
 fn visit_den(visits: [Visit]) -> List<Text> {
