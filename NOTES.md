@@ -6,6 +6,9 @@
   with the table's own players. So an away player whose `rejoin` and move wait behind a burst can
   still miss the turn, or find the table cleared. Waiting for every unseated connection would let
   strangers hold up those tables.
+- **Should neighboring IPv6 addresses share their held tables?** They don't, as the ticket and rule
+  17 go by address. But one IPv6 client often has a great many. With one table at each of 1,000, they
+  tie with everyone else, so a newly deserted table is again the one that ends.
 - **May a player `say` a password or a key?** No, since rules 10 and 12 outrank the ticket. After
   its form, seat and speed, a message is refused if any part of it, in any case, is its table's
   password, or a key in use at any table that would reach someone other than its player. So at a
@@ -35,6 +38,7 @@
     replaced by the server's.
 15. A message goes only to its speaker's table, as one line under the speaker's own name.
 16. Talking changes nothing in the game, and neither stops nor restarts the clock.
+17. A table is never ended to make room while another address has more tables held.
 
 ## Other rules
 - No fold opens an earlier one, though real paper would allow it.
@@ -65,7 +69,10 @@
   the game ends. A wrong key of any form, and an unknown table, get the same refusal.
 - A connection that ends during a game, other than by `quit`, has its seat held. An away player is
   scored as usual and can win, and leaves the table after the game's result.
-- At most 1,000 tables are held with everyone away. A further one ends, as if its players had left.
+- At most 1,000 tables are held with everyone away. Each counts against the address of the last of
+  its away players to drop, even if it was another's `leave` that deserted it. When there would be
+  1,001, the address with the most, counting the new one, loses its most recently deserted table. If
+  addresses tie, the most recent of all their tables ends. It ends as if its players had left.
 - The clock starts afresh with each turn. It stops while everyone is away, and starts afresh when one
   returns. Nothing else restarts it. A player isn't alone while another's seat is held.
 - A mover who's away when 30 seconds are left isn't warned later. One second is written "1 second".

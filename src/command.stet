@@ -63,7 +63,8 @@ pub const help = """
 
   If you run out of time, the server folds for you. If you miss your next turn too,
   you leave the table. If you're cut off during a game, your seat is held, but at
-  most 1,000 tables are held with everyone away.
+  most 1,000 tables are held with everyone away. Each counts against the address of
+  its last player to drop, and the address with the most loses its latest to make room.
   """
 
 const fold_advice = "write a column and left or right, or a row and up or down, and then "

@@ -5,6 +5,7 @@ import shared_state { SharedState, Table, Tx, Visitor }
 import tasks
 import ./chat { Message }
 import ./command { Command, Move, Name, Question }
+import ./held_tables { HeldTable }
 import ./journeys { MapSize }
 import ./password { Password }
 import ./seat_key { Key }
@@ -28,6 +29,9 @@ data Client {
   caught_up_to: MonotonicTime = MonotonicTime.distant_past(),  // See `Lobby.catch_up`.
 }
 
+// A connection that ended during a game.
+data Drop { client: ClientId, address: Addr? }
+
 pub shared port Shared = SharedState<Lobby>
 
 // A table goes when its last member does. A member who's away has no row in `clients`, so the
@@ -38,15 +42,18 @@ pub type Lobby {
   // When a player at each table last sent a line. It's kept apart, as editing a row copies its
   // game.
   heard_at: Table<Text, MonotonicTime> = Table(),
-  deserted: Table<Text, ()> = Table(),  // the tables where everyone is away
+  drops: Table<Text, List<Drop>> = Table(),    // at each table, with the most recent last
+  deserted: Table<Text, HeldTable> = Table(),  // the tables where everyone is away
   max_deserted: Size = 1000,
   clients_seen: Int = 0,
+  desertions_seen: Int = 0,
 }
 
 fn Lobby.visit_tables(edit self, edit visitor: Visitor) {
   @clients.visit(edit visitor)
   @tables.visit(edit visitor)
   @heard_at.visit(edit visitor)
+  @drops.visit(edit visitor)
   @deserted.visit(edit visitor)
 }
 
@@ -72,8 +79,17 @@ pub fn Lobby.disconnect(edit self, edit tx: Tx, client: ClientId) {
 fn Lobby.drop_out(edit self, edit tx: Tx, client: ClientId, table_name: Name) {
   news = @tables.at_to_edit(table_name).hold_seat(client)
     else return @unseat(edit tx, client, table_name)
+  drop = Drop { client, address: @clients.at(client).address }
+  @drops.put(table_name, @drops_of_away_players(table_name) + [drop])
   @tell_table(edit tx, table_name, news)
   @tidy(edit tx, table_name)
+}
+
+// A drop stops counting once its player has come back, as a new client, or has left the table.
+fn Lobby.drops_of_away_players(self, table_name: Str) -> List<Drop> {
+  drops = @drops.get(table_name) else return []
+  members = @tables.at(table_name).members
+  drops.filter(drop => members.any(member => member.client == drop.client))
 }
 
 pub fn Lobby.is_seated(self, client: ClientId) -> Bool {
@@ -174,6 +190,7 @@ fn Lobby.clear_if_quiet(edit self, edit tx: Tx, table_name: Str, cutoff: Monoton
 fn Lobby.remove_table(edit self, table_name: Str) {
   @tables.remove(table_name)
   @heard_at.remove(table_name)
+  @drops.remove(table_name)
   @deserted.remove(table_name)
 }
 
@@ -324,12 +341,23 @@ fn Lobby.tidy(edit self, edit tx: Tx, table_name: Str) {
   }
 
   game_table = @tables.at(table_name)
-  if not game_table.is_deserted() { return }
-  if game_table.members.is_empty() or @deserted.size() >= @max_deserted {
+  if game_table.members.is_empty() {
     @remove_table(table_name)
-  } else {
-    @deserted.put(table_name, ())
+  } else if game_table.is_deserted() {
+    @hold_table(table_name)
   }
+}
+
+// If that makes one too many, then this table or another ends.
+fn Lobby.hold_table(edit self, name: Str) {
+  drops = @drops_of_away_players(name)
+  last_drop = drops.last() else panic("a deserted table has someone away")
+  @desertions_seen += 1
+  @deserted.put(name, HeldTable { name, address: last_drop.address, number: @desertions_seen })
+  if @deserted.size() <= @max_deserted { return }
+
+  held = @deserted.keys().map(other => copy @deserted.at(other))
+  @remove_table(held_tables.choose_to_end(held).name)
 }
 
 fn Lobby.start(edit self, edit tx: Tx, client: ClientId, size: MapSize, limit: TurnSeconds) {

@@ -102,6 +102,7 @@ fn compare_with_model(steps: [(Person, Action)]) {
     expect act(edit lobby, edit clients[Int(actor)], actor, action, keys) == (hearers is not none)
     expect lobby.tables.size() == tables.count(model => not model.seated.is_empty())
     expect lobby.heard_at.keys().sorted() == lobby.tables.keys().sorted()
+    expect lobby.drops.keys().all(name => lobby.tables.has(name) and lobby.drops.at(name).size <= 4)
     expect lobby.clients.size() == clients.size
     for room in Room.all {
       model = tables[Int(room)]

@@ -1,0 +1,38 @@
+// Which table ends when too many are held with everyone away.
+import addr { Addr }
+
+// A table counts against the address of its last player to drop. Its number is higher than that of
+// any table which was deserted before it.
+pub data HeldTable { name: Text, address: Addr?, number: Int }
+
+spec fn count_at(tables: [HeldTable], address: Addr?) -> Int {
+  tables.count(held => held.address == address)
+}
+
+pub fn choose_to_end(tables: [HeldTable]) -> HeldTable {
+  require not tables.is_empty()
+  claim tables.has(result)
+
+  // No table ends while another address has more.
+  claim every other in tables {
+    count_at(tables, other.address) <= count_at(tables, result.address)
+  }
+
+  // Of those whose addresses have the most, it's the last to have been deserted.
+  claim every other in tables {
+    count_at(tables, other.address) < count_at(tables, result.address)
+      or other.number <= result.number
+  }
+
+  var counts = Map<Addr?, Int>()
+  for at, held in tables {
+    invariant every address: Addr? {
+      (counts.get(address) else 0) == count_at(tables[..at], address)
+    }
+
+    counts.increment(held.address)
+  }
+
+  tables.max_by(held => (counts.get(held.address) else panic("it was counted"), held.number))
+    else panic("there's a table")
+}
