@@ -1594,3 +1594,45 @@ test "the clock doesn't wait for a player who's slow to take their replies" with
     _ = expect_line_at(other, folded_for_ann, started_at + 3000)
   })
 }
+
+const just_folded = "Refused: the server has just folded for you. Look, and then try again.\n"
+
+test "a move that was meant for the last bundle doesn't open the next round" with scenarios {
+  with_server(() => {
+    _ = start_timed_game(6)
+    for turn, fold in ["B right", "A right", "1 down"] {
+      _ = play(["ann", "bob"], turn % 2, "fold {fold}")
+    }
+
+    ending = send_until("bob", "", "Your turn.")
+    folded_at = scenarios.now() - 100
+    expect ending.starts_with("bob is out of time, so the server folds 2 up.\nThe bundle is fin")
+    expect ending.contains("Round 2 of 2")
+    _ = receive("ann")
+
+    wait_till(folded_at + 500)
+    for _ in 0..2 { expect send("bob", "fold 1 down") == just_folded }
+    expect send("bob", "try 1 down").starts_with("Folding 1 down would give:")
+    expect ending.ends_with(send("bob", "look"))
+    expect receive("ann") == ""
+
+    wait_till(folded_at + 4000)
+    expect send("bob", "time") == "bob has 2 seconds left.\n"
+    expect play(["ann", "bob"], 1, "fold 1 down").all(news => news.starts_with("bob folds 1 down."))
+  })
+}
+
+test "with short turns, a player's moves are refused for half of one" with scenarios {
+  with_server(() => {
+    (started_at, _) = start_timed_game(4)
+    _ = expect_line_at("ann", folded_for_ann, started_at + 4000)
+    folded_at = scenarios.now() - 100
+    expect send("ann", "fold 1 down") == "Refused: it isn't your turn.\n"
+    expect send("bob", "fold 1 down").contains("bob folds 1 down.\n")
+    expect send("ann", "unfold").ends_with("Your turn.\n{just_folded}")
+    expect send("ann", "look").contains("  ann: 0 points, 2 unfolds left\n")
+
+    wait_till(folded_at + 2500)
+    expect send("ann", "fold 1 down").starts_with("ann folds 1 down.\n")
+  })
+}
