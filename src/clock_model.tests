@@ -19,6 +19,7 @@ type Model {
   seated: List<Person> = Person.all,
   away: List<Person> = [],
   missed: List<Person> = [],
+  just_folded_for: Person? = none,  // Time passes in steps that outlast this.
   mover: Person = :ann,
   seconds_left: Int = limit,
   folds: Int = 0,
@@ -62,7 +63,7 @@ fn Model.leave(edit self, person: Person) {
 fn Model.act(edit self, person: Person, action: Action) {
   is_present = @present().has(person)
   match action {
-    :fold if is_present and person == @mover => {
+    :fold if is_present and person == @mover and @just_folded_for != person => {
       @missed.retain(other => other != person)
       @fold("{person.name} folds B left.")
     }
@@ -84,6 +85,7 @@ fn Model.act(edit self, person: Person, action: Action) {
 }
 
 fn Model.pass_ten_seconds(edit self) {
+  @just_folded_for = none
   if @seated.size < 2 or @present().is_empty() { return }
   @seconds_left -= 10
   if @seconds_left == 30 and not @away.has(@mover) { @tell([@mover], "30 seconds left.") }
@@ -94,6 +96,7 @@ fn Model.pass_ten_seconds(edit self) {
     @leave(@mover)
   } else {
     @missed.push(@mover)
+    @just_folded_for = @mover
     @fold("{@mover.name} is out of time, so the server folds B left.")
   }
 }
@@ -200,4 +203,11 @@ test "the same holds once a turn has been missed and players are away" (steps: S
   var opening: List<Step> = [:pause(6), :act(:dee, :leave), :mover_folds, :mover_folds]
   for person in Person.all[..each(1, 3)] { opening.push(:act(person, :hang_up)) }
   compare_with_model(opening + steps)
+}
+
+test "the same holds for a move just after the server's, however the turn has come round" {
+  set_time_limit(120s)
+  var steps: List<Step> = [:pause(6)]
+  for person in Person.all[1..] { steps.push(:act(person, each(Action.fold, :leave))) }
+  compare_with_model(steps + [:act(:ann, :rejoin), :mover_folds, :pause(1), :mover_folds])
 }

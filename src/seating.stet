@@ -513,6 +513,26 @@ pub fn a_move_stops_the_clock(
   at.run_clock(cutoff, now) is none
 }
 
+// A move that comes just after the server's fold may be meant for the bundle as it was. It's never
+// played, even if the turn has come round again. Nothing calls this.
+pub fn a_late_move_is_refused(
+  take at: GameTable,
+  folded_at: MonotonicTime,
+  reply: (ClientId, Move)?,
+  move: Move,
+  moved_at: MonotonicTime,
+) -> Bool {
+  proved require moved_at - folded_at < 3s, moved_at - folded_at < 500ms * at.clock.limit
+  claim result
+
+  playing = at.game else return true
+  latecomer = at.members[playing.round.turn].client
+  if at.run_clock(folded_at, folded_at) is not some(:folded(_)) { return true }
+  if reply is some((other, other_move)) { _ = at.play(other, other_move, moved_at) catch _ { "" } }
+  _ = at.play(latecomer, move, moved_at) catch _ { return true }
+  false
+}
+
 // This and `view` show the client's journeys, so send them to nobody else.
 pub fn GameTable.answer(self, client: ClientId, question: Question, now: MonotonicTime) -> Text {
   playing = @game else fail Refusal.no_game
