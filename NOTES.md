@@ -85,8 +85,11 @@
 - The server's fold is the player's own in every way, and costs nothing. Two missed turns are in a
   row even if they're in different rounds of a game.
 - A move is in time until the server has folded, which is usually 0.1 to 0.2 s after the deadline.
-  `time` says "0 seconds left" in that gap. A move that arrives after the server's fold is taken like
-  any other line, so it's played if its sender leads the next round.
+  `time` says "0 seconds left" in that gap.
+- For three seconds after the server folds for a player, or half the turn's limit if that's less,
+  their well-formed `fold` or `unfold` on their own turn is told so, before any other refusal. That
+  lasts through a `rejoin`, and if they're left alone, but not into a new game. It goes by when the
+  move is run, as the server can't tell when one that was held up arrived.
 - Only spaces are taken off a message's ends, so a tab anywhere after `say` gets it refused. Its form
   is checked first, then the seat, and then the speed. Its speaker alone is told of a refusal.
 - A message stops counting towards its seat's five when it's ten seconds old. The count lasts through

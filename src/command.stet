@@ -61,10 +61,14 @@ pub const help = """
     leave                 get up from the table, even during a game
     quit                  leave, and close the connection
 
-  If you run out of time, the server folds for you. If you miss your next turn too,
-  you leave the table. If you're cut off during a game, your seat is held, but at
-  most 1,000 tables are held with everyone away. Each counts against the address of
-  its last player to drop, and the address with the most loses its latest to make room.
+  A move is in time once it has reached the server, even if that's too busy to answer
+  yet. If you run out of time, the server folds for you. It then refuses your moves
+  for three seconds, or half a turn if that's less. If you miss your next turn too,
+  you leave the table.
+
+  If you're cut off during a game, your seat is held, but at most 1,000 tables are
+  held with everyone away. Each counts against the address of its last player to
+  drop. To make room, the address with the most loses its most recently deserted one.
   """
 
 const fold_advice = "write a column and left or right, or a row and up or down, and then "

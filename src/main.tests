@@ -1094,6 +1094,7 @@ test "the server's fold can finish a round, and lead the next" with scenarios {
 
     wait(5s)
     expect receive("bob").starts_with(folded_for_bob)
+    wait(2500ms)  // His moves are refused for half a turn.
     var views = List<Text>()
     for turn, fold in ["A right", "A right", "1 down", "1 down"] {
       views = play(names, turn % 2, "fold {fold}")
@@ -1185,7 +1186,7 @@ test "a missed turn is forgotten after a move, and in the next game" with scenar
   with_server(() => {
     names = ["ann", "bob"]
     _ = start_timed_game(5)
-    wait(5s)
+    wait(5s + 2500ms)  // Ann misses her turn, and her moves are then refused for half of one.
     for turn, move in ["fold A right", "unfold", "fold 1 down", "fold 1 down", "fold A right"] {
       _ = play(names, (turn + 1) % 2, move)
     }
@@ -1634,5 +1635,44 @@ test "with short turns, a player's moves are refused for half of one" with scena
 
     wait_till(folded_at + 2500)
     expect send("ann", "fold 1 down").starts_with("ann folds 1 down.\n")
+  })
+}
+
+test "moves are refused for three seconds or half a turn, and no longer" with scenarios {
+  (seconds, pause) = each((1, 500), (3, 1500), (6, 3000), (7, 3000), (50, 3000))
+  with_server(() => {
+    (started_at, _) = start_timed_game(seconds)
+    _ = expect_line_at("bob", folded_for_ann, started_at + 1000 * seconds)
+    folded_at = scenarios.now() - 100
+    _ = send("bob", "fold 1 down")
+
+    wait_till(folded_at + pause - 110)
+    expect send("ann", "fold Z left").ends_with("Your turn.\n{just_folded}")
+    wait_till(folded_at + pause + 10)
+    expect send("ann", "fold 1 down").starts_with("ann folds 1 down.\n")
+  })
+}
+
+test "a late move that's refused doesn't make up for the missed turn" with scenarios {
+  with_server(() => {
+    (started_at, _) = start_timed_game(6)
+    _ = expect_line_at("bob", folded_for_ann, started_at + 6000)
+    turn_at = scenarios.now()
+    _ = send("bob", "fold 1 down")
+    expect send("ann", "fold 1 down").ends_with(just_folded)
+    _ = expect_line_at("bob", "ann is out of time again.", turn_at + 6000)
+  })
+}
+
+test "the server's fold in one game doesn't stop a move in the next" with scenarios {
+  with_server(() => {
+    _ = start_timed_game(6)
+    for turn, fold in ["A right", "A right", "A right", "1 down"] {
+      _ = play(["ann", "bob"], turn % 2, "fold {fold}")
+    }
+
+    _ = send_until("bob", "", "Round 2 of 2")
+    _ = send("bob", "leave\njoin den bob\nstart pocket 6")
+    expect send("ann", "fold 1 down").contains("ann folds 1 down.\n")
   })
 }

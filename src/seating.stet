@@ -27,6 +27,7 @@ pub table Refusal | reason: Str {
   game_under_way  | "a game is under way at that table"
   no_game         | "no game is under way. Type start when everyone is here"
   wrong_key       | "no seat there has that key"
+  just_folded     | "the server has just folded for you. Look, and then try again"
   too_fast        | "you're talking too fast"
   tells_password  | "that message has the table's password in it"
   tells_key       | "that message has a seat's key in it"
@@ -36,7 +37,7 @@ pub data Member {
   client: ClientId,  // While they're away, this is the connection that they last had.
   name: Name,
   is_away: Bool = false,
-  missed_last_turn: Bool = false,
+  missed_at: MonotonicTime? = none,  // when the server folded for them, if that was their last turn
   key: Key? = none,  // Each game draws new ones, and they open nothing once it's over.
   pace: Pace = Pace(),
 }
@@ -103,6 +104,13 @@ spec fn GameTable.may_play(self, client: ClientId, move: Move) -> Bool {
     :fold(fold) => playing.round.may_fold(seat, fold)
     :unfold => playing.round.may_unfold(seat)
   }
+}
+
+// The server folded for this client less than three seconds ago, and less than half a turn ago.
+spec fn GameTable.has_just_missed(self, client: ClientId, now: MonotonicTime) -> Bool {
+  seat = @seat(client) else return false
+  missed_at = @members[seat].missed_at else return false
+  now - missed_at < 3s and now - missed_at < 500ms * @clock.limit
 }
 
 // The finished bundle, if this move would end the round.
@@ -289,7 +297,7 @@ pub fn GameTable.start(
 
   claim if succeeds {
     every seat, member in old @members {
-      @members[seat] == Member { ..member, key: @members[seat].key, missed_last_turn: false }
+      @members[seat] == Member { ..member, key: @members[seat].key, missed_at: none }
     }
   }
 
@@ -300,7 +308,7 @@ pub fn GameTable.start(
   @game = Game(size, @members.size)
   for edit member in @members {
     member.key = seat_key.draw()
-    member.missed_last_turn = false
+    member.missed_at = none
   }
 
   @clock = TurnClock(limit, now)
@@ -316,13 +324,15 @@ pub fn GameTable.play(
   is_forced: Bool = false,
 ) -> Text {
   spec was = old self
-  claim succeeds == was.may_play(client, move)
+  spec is_late = not is_forced and was.has_just_missed(client, now)
+  claim succeeds == (was.may_play(client, move) and not is_late)
+  claim (fails Refusal.just_folded) == (is_late and was.mover() == client)
   claim if fails { identical(self, was) }
   claim if succeeds {
     was.mover() == client
       and @members == was.members.map(member => {
         if member.client == client {
-          Member { ..member, missed_last_turn: is_forced }
+          Member { ..member, missed_at: if is_forced { now } else { none } }
         } else {
           member
         }
@@ -375,13 +385,17 @@ pub fn GameTable.play(
 
   (seat, names) = (@seat_of(client), @names())
   edit playing = @game else fail Refusal.no_game
+  if not is_forced and seat == playing.round.turn and @members[seat].missed_at is some(missed_at) {
+    if now - missed_at < @clock.pause_after_miss() { fail Refusal.just_folded }
+  }
+
   var ended: Outcome? = none
   match move {
     :fold(fold) => ended = playing.fold(seat, fold)
     :unfold => playing.unfold(seat)
   }
 
-  @members[seat].missed_last_turn = is_forced
+  @members[seat].missed_at = if is_forced { now } else { none }
   @clock.restart(now)
   var news = narration.move(names[seat], move, is_forced)
   if ended is some(outcome) {
@@ -471,11 +485,11 @@ pub fn GameTable.run_clock(edit self, cutoff: MonotonicTime, now: MonotonicTime)
 
   // It folds on a first miss, and gives a player up only on their second in a row.
   claim if result is some(:folded(_)) {
-    every member in was.members { was.mover() != member.client or not member.missed_last_turn }
+    every member in was.members { was.mover() != member.client or member.missed_at is none }
   }
 
   claim if result is some(:missed_again(member)) {
-    was.members.has(member) and was.mover() == member.client and member.missed_last_turn
+    was.members.has(member) and was.mover() == member.client and member.missed_at is not none
   }
 
   claim if result is some(:warning(member)) {
@@ -486,7 +500,7 @@ pub fn GameTable.run_clock(edit self, cutoff: MonotonicTime, now: MonotonicTime)
   playing = try @game
   mover = @members[playing.round.turn]
   if @clock.take_warning() { return :warning(mover) }
-  if mover.missed_last_turn { return :missed_again(mover) }
+  if mover.missed_at is not none { return :missed_again(mover) }
 
   fold = playing.round.first_fold() else panic("there's always a fold")
   news = @play(mover.client, :fold(fold), now, is_forced: true) catch _ {
@@ -528,7 +542,10 @@ pub fn a_late_move_is_refused(
   playing = at.game else return true
   latecomer = at.members[playing.round.turn].client
   if at.run_clock(folded_at, folded_at) is not some(:folded(_)) { return true }
-  if reply is some((other, other_move)) { _ = at.play(other, other_move, moved_at) catch _ { "" } }
+  if reply is some((other, other_move)) {
+    _ = at.play(other, other_move, moved_at) catch _ { "" }
+  }
+
   _ = at.play(latecomer, move, moved_at) catch _ { return true }
   false
 }

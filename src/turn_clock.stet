@@ -4,6 +4,7 @@ pub type TurnSeconds = Int where 1 <= it <= 3600
 pub const usual_limit: TurnSeconds = 300
 const least_limit_with_warning = 60
 pub const warning_seconds = 30
+const longest_pause = 3s
 
 pub type TurnClock {
   pub readonly limit: TurnSeconds,
@@ -32,6 +33,12 @@ pub fn TurnClock.due_at(self) -> MonotonicTime {
 
 // Returns whether the warning was still owed.
 pub fn TurnClock.take_warning(edit self) -> Bool { replace(edit @owes_warning, false) }
+
+// How long a player's moves are refused once the server has folded for them. It leaves them at
+// least half of their next turn.
+pub fn TurnClock.pause_after_miss(self) -> Duration {
+  min(longest_pause, Duration.from_seconds(@limit) / 2)
+}
 
 // This is rounded up. A turn can outlast its time by a moment, until the server notices.
 pub fn TurnClock.seconds_left(self, now: MonotonicTime) -> Int {
