@@ -1,13 +1,16 @@
 expect parse("  JOIN Kitchen   Ann ") == :join("kitchen", "ann", none)
-expect parse("join kitchen ann Plum7") == :join("kitchen", "ann", password.parse("plum7"))
-expect parse("join kitchen ann plum7") != parse("join kitchen ann plum8")
+expect parse("join kitchen ann Plumtree7") == :join("kitchen", "ann", password.parse("plumtree7"))
+expect parse("join kitchen ann plumtree7") != parse("join kitchen ann plumtree8")
 expect parse("join kitchen ann {"a".repeat(16)}") is :join(_, _, some(_))
-expect parse("join kitchen ann plum 7") fails BadLine { .. }
+expect parse("join kitchen ann plumtree 7") fails BadLine { .. }
 expect parse("join kitchen") fails BadLine { .. }
 expect parse("join kitchen \u{1b}[2J") fails BadLine { .. }
 expect parse("join kitchen {"a".repeat(17)}") fails BadLine { .. }
 expect parse("REJOIN Den 0123456789AB") == :rejoin("den", seat_key.parse("0123456789ab"))
-expect parse("rejoin d.n {each("plum7", "0123456789a!", "0123456789ab c")}") == :rejoin("d.n", none)
+
+expect parse("rejoin d.n {each("plumtree7", "0123456789a!", "0123456789ab c")}")
+  == :rejoin("d.n", none)
+
 expect parse(each("rejoin", "rejoin den")) fails BadLine { .. }
 expect parse("start") == :start(:touring, 300)
 expect parse("start atlas") == :start(:atlas, 300)

@@ -397,8 +397,8 @@ fn connect(names: [Str]) {
 test "a stranger can't flood a player who waits at a private table" with scenarios {
   with_server(() => {
     connect(["ann", "mal"])
-    expect send("ann", "join den ann Plum7") == "ann sits down. At den (private): ann.\n"
-    for line in ["join den mal", "join den mal pear", "join den ann pear"] {
+    expect send("ann", "join den ann Plumtree7") == "ann sits down. At den (private): ann.\n"
+    for line in ["join den mal", "join den mal peartree", "join den ann peartree"] {
       expect send("mal", line) == needs_password
     }
 
@@ -415,9 +415,9 @@ test "a stranger can't flood a player who waits at a private table" with scenari
 test "a stranger can't shut a friend out of a private table" with scenarios {
   with_server(() => {
     connect(["ann", "bob", "mal"])
-    _ = send("ann", "join kitchen ann plum7")
+    _ = send("ann", "join kitchen ann plumtree7")
     expect send("mal", "join kitchen mal\nstart").starts_with(needs_password)
-    expect send("bob", "join kitchen bob plum7")
+    expect send("bob", "join kitchen bob plumtree7")
       == "bob sits down. At kitchen (private): ann, bob.\n"
   })
 }
@@ -425,20 +425,21 @@ test "a stranger can't shut a friend out of a private table" with scenarios {
 test "a table stays private or open, as it was set up, until it's empty" with scenarios {
   with_server(() => {
     connect(["ann", "bob", "cy", "mal"])
-    _ = send("ann", "join den ann Plum7")
-    expect send("bob", "join den ann plum7") == "Refused: someone at that table has that name.\n"
-    expect send("bob", "join den bob PLUM7") == "bob sits down. At den (private): ann, bob.\n"
+    _ = send("ann", "join den ann Plumtree7")
+    expect send("bob", "join den ann plumtree7")
+      == "Refused: someone at that table has that name.\n"
+    expect send("bob", "join den bob PLUMTREE7") == "bob sits down. At den (private): ann, bob.\n"
     expect receive("ann") == "bob sits down. At den (private): ann, bob.\n"
 
     _ = send("ann", "start pocket")
     expect send("mal", "join den mal") == needs_password
-    expect send("cy", "join den cy plum7") == "Refused: a game is under way at that table.\n"
+    expect send("cy", "join den cy plumtree7") == "Refused: a game is under way at that table.\n"
 
     expect send("ann", "leave") == "You left den.\n"
     expect send("mal", "join den mal") == needs_password
     expect send("bob", "leave").ends_with("You left den.\n")
     expect send("mal", "join den mal") == "mal sits down. At den: mal.\n"
-    expect send("cy", "join den cy plum7") == "Refused: that table has no password.\n"
+    expect send("cy", "join den cy plumtree7") == "Refused: that table has no password.\n"
     expect receive("mal") == ""
 
     for word in ["a.b", "abcdefghijklmnopq"] {
@@ -453,9 +454,14 @@ test "a table stays private or open, as it was set up, until it's empty" with sc
 
 test "a seated player is told so before any password is checked" with scenarios {
   with_server(() => {
-    _ = send("ann", "join den ann plum7")
+    _ = send("ann", "join den ann plumtree7")
     seat("attic", ["cy"])
-    for line in ["join den cy", "join den cy pear", "join den cy plum7", "join attic cy pear"] {
+    for line in [
+      "join den cy",
+      "join den cy peartree",
+      "join den cy plumtree7",
+      "join attic cy peartree",
+    ] {
       expect send("cy", line) == "Refused: you're already at a table. Type leave first.\n"
     }
   })
@@ -463,7 +469,7 @@ test "a seated player is told so before any password is checked" with scenarios 
 
 test "of players who set up one table at once, only those who agree sit together" with scenarios {
   with_server(() => {
-    words = ["plum", "pear", "", "plum", "pear", ""]
+    words = ["plumtree", "peartree", "", "plumtree", "peartree", ""]
     replies =
       simulate(only: [], () => tasks.map_index(6, i => send("p{i}", "join den p{i} {words[i]}")))
     expect replies.count(reply => reply.contains("sits down")) == 2
@@ -530,7 +536,7 @@ fn act_beside_model(edit tables: List<ModelTable>, person: Person, action: Actio
     :say(:refused_join) => if tables[0].seated.is_empty() {
       "join den"
     } else {
-      "join den mal plum7"
+      "join den mal plumtree7"
     }
     :leave => "leave"
     :hang_up => none
@@ -597,7 +603,7 @@ fn expect_cleared_at(name: Str, due: Int) {
 test "one player's lines keep a table, and a stranger's don't" with scenarios {
   with_table_timeout(3, () => {
     connect(["mal"])
-    for name in ["ann", "bob"] { _ = send(name, "join den {name} plum7") }
+    for name in ["ann", "bob"] { _ = send(name, "join den {name} plumtree7") }
     _ = send("ann", "start")
     _ = receive("bob")
 
@@ -826,7 +832,7 @@ test "of connections that use one key at once, just one is left with the seat" w
 test "a player drops out of a private game, and only their key gets the seat" with scenarios {
   with_server(() => {
     connect(["mal", "second", "third"])
-    for name in ["ann", "bob"] { _ = send(name, "join den {name} plum7") }
+    for name in ["ann", "bob"] { _ = send(name, "join den {name} plumtree7") }
     _ = send("ann", "start pocket")
     opening = receive("bob")
     key = key_in(opening)
@@ -835,7 +841,7 @@ test "a player drops out of a private game, and only their key gets the seat" wi
     expect receive("ann") == "bob is away.\n"
     expect send("ann", "look").lines().has("  bob: 0 points, 1 unfold left, away")
 
-    for words in ["den aaaaaaaaaaaa", "den plum7", "attic {key}", "den {key}!", "d.n {key}"] {
+    for words in ["den aaaaaaaaaaaa", "den plumtree7", "attic {key}", "den {key}!", "d.n {key}"] {
       expect send("mal", "rejoin {words}") == wrong_key
       expect send("ann", "rejoin {words}")
         == "Refused: you're already at a table. Type leave first.\n"
@@ -915,7 +921,7 @@ test "away players leave when a departure ends the game" with scenarios {
     expect send("cy", "leave").ends_with("You left kitchen.\n")
 
     if is_ann_away {
-      expect send("cy", "join kitchen cy plum7") == "cy sits down. At kitchen (private): cy.\n"
+      expect send("cy", "join kitchen cy plumtree7") == "cy sits down. At kitchen (private): cy.\n"
     } else {
       expect receive("ann").ends_with("Type start to play again.\nbob leaves the table.\n")
       expect send("cy", "join kitchen cy") == "cy sits down. At kitchen: ann, cy.\n"
@@ -1395,24 +1401,30 @@ const tells_key = "Refused: that message has a seat's key in it.\n"
 
 test "a message can't carry its table's password, and trying doesn't count" with scenarios {
   with_server(() => {
-    _ = send("ann", "join den ann plum7")
-    expect send("ann", "say plum7") == tells_password
-    _ = (send("bob", "join den bob plum7"), receive("ann"))
-    for message in ["plum7", "PLUM7", "it's Plum7!", "xplum7x", "join den cy plum7"] {
+    _ = send("ann", "join den ann plumtree7")
+    expect send("ann", "say plumtree7") == tells_password
+    _ = (send("bob", "join den bob plumtree7"), receive("ann"))
+    for message in [
+      "plumtree7",
+      "PLUMTREE7",
+      "it's Plumtree7!",
+      "xplumtree7x",
+      "join den cy plumtree7",
+    ] {
       expect send("ann", "say {message}") == tells_password
     }
 
     expect receive("bob") == ""
-    for _ in 0..5 { expect_passed_on("ann", "plum8") }
-    expect send("ann", "say plum7") == too_fast
+    for _ in 0..5 { expect_passed_on("ann", "plumtree8") }
+    expect send("ann", "say plumtree7") == too_fast
   })
 }
 
 test "a stranger's password doesn't stop anyone from saying that word" with scenarios {
   with_server(() => {
-    _ = send("mal", "join attic mal hello")
+    expect send("mal", "join attic mal goodnight").contains("(private)")
     seat("den", ["ann", "bob"])
-    expect_passed_on("ann", "hello")
+    expect_passed_on("ann", "goodnight")
   })
 }
 

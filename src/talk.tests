@@ -154,17 +154,17 @@ test "the end of a round gives away none of the next round's journeys" {
 
 // Five friends know the password of den, which is one more than it seats. A stranger doesn't.
 table Deed | line: Str {
-  join     | "join den NAME Plum7"
+  join     | "join den NAME Plumtree7"
   leave    | "leave"
   start    | "start pocket"
   fold     | "fold A right"
   look     | "look"
   help     | "help"
-  mistype  | "join den NAME plum7 plum7"
-  misplace | "jion den NAME plum7"
+  mistype  | "join den NAME plumtree7 plumtree7"
+  misplace | "jion den NAME plumtree7"
   rejoin   | "rejoin den aaaaaaaaaaaa"
   say      | "say hello from NAME"
-  blab     | "say type: join den NAME Plum7"
+  blab     | "say type: join den NAME Plumtree7"
 }
 
 type Friend = Int where 0 <= it < 5
@@ -174,9 +174,9 @@ type Visit = friend(Friend, Deed) | knock(as_friend: Friend?, Guess) | stranger(
 fn guess_text(guess: Guess) -> Text {
   match guess {
     :nothing => ""
-    :prefix => "plum"
-    :longer => "plum77"
-    :other(number) => "pear{number}"
+    :prefix => "plumtree"
+    :longer => "plumtree77"
+    :other(number) => "peartree{number}"
   }
 }
 
@@ -189,7 +189,7 @@ fn visit_den(visits: [Visit]) -> List<Text> {
   with Shared = lobby.new(), Random = Recorder { rng: random.new(0) } {
     friends = List.filled_by(5, _ => new_client())
     var stranger = new_client(), heard = List.filled(5, Text())
-    expect ask(friends[0], "join den p0 plum7") == "p0 sits down. At den (private): p0.\n"
+    expect ask(friends[0], "join den p0 plumtree7") == "p0 sits down. At den (private): p0.\n"
 
     for visit in visits {
       match visit {
@@ -200,7 +200,7 @@ fn visit_den(visits: [Visit]) -> List<Text> {
             == "Refused: that table needs its password.\n"
         }
         :stranger(deed) =>
-          expect not ask(stranger, deed.line.replace("NAME Plum7", "mal")).contains("plum7")
+          expect not ask(stranger, deed.line.replace("NAME Plumtree7", "mal")).contains("plumtree7")
         :reconnect => {
           disconnect(stranger)
           stranger = new_client()
@@ -220,7 +220,7 @@ fn visit_den(visits: [Visit]) -> List<Text> {
 fn compare_without_stranger(visits: [Visit]) {
   heard = visit_den(visits)
   expect heard == visit_den(visits.filter(visit => visit is :friend(_, _)))
-  expect heard.all(text => not text.lower_ascii().contains("plum7"))
+  expect heard.all(text => not text.lower_ascii().contains("plumtree7"))
 }
 
 test "nothing that a stranger does reaches a private table" (visits: List<Visit>) {

@@ -31,7 +31,7 @@ fn talk(edit connection: Connection, table_number: Int, seat: Int) {
 fn play(port: net.Port, table_number: Int, seat: Int) -> net.Conn {
   socket = net.connect("127.0.0.1", port)
   var connection = listener.wrap_outgoing(socket.id(), 60s)
-  connection.send("join table{table_number} p{seat} plum7\n")
+  connection.send("join table{table_number} p{seat} plumtree7\n")
   loop {
     line = read_line(edit connection)
     if line == "Your turn." or line.starts_with("Waiting for") { break }
