@@ -1688,3 +1688,26 @@ test "the server's fold in one game doesn't stop a move in the next" with scenar
     expect send("ann", "fold 1 down").contains("ann folds 1 down.\n")
   })
 }
+
+const bad_password = "Refused: a password is 8 to 16 letters, digits, - or _.\n"
+
+test "a password that's too short is refused, whatever the table" with scenarios {
+  with_server(() => {
+    for name in ["ann", "bob"] { _ = send(name, "join den {name} plumtree7") }
+    _ = receive("ann")
+    connect(["cy", "dee"])
+    for words in [
+      "attic cy 7391",
+      "attic cy plumtre",
+      "den cy plumtre",
+      "attic cy {"a".repeat(17)}",
+    ] {
+      expect send("cy", "join {words}") == bad_password
+    }
+
+    expect send("cy", "join den cy plumtree") == needs_password
+    expect receive("ann") == "" and receive("bob") == ""
+    expect send("cy", "join attic cy PLUMTREE") == "cy sits down. At attic (private): cy.\n"
+    expect send("dee", "join attic dee plumtree") == "dee sits down. At attic (private): cy, dee.\n"
+  })
+}
