@@ -3,6 +3,8 @@
 import ./command { Name }
 
 pub type Password { word: Name }
+  // Guesses aren't limited, so a shorter one would keep nobody out.
+  claim @word.size >= 8
 
 pub fn parse(word: Str) -> Password? { Password { word: try Name.of(word) } }
 
