@@ -9,11 +9,6 @@
 - **Should neighboring IPv6 addresses share their held tables?** They don't, as the ticket and rule
   17 go by address. But one IPv6 client often has a great many. With one table at each of 1,000, they
   tie with everyone else, so a newly deserted table is again the one that ends.
-- **May a player `say` a password or a key?** No, since rules 10 and 12 outrank the ticket. After
-  its form, seat and speed, a message is refused if any part of it, in any case, is its table's
-  password, or a key in use at any table that would reach someone other than its player. So at a
-  table whose password is `go`, nobody can say "good luck". Other tables' passwords aren't looked
-  for, as a stranger could then ban any word by setting up a table, which would break rule 9.
 
 ## Rules that must always hold
 1. The paper never tears.
@@ -49,7 +44,8 @@
 - If a leader leaves before the first fold, the round becomes the next leader's. If everyone else
   has led, the game ends on the totals so far.
 - Names of players and tables are 1 to 16 letters, digits, `-` or `_`, and are put in lower case.
-- A password has the form of a name, and its case doesn't matter.
+- A password is 8 to 16 of the same characters, and its case doesn't matter. A badly formed name in
+  the same `join` is refused first.
 - A missing or wrong password gets the same refusal whether the table is full, is playing or has
   someone of that name. A password at an open table is refused, so that nobody thinks it private.
 - A seated player who sends `join` with a badly formed name or password is told its form. They're
@@ -92,6 +88,9 @@
   move is run, as the server can't tell when one that was held up arrived.
 - Only spaces are taken off a message's ends, so a tab anywhere after `say` gets it refused. Its form
   is checked first, then the seat, and then the speed. Its speaker alone is told of a refusal.
+- After those, a message is refused if any part of it, in any case, is its table's password, or a key
+  in use at any table that would reach someone other than its player. Other tables' passwords aren't
+  looked for, as a stranger could then ban any word, and names aren't searched at all.
 - A message stops counting towards its seat's five when it's ten seconds old. The count lasts through
   a `rejoin` and from game to game. A player who leaves and joins again has a new seat.
 - A player may talk about their own journeys. A message is never compared with anyone's, as a refusal

@@ -37,7 +37,8 @@ pub const help = """
     join TABLE NAME       sit down at a table, which is set up if it's new
     join TABLE NAME PASSWORD
                           the same for a private table, which keeps out anyone
-                          who doesn't give its password
+                          who doesn't give its password, of 8 to 16 letters,
+                          digits, - or _
     rejoin TABLE KEY      take your seat back, with the key that you got at the start
     start [SIZE] [SECONDS]
                           begin a game on a pocket, touring (usual) or atlas map,
@@ -111,7 +112,7 @@ fn parse_name(word: Str) -> Name {
 }
 
 fn parse_password(word: Str) -> Password {
-  password.parse(word) else fail BadLine { advice: "a password is 1 to 16 letters, digits, - or _" }
+  password.parse(word) else fail BadLine { advice: "a password is 8 to 16 letters, digits, - or _" }
 }
 
 fn parse_size(word: Str) -> MapSize {

@@ -56,6 +56,17 @@ test "a message may have any printable ASCII character, and no other, in any pla
   }
 }
 
+test "a password has 8 to 16 characters" {
+  word = "aZ09-_".repeat(3)[..each(1..=18)]
+  if 8 <= word.size <= 16 {
+    expect parse("join den ann {word}") is :join(_, _, some(_))
+  } else {
+    expect parse("join den ann {word}") fails BadLine {
+      advice: "a password is 8 to 16 letters, digits, - or _",
+    }
+  }
+}
+
 test "a fold that's badly written gets advice" {
   rest = each(
     "",

@@ -442,13 +442,13 @@ test "a table stays private or open, as it was set up, until it's empty" with sc
     expect send("cy", "join den cy plumtree7") == "Refused: that table has no password.\n"
     expect receive("mal") == ""
 
-    for word in ["a.b", "abcdefghijklmnopq"] {
-      expect send("cy", "join attic cy {word}")
-        == "Refused: a password is 1 to 16 letters, digits, - or _.\n"
+    for word in ["a.b", "plum.tree", "abcdefghijklmnopq"] {
+      expect send("cy", "join attic cy {word}") == bad_password
     }
 
     expect send("cy", "join attic cy") == "cy sits down. At attic: cy.\n"
-    expect send("cy", "help").contains("join TABLE NAME PASSWORD")
+    help = send("cy", "help")
+    expect help.contains("join TABLE NAME PASSWORD") and help.contains("8 to 16")
   })
 }
 
@@ -981,7 +981,16 @@ test "start takes a limit for each turn" with scenarios {
     }
 
     help = send("ann", "help")
-    for phrase in ["[SECONDS]", "1 to 3600", "  time ", "rejoin TABLE KEY", "1,000 tables"] {
+    for phrase in [
+      "[SECONDS]",
+      "1 to 3600",
+      "  time ",
+      "rejoin TABLE KEY",
+      "1,000 tables",
+      "address with the most",
+      "three seconds",
+      "reached the server",
+    ] {
       expect help.contains(phrase)
     }
 
