@@ -143,8 +143,16 @@ pub fn Lobby.catch_up(edit self, client: ClientId, time: MonotonicTime) {
   row.caught_up_to = max(row.caught_up_to, time)
 }
 
+spec fn Lobby.has_caught_up(self, table_name: Str, time: MonotonicTime) -> Bool {
+  @tables.get(table_name) is some(game_table) and every member in game_table.members {
+    member.is_away or (@clients.get(member.client) is some(row) and time <= row.caught_up_to)
+  }
+}
+
 // The latest time, up to `now`, that the server has caught up to with everyone who's at the table.
 fn Lobby.caught_up_to(self, table_name: Str, now: MonotonicTime) -> MonotonicTime {
+  claim result <= now and @has_caught_up(table_name, result)
+
   var time = now
   for client in @tables.at(table_name).clients() {
     time = min(time, @clients.at(client).caught_up_to)
@@ -160,6 +168,13 @@ pub fn Lobby.tables_unheard_since(self, cutoff: MonotonicTime) -> List<Text> {
 
 // Clears each table whose players are known to have been quiet for the whole timeout, by `now`.
 pub fn Lobby.clear_quiet_tables(edit self, edit tx: Tx, now: MonotonicTime, timeout: Duration) {
+  // A table's quiet is counted only as far as its players' lines have been looked for.
+  claim before Lobby.clear_if_quiet(lobby, _, table_name, cutoff) {
+    any time: MonotonicTime {
+      time <= now and lobby.has_caught_up(table_name, time) and cutoff == time - timeout
+    }
+  }
+
   for table_name in @tables_unheard_since(now - timeout) {
     @clear_if_quiet(edit tx, table_name, @caught_up_to(table_name, now) - timeout)
   }
@@ -202,6 +217,12 @@ pub fn Lobby.tables_with_clock_due(self, cutoff: MonotonicTime) -> List<Text> {
 pub fn Lobby.run_clock(edit self, edit tx: Tx, table_name: Str, cutoff: MonotonicTime) {
   // Nothing that the clock does counts as a line.
   claim never uses Lobby.hear
+
+  // It doesn't run ahead of any player's lines.
+  claim before GameTable.run_clock(_, until, _) {
+    until <= cutoff and (old self).has_caught_up(table_name, until)
+  }
+
   claim before GameTable.leave(_, leaver) {
     last GameTable.run_clock(_) returned some(:missed_again(mover)) and mover.client == leaver
   }
