@@ -97,6 +97,7 @@ pub fn moves_keep_secrets(
   spec ends_round = at_a is :said(_) and (old a).bundle_after(move) is not none
   prove (old a).seat(mover) == (old b).seat(mover)
   prove (at_a is :said(_)) == (at_b is :said(_))
+  prove (at_a is :table_refuses(:just_folded)) == (at_b is :table_refuses(:just_folded))
   prove if at_a is not :said(_) { identical(at_a, at_b) }
   prove if at_a is :said(_) and not ends_round { identical(at_a, at_b) }
   prove if at_a is not :said(_) { a.looks_like(b, viewer) }
