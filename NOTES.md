@@ -77,7 +77,8 @@
 - A line counts once it has reached the server. The clock acts at most a second late, or on a busy
   server once each `fold`, `unfold`, `leave` and `quit` that its players had sent by then has been
   run. It looks for those in the first 256 KB that a player has waiting, which is twice what a
-  socket usually holds. Lines that come after it has looked don't put it off again.
+  socket usually holds. Lines that come after it has looked don't put it off again, nor does a
+  `rejoin` that's run after the deadline.
 - The server's fold is the player's own in every way, and costs nothing. Two missed turns are in a
   row even if they're in different rounds of a game.
 - A move is in time until the server has folded, which is usually 0.1 to 0.2 s after the deadline.

@@ -336,6 +336,9 @@ fn Lobby.rejoin(edit self, edit tx: Tx, client: ClientId, table_name: Str, offer
   @clients.at_to_edit(client).table_name = Name(table_name)
   @deserted.remove(table_name)
   @hear(client)
+
+  // A clock that's already due doesn't wait for this connection, or each rejoin would put it off.
+  @catch_up(client, Clock.monotonic())
   @tell_table(edit tx, table_name, "{former.name} is back.")
   @send_view(edit tx, table_name, client)
 }

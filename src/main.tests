@@ -1617,6 +1617,22 @@ test "the clock doesn't wait for a player who's slow to take their replies" with
   })
 }
 
+test "a player can't put off the clock by moving from one connection to the next" with scenarios {
+  with_server(() => {
+    (started_at, keys) = start_timed_game(3)
+    sockets = List.filled_by(100, _ => net.connect("127.0.0.1", scenarios.port))
+    for socket in sockets {
+      if scenarios.now() > started_at + 4000 { break }
+      socket.add("rejoin den {keys[0]}\n")
+      wait(40ms)
+    }
+
+    // The server's fold came before her last rejoin.
+    heard = receive("bob")
+    expect heard.contains(folded_for_ann) and heard.ends_with("ann is back.\n")
+  })
+}
+
 const just_folded = "Refused: the server has just folded for you. Look, and then try again.\n"
 
 test "a move that was meant for the last bundle doesn't open the next round" with scenarios {
