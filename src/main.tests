@@ -1476,7 +1476,7 @@ test "a message is passed on whether or not it names someone's journey" with sce
 }
 
 // Work takes no time in a scene, so this stands in for a busy server. A connection's task is held
-// up for `lag` whenever it's woken from a read, and the tasks that keep the time aren't.
+// up for `lag` whenever it's woken from a read or a write, and the tasks that keep time aren't.
 shared port Load = Crowd { arrive, lag }
 
 type Crowd { delay: Duration = 0s }
@@ -1496,7 +1496,13 @@ Lagging is Net {
     outcome
   }
 
-  forward listen, listen_as, accept, connect, connect_public, write, write_pieces, write_counted
+  fn write(self, socket: net.Conn, bytes: [u8]) -> Net.write {
+    outcome = Net.write(socket, bytes)
+    _ = tasks.uncanceled(forever, () => tasks.sleep(Load.lag()))
+    outcome
+  }
+
+  forward listen, listen_as, accept, connect, connect_public, write_pieces, write_counted
   forward read_some, peek, write_some, wait_for_any, wait_for_close, bytes_written, unacked_bytes
   forward peer_key, cancel_on_close, shutdown, cancel_holder, close, reset_on_close, is_open
   forward keep_open, attach_to_task
@@ -1568,15 +1574,27 @@ test "a busy server's clock acts once it has caught up with the players" (lag: L
   with_busy_server(3600, () => {
     (started_at, _) = start_timed_game(3)
     Load.arrive(lag)
-    _ = tasks.all(
+    (replies, heard_at) = tasks.all(
       () => send_until("ann", typed(asides), folded_for_ann),
       () => {
         expect send_until("bob", "", "\n").lines()[0] == folded_for_ann
-
-        // A connection is held up once as it's caught up with, and once more for the news.
-        expect 3000 <= scenarios.now() - 100 - started_at <= 3000 + 2 * lag + 1000
+        scenarios.now() - 100
       },
     )
+
+    // A connection is held up as it's caught up with, for each 64 KB of replies, and for the news.
+    holdups = 2 + replies.size / (64 << 10)
+    expect 3000 <= heard_at - started_at <= 3000 + holdups * lag + 1000
+  })
+}
+
+test "a player who takes long replies at once isn't slow, however busy the server is"
+    with scenarios, Load = Crowd {} {
+  with_busy_server(3600, () => {
+    _ = start_timed_game(3)
+    Load.arrive(2000)
+    _ = send_until("ann", "help\n".repeat(100) + "fold 1 down\n", "Waiting for bob")
+    expect send_until("bob", "", "\n").starts_with("ann folds 1 down.\n")
   })
 }
 

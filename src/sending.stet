@@ -21,18 +21,20 @@ pub fn send(
   :sent(count) = Net.write_some(socket, bytes) else fail EndReason.aborted
   if count == bytes.size { return }
 
+  counts_unacked = Net.unacked_bytes(socket) > 0  // Not every system does.
   outcome = tasks.cancel_when_with(
     edit connection,
     () => tasks.idle_write_timeout(timeout, () => Net.write(socket, bytes[count..])),
     reader => {
-      var is_slow = false
+      var is_first_check = true
       while tasks.sleep(check_interval) is :woke {
         now = Clock.monotonic()
         if has_new_line(edit reader) { on_line() }
-        if is_slow { on_slow(now) }
 
-        // On a busy server, the first check may come before the write has had another turn.
-        is_slow = true
+        // On a busy server, the write may be waiting for its turn, and not for the client.
+        has_taken_all = counts_unacked and Net.unacked_bytes(socket) == 0
+        if not is_first_check and not has_taken_all { on_slow(now) }
+        is_first_check = false
       }
     },
   )
