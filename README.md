@@ -14,7 +14,8 @@ Each player connects with any line client, such as `nc 127.0.0.1 9000`, and type
 memory, and the connection isn't encrypted.
 
 A table is cleared, and everyone at it is disconnected, once none of its players has sent a line for
-an hour. `--table-timeout SECONDS`, from 1 to 86400, replaces the hour.
+an hour. `--table-timeout SECONDS`, from 1 to 86400, replaces the hour. For that, and for a turn's
+clock, a line counts once it has reached the server, however late it's answered.
 
 ## Playing
 
@@ -43,7 +44,7 @@ border above. Columns and rows are named afresh after each fold, from the bundle
 | Command | What it does |
 |-|-|
 | `join TABLE NAME` | Sits you down at a table, which is set up if it's new |
-| `join TABLE NAME PASSWORD` | The same for a private table, which seats only those who give its password. A table stays private or open, as it was set up, until it's empty |
+| `join TABLE NAME PASSWORD` | The same for a private table, which seats only those who give its password, of 8 to 16 letters, digits, `-` or `_`. A table stays private or open, as it was set up, until it's empty |
 | `start`, `start pocket`, `start atlas` | Begins a game on a map of 6×4, 4×3 or 8×6 panels |
 | `start 60`, `start atlas 60` | The same, with a limit for each turn of 1 to 3600 seconds. It's 300 unless given |
 | `rejoin TABLE KEY` | Takes your seat back, even at a private table, with the key that you were sent at the start |
@@ -70,9 +71,16 @@ border above. Columns and rows are named afresh after each fold, from the bundle
 - If you run out of time, the server plays the first fold that `folds` lists, as yours and at no
   cost. If you miss your next turn too, you leave the table. With a limit of 60 or more, you're
   warned when 30 seconds are left. A player who's alone in a game has no clock.
+- For three seconds after the server folds for you, or half the turn's limit if that's less, your
+  folds and unfolds are refused, in case they were meant for the bundle as it was. Your other
+  commands, and the clock, go on as usual.
 - If your connection ends during a game, other than by `quit`, your seat is held and you're shown as
   away. Your clock still runs, unless everyone is away. You're scored as usual, and leave the table
   once the game is over. If you rejoin while your old connection is open, it's closed.
+- At most 1,000 tables are held with everyone away. Each counts against the address of its last
+  player to drop. When there would be 1,001, the address with the most loses its most recently
+  deserted one, which ends as if its players had left. If addresses tie, the most recently deserted
+  of all their tables ends.
 - A message is 1 to 200 printable ASCII characters, without the spaces at its ends. A seat may pass
   on five in any ten seconds, and refused ones don't count. Messages aren't kept for anyone who's
   away or sits down later. One is refused if it has the table's password in it, or would give anyone
@@ -81,16 +89,23 @@ border above. Columns and rows are named afresh after each fold, from the bundle
 ## Limits
 
 - Anyone can disturb an open table, by starting a game there or by joining and leaving over and over.
-- Guesses at a password or a key aren't limited. A key is one of 36¹², or about 5 × 10¹⁸.
-- A password is looked for even inside a message's words, so a very short one gets in the way of talk.
+- Guesses at a password or a key aren't limited, so a password made of common words or only digits
+  can still be guessed. A key is one of 36¹², or about 5 × 10¹⁸.
+- A password is looked for even inside a message's words, so a common word gets in the way of talk.
   Nothing stops a player from spelling out a password or a key, or from telling another table's
   password.
-- At most 1,000 tables are held with everyone away. A further one ends, as if its players had left.
-  One person can use them all up, until those tables are cleared for being quiet.
+- Players who share an address, as behind a proxy, share its held tables, so one of them can use up
+  all 1,000 for the rest. Someone with 1,000 addresses, as is easy with IPv6, can do that to everyone.
 - Someone who keeps typing keeps their seat between games, or in a game alone. A player whose
   opponents are all away can restart their own clock by dropping out and coming back.
-- Dealing a round holds up the whole server, for about 5 ms a player on the atlas map. If more than
-  about 40 full atlas tables deal in the same moment, clocks can be over a second late.
+- A busy server can be late to answer, to run a clock and to clear a table. Dealing a round holds up
+  the whole server, for about 5 ms a player on the atlas map, so 40 full atlas tables that deal in the
+  same moment can make it a second late. A turn's time runs even while its news is held up.
+- The clock doesn't wait for a player who's slow to take their replies, or for a move that's behind
+  over 256 KB of their own lines. Neither it nor the table's timeout waits for a `rejoin` that a busy
+  server has yet to read.
+- A player can make the clock late by sending many slow lines ahead of a move. With 256 KB of `folds`
+  on the atlas map, that's about 40 seconds.
 
 ## What's proved
 
@@ -123,7 +138,7 @@ Three gaps apply to all of these rules.
 - **A move is accepted exactly when the rules allow it.** For a fold, the paper has to allow it, and
   it mustn't recreate the set of touching towns that was just undone. That the set misses no pair is
   only tested. For an unfold, there has to be a fold to undo, and the player must have an unfold
-  left.
+  left. Either is refused just after the server has folded for that player.
 - **A round goes into the totals once,** with the fold that finishes it. Each player gets the points
   of their completed journeys, less one for each unfold, and the best totals win. What a journey is
   worth is only tested.
@@ -143,6 +158,7 @@ Three gaps apply to all of these rules.
 
 ### Seats
 
+- **A password has 8 to 16 characters.** That every such password is accepted is only tested.
 - **Your commands act only for you.** That a connection has just one seat at a table is checked on
   every `join` and `rejoin`.
 - **Only its password joins a private table,** and a table's password never changes. Anyone else who
@@ -157,13 +173,22 @@ Three gaps apply to all of these rules.
   or the table's password in a message is only tested, and neither is looked for in a name.
 - **Dropping out and coming back change nothing in the game,** nor the order of play. The clock
   restarts only for a return when everyone was away. It's only tested that a lost connection's seat
-  is held, that away players leave after the result, and that at most 1,000 tables are held.
+  is held, and that away players leave after the result.
+- **The table that's chosen to make room** is the most recently deserted of those whose addresses have
+  the most. It's only tested that each held table is counted, against the right address and in the
+  right order, and that the chosen one ends just when there would be 1,001.
 
 ### Time and talk
 
 - **The clock never ends a turn before its deadline,** and does nothing for a player who's alone or
   while everyone is away. The start, each move and the mover's leaving give the next turn its whole
   limit.
+- **A move just after the server's fold is never played.** That lasts for three seconds, or half the
+  turn's limit if that's less, even if the turn comes round again.
+- **Neither the clock nor the check for quiet tables runs ahead of a table's players.** Each goes only
+  as far as the time that all of their connections have said they've caught up to. It's only tested
+  that a connection says so when it has, and no sooner. So it's only tested that a busy server never
+  replaces a move that came in time, nor clears a table whose players are typing.
 - **A turn that runs out gets one fold from the server,** unless its player missed their last turn
   too, or their own move gets in first. It's only tested that the clock acts within a second, which
   fold it plays, and that a second miss unseats the player.
@@ -193,13 +218,17 @@ Besides what's named above:
 - That each table goes an hour after its players' last line, against a model. test/quiet.stet times
   100 tables at once on the built server.
 - All that four players are told as they move, stall, drop out and come back, against a model of the
-  clock. On the built server, test/clocks.stet times 100 clocks at once, and test/held.stet deserts
-  1,001 tables.
+  clock. On the built server, test/clocks.stet times 100 clocks at once.
+- Which held table ends, against a model with three addresses. test/held.stet deserts up to 2,001
+  tables on the built server, from one address and from two.
+- Clocks and quiet tables on a busy server, with connections held up for as much as 8 seconds at each
+  wait. test/busy.stet plays on the built server while 2,500 connections deal atlas games at once.
 - Reading commands, drawing the board, and players who race, stall or drop out. test/run.stet plays
   25 full tables at once against the built server, and test/chat.stet has 50 talk at once.
 
 It's checked at run time that a client who joins a table isn't at it already, that a seated
-client is among its members, and that the server has a fold to play, which is accepted.
+client is among its members, that a deserted table has a player who dropped, and that the server has
+a fold to play, which is accepted.
 
 ## The code
 
@@ -212,6 +241,7 @@ client is among its members, and that the server has a fold to play, which is ac
 | round, game | Turns, unfolds and scores; rounds and totals |
 | seating, secrecy | One table's seats and game; the proof that it keeps journeys secret |
 | seat_key, turn_clock | The key that takes a seat back; the time that's left of a turn |
+| held_tables | Which table ends when too many are held |
 | chat | What a message may hold, and how often a seat may send one |
 | command, password, board, narration | What players type, and what they read |
 | lobby, talk, sending, main | All the tables, and outboxes; one connection; writing to it; the listener |
