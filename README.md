@@ -95,17 +95,18 @@ border above. Columns and rows are named afresh after each fold, from the bundle
   Nothing stops a player from spelling out a password or a key, or from telling another table's
   password.
 - Players who share an address, as behind a proxy, share its held tables, so one of them can use up
-  all 1,000 for the rest. Someone with 1,000 addresses, as is easy with IPv6, can do that to everyone.
+  all 1,000 for the rest. Someone with 1,000 addresses, as is easy with IPv6, can do that to
+  everyone.
 - Someone who keeps typing keeps their seat between games, or in a game alone. A player whose
   opponents are all away can restart their own clock by dropping out and coming back.
 - A busy server can be late to answer, to run a clock and to clear a table. Dealing a round holds up
-  the whole server, for about 5 ms a player on the atlas map, so 40 full atlas tables that deal in the
-  same moment can make it a second late. A turn's time runs even while its news is held up.
+  the whole server, for about 5 ms a player on the atlas map, so 40 full atlas tables that deal in
+  the same moment can make it a second late. A turn's time runs even while its news is held up.
 - The clock doesn't wait for a player who's slow to take their replies, or for a move that's behind
-  over 256 KB of their own lines. Neither it nor the table's timeout waits for a `rejoin` that a busy
-  server has yet to read.
-- A player can make the clock late by sending many slow lines ahead of a move. With 256 KB of `folds`
-  on the atlas map, that's about 40 seconds.
+  over 256 KB of their own lines. Neither it nor the table's timeout waits for a `rejoin` that a
+  busy server has yet to read.
+- A player can make the clock late by sending many slow lines ahead of a move. With 256 KB of
+  `folds` on the atlas map, that's about 40 seconds.
 
 ## What's proved
 
@@ -174,9 +175,9 @@ Three gaps apply to all of these rules.
 - **Dropping out and coming back change nothing in the game,** nor the order of play. The clock
   restarts only for a return when everyone was away. It's only tested that a lost connection's seat
   is held, and that away players leave after the result.
-- **The table that's chosen to make room** is the most recently deserted of those whose addresses have
-  the most. It's only tested that each held table is counted, against the right address and in the
-  right order, and that the chosen one ends just when there would be 1,001.
+- **The table that's chosen to make room** is the most recently deserted of those whose addresses
+  have the most. It's only tested that each held table is counted, against the right address and in
+  the right order, and that the chosen one ends just when there would be 1,001.
 
 ### Time and talk
 
@@ -185,10 +186,10 @@ Three gaps apply to all of these rules.
   limit.
 - **A move just after the server's fold is never played.** That lasts for three seconds, or half the
   turn's limit if that's less, even if the turn comes round again.
-- **Neither the clock nor the check for quiet tables runs ahead of a table's players.** Each goes only
-  as far as the time that all of their connections have said they've caught up to. It's only tested
-  that a connection says so when it has, and no sooner. So it's only tested that a busy server never
-  replaces a move that came in time, nor clears a table whose players are typing.
+- **Neither the clock nor the check for quiet tables runs ahead of a table's players.** Each goes
+  only as far as the time that all of their connections have said they've caught up to. It's only
+  tested that a connection says so when it has, and no sooner. So it's only tested that a busy
+  server never replaces a move that came in time, nor clears a table whose players are typing.
 - **A turn that runs out gets one fold from the server,** unless its player missed their last turn
   too, or their own move gets in first. It's only tested that the clock acts within a second, which
   fold it plays, and that a second miss unseats the player.
@@ -221,8 +222,9 @@ Besides what's named above:
   clock. On the built server, test/clocks.stet times 100 clocks at once.
 - Which held table ends, against a model with three addresses. test/held.stet deserts up to 2,001
   tables on the built server, from one address and from two.
-- Clocks and quiet tables on a busy server, with connections held up for as much as 8 seconds at each
-  wait. test/busy.stet plays on the built server while 2,500 connections deal atlas games at once.
+- Clocks and quiet tables on a busy server, with connections held up for as much as 8 seconds at
+  each wait. test/busy.stet plays on the built server while 2,500 connections deal atlas games at
+  once.
 - Reading commands, drawing the board, and players who race, stall or drop out. test/run.stet plays
   25 full tables at once against the built server, and test/chat.stet has 50 talk at once.
 
