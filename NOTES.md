@@ -104,7 +104,8 @@
   the `join` or `rejoin` that seats them. Their lines, including `leave`, still count once they've
   gone. A dropped connection doesn't, nor does anything that the clock does or an outsider sends.
 - A quiet table is cleared at most a second late, held seats and all, or on a busy server once it has
-  caught up with the table's players. They get a goodbye, and no departures, winner or journeys.
+  caught up with the table's players. They get a goodbye, and no departures, winner or journeys. A
+  line that comes after the timeout has run out keeps the table only if it's read first.
 - A player who's slow to take their replies, so that some have waited for 0.2 s, waits for their next
   lines to be run. Those lines keep the table as they arrive, and again as they're run. The server
   looks about 100 KB ahead, and a player who has sent more than that counts as typing until they
