@@ -101,11 +101,12 @@ pub fn moves_keep_secrets(
   prove (old a).mover() == (old b).mover()
   prove (at_a is :table_refuses(:just_folded)) == (at_b is :table_refuses(:just_folded))
   prove if at_a is :table_refuses(_) { identical(at_a, at_b) }
-  prove if at_a is :round_refuses(_) { identical(at_a, at_b) }
+  prove if at_a is :round_refuses(_) { identical(at_a, at_b) } by { cases move }
   prove if at_a is :paper_refuses(_) { identical(at_a, at_b) }
   prove if at_a is not :said(_) { identical(at_a, at_b) }
   prove if at_a is :said(_) and not ends_round { identical(at_a, at_b) }
   prove if at_a is not :said(_) { a.looks_like(b, viewer) }
+  prove a.members == b.members and a.clock == b.clock
   prove if move is :unfold { a.looks_like(b, viewer) }
   prove ends_round or a.looks_like(b, viewer)
   proof_only(ends_round or (identical(at_a, at_b) and a.looks_like(b, viewer)))
