@@ -97,16 +97,9 @@ pub fn moves_keep_secrets(
   spec ends_round = at_a is :said(_) and (old a).bundle_after(move) is not none
   prove (old a).seat(mover) == (old b).seat(mover)
   prove (at_a is :said(_)) == (at_b is :said(_))
-  prove (old a).has_just_missed(mover, now) == (old b).has_just_missed(mover, now)
-  prove (old a).mover() == (old b).mover()
-  prove (at_a is :table_refuses(:just_folded)) == (at_b is :table_refuses(:just_folded))
-  prove if at_a is :table_refuses(_) { identical(at_a, at_b) }
-  prove if at_a is :round_refuses(_) { identical(at_a, at_b) } by { cases move }
-  prove if at_a is :paper_refuses(_) { identical(at_a, at_b) }
   prove if at_a is not :said(_) { identical(at_a, at_b) }
   prove if at_a is :said(_) and not ends_round { identical(at_a, at_b) }
   prove if at_a is not :said(_) { a.looks_like(b, viewer) }
-  prove a.members == b.members and a.clock == b.clock
   prove if move is :unfold { a.looks_like(b, viewer) }
   prove ends_round or a.looks_like(b, viewer)
   proof_only(ends_round or (identical(at_a, at_b) and a.looks_like(b, viewer)))
