@@ -2,28 +2,22 @@
 // race can be repeated.
 import net
 import tasks
-import server/scenarios { checkpoint, close, send_sigterm, wait, write_bytes, write_bytes_until }
+import server/scenarios { checkpoint, close, send_sigterm, wait, write_bytes }
+import ./testing/client {
+  connect, expect_cleared, expect_cleared_at, expect_line_at, quit, receive, send, send_until,
+  wait_till,
+}
+import ./testing/players {
+  expect_passed_on, finishing_folds, play, play_round, seat, start_pocket_game, start_timed_game,
+}
+import ./testing/replies {
+  bad_message, bad_password, board_in, folded_for_ann, folded_for_bob, journeys_in, just_folded,
+  key_in, needs_password, not_seated, points_for, score_in, seat_moved, table_goodbye, tells_key,
+  tells_password, too_fast, wrong_key,
+}
 
 fn with_server(scenario: fn()) {
   scenarios.run(main, settings: ["--listen", "127.0.0.1:8090"], scenario)
-}
-
-// Sends a line on the named connection, which stays open, and returns what arrives within a second.
-fn send(connection: Str, line: Str) -> Text {
-  write_bytes(connection, "{line}\n", 1s).bytes().utf8_lossy()
-}
-
-fn receive(connection: Str) -> Text { write_bytes(connection, "", 1s).bytes().utf8_lossy() }
-
-fn quit(connection: Str) { expect send(connection, "quit").ends_with("Goodbye.\n") }
-
-// Seats each player at the table, on a connection with their name, and reads all that they're sent.
-fn seat(table_name: Str, names: [Str]) {
-  for name in names {
-    expect send(name, "join {table_name} {name}").contains("{name} sits down")
-  }
-
-  for name in names { _ = receive(name) }
 }
 
 test "players at a table see each other come and go" with scenarios {
@@ -111,40 +105,6 @@ test "a shutdown doesn't wait for a seated player, or one who has just left" wit
     expect since.exit_codes() == [0]
     expect checkpoint().at - since.at < 1000
     expect receive("ann") == "The server is shutting down.\n"
-  })
-}
-
-// Starts a game on the 4 by 3 map, and returns the first view that each player gets.
-fn start_pocket_game(names: [Str]) -> List<Text> {
-  seat("kitchen", names)
-  names.map(name => if name == names[0] { send(name, "start pocket") } else { receive(name) })
-}
-
-// The journeys in a view, each as "Ashby to Brook".
-fn journeys_in(view: Str) -> List<Text> {
-  view.lines()
-    .filter(line => line.starts_with("  *"))
-    .map(line => line.words().list()[1..4].join(" "))
-}
-
-fn board_in(view: Str) -> List<Text> {
-  view.lines().filter(line => line.contains("|") or line.contains("+--")).map(line => "{line}")
-}
-
-// These finish the 4 by 3 map. Worked out by hand, they press together the pairs in `pressed`.
-const finishing_folds: List<Text> = ["fold B right", "fold A right", "fold 1 down", "fold 2 up"]
-
-const pressed: List<Text> = [
-  "Ashby to Dale", "Alder to Denby", "Amble to Dover",
-  "Brook to Cove", "Barrow to Corfe", "Birch to Chalk",
-  "Marsh to Nook", "Mead to Nairn", "Milton to Newby",
-  "Oak to Oban", "Olney to Pine",
-]
-
-fn points_for(view: Str) -> Int {
-  view.lines().filter(line => line.starts_with("  *")).sum(line => {
-    words = line.words().list()
-    if pressed.has(words[1..4].join(" ")) { words[4].to_int() else panic("no points") } else { 0 }
   })
 }
 
@@ -258,13 +218,6 @@ test "the game goes on when a player quits on their turn" with scenarios {
   })
 }
 
-// Sends a move, and returns what each of the players is then sent.
-fn play(names: [Str], mover: Int, move: Str) -> List<Text> {
-  reply = send(names[mover], move)
-  expect not reply.starts_with("Refused")
-  names.map(name => if name == names[mover] { copy reply } else { receive(name) })
-}
-
 test "a player quits once totals differ, and the others keep what's theirs" with scenarios {
   leaver = each(0, 1, 2)
   with_server(() => {
@@ -309,13 +262,6 @@ test "a player quits once totals differ, and the others keep what's theirs" with
       expect views.all(view => view.contains(line))
     }
   })
-}
-
-// Plays one round from the flat map, and returns what each of the players is sent at its end.
-fn play_round(names: [Str], leader: Int) -> List<Text> {
-  var views = List<Text>()
-  for turn, fold in finishing_folds { views = play(names, (leader + turn) % names.size, fold) }
-  views
 }
 
 test "if a leader leaves before folding, the next player doesn't lead twice" with scenarios {
@@ -385,13 +331,6 @@ test "a player can study the stack in private, even out of turn" with scenarios 
 
       """
   })
-}
-
-const needs_password = "Refused: that table needs its password.\n"
-
-// Opens each connection, and reads its welcome.
-fn connect(names: [Str]) {
-  for name in names { expect receive(name).starts_with("Folding the Road Map.") }
 }
 
 test "a stranger can't flood a player who waits at a private table" with scenarios {
@@ -477,16 +416,6 @@ test "of players who set up one table at once, only those who agree sit together
       expect replies[i].contains("sits down") == replies[i + 3].contains("sits down")
     }
   })
-}
-
-const table_goodbye = "Your table has been quiet for too long. Goodbye.\n"
-
-// Expects that the connection is sent just the goodbye, and is closed.
-fn expect_cleared(name: Str) {
-  reply = write_bytes(name, "", 1s)
-  expect reply.bytes().utf8_lossy() == table_goodbye
-  expect reply.is_closed()
-  close(name)
 }
 
 test "players who say nothing for an hour lose their seats" with scenarios {
@@ -591,13 +520,6 @@ test "any line from a player keeps the table, and nothing else does" with scenar
 fn with_table_timeout(seconds: Int, scenario: fn()) {
   settings = ["--listen", "127.0.0.1:8090", "--table-timeout", "{seconds}"]
   scenarios.run(main, settings: settings, scenario)
-}
-
-// Expects just the goodbye, within a second of when it's due. Times are the scene's milliseconds.
-fn expect_cleared_at(name: Str, due: Int) {
-  reply = write_bytes_until(name, "", 10s, so_far => so_far.is_closed())
-  expect reply.bytes().utf8_lossy() == table_goodbye and reply.is_closed()
-  expect due <= scenarios.now() <= due + 1000
 }
 
 test "one player's lines keep a table, and a stranger's don't" with scenarios {
@@ -759,14 +681,6 @@ test "a player who reads late gets every reply, even after they've finished send
   })
 }
 
-const wrong_key = "Refused: no seat there has that key.\n"
-const seat_moved = "Your seat has moved to another connection. Goodbye.\n"
-
-fn key_in(text: Str) -> Text {
-  rest = text.cut_text("Your key is ").1 else panic("no key was sent")
-  rest.first_bytes(12)
-}
-
 test "each player alone is sent their own key, between the news and their view" with scenarios {
   with_server(() => {
     names = ["ann", "bob"]
@@ -900,16 +814,6 @@ test "an away player is scored, and leaves after the result" with scenarios {
   })
 }
 
-data Scored { points: Int, total: Int }
-
-// Reads "ann scores 4 points, for a total of 6:".
-fn score_in(ending: Str, name: Str) -> Scored {
-  line = ending.lines().first_where(line => line.starts_with("{name} scores "))
-  numbers = line?.trim_suffix(":").words().filter_map(word => word.to_int())
-  some([points, total]) = numbers else panic("{name} wasn't scored")
-  Scored { points, total }
-}
-
 test "away players leave when a departure ends the game" with scenarios {
   is_ann_away = each(false, true)
   with_server(() => {
@@ -1039,28 +943,6 @@ test "only a new turn restarts the clock, or a return when everyone was away" wi
     expect time_for("ann") == "cy has 300 seconds left."
   })
 }
-
-// Seats ann and bob at den, and starts a pocket game. Returns when that was, and their keys.
-fn start_timed_game(seconds: Int) -> (Int, List<Text>) {
-  seat("den", ["ann", "bob"])
-  started_at = scenarios.now()
-  (started_at, [key_in(send("ann", "start pocket {seconds}")), key_in(receive("bob"))])
-}
-
-fn wait_till(moment: Int) { wait(Duration.from_ms(moment - scenarios.now())) }
-
-// Expects that nothing is sent until `due`, and that this line comes first, within a second.
-// Returns the rest. A reply ends 100 ms after it has arrived.
-fn expect_line_at(name: Str, line: Str, due: Int) -> Text {
-  reply = write_bytes_until(name, "", 2h, so_far => not so_far.bytes().is_empty())
-  expect due <= scenarios.now() - 100 <= due + 1000
-  text = reply.bytes().utf8_lossy()
-  expect text.starts_with("{line}\n")
-  text.trim_prefix("{line}\n")
-}
-
-const folded_for_ann = "ann is out of time, so the server folds B left."
-const folded_for_bob = "bob is out of time, so the server folds B left."
 
 test "the server folds for a player who's out of time, never early nor over a second late"
     with scenarios {
@@ -1259,15 +1141,6 @@ test "a player whom the clock unseats has ten minutes, as if they had typed leav
   })
 }
 
-const not_seated = "Refused: you aren't at a table. Type join TABLE NAME.\n"
-const bad_message = "Refused: a message is 1 to 200 plain letters, digits, marks and spaces.\n"
-
-// Expects that ann and bob, one of whom is the speaker, are each sent just the message.
-fn expect_passed_on(speaker: Str, message: Str) {
-  expect send(speaker, "say {message}") == "{speaker} says: {message}\n"
-  expect receive(if speaker == "ann" { "bob" } else { "ann" }) == "{speaker} says: {message}\n"
-}
-
 test "a message goes to everyone at its speaker's table, and nobody else" with scenarios {
   with_server(() => {
     seat("den", ["ann", "bob"])
@@ -1352,8 +1225,6 @@ test "talking keeps a table from being cleared" with scenarios {
   })
 }
 
-const too_fast = "Refused: you're talking too fast.\n"
-
 // Lines that have a number each, from 1 to `count`, after these words.
 fn numbered(words: Str, count: Size) -> Text {
   List.filled_by(count, at => "{words} {at + 1}\n").join("")
@@ -1404,9 +1275,6 @@ test "players who talk at once each get five through, and all hear one order" wi
     }
   })
 }
-
-const tells_password = "Refused: that message has the table's password in it.\n"
-const tells_key = "Refused: that message has a seat's key in it.\n"
 
 test "a message can't carry its table's password, and trying doesn't count" with scenarios {
   with_server(() => {
@@ -1511,13 +1379,6 @@ Lagging is Net {
 fn with_busy_server(table_timeout: Int, scenario: fn()) {
   settings = ["--listen", "127.0.0.1:8090", "--table-timeout", "{table_timeout}"]
   scenarios.run(() => with Net = Lagging {} { main() }, settings: settings, scenario)
-}
-
-// Sends the text, and returns all that arrives until it includes these words.
-fn send_until(name: Str, text: Str, words: Str) -> Text {
-  reply = write_bytes_until(name, text, 2m, so_far => so_far.bytes().contains(words))
-  expect reply.bytes().contains(words)
-  reply.bytes().utf8_lossy()
 }
 
 // Lines that leave the game as it is, even on their player's turn.
@@ -1651,8 +1512,6 @@ test "a player can't put off the clock by moving from one connection to the next
   })
 }
 
-const just_folded = "Refused: the server has just folded for you. Look, and then try again.\n"
-
 test "a move that was meant for the last bundle doesn't open the next round" with scenarios {
   with_server(() => {
     _ = start_timed_game(6)
@@ -1731,8 +1590,6 @@ test "the server's fold in one game doesn't stop a move in the next" with scenar
     expect send("ann", "fold 1 down").contains("ann folds 1 down.\n")
   })
 }
-
-const bad_password = "Refused: a password is 8 to 16 letters, digits, - or _.\n"
 
 test "a password that's too short is refused, whatever the table" with scenarios {
   with_server(() => {
