@@ -7,6 +7,7 @@ import ./testing/client {
   connect, expect_cleared, expect_cleared_at, expect_line_at, quit, receive, send, send_until,
   wait_till,
 }
+import ./testing/lagging_net { Crowd, Lag, Lagging, Load }
 import ./testing/players {
   expect_passed_on, finishing_folds, play, play_round, seat, start_pocket_game, start_timed_game,
 }
@@ -16,8 +17,19 @@ import ./testing/replies {
   tells_password, too_fast, wrong_key,
 }
 
-fn with_server(scenario: fn()) {
-  scenarios.run(main, settings: ["--listen", "127.0.0.1:8090"], scenario)
+fn settings(table_timeout: Int?) -> List<Text> {
+  var words: List<Text> = ["--listen", "127.0.0.1:8090"]
+  if table_timeout is some(seconds) { words.append(["--table-timeout", "{seconds}"]) }
+  words
+}
+
+pub fn with_server(table_timeout: Int? = none, scenario: fn()) {
+  scenarios.run(main, settings: settings(table_timeout), scenario)
+}
+
+// The server is held up once the scene calls `Load.arrive`.
+pub fn with_busy_server(table_timeout: Int? = none, scenario: fn()) {
+  scenarios.run(() => with Net = Lagging {} { main() }, settings: settings(table_timeout), scenario)
 }
 
 test "players at a table see each other come and go" with scenarios {
@@ -517,13 +529,8 @@ test "any line from a player keeps the table, and nothing else does" with scenar
   ])
 }
 
-fn with_table_timeout(seconds: Int, scenario: fn()) {
-  settings = ["--listen", "127.0.0.1:8090", "--table-timeout", "{seconds}"]
-  scenarios.run(main, settings: settings, scenario)
-}
-
 test "one player's lines keep a table, and a stranger's don't" with scenarios {
-  with_table_timeout(3, () => {
+  with_server(table_timeout: 3, () => {
     connect(["mal"])
     for name in ["ann", "bob"] { _ = send(name, "join den {name} plumtree7") }
     _ = send("ann", "start")
@@ -551,7 +558,7 @@ test "one player's lines keep a table, and a stranger's don't" with scenarios {
 
 test "a table is never cleared early, nor over a second late" with scenarios {
   (seconds, delay) = (each(1, 3), 50ms * each(0..6))
-  with_table_timeout(seconds, () => {
+  with_server(table_timeout: seconds, () => {
     connect(["ann"])
     wait(delay)
     joined_at = scenarios.now()
@@ -562,7 +569,7 @@ test "a table is never cleared early, nor over a second late" with scenarios {
 
 test "a player who has left isn't cleared with the table" with scenarios {
   others: List<Str> = if each(false, true) { ["bob"] } else { [] }
-  with_table_timeout(3, () => {
+  with_server(table_timeout: 3, () => {
     seat("den", others)
     _ = send("ann", "join den ann")
     wait(1s)
@@ -573,7 +580,7 @@ test "a player who has left isn't cleared with the table" with scenarios {
 }
 
 test "a table can be given a whole day" with scenarios {
-  with_table_timeout(86_400, () => {
+  with_server(table_timeout: 86_400, () => {
     seat("den", ["ann"])
     wait(24h - 5s)
     expect receive("ann") == ""
@@ -585,14 +592,14 @@ test "a table can be given a whole day" with scenarios {
 test "a bad table timeout stops the server from starting" with scenarios {
   value = each("0", "86401", "soon", "-1", "1.5", "3s", "''")
   scenarios.run(main, autostart: false, () => {
-    run = scenarios.run_command("--listen 127.0.0.1:8090 --table-timeout {value}")
+    run = scenarios.run_command("{settings(none).join(" ")} --table-timeout {value}")
     expect run.exit_code == 2 and run.stdout == "" and run.stderr.contains("--table-timeout")
   })
 }
 
 test "a player part-way through a line is cleared on time" with scenarios {
   size = each(5, 256, 257, 300, 5000)
-  with_table_timeout(3, () => {
+  with_server(table_timeout: 3, () => {
     connect(["cy", "ann"])
     joined_at = scenarios.now()
     _ = send("ann", "join den ann")
@@ -640,7 +647,7 @@ fn seat_player_who_stops_reading(requests: Int) -> net.Conn {
 test "a player who has stopped reading keeps the table for just as long as they type"
     with scenarios {
   lines = each(1, 8)
-  with_table_timeout(3, () => {
+  with_server(table_timeout: 3, () => {
     ann = seat_player_who_stops_reading(5000)
     var last_line_at = 0
     for _ in 0..lines {
@@ -656,7 +663,7 @@ test "a player who has stopped reading keeps the table for just as long as they 
 }
 
 test "one who sends more than can be read ahead keeps it until they're dropped" with scenarios {
-  with_table_timeout(3, () => {
+  with_server(table_timeout: 3, () => {
     ann = seat_player_who_stops_reading(32_000)
     wait(55s)
     ann.add("help\n")
@@ -834,7 +841,7 @@ test "away players leave when a departure ends the game" with scenarios {
 }
 
 test "a quiet table is cleared, held seats and all" with scenarios {
-  with_table_timeout(3, () => {
+  with_server(table_timeout: 3, () => {
     connect(["cy"])
     seat("den", ["ann"])
     opening = send("ann", "start pocket")
@@ -849,7 +856,7 @@ test "a quiet table is cleared, held seats and all" with scenarios {
 }
 
 test "a rejoin keeps a table, unless it's refused" with scenarios {
-  with_table_timeout(3, () => {
+  with_server(table_timeout: 3, () => {
     key = key_in(start_pocket_game(["ann"])[0])
     close("ann")
     wait(2s)
@@ -1028,7 +1035,7 @@ test "a turn gets one move, even if the player's arrives just as time runs out" 
 }
 
 test "the server's folds don't keep a table" with scenarios {
-  with_table_timeout(3, () => {
+  with_server(table_timeout: 3, () => {
     (started_at, _) = start_timed_game(2)
     _ = expect_line_at("bob", folded_for_ann, started_at + 2000)
     expect_cleared_at("bob", started_at + 3000)
@@ -1213,7 +1220,7 @@ test "a message isn't kept for a player who's away" with scenarios {
 }
 
 test "talking keeps a table from being cleared" with scenarios {
-  with_table_timeout(3, () => {
+  with_server(table_timeout: 3, () => {
     seat("den", ["ann", "bob"])
     first_at = scenarios.now()
     for count in 0..4 {
@@ -1343,44 +1350,6 @@ test "a message is passed on whether or not it names someone's journey" with sce
   })
 }
 
-// Work takes no time in a scene, so this stands in for a busy server. A connection's task is held
-// up for `lag` whenever it's woken from a read or a write, and the tasks that keep time aren't.
-shared port Load = Crowd { arrive, lag }
-
-type Crowd { delay: Duration = 0s }
-type Lag = Int where 0 <= it <= 8000  // in milliseconds
-
-fn Crowd.arrive(edit self, lag: Lag) { @delay = Duration.from_ms(lag) }
-
-fn Crowd.lag(self) -> Duration { @delay }
-
-data Lagging {}
-
-Lagging is Net {
-  fn read(self, socket: net.Conn, edit into: List<u8>, max_bytes: Int) -> Net.read {
-    has_to_wait = Net.peek(socket) is :quiet
-    outcome = Net.read(socket, edit into, max_bytes)
-    if has_to_wait { _ = tasks.uncanceled(forever, () => tasks.sleep(Load.lag())) }
-    outcome
-  }
-
-  fn write(self, socket: net.Conn, bytes: [u8]) -> Net.write {
-    outcome = Net.write(socket, bytes)
-    _ = tasks.uncanceled(forever, () => tasks.sleep(Load.lag()))
-    outcome
-  }
-
-  forward listen, listen_as, accept, connect, connect_public, write_pieces, write_counted
-  forward read_some, peek, write_some, wait_for_any, wait_for_close, bytes_written, unacked_bytes
-  forward peer_key, cancel_on_close, shutdown, cancel_holder, close, reset_on_close, is_open
-  forward keep_open, attach_to_task
-}
-
-fn with_busy_server(table_timeout: Int, scenario: fn()) {
-  settings = ["--listen", "127.0.0.1:8090", "--table-timeout", "{table_timeout}"]
-  scenarios.run(() => with Net = Lagging {} { main() }, settings: settings, scenario)
-}
-
 // Lines that leave the game as it is, even on their player's turn.
 type Aside = blank | folds | help | refused_fold | too_long
 type Repeats = Int where 1 <= it <= 40
@@ -1414,7 +1383,7 @@ test "however busy the server is, what's sent in time is played" (
     ("fold 1 down", "ann folds 1 down.")
   }
 
-  with_busy_server(3600, () => {
+  with_busy_server(() => {
     (started_at, _) = start_timed_game(3)
     Load.arrive(lag)
     wait_till(started_at + pause)
@@ -1432,7 +1401,7 @@ test "however busy the server is, what's sent in time is played" (
 
 test "a busy server's clock acts once it has caught up with the players" (lag: Lag, asides: Asides)
     with scenarios, Load = Crowd {} {
-  with_busy_server(3600, () => {
+  with_busy_server(() => {
     (started_at, _) = start_timed_game(3)
     Load.arrive(lag)
     (replies, heard_at) = tasks.all(
@@ -1451,7 +1420,7 @@ test "a busy server's clock acts once it has caught up with the players" (lag: L
 
 test "a player who takes long replies at once isn't slow, however busy the server is"
     with scenarios, Load = Crowd {} {
-  with_busy_server(3600, () => {
+  with_busy_server(() => {
     _ = start_timed_game(3)
     Load.arrive(2000)
     _ = send_until("ann", "help\n".repeat(100) + "fold 1 down\n", "Waiting for bob")
@@ -1465,7 +1434,7 @@ test "however busy the server is, a table stays for just as long as its players 
   lag: Lag,
   pauses: Pauses,
 ) with scenarios, Load = Crowd {} {
-  with_busy_server(3, () => {
+  with_busy_server(table_timeout: 3, () => {
     var last_line_at = start_timed_game(300).0, heard = List<u8>()
     Load.arrive(lag)
     for pause in pauses {
