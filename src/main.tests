@@ -8,9 +8,7 @@ import ./testing/client {
   wait_till,
 }
 import ./testing/lagging_net { Crowd, Lag, Lagging, Load }
-import ./testing/players {
-  expect_passed_on, finishing_folds, play, play_round, seat, start_pocket_game, start_timed_game,
-}
+import ./testing/players { expect_passed_on, finishing_folds, play, play_round, seat, start_game }
 import ./testing/replies {
   bad_message, bad_password, board_in, folded_for_ann, folded_for_bob, journeys_in, just_folded,
   key_in, needs_password, not_seated, points_for, score_in, seat_moved, table_goodbye, tells_key,
@@ -123,7 +121,7 @@ test "a shutdown doesn't wait for a seated player, or one who has just left" wit
 test "two players each lead a round, and the better total wins" with scenarios {
   with_server(() => {
     names = ["ann", "bob"]
-    var views = start_pocket_game(names), totals: List<Int> = [0, 0]
+    var views = start_game(names).openings, totals: List<Int> = [0, 0]
     for leader in 0..2 {
       scores = views.map(view => points_for(view))
       for turn, fold in finishing_folds {
@@ -156,7 +154,7 @@ test "two players each lead a round, and the better total wins" with scenarios {
 test "nobody is sent another player's journeys until the bundle is finished" with scenarios {
   with_server(() => {
     names = ["ann", "bob", "cy"]
-    var heard = start_pocket_game(names)
+    var heard = start_game(names).openings
     hands = heard.map(view => journeys_in(view))
     expect hands.all(hand => hand.size == 4) and Set.of(hands).size == 3
 
@@ -183,7 +181,7 @@ test "nobody is sent another player's journeys until the bundle is finished" wit
 
 test "a refused move is explained to its player, and changes nothing" with scenarios {
   with_server(() => {
-    _ = start_pocket_game(["ann", "bob"])
+    _ = start_game()
     _ = send("ann", "fold B right")
     _ = receive("bob")
     before = send("bob", "look")
@@ -192,7 +190,7 @@ test "a refused move is explained to its player, and changes nothing" with scena
     expect send("bob", "fold 1 down 1") == "Refused: that would tear the paper.\n"
     expect send("bob", "fold B right").starts_with("Refused: there's no crease there")
     expect send("bob", "start") == "Refused: a game is under way at that table.\n"
-    expect send("cy", "join kitchen cy").ends_with("Refused: a game is under way at that table.\n")
+    expect send("cy", "join den cy").ends_with("Refused: a game is under way at that table.\n")
     expect send("cy", "fold A right").starts_with("Refused: you aren't at a table")
     expect send("bob", "look") == before
     expect receive("ann") == ""
@@ -201,7 +199,7 @@ test "a refused move is explained to its player, and changes nothing" with scena
 
 test "an unfold shows the board as it was" with scenarios {
   with_server(() => {
-    _ = start_pocket_game(["ann", "bob"])
+    _ = start_game()
     before = board_in(send("ann", "fold B right"))
     _ = send("bob", "fold B left 1")
     expect board_in(receive("ann")) != before
@@ -215,7 +213,7 @@ test "an unfold shows the board as it was" with scenarios {
 
 test "the game goes on when a player quits on their turn" with scenarios {
   with_server(() => {
-    views = start_pocket_game(["ann", "bob", "cy"])
+    views = start_game(["ann", "bob", "cy"]).openings
     quit("ann")
     for player, name in ["bob", "cy"] {
       view = receive(name)
@@ -226,7 +224,7 @@ test "the game goes on when a player quits on their turn" with scenarios {
 
     quit("bob")
     quit("cy")
-    expect send("dee", "join kitchen dee").ends_with("At kitchen: dee.\n")
+    expect send("dee", "join den dee").ends_with("At den: dee.\n")
   })
 }
 
@@ -234,7 +232,7 @@ test "a player quits once totals differ, and the others keep what's theirs" with
   leaver = each(0, 1, 2)
   with_server(() => {
     var names: List<Str> = ["ann", "bob", "cy"]
-    var views = start_pocket_game(names)
+    var views = start_game(names).openings
 
     // In the first round, Ann unfolds once, Bob twice and Cy never.
     var totals = List.filled_by(3, player => points_for(views[player]) - [1, 2, 0][player])
@@ -278,7 +276,7 @@ test "a player quits once totals differ, and the others keep what's theirs" with
 
 test "if a leader leaves before folding, the next player doesn't lead twice" with scenarios {
   with_server(() => {
-    _ = start_pocket_game(["ann", "bob", "cy"])
+    _ = start_game(["ann", "bob", "cy"])
     dealt = play_round(["ann", "bob", "cy"], 0)[2]
     expect dealt.contains("Round 2 of 3") and dealt.ends_with("Waiting for bob.\n")
 
@@ -293,10 +291,10 @@ test "if a leader leaves before folding, the next player doesn't lead twice" wit
 test "if the last leader leaves before folding, the game is over" with scenarios {
   with_server(() => {
     names = ["ann", "bob"]
-    score = points_for(start_pocket_game(names)[0]).with_noun("point", "points")
+    score = points_for(start_game(names).openings[0]).with_noun("point", "points")
     _ = play_round(names, 0)
 
-    expect send("bob", "leave") == "You left kitchen.\n"
+    expect send("bob", "leave") == "You left den.\n"
     expect receive("ann") == """
       bob leaves the table.
       Everyone else has led a round, so this one won't be played.
@@ -305,7 +303,7 @@ test "if the last leader leaves before folding, the game is over" with scenarios
 
       """
     expect send("ann", "look").starts_with("Refused: no game is under way")
-    expect send("bob", "join kitchen bob") == "bob sits down. At kitchen: ann, bob.\n"
+    expect send("bob", "join den bob") == "bob sits down. At den: ann, bob.\n"
   })
 }
 
@@ -323,7 +321,7 @@ test "of two players who start at once, one does, and only the leader can fold" 
 
 test "a player can study the stack in private, even out of turn" with scenarios {
   with_server(() => {
-    views = start_pocket_game(["ann", "bob"])
+    views = start_game().openings
     preview = send("ann", "try B right")
     expect send("bob", "try A left").starts_with("Refused: there's no crease there")
     expect send("bob", "pile E1") == "Refused: the bundle has no such pile.\n"
@@ -691,26 +689,25 @@ test "a player who reads late gets every reply, even after they've finished send
 test "each player alone is sent their own key, between the news and their view" with scenarios {
   with_server(() => {
     names = ["ann", "bob"]
-    openings = start_pocket_game(names)
-    keys = openings.map(opening => key_in(opening))
-    for player, opening in openings {
+    game = start_game(names)
+    for player, opening in game.openings {
       (news, rest) = opening.cut('\n')
-      key = keys[player]
+      key = game.keys[player]
       expect news == "ann starts a game on the pocket map, with 300 seconds a turn."
       expect rest
-        == "Your key is {key}. If you're cut off, type: rejoin kitchen {key}\n"
+        == "Your key is {key}. If you're cut off, type: rejoin den {key}\n"
           + send(names[player], "look")
-      expect not opening.contains(keys[1 - player])
+      expect not opening.contains(game.keys[1 - player])
     }
   })
 }
 
 test "a key moves its seat to a new connection, and the old one is closed" with scenarios {
   with_server(() => {
-    key = key_in(start_pocket_game(["ann", "bob"])[1])
+    key = start_game().keys[1]
     view = play(["ann", "bob"], 0, "fold B right")[1].trim_prefix("ann folds B right.\n")
     connect(["phone"])
-    expect send("phone", "rejoin KITCHEN {key.upper_ascii()}") == "bob is back.\n{view}"
+    expect send("phone", "rejoin DEN {key.upper_ascii()}") == "bob is back.\n{view}"
     expect receive("ann") == "bob is back.\n"
 
     reply = write_bytes("bob", "", 1s)
@@ -724,22 +721,22 @@ test "a key moves its seat to a new connection, and the old one is closed" with 
 test "a key lasts until its player leaves or the game ends" with scenarios {
   with_server(() => {
     names = ["ann", "bob"]
-    keys = start_pocket_game(["ann", "bob", "cy"]).map(opening => key_in(opening))
+    keys = start_game(["ann", "bob", "cy"]).keys
     _ = send("cy", "leave")
-    expect send("cy", "rejoin kitchen {keys[2]}") == wrong_key
+    expect send("cy", "rejoin den {keys[2]}") == wrong_key
 
     for leader in 0..2 { _ = play_round(names, leader) }
-    expect send("cy", "rejoin kitchen {keys[0]}") == wrong_key
+    expect send("cy", "rejoin den {keys[0]}") == wrong_key
     key = key_in(send("ann", "start"))
-    expect send("cy", "rejoin kitchen {keys[0]}") == wrong_key
-    expect send("cy", "rejoin kitchen {key}").starts_with("ann is back.")
+    expect send("cy", "rejoin den {keys[0]}") == wrong_key
+    expect send("cy", "rejoin den {key}").starts_with("ann is back.")
   })
 }
 
 test "of connections that use one key at once, just one is left with the seat" with scenarios {
   with_server(() => {
-    key = key_in(start_pocket_game(["ann", "bob"])[1])
-    line = "rejoin kitchen {key}\n"
+    key = start_game().keys[1]
+    line = "rejoin den {key}\n"
     replies = simulate(only: [], () => tasks.map_index(4, i => write_bytes("p{i}", line, 1s)))
     expect replies.count(reply => reply.bytes().ends_with(seat_moved) and reply.is_closed()) == 3
     expect receive("ann") == "bob is back.\n".repeat(4)
@@ -792,7 +789,7 @@ test "a player drops out of a private game, and only their key gets the seat" wi
 test "an away player is scored, and leaves after the result" with scenarios {
   with_server(() => {
     names = ["ann", "bob"]
-    key = key_in(start_pocket_game(names)[1])
+    key = start_game(names).keys[1]
     var views = List<Text>()
     for turn, fold in ["A right", "A right", "A right", "1 down", "1 down"] {
       views = play(names, turn % 2, "fold {fold}")
@@ -816,8 +813,8 @@ test "an away player is scored, and leaves after the result" with scenarios {
     expect ending.contains("Game over: bob wins") == (bob.total > ann.total)
 
     connect(["bob"])
-    expect send("bob", "rejoin kitchen {key}") == wrong_key
-    expect send("bob", "join kitchen bob") == "bob sits down. At kitchen: ann, bob.\n"
+    expect send("bob", "rejoin den {key}") == wrong_key
+    expect send("bob", "join den bob") == "bob sits down. At den: ann, bob.\n"
   })
 }
 
@@ -825,17 +822,17 @@ test "away players leave when a departure ends the game" with scenarios {
   is_ann_away = each(false, true)
   with_server(() => {
     names = ["ann", "bob", "cy"]
-    _ = start_pocket_game(names)
+    _ = start_game(names)
     for leader in 0..2 { _ = play_round(names, leader) }
     close("bob")
     if is_ann_away { close("ann") }
-    expect send("cy", "leave").ends_with("You left kitchen.\n")
+    expect send("cy", "leave").ends_with("You left den.\n")
 
     if is_ann_away {
-      expect send("cy", "join kitchen cy plumtree7") == "cy sits down. At kitchen (private): cy.\n"
+      expect send("cy", "join den cy plumtree7") == "cy sits down. At den (private): cy.\n"
     } else {
       expect receive("ann").ends_with("Type start to play again.\nbob leaves the table.\n")
-      expect send("cy", "join kitchen cy") == "cy sits down. At kitchen: ann, cy.\n"
+      expect send("cy", "join den cy") == "cy sits down. At den: ann, cy.\n"
     }
   })
 }
@@ -857,25 +854,25 @@ test "a quiet table is cleared, held seats and all" with scenarios {
 
 test "a rejoin keeps a table, unless it's refused" with scenarios {
   with_server(table_timeout: 3, () => {
-    key = key_in(start_pocket_game(["ann"])[0])
+    key = start_game(["ann"]).keys[0]
     close("ann")
     wait(2s)
     back_at = scenarios.now()
-    expect send("ann", "rejoin kitchen {key}").ends_with("Your turn.\n")
+    expect send("ann", "rejoin den {key}").ends_with("Your turn.\n")
     wait(2s)
-    expect send("mal", "rejoin kitchen aaaaaaaaaaaa").ends_with(wrong_key)
+    expect send("mal", "rejoin den aaaaaaaaaaaa").ends_with(wrong_key)
     expect_cleared_at("ann", back_at + 3000)
   })
 }
 
 test "a player who's dropped for not reading has their seat held" with scenarios {
   with_server(() => {
-    key = key_in(start_pocket_game(["ann", "bob"])[1])
+    key = start_game().keys[1]
     stalled = net.connect("127.0.0.1", scenarios.port)
-    stalled.add("rejoin kitchen {key}\n" + "help\n".repeat(5000))
+    stalled.add("rejoin den {key}\n" + "help\n".repeat(5000))
     wait(2m)
     expect receive("ann") == "bob is back.\nbob is away.\n"
-    expect send("phone", "rejoin kitchen {key}").ends_with("Waiting for ann.\n")
+    expect send("phone", "rejoin den {key}").ends_with("Waiting for ann.\n")
   })
 }
 
@@ -927,15 +924,14 @@ fn time_for(name: Str) -> Text {
 
 test "only a new turn restarts the clock, or a return when everyone was away" with scenarios {
   with_server(() => {
-    keys = start_pocket_game(["ann", "bob", "cy", "dee"]).map(opening => key_in(opening))
-    started_at = scenarios.now() - 400
+    game = start_game(["ann", "bob", "cy", "dee"])
     wait(10s)
     _ = send("ann", "look\nfolds\nfold Z left\nstart 5")
     close("ann")
-    _ = send("ann", "rejoin kitchen {keys[0]}")
-    _ = send("phone", "rejoin kitchen {keys[1]}")
+    _ = send("ann", "rejoin den {game.keys[0]}")
+    _ = send("phone", "rejoin den {game.keys[1]}")
     _ = send("dee", "leave")
-    wait(Duration.from_ms(started_at + 20_500 - scenarios.now()))
+    wait_till(game.started_at + 20_500)
     expect time_for("cy") == "ann has 280 seconds left."
 
     _ = send("ann", "fold B right")
@@ -946,7 +942,7 @@ test "only a new turn restarts the clock, or a return when everyone was away" wi
 
     for name in ["ann", "cy"] { close(name) }
     wait(10m)
-    _ = send("ann", "rejoin kitchen {keys[0]}")
+    _ = send("ann", "rejoin den {game.keys[0]}")
     expect time_for("ann") == "cy has 300 seconds left."
   })
 }
@@ -956,7 +952,7 @@ test "the server folds for a player who's out of time, never early nor over a se
   (seconds, delay) = (each(1, 59), 30ms * each(0..4))
   with_server(() => {
     wait(delay)
-    (started_at, _) = start_timed_game(seconds)
+    started_at = start_game(seconds: seconds).started_at
     view = expect_line_at("ann", folded_for_ann, started_at + 1000 * seconds)
     expect view == send("ann", "look") and view.ends_with("Waiting for bob.\n")
     expect view.contains("  ann: 0 points, 2 unfolds left\n")
@@ -965,7 +961,7 @@ test "the server folds for a player who's out of time, never early nor over a se
 
 test "the clock stops while everyone is away, and runs for one who's away alone" with scenarios {
   with_server(() => {
-    (_, keys) = start_timed_game(3)
+    keys = start_game(seconds: 3).keys
     flat = board_in(send("ann", "look"))
     for name in ["ann", "bob"] { close(name) }
     wait(5s)
@@ -984,7 +980,7 @@ test "the clock stops while everyone is away, and runs for one who's away alone"
 test "the server's fold can finish a round, and lead the next" with scenarios {
   with_server(() => {
     names = ["ann", "bob"]
-    _ = start_timed_game(5)
+    _ = start_game(seconds: 5)
     for turn, fold in ["A right", "A right", "A right", "1 down"] {
       _ = play(names, turn % 2, "fold {fold}")
     }
@@ -1012,7 +1008,7 @@ test "the server's fold can finish a round, and lead the next" with scenarios {
 
 test "the server doesn't redo a fold that was just undone" with scenarios {
   with_server(() => {
-    _ = start_timed_game(5)
+    _ = start_game(seconds: 5)
     for turn, move in ["fold B left", "unfold"] { _ = play(["ann", "bob"], turn, move) }
     expect send("ann", "folds").lines()[1] == "  B left under"
     wait(5s)
@@ -1023,7 +1019,7 @@ test "the server doesn't redo a fold that was just undone" with scenarios {
 test "a turn gets one move, even if the player's arrives just as time runs out" with scenarios {
   offset = 50 * each(-2..=6)
   with_server(() => {
-    (started_at, _) = start_timed_game(2)
+    started_at = start_game(seconds: 2).started_at
     wait_till(started_at + 2000 + offset)
     reply = simulate(only: [], () => send("ann", "fold 1 down"))
     wait(1s)
@@ -1036,7 +1032,7 @@ test "a turn gets one move, even if the player's arrives just as time runs out" 
 
 test "the server's folds don't keep a table" with scenarios {
   with_server(table_timeout: 3, () => {
-    (started_at, _) = start_timed_game(2)
+    started_at = start_game(seconds: 2).started_at
     _ = expect_line_at("bob", folded_for_ann, started_at + 2000)
     expect_cleared_at("bob", started_at + 3000)
   })
@@ -1044,12 +1040,13 @@ test "the server's folds don't keep a table" with scenarios {
 
 test "a player who misses two turns in a row leaves, whatever else they type" with scenarios {
   with_server(() => {
-    (started_at, keys) = start_timed_game(2)
+    game = start_game(seconds: 2)
     var heard = ""
     _ = tasks.cancel_when_with(
       edit heard,
       () => {
-        expect expect_line_at("bob", folded_for_ann, started_at + 2000).ends_with("Your turn.\n")
+        expect expect_line_at("bob", folded_for_ann, game.started_at + 2000)
+          .ends_with("Your turn.\n")
         folded_at = scenarios.now()
         _ = send("bob", "fold 1 down")
         rest = expect_line_at("bob", "ann is out of time again.", folded_at + 2000)
@@ -1063,7 +1060,7 @@ test "a player who misses two turns in a row leaves, whatever else they type" wi
     expect heard.contains("{folded_for_ann}\n\nRound 1 of 2")
     expect heard.contains("ann is out of time again.\nYou left den.\n")
     expect send("ann", "help").starts_with("Take turns folding")
-    expect send("ann", "rejoin den {keys[0]}") == wrong_key
+    expect send("ann", "rejoin den {game.keys[0]}") == wrong_key
 
     wait(5s)
     expect receive("bob") == ""
@@ -1073,7 +1070,7 @@ test "a player who misses two turns in a row leaves, whatever else they type" wi
 test "a missed turn is remembered into the next round, even for an away player" with scenarios {
   is_away = each(false, true)
   with_server(() => {
-    _ = start_timed_game(5)
+    _ = start_game(seconds: 5)
     for turn, fold in ["A right", "A right", "A right", "1 down"] {
       _ = play(["ann", "bob"], turn % 2, "fold {fold}")
     }
@@ -1089,7 +1086,7 @@ test "a missed turn is remembered into the next round, even for an away player" 
 test "a missed turn is forgotten after a move, and in the next game" with scenarios {
   with_server(() => {
     names = ["ann", "bob"]
-    _ = start_timed_game(5)
+    _ = start_game(seconds: 5)
     wait(5s + 2500ms)  // Ann misses her turn, and her moves are then refused for half of one.
     for turn, move in ["fold A right", "unfold", "fold 1 down", "fold 1 down", "fold A right"] {
       _ = play(names, (turn + 1) % 2, move)
@@ -1107,7 +1104,7 @@ test "a missed turn is forgotten after a move, and in the next game" with scenar
 test "the mover alone is warned, once in each turn, with 30 seconds left" with scenarios {
   seconds = each(60, 300)
   with_server(() => {
-    (started_at, _) = start_timed_game(seconds)
+    started_at = start_game(seconds: seconds).started_at
     expect expect_line_at("ann", "30 seconds left.", started_at + 1000 * (seconds - 30)) == ""
     expect receive("bob") == ""
     wait(20s)
@@ -1122,19 +1119,19 @@ test "the mover alone is warned, once in each turn, with 30 seconds left" with s
 
 test "a mover who's away misses the warning" with scenarios {
   with_server(() => {
-    (started_at, keys) = start_timed_game(60)
+    game = start_game(seconds: 60)
     close("ann")
     wait(40s)
     expect receive("bob") == "ann is away.\n"
-    expect send("ann", "rejoin den {keys[0]}").ends_with("Your turn.\n")
-    _ = expect_line_at("ann", folded_for_ann, started_at + 60_000)
+    expect send("ann", "rejoin den {game.keys[0]}").ends_with("Your turn.\n")
+    _ = expect_line_at("ann", folded_for_ann, game.started_at + 60_000)
   })
 }
 
 test "a player whom the clock unseats has ten minutes, as if they had typed leave" with scenarios {
   half_line = each("", "he", "x".repeat(300))
   with_server(() => {
-    _ = start_timed_game(600)
+    _ = start_game(seconds: 600)
     _ = write_bytes("ann", half_line, 1s)
     wait(10m)
     _ = send("bob", "fold A right")
@@ -1197,7 +1194,7 @@ test "a message that isn't short and plain is refused, even with no seat" with s
 
 test "talking neither stops nor restarts the clock" with scenarios {
   with_server(() => {
-    (started_at, _) = start_timed_game(2)
+    started_at = start_game(seconds: 2).started_at
     for delay in [500, 1500] {
       wait_till(started_at + delay)
       expect_passed_on("ann", "thinking")
@@ -1209,7 +1206,7 @@ test "talking neither stops nor restarts the clock" with scenarios {
 
 test "a message isn't kept for a player who's away" with scenarios {
   with_server(() => {
-    (_, keys) = start_timed_game(300)
+    keys = start_game().keys
     close("bob")
     expect receive("ann") == "bob is away.\n"
     expect send("ann", "say still there?") == "ann says: still there?\n"
@@ -1239,7 +1236,7 @@ fn numbered(words: Str, count: Size) -> Text {
 
 test "a seat passes on five messages in ten seconds, whichever connection has it" with scenarios {
   with_server(() => {
-    (_, keys) = start_timed_game(300)
+    keys = start_game().keys
     first_at = scenarios.now()
     expect send("bob", numbered("say", 6)) == numbered("bob says:", 5) + too_fast
     expect receive("ann") == numbered("bob says:", 5)
@@ -1315,7 +1312,7 @@ test "a stranger's password doesn't stop anyone from saying that word" with scen
 test "a message can't carry a key to anyone but its player, and trying doesn't count"
     with scenarios {
   with_server(() => {
-    (_, keys) = start_timed_game(300)
+    keys = start_game().keys
     seat("attic", ["cy"])
     for key in keys {
       for message in [copy key, "rejoin den {key.upper_ascii()}", "x{key}7"] {
@@ -1332,7 +1329,7 @@ test "a message can't carry a key to anyone but its player, and trying doesn't c
 
 test "a key can be said if only its player would hear it, or once it opens nothing" with scenarios {
   with_server(() => {
-    (_, keys) = start_timed_game(300)
+    keys = start_game().keys
     close("bob")
     _ = receive("ann")
     expect send("ann", "say {keys[0]}") == "ann says: {keys[0]}\n"
@@ -1346,7 +1343,7 @@ test "a key can be said if only its player would hear it, or once it opens nothi
 
 test "a message is passed on whether or not it names someone's journey" with scenarios {
   with_server(() => {
-    for view in start_pocket_game(["ann", "bob"]) { expect_passed_on("ann", journeys_in(view)[0]) }
+    for view in start_game().openings { expect_passed_on("ann", journeys_in(view)[0]) }
   })
 }
 
@@ -1384,7 +1381,7 @@ test "however busy the server is, what's sent in time is played" (
   }
 
   with_busy_server(() => {
-    (started_at, _) = start_timed_game(3)
+    started_at = start_game(seconds: 3).started_at
     Load.arrive(lag)
     wait_till(started_at + pause)
     (_, heard) = tasks.all(
@@ -1402,7 +1399,7 @@ test "however busy the server is, what's sent in time is played" (
 test "a busy server's clock acts once it has caught up with the players" (lag: Lag, asides: Asides)
     with scenarios, Load = Crowd {} {
   with_busy_server(() => {
-    (started_at, _) = start_timed_game(3)
+    started_at = start_game(seconds: 3).started_at
     Load.arrive(lag)
     (replies, heard_at) = tasks.all(
       () => send_until("ann", typed(asides), folded_for_ann),
@@ -1421,7 +1418,7 @@ test "a busy server's clock acts once it has caught up with the players" (lag: L
 test "a player who takes long replies at once isn't slow, however busy the server is"
     with scenarios, Load = Crowd {} {
   with_busy_server(() => {
-    _ = start_timed_game(3)
+    _ = start_game(seconds: 3)
     Load.arrive(2000)
     _ = send_until("ann", "help\n".repeat(100) + "fold 1 down\n", "Waiting for bob")
     expect send_until("bob", "", "\n").starts_with("ann folds 1 down.\n")
@@ -1435,7 +1432,7 @@ test "however busy the server is, a table stays for just as long as its players 
   pauses: Pauses,
 ) with scenarios, Load = Crowd {} {
   with_busy_server(table_timeout: 3, () => {
-    var last_line_at = start_timed_game(300).0, heard = List<u8>()
+    var last_line_at = start_game().started_at, heard = List<u8>()
     Load.arrive(lag)
     for pause in pauses {
       wait_till(last_line_at + pause)
@@ -1455,23 +1452,23 @@ test "however busy the server is, a table stays for just as long as its players 
 test "the clock doesn't wait for a player who's slow to take their replies" with scenarios {
   slow_seat = each(0, 1)
   with_server(() => {
-    (started_at, keys) = start_timed_game(3)
+    game = start_game(seconds: 3)
     stalled = net.connect("127.0.0.1", scenarios.port)
-    stalled.add("rejoin den {keys[slow_seat]}\n" + "help\n".repeat(5000) + "fold 1 down\n")
+    stalled.add("rejoin den {game.keys[slow_seat]}\n" + "help\n".repeat(5000) + "fold 1 down\n")
 
     other = ["bob", "ann"][slow_seat]
     expect receive(other).ends_with(" is back.\n")
-    _ = expect_line_at(other, folded_for_ann, started_at + 3000)
+    _ = expect_line_at(other, folded_for_ann, game.started_at + 3000)
   })
 }
 
 test "a player can't put off the clock by moving from one connection to the next" with scenarios {
   with_server(() => {
-    (started_at, keys) = start_timed_game(3)
+    game = start_game(seconds: 3)
     sockets = List.filled_by(100, _ => net.connect("127.0.0.1", scenarios.port))
     for socket in sockets {
-      if scenarios.now() > started_at + 4000 { break }
-      socket.add("rejoin den {keys[0]}\n")
+      if scenarios.now() > game.started_at + 4000 { break }
+      socket.add("rejoin den {game.keys[0]}\n")
       wait(40ms)
     }
 
@@ -1483,7 +1480,7 @@ test "a player can't put off the clock by moving from one connection to the next
 
 test "a move that was meant for the last bundle doesn't open the next round" with scenarios {
   with_server(() => {
-    _ = start_timed_game(6)
+    _ = start_game(seconds: 6)
     for turn, fold in ["B right", "A right", "1 down"] {
       _ = play(["ann", "bob"], turn % 2, "fold {fold}")
     }
@@ -1508,7 +1505,7 @@ test "a move that was meant for the last bundle doesn't open the next round" wit
 
 test "with short turns, a player's moves are refused for half of one" with scenarios {
   with_server(() => {
-    (started_at, _) = start_timed_game(4)
+    started_at = start_game(seconds: 4).started_at
     _ = expect_line_at("ann", folded_for_ann, started_at + 4000)
     folded_at = scenarios.now() - 100
     expect send("ann", "fold 1 down") == "Refused: it isn't your turn.\n"
@@ -1524,7 +1521,7 @@ test "with short turns, a player's moves are refused for half of one" with scena
 test "moves are refused for three seconds or half a turn, and no longer" with scenarios {
   (seconds, pause) = each((1, 500), (3, 1500), (6, 3000), (7, 3000), (50, 3000))
   with_server(() => {
-    (started_at, _) = start_timed_game(seconds)
+    started_at = start_game(seconds: seconds).started_at
     _ = expect_line_at("bob", folded_for_ann, started_at + 1000 * seconds)
     folded_at = scenarios.now() - 100
     _ = send("bob", "fold 1 down")
@@ -1538,7 +1535,7 @@ test "moves are refused for three seconds or half a turn, and no longer" with sc
 
 test "a late move that's refused doesn't make up for the missed turn" with scenarios {
   with_server(() => {
-    (started_at, _) = start_timed_game(6)
+    started_at = start_game(seconds: 6).started_at
     _ = expect_line_at("bob", folded_for_ann, started_at + 6000)
     turn_at = scenarios.now()
     _ = send("bob", "fold 1 down")
@@ -1549,7 +1546,7 @@ test "a late move that's refused doesn't make up for the missed turn" with scena
 
 test "the server's fold in one game doesn't stop a move in the next" with scenarios {
   with_server(() => {
-    _ = start_timed_game(6)
+    _ = start_game(seconds: 6)
     for turn, fold in ["A right", "A right", "A right", "1 down"] {
       _ = play(["ann", "bob"], turn % 2, "fold {fold}")
     }

@@ -12,17 +12,16 @@ pub fn seat(table_name: Str, names: [Str]) {
   for name in names { _ = receive(name) }
 }
 
-// Starts a game on the 4 by 3 map, and returns the first view that each player gets.
-pub fn start_pocket_game(names: [Str]) -> List<Text> {
-  seat("kitchen", names)
-  names.map(name => if name == names[0] { send(name, "start pocket") } else { receive(name) })
-}
+// `openings` has all that each player was sent at the start, which ends with their first view.
+pub data StartedGame { started_at: Int, openings: List<Text>, keys: List<Text> }
 
-// Seats ann and bob at den, and starts a pocket game. Returns when that was, and their keys.
-pub fn start_timed_game(seconds: Int) -> (Int, List<Text>) {
-  seat("den", ["ann", "bob"])
+// Seats the players at den, where the first starts a game on the 4 by 3 map.
+pub fn start_game(names: [Str] = ["ann", "bob"], seconds: Int? = none) -> StartedGame {
+  seat("den", names)
+  line = if seconds is some(limit) { "start pocket {limit}" } else { "start pocket" }
   started_at = scenarios.now()
-  (started_at, [key_in(send("ann", "start pocket {seconds}")), key_in(receive("bob"))])
+  openings = names.map(name => if name == names[0] { send(name, line) } else { receive(name) })
+  StartedGame { started_at, openings, keys: openings.map(opening => key_in(opening)) }
 }
 
 // Sends a move, and returns what each of the players is then sent.
