@@ -8,7 +8,10 @@ import ./testing/client {
   wait_till,
 }
 import ./testing/lagging_net { Crowd, Lag, Lagging, Load }
-import ./testing/players { expect_passed_on, finishing_folds, play, play_round, seat, start_game }
+import ./testing/players {
+  all_but_last_fold, expect_passed_on, expect_turn, finishing_folds, play, play_in_turn, play_round,
+  seat, start_game,
+}
 import ./testing/replies {
   bad_message, bad_password, board_in, folded_for_ann, folded_for_bob, journeys_in, just_folded,
   key_in, needs_password, not_seated, points_for, score_in, seat_moved, table_goodbye, tells_key,
@@ -124,13 +127,8 @@ test "two players each lead a round, and the better total wins" with scenarios {
     var views = start_game(names).openings, totals: List<Int> = [0, 0]
     for leader in 0..2 {
       scores = views.map(view => points_for(view))
-      for turn, fold in finishing_folds {
-        mover = (leader + turn) % 2
-        expect views[mover].ends_with("Your turn.\n")
-        expect views[1 - mover].ends_with("Waiting for {names[mover]}.\n")
-        views[mover] = send(names[mover], fold)
-        views[1 - mover] = receive(names[1 - mover])
-      }
+      expect_turn(names, leader, views)
+      views = play_round(names, leader)
 
       for player in 0..2 {
         totals[player] += scores[player]
@@ -161,8 +159,9 @@ test "nobody is sent another player's journeys until the bundle is finished" wit
     for turn, move in [
       "fold 1 down under", "unfold", "fold B right", "fold A right", "fold 1 down",
     ] {
-      heard[turn % 3].add(send(names[turn % 3], move))
+      news = play(names, turn % 3, move)
       for player, name in names {
+        heard[player].add(news[player])
         heard[player].add(send(name, "look\nmap\nfolds\npile A1\ntry 1 down under"))
       }
     }
@@ -240,12 +239,11 @@ test "a player quits once totals differ, and the others keep what's theirs" with
       "fold 1 down", "unfold", "fold 3 up", "unfold", "fold B right", "fold A right", "fold 3 up",
       "unfold", "fold 1 down", "fold 2 up",
     ]
-    for turn, move in moves { views = play(names, turn % 3, move) }
+    views = play_in_turn(names, 0, moves)
     expect Set.of(totals).size == 3
 
     // In the second, Bob leads and Cy unfolds, so it's Ann's turn.
-    _ = play(names, 1, "fold 1 down")
-    views = play(names, 2, "unfold")
+    views = play_in_turn(names, 1, ["fold 1 down", "unfold"])
     var unfolds: List<Str> = ["2 unfolds", "2 unfolds", "1 unfold"]
 
     quit(names.remove(leaver))
@@ -265,7 +263,7 @@ test "a player quits once totals differ, and the others keep what's theirs" with
       points_for(views[player]) - if names[player] == "cy" { 1 } else { 0 }
     })
 
-    for turn, fold in finishing_folds { views = play(names, turn % 2, fold) }
+    views = play_in_turn(names, 0, finishing_folds)
     for player, name in names {
       score = scores[player].with_noun("point", "points")
       line = "{name} scores {score}, for a total of {totals[player] + scores[player]}:"
@@ -754,7 +752,7 @@ test "a player drops out of a private game, and only their key gets the seat" wi
     _ = send("ann", "start pocket")
     opening = receive("bob")
     key = key_in(opening)
-    for turn, move in ["fold B right", "unfold"] { _ = play(["ann", "bob"], turn, move) }
+    _ = play_in_turn(["ann", "bob"], 0, ["fold B right", "unfold"])
     close("bob")
     expect receive("ann") == "bob is away.\n"
     expect send("ann", "look").lines().has("  bob: 0 points, 1 unfold left, away")
@@ -790,17 +788,12 @@ test "an away player is scored, and leaves after the result" with scenarios {
   with_server(() => {
     names = ["ann", "bob"]
     key = start_game(names).keys[1]
-    var views = List<Text>()
-    for turn, fold in ["A right", "A right", "A right", "1 down", "1 down"] {
-      views = play(names, turn % 2, "fold {fold}")
-    }
+    views = play_in_turn(names, 0, all_but_last_fold + ["fold 1 down"])
 
     total_line = views[1].lines().first_where(line => line.starts_with("  bob: "))
     first_total = total_line?.words().get(1)?.to_int() else panic("bob has no total")
     hands = views.map(view => journeys_in(view))
-    for turn, fold in ["B right", "A right", "1 down"] {
-      _ = play(names, (turn + 1) % 2, "fold {fold}")
-    }
+    _ = play_in_turn(names, 1, ["fold B right", "fold A right", "fold 1 down"])
 
     close("bob")
     expect receive("ann") == "bob is away.\n"
@@ -981,9 +974,7 @@ test "the server's fold can finish a round, and lead the next" with scenarios {
   with_server(() => {
     names = ["ann", "bob"]
     _ = start_game(seconds: 5)
-    for turn, fold in ["A right", "A right", "A right", "1 down"] {
-      _ = play(names, turn % 2, "fold {fold}")
-    }
+    _ = play_in_turn(names, 0, all_but_last_fold)
 
     wait(5s)
     ending = receive("bob")
@@ -995,11 +986,7 @@ test "the server's fold can finish a round, and lead the next" with scenarios {
     wait(5s)
     expect receive("bob").starts_with(folded_for_bob)
     wait(2500ms)  // His moves are refused for half a turn.
-    var views = List<Text>()
-    for turn, fold in ["A right", "A right", "1 down", "1 down"] {
-      views = play(names, turn % 2, "fold {fold}")
-    }
-
+    views = play_in_turn(names, 0, ["fold A right", "fold A right", "fold 1 down", "fold 1 down"])
     expect views.all(view => view.contains("Game over"))
     wait(1m)
     expect receive("bob") == ""
@@ -1009,7 +996,7 @@ test "the server's fold can finish a round, and lead the next" with scenarios {
 test "the server doesn't redo a fold that was just undone" with scenarios {
   with_server(() => {
     _ = start_game(seconds: 5)
-    for turn, move in ["fold B left", "unfold"] { _ = play(["ann", "bob"], turn, move) }
+    _ = play_in_turn(["ann", "bob"], 0, ["fold B left", "unfold"])
     expect send("ann", "folds").lines()[1] == "  B left under"
     wait(5s)
     expect receive("ann").starts_with("ann is out of time, so the server folds B left under.\n")
@@ -1071,9 +1058,7 @@ test "a missed turn is remembered into the next round, even for an away player" 
   is_away = each(false, true)
   with_server(() => {
     _ = start_game(seconds: 5)
-    for turn, fold in ["A right", "A right", "A right", "1 down"] {
-      _ = play(["ann", "bob"], turn % 2, "fold {fold}")
-    }
+    _ = play_in_turn(["ann", "bob"], 0, all_but_last_fold)
 
     if is_away { close("ann") }
     wait(5s)
@@ -1088,9 +1073,8 @@ test "a missed turn is forgotten after a move, and in the next game" with scenar
     names = ["ann", "bob"]
     _ = start_game(seconds: 5)
     wait(5s + 2500ms)  // Ann misses her turn, and her moves are then refused for half of one.
-    for turn, move in ["fold A right", "unfold", "fold 1 down", "fold 1 down", "fold A right"] {
-      _ = play(names, (turn + 1) % 2, move)
-    }
+    moves = ["fold A right", "unfold", "fold 1 down", "fold 1 down", "fold A right"]
+    _ = play_in_turn(names, 1, moves)
 
     wait(5s)
     expect receive("ann").starts_with("{folded_for_ann}\nThe bundle is finished.")
@@ -1481,9 +1465,7 @@ test "a player can't put off the clock by moving from one connection to the next
 test "a move that was meant for the last bundle doesn't open the next round" with scenarios {
   with_server(() => {
     _ = start_game(seconds: 6)
-    for turn, fold in ["B right", "A right", "1 down"] {
-      _ = play(["ann", "bob"], turn % 2, "fold {fold}")
-    }
+    _ = play_in_turn(["ann", "bob"], 0, ["fold B right", "fold A right", "fold 1 down"])
 
     ending = send_until("bob", "", "Your turn.")
     folded_at = scenarios.now() - 100
@@ -1547,9 +1529,7 @@ test "a late move that's refused doesn't make up for the missed turn" with scena
 test "the server's fold in one game doesn't stop a move in the next" with scenarios {
   with_server(() => {
     _ = start_game(seconds: 6)
-    for turn, fold in ["A right", "A right", "A right", "1 down"] {
-      _ = play(["ann", "bob"], turn % 2, "fold {fold}")
-    }
+    _ = play_in_turn(["ann", "bob"], 0, all_but_last_fold)
 
     _ = send_until("bob", "", "Round 2 of 2")
     _ = send("bob", "leave\njoin den bob\nstart pocket 6")

@@ -31,14 +31,38 @@ pub fn play(names: [Str], mover: Int, move: Str) -> List<Text> {
   names.map(name => if name == names[mover] { copy reply } else { receive(name) })
 }
 
+// Expects that the mover has just been told that it's their turn, and the others to wait for it.
+pub fn expect_turn(names: [Str], mover: Int, views: [Text]) {
+  for player, view in views {
+    expect view.ends_with(
+      if player == mover { "Your turn.\n" } else { "Waiting for {names[mover]}.\n" }
+    )
+  }
+}
+
+// The players make these moves in turn. Returns what each of them is sent for the last one.
+pub fn play_in_turn(names: [Str], first: Int, moves: [Str]) -> List<Text> {
+  var views = List<Text>()
+  for turn, move in moves {
+    mover = (first + turn) % names.size
+    if turn > 0 { expect_turn(names, mover, views) }
+    views = play(names, mover, move)
+  }
+
+  views
+}
+
 // These finish the 4 by 3 map.
 pub const finishing_folds: List<Text> = ["fold B right", "fold A right", "fold 1 down", "fold 2 up"]
 
+// These leave it one fold from finished, which is the server's "2 up" if the time runs out.
+pub const all_but_last_fold: List<Text> = [
+  "fold A right", "fold A right", "fold A right", "fold 1 down",
+]
+
 // Plays one round from the flat map, and returns what each of the players is sent at its end.
 pub fn play_round(names: [Str], leader: Int) -> List<Text> {
-  var views = List<Text>()
-  for turn, fold in finishing_folds { views = play(names, (leader + turn) % names.size, fold) }
-  views
+  play_in_turn(names, leader, finishing_folds)
 }
 
 // Expects that ann and bob, one of whom is the speaker, are each sent just the message.
