@@ -4,8 +4,8 @@ import net
 import tasks
 import server/scenarios { checkpoint, close, send_sigterm, wait, write_bytes }
 import ./testing/client {
-  connect, expect_cleared, expect_cleared_at, expect_line_at, quit, receive, send, send_until,
-  wait_till,
+  connect, expect_cleared, expect_cleared_at, expect_line_at, last_reply_at, quit, receive,
+  reply_wait_ms, send, send_until, wait_till,
 }
 import ./testing/lagging_net { Crowd, Lag, Lagging, Load }
 import ./testing/players {
@@ -1389,7 +1389,7 @@ test "a busy server's clock acts once it has caught up with the players" (lag: L
       () => send_until("ann", typed(asides), folded_for_ann),
       () => {
         expect send_until("bob", "", "\n").lines()[0] == folded_for_ann
-        scenarios.now() - 100
+        last_reply_at()
       },
     )
 
@@ -1427,7 +1427,7 @@ test "however busy the server is, a table stays for just as long as its players 
     expect send_until("bob", "", "\n") == table_goodbye
 
     // The last line may be held up too.
-    expect 3000 <= scenarios.now() - 100 - last_line_at <= 3000 + 3 * lag + 1000
+    expect 3000 <= last_reply_at() - last_line_at <= 3000 + 3 * lag + 1000
     heard.extend(send_until("ann", "", table_goodbye))
     expect heard.utf8_lossy().count(" seconds left.") == pauses.size
   })
@@ -1468,7 +1468,7 @@ test "a move that was meant for the last bundle doesn't open the next round" wit
     _ = play_in_turn(["ann", "bob"], 0, ["fold B right", "fold A right", "fold 1 down"])
 
     ending = send_until("bob", "", "Your turn.")
-    folded_at = scenarios.now() - 100
+    folded_at = last_reply_at()
     expect ending.starts_with("bob is out of time, so the server folds 2 up.\nThe bundle is fin")
     expect ending.contains("Round 2 of 2")
     _ = receive("ann")
@@ -1489,7 +1489,7 @@ test "with short turns, a player's moves are refused for half of one" with scena
   with_server(() => {
     started_at = start_game(seconds: 4).started_at
     _ = expect_line_at("ann", folded_for_ann, started_at + 4000)
-    folded_at = scenarios.now() - 100
+    folded_at = last_reply_at()
     expect send("ann", "fold 1 down") == "Refused: it isn't your turn.\n"
     expect send("bob", "fold 1 down").contains("bob folds 1 down.\n")
     expect send("ann", "unfold").ends_with("Your turn.\n{just_folded}")
@@ -1505,10 +1505,11 @@ test "moves are refused for three seconds or half a turn, and no longer" with sc
   with_server(() => {
     started_at = start_game(seconds: seconds).started_at
     _ = expect_line_at("bob", folded_for_ann, started_at + 1000 * seconds)
-    folded_at = scenarios.now() - 100
+    folded_at = last_reply_at()
     _ = send("bob", "fold 1 down")
 
-    wait_till(folded_at + pause - 110)
+    // The first try is over 10 ms before the pause ends, and the second begins 10 ms after.
+    wait_till(folded_at + pause - reply_wait_ms - 10)
     expect send("ann", "fold Z left").ends_with("Your turn.\n{just_folded}")
     wait_till(folded_at + pause + 10)
     expect send("ann", "fold 1 down").starts_with("ann folds 1 down.\n")

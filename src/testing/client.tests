@@ -24,13 +24,19 @@ pub fn connect(names: [Str]) {
 
 pub fn quit(connection: Str) { expect send(connection, "quit").ends_with("Goodbye.\n") }
 
+// A read returns only once nothing more has come for this long.
+pub const reply_wait_ms = 100
+
+// When the reply that has just been read arrived.
+pub fn last_reply_at() -> Int { scenarios.now() - reply_wait_ms }
+
 pub fn wait_till(moment: Int) { wait(Duration.from_ms(moment - scenarios.now())) }
 
 // Expects that nothing is sent until `due`, and that this line comes first, within a second.
-// Returns the rest. A reply ends 100 ms after it has arrived.
+// Returns the rest.
 pub fn expect_line_at(name: Str, line: Str, due: Int) -> Text {
   reply = write_bytes_until(name, "", 2h, so_far => not so_far.bytes().is_empty())
-  expect due <= scenarios.now() - 100 <= due + 1000
+  expect due <= last_reply_at() <= due + 1000
   text = reply.bytes().utf8_lossy()
   expect text.starts_with("{line}\n")
   text.trim_prefix("{line}\n")
