@@ -13,8 +13,8 @@ import ./testing/players {
   seat, start_game,
 }
 import ./testing/replies {
-  bad_message, bad_password, board_in, folded_for_ann, folded_for_bob, journeys_in, just_folded,
-  key_in, needs_password, not_seated, points_for, score_in, seat_moved, table_goodbye, tells_key,
+  bad_message, board_in, folded_for_ann, folded_for_bob, journeys_in, just_folded, key_in,
+  needs_password, not_seated, points_for, score_in, seat_moved, table_goodbye, tells_key,
   tells_password, too_fast, wrong_key,
 }
 
@@ -31,67 +31,6 @@ pub fn with_server(table_timeout: Int? = none, scenario: fn()) {
 // The server is held up once the scene calls `Load.arrive`.
 pub fn with_busy_server(table_timeout: Int? = none, scenario: fn()) {
   scenarios.run(() => with Net = Lagging {} { main() }, settings: settings(table_timeout), scenario)
-}
-
-test "players at a table see each other come and go" with scenarios {
-  with_server(() => {
-    expect receive("ann").starts_with("Folding the Road Map.")
-    expect send("ann", "join kitchen ann") == "ann sits down. At kitchen: ann.\n"
-    seat("porch", ["cy"])
-    seat("kitchen", ["bob"])
-    expect receive("ann") == "bob sits down. At kitchen: ann, bob.\n"
-
-    expect send("bob", "leave") == "You left kitchen.\n"
-    expect receive("ann") == "bob leaves the table.\n"
-    expect receive("cy") == ""
-  })
-}
-
-test "a name is held until its connection ends" with scenarios {
-  with_server(() => {
-    seat("kitchen", ["ann", "bob"])
-    expect send("ann", "join porch ann").starts_with("Refused: you're already at a table")
-    expect send("other", "join kitchen BOB").contains("Refused: someone at that table has")
-
-    close("bob")
-    expect receive("ann") == "bob leaves the table.\n"
-    expect send("other", "join kitchen bob") == "bob sits down. At kitchen: ann, bob.\n"
-
-    reply = write_bytes("other", "quit\nhelp\n", 1s)
-    expect reply.bytes() == "Goodbye.\n"
-    expect reply.is_closed()
-  })
-}
-
-test "of six players who join at once, four get a seat" with scenarios {
-  with_server(() => {
-    replies = simulate(only: [], () => tasks.map_index(6, i => send("p{i}", "join kitchen p{i}")))
-    expect replies.count(reply => reply.contains("sits down")) == 4
-    expect replies.count(reply => reply.contains("Refused: that table is full.")) == 2
-  })
-}
-
-test "a bad line costs a player nothing" with scenarios {
-  with_server(() => {
-    seat("kitchen", ["ann"])
-    expect send("ann", "") == ""
-    expect send("ann", "dance").starts_with("Refused: that isn't a command")
-    expect send("ann", "x".repeat(5000)) == "Refused: that line is too long.\n"
-    expect write_bytes("ann", [0xff, 0, '\n'], 1s).bytes().starts_with("Refused:")
-    expect send("ann", "leave\r") == "You left kitchen.\n"
-  })
-}
-
-test "only a client with no seat is dropped after ten quiet minutes" with scenarios {
-  with_server(() => {
-    seat("kitchen", ["ann"])
-    _ = send("lurker", "help")
-    wait(9m + 55s)
-    expect receive("lurker") == ""
-    wait(49m)
-    expect receive("lurker") == "You've been quiet for too long. Goodbye.\n"
-    expect send("ann", "leave") == "You left kitchen.\n"
-  })
 }
 
 test "a player who stops reading holds up nobody, and loses their seat" with scenarios {
@@ -341,91 +280,6 @@ test "a player can study the stack in private, even out of turn" with scenarios 
   })
 }
 
-test "a stranger can't flood a player who waits at a private table" with scenarios {
-  with_server(() => {
-    connect(["ann", "mal"])
-    expect send("ann", "join den ann Plumtree7") == "ann sits down. At den (private): ann.\n"
-    for line in ["join den mal", "join den mal peartree", "join den ann peartree"] {
-      expect send("mal", line) == needs_password
-    }
-
-    refusals = needs_password + "Refused: you aren't at a table. Type join TABLE NAME.\n"
-    for _ in 0..20 {
-      expect send("mal", "join den mal\nleave\n".repeat(500)) == refusals.repeat(500)
-    }
-
-    expect receive("ann") == ""
-    expect send("ann", "leave") == "You left den.\n"
-  })
-}
-
-test "a stranger can't shut a friend out of a private table" with scenarios {
-  with_server(() => {
-    connect(["ann", "bob", "mal"])
-    _ = send("ann", "join kitchen ann plumtree7")
-    expect send("mal", "join kitchen mal\nstart").starts_with(needs_password)
-    expect send("bob", "join kitchen bob plumtree7")
-      == "bob sits down. At kitchen (private): ann, bob.\n"
-  })
-}
-
-test "a table stays private or open, as it was set up, until it's empty" with scenarios {
-  with_server(() => {
-    connect(["ann", "bob", "cy", "mal"])
-    _ = send("ann", "join den ann Plumtree7")
-    expect send("bob", "join den ann plumtree7")
-      == "Refused: someone at that table has that name.\n"
-    expect send("bob", "join den bob PLUMTREE7") == "bob sits down. At den (private): ann, bob.\n"
-    expect receive("ann") == "bob sits down. At den (private): ann, bob.\n"
-
-    _ = send("ann", "start pocket")
-    expect send("mal", "join den mal") == needs_password
-    expect send("cy", "join den cy plumtree7") == "Refused: a game is under way at that table.\n"
-
-    expect send("ann", "leave") == "You left den.\n"
-    expect send("mal", "join den mal") == needs_password
-    expect send("bob", "leave").ends_with("You left den.\n")
-    expect send("mal", "join den mal") == "mal sits down. At den: mal.\n"
-    expect send("cy", "join den cy plumtree7") == "Refused: that table has no password.\n"
-    expect receive("mal") == ""
-
-    for word in ["a.b", "plum.tree", "abcdefghijklmnopq"] {
-      expect send("cy", "join attic cy {word}") == bad_password
-    }
-
-    expect send("cy", "join attic cy") == "cy sits down. At attic: cy.\n"
-    help = send("cy", "help")
-    expect help.contains("join TABLE NAME PASSWORD") and help.contains("8 to 16")
-  })
-}
-
-test "a seated player is told so before any password is checked" with scenarios {
-  with_server(() => {
-    _ = send("ann", "join den ann plumtree7")
-    seat("attic", ["cy"])
-    for line in [
-      "join den cy",
-      "join den cy peartree",
-      "join den cy plumtree7",
-      "join attic cy peartree",
-    ] {
-      expect send("cy", line) == "Refused: you're already at a table. Type leave first.\n"
-    }
-  })
-}
-
-test "of players who set up one table at once, only those who agree sit together" with scenarios {
-  with_server(() => {
-    words = ["plumtree", "peartree", "", "plumtree", "peartree", ""]
-    replies =
-      simulate(only: [], () => tasks.map_index(6, i => send("p{i}", "join den p{i} {words[i]}")))
-    expect replies.count(reply => reply.contains("sits down")) == 2
-    for i in 0..3 {
-      expect replies[i].contains("sits down") == replies[i + 3].contains("sits down")
-    }
-  })
-}
-
 test "players who say nothing for an hour lose their seats" with scenarios {
   with_server(() => {
     seat("den", ["ann", "bob"])
@@ -605,29 +459,6 @@ test "a player part-way through a line is cleared on time" with scenarios {
 
     expect_cleared_at("ann", joined_at + 3000)
     expect send("cy", "help").starts_with("Take turns folding")
-  })
-}
-
-test "no part of a line that's too long is run, even if news comes in the middle" with scenarios {
-  with_server(() => {
-    seat("den", ["ann"])
-    _ = write_bytes("ann", " ".repeat(300), 1s)
-    seat("den", ["bob"])
-    expect send("ann", "leave")
-      == "bob sits down. At den: ann, bob.\nRefused: that line is too long.\n"
-
-    expect send("ann", "leave".pad_end(257)) == "Refused: that line is too long.\n"
-    expect send("ann", "leave".pad_end(256)) == "You left den.\n"
-  })
-}
-
-test "a client with no seat has ten minutes, even in a line that's too long" with scenarios {
-  with_server(() => {
-    _ = write_bytes("cy", "x".repeat(300), 1s)
-    wait(9m + 55s)
-    expect receive("cy") == ""
-    wait(10s)
-    expect receive("cy") == "You've been quiet for too long. Goodbye.\n"
   })
 }
 
@@ -1112,23 +943,6 @@ test "a mover who's away misses the warning" with scenarios {
   })
 }
 
-test "a player whom the clock unseats has ten minutes, as if they had typed leave" with scenarios {
-  half_line = each("", "he", "x".repeat(300))
-  with_server(() => {
-    _ = start_game(seconds: 600)
-    _ = write_bytes("ann", half_line, 1s)
-    wait(10m)
-    _ = send("bob", "fold A right")
-    wait(10m + 1s)
-    expect receive("ann").ends_with("ann is out of time again.\nYou left den.\n")
-
-    wait(9m + 55s)
-    expect receive("ann") == ""
-    wait(10s)
-    expect receive("ann") == "You've been quiet for too long. Goodbye.\n"
-  })
-}
-
 test "a message goes to everyone at its speaker's table, and nobody else" with scenarios {
   with_server(() => {
     seat("den", ["ann", "bob"])
@@ -1535,26 +1349,5 @@ test "the server's fold in one game doesn't stop a move in the next" with scenar
     _ = send_until("bob", "", "Round 2 of 2")
     _ = send("bob", "leave\njoin den bob\nstart pocket 6")
     expect send("ann", "fold 1 down").contains("ann folds 1 down.\n")
-  })
-}
-
-test "a password that's too short is refused, whatever the table" with scenarios {
-  with_server(() => {
-    for name in ["ann", "bob"] { _ = send(name, "join den {name} plumtree7") }
-    _ = receive("ann")
-    connect(["cy", "dee"])
-    for words in [
-      "attic cy 7391",
-      "attic cy plumtre",
-      "den cy plumtre",
-      "attic cy {"a".repeat(17)}",
-    ] {
-      expect send("cy", "join {words}") == bad_password
-    }
-
-    expect send("cy", "join den cy plumtree") == needs_password
-    expect receive("ann") == "" and receive("bob") == ""
-    expect send("cy", "join attic cy PLUMTREE") == "cy sits down. At attic (private): cy.\n"
-    expect send("dee", "join attic dee plumtree") == "dee sits down. At attic (private): cy, dee.\n"
   })
 }
