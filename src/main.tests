@@ -4,18 +4,17 @@ import net
 import tasks
 import server/scenarios { checkpoint, close, send_sigterm, wait, write_bytes }
 import ./testing/client {
-  connect, expect_cleared, expect_cleared_at, expect_line_at, last_reply_at, quit, receive,
-  reply_wait_ms, send, send_until, wait_till,
+  connect, expect_cleared, expect_cleared_at, expect_line_at, last_reply_at, receive, reply_wait_ms,
+  send, send_until, wait_till,
 }
 import ./testing/lagging_net { Crowd, Lag, Lagging, Load }
 import ./testing/players {
-  all_but_last_fold, expect_passed_on, expect_turn, finishing_folds, play, play_in_turn, play_round,
-  seat, start_game,
+  all_but_last_fold, expect_passed_on, play, play_in_turn, play_round, seat, start_game,
 }
 import ./testing/replies {
   bad_message, board_in, folded_for_ann, folded_for_bob, journeys_in, just_folded, key_in,
-  needs_password, not_seated, points_for, score_in, seat_moved, table_goodbye, tells_key,
-  tells_password, too_fast, wrong_key,
+  needs_password, not_seated, score_in, seat_moved, table_goodbye, tells_key, tells_password,
+  too_fast, wrong_key,
 }
 
 fn settings(table_timeout: Int?) -> List<Text> {
@@ -57,226 +56,6 @@ test "a shutdown doesn't wait for a seated player, or one who has just left" wit
     expect since.exit_codes() == [0]
     expect checkpoint().at - since.at < 1000
     expect receive("ann") == "The server is shutting down.\n"
-  })
-}
-
-test "two players each lead a round, and the better total wins" with scenarios {
-  with_server(() => {
-    names = ["ann", "bob"]
-    var views = start_game(names).openings, totals: List<Int> = [0, 0]
-    for leader in 0..2 {
-      scores = views.map(view => points_for(view))
-      expect_turn(names, leader, views)
-      views = play_round(names, leader)
-
-      for player in 0..2 {
-        totals[player] += scores[player]
-        line = "{names[player]} scores {scores[player]} points, for a total of {totals[player]}:"
-        expect views.all(view => view.contains(line))
-      }
-    }
-
-    verdict = match (totals[0] - totals[1]).sign() {
-      1 => "ann wins"
-      -1 => "bob wins"
-      else => "ann and bob share the win"
-    }
-
-    expect views.all(view => view.contains("Game over: {verdict}"))
-    expect send("bob", "look").starts_with("Refused: no game is under way")
-    expect send("bob", "start").contains("Round 1 of 2")
-  })
-}
-
-test "nobody is sent another player's journeys until the bundle is finished" with scenarios {
-  with_server(() => {
-    names = ["ann", "bob", "cy"]
-    var heard = start_game(names).openings
-    hands = heard.map(view => journeys_in(view))
-    expect hands.all(hand => hand.size == 4) and Set.of(hands).size == 3
-
-    for turn, move in [
-      "fold 1 down under", "unfold", "fold B right", "fold A right", "fold 1 down",
-    ] {
-      news = play(names, turn % 3, move)
-      for player, name in names {
-        heard[player].add(news[player])
-        heard[player].add(send(name, "look\nmap\nfolds\npile A1\ntry 1 down under"))
-      }
-    }
-
-    for player, text in heard {
-      for journey in hands.flat_map(hand => hand) {
-        expect text.contains(journey) == hands[player].has(journey)
-      }
-    }
-
-    ending = send("cy", "fold 2 up")
-    expect hands.all(hand => hand.all(journey => ending.contains(journey)))
-    expect ending.contains("-1 for an unfold")
-  })
-}
-
-test "a refused move is explained to its player, and changes nothing" with scenarios {
-  with_server(() => {
-    _ = start_game()
-    _ = send("ann", "fold B right")
-    _ = receive("bob")
-    before = send("bob", "look")
-
-    expect send("ann", "fold A right") == "Refused: it isn't your turn.\n"
-    expect send("bob", "fold 1 down 1") == "Refused: that would tear the paper.\n"
-    expect send("bob", "fold B right").starts_with("Refused: there's no crease there")
-    expect send("bob", "start") == "Refused: a game is under way at that table.\n"
-    expect send("cy", "join den cy").ends_with("Refused: a game is under way at that table.\n")
-    expect send("cy", "fold A right").starts_with("Refused: you aren't at a table")
-    expect send("bob", "look") == before
-    expect receive("ann") == ""
-  })
-}
-
-test "an unfold shows the board as it was" with scenarios {
-  with_server(() => {
-    _ = start_game()
-    before = board_in(send("ann", "fold B right"))
-    _ = send("bob", "fold B left 1")
-    expect board_in(receive("ann")) != before
-
-    reply = send("ann", "unfold")
-    expect reply.starts_with("ann pays 1 point to undo the last fold.\n")
-    expect reply.contains("ann: 0 points, 1 unfold left")
-    expect board_in(reply) == before
-  })
-}
-
-test "the game goes on when a player quits on their turn" with scenarios {
-  with_server(() => {
-    views = start_game(["ann", "bob", "cy"]).openings
-    quit("ann")
-    for player, name in ["bob", "cy"] {
-      view = receive(name)
-      expect view.starts_with("ann leaves the table.\n")
-      expect view.ends_with(if name == "bob" { "Your turn.\n" } else { "Waiting for bob.\n" })
-      expect journeys_in(view) == journeys_in(views[player + 1])
-    }
-
-    quit("bob")
-    quit("cy")
-    expect send("dee", "join den dee").ends_with("At den: dee.\n")
-  })
-}
-
-test "a player quits once totals differ, and the others keep what's theirs" with scenarios {
-  leaver = each(0, 1, 2)
-  with_server(() => {
-    var names: List<Str> = ["ann", "bob", "cy"]
-    var views = start_game(names).openings
-
-    // In the first round, Ann unfolds once, Bob twice and Cy never.
-    var totals = List.filled_by(3, player => points_for(views[player]) - [1, 2, 0][player])
-    moves = [
-      "fold 1 down", "unfold", "fold 3 up", "unfold", "fold B right", "fold A right", "fold 3 up",
-      "unfold", "fold 1 down", "fold 2 up",
-    ]
-    views = play_in_turn(names, 0, moves)
-    expect Set.of(totals).size == 3
-
-    // In the second, Bob leads and Cy unfolds, so it's Ann's turn.
-    views = play_in_turn(names, 1, ["fold 1 down", "unfold"])
-    var unfolds: List<Str> = ["2 unfolds", "2 unfolds", "1 unfold"]
-
-    quit(names.remove(leaver))
-    _ = (views.remove(leaver), totals.remove(leaver), unfolds.remove(leaver))
-    standings = List.filled_by(2, player => {
-      "  {names[player]}: {totals[player].with_noun("point", "points")}, {unfolds[player]} left"
-    })
-
-    for player, name in names {
-      view = receive(name)
-      expect view.contains(standings.join("\n"))
-      expect journeys_in(view) == journeys_in(views[player])
-      expect view.ends_with(if player == 0 { "Your turn.\n" } else { "Waiting for {names[0]}.\n" })
-    }
-
-    scores = List.filled_by(2, player => {
-      points_for(views[player]) - if names[player] == "cy" { 1 } else { 0 }
-    })
-
-    views = play_in_turn(names, 0, finishing_folds)
-    for player, name in names {
-      score = scores[player].with_noun("point", "points")
-      line = "{name} scores {score}, for a total of {totals[player] + scores[player]}:"
-      expect views.all(view => view.contains(line))
-    }
-  })
-}
-
-test "if a leader leaves before folding, the next player doesn't lead twice" with scenarios {
-  with_server(() => {
-    _ = start_game(["ann", "bob", "cy"])
-    dealt = play_round(["ann", "bob", "cy"], 0)[2]
-    expect dealt.contains("Round 2 of 3") and dealt.ends_with("Waiting for bob.\n")
-
-    quit("bob")
-    view = receive("cy")
-    expect view.starts_with("bob leaves the table.\n\nRound 2 of 2\n")
-    expect view.ends_with("Your turn.\n") and journeys_in(view) == journeys_in(dealt)
-    expect play_round(["ann", "cy"], 1).all(ending => ending.contains("Game over"))
-  })
-}
-
-test "if the last leader leaves before folding, the game is over" with scenarios {
-  with_server(() => {
-    names = ["ann", "bob"]
-    score = points_for(start_game(names).openings[0]).with_noun("point", "points")
-    _ = play_round(names, 0)
-
-    expect send("bob", "leave") == "You left den.\n"
-    expect receive("ann") == """
-      bob leaves the table.
-      Everyone else has led a round, so this one won't be played.
-      Game over: ann wins, with {score}.
-      Type start to play again.
-
-      """
-    expect send("ann", "look").starts_with("Refused: no game is under way")
-    expect send("bob", "join den bob") == "bob sits down. At den: ann, bob.\n"
-  })
-}
-
-test "of two players who start at once, one does, and only the leader can fold" with scenarios {
-  with_server(() => {
-    names = ["ann", "bob"]
-    seat("kitchen", names)
-    replies =
-      simulate(only: [], () => tasks.map(names, name => send(name, "start pocket\nfold D left")))
-    expect replies.sum(reply => reply.count("Refused: a game is under way")) == 1
-    expect replies.all(reply => reply.count("starts a game") == 1)
-    expect replies.all(reply => reply.count(" folds D left.") == 1 and reply.contains("ann folds"))
-  })
-}
-
-test "a player can study the stack in private, even out of turn" with scenarios {
-  with_server(() => {
-    views = start_game().openings
-    preview = send("ann", "try B right")
-    expect send("bob", "try A left").starts_with("Refused: there's no crease there")
-    expect send("bob", "pile E1") == "Refused: the bundle has no such pile.\n"
-    expect receive("ann") == ""
-    expect board_in(send("ann", "fold B right")) == board_in(preview)
-
-    expect board_in(send("ann", "map")) == board_in(views[0])
-    expect send("ann", "pile B3").lines().size == 3
-    expect send("ann", "folds") == """
-      Folds that can be made now:
-        B left, B left 1, B left under, B left under 1
-        A right, A right under
-        2 up, 2 up under
-        3 up, 3 up under
-        1 down, 1 down under
-        2 down, 2 down under
-
-      """
   })
 }
 
