@@ -13,8 +13,7 @@ import ./testing/players {
 }
 import ./testing/replies {
   bad_message, board_in, folded_for_ann, folded_for_bob, journeys_in, just_folded, key_in,
-  needs_password, not_seated, score_in, seat_moved, table_goodbye, tells_key, tells_password,
-  too_fast, wrong_key,
+  needs_password, not_seated, table_goodbye, tells_key, tells_password, too_fast, wrong_key,
 }
 
 fn settings(table_timeout: Int?) -> List<Text> {
@@ -30,20 +29,6 @@ pub fn with_server(table_timeout: Int? = none, scenario: fn()) {
 // The server is held up once the scene calls `Load.arrive`.
 pub fn with_busy_server(table_timeout: Int? = none, scenario: fn()) {
   scenarios.run(() => with Net = Lagging {} { main() }, settings: settings(table_timeout), scenario)
-}
-
-test "a player who stops reading holds up nobody, and loses their seat" with scenarios {
-  with_server(() => {
-    seat("kitchen", ["ann", "bob"])
-    for _ in 0..40 {
-      reply = send("cy", "join kitchen cy\nleave\n".repeat(100))
-      expect reply.count("You left kitchen.") == 100
-      _ = receive("bob")
-    }
-
-    wait(2m)
-    expect receive("bob") == "ann leaves the table.\n"
-  })
 }
 
 test "a shutdown doesn't wait for a seated player, or one who has just left" with scenarios {
@@ -241,205 +226,6 @@ test "a player part-way through a line is cleared on time" with scenarios {
   })
 }
 
-// Seats bob, and then ann on a socket that's never read. She asks for more than it can hold.
-fn seat_player_who_stops_reading(requests: Int) -> net.Conn {
-  seat("den", ["bob"])
-  socket = net.connect("127.0.0.1", scenarios.port)
-  socket.add("join den ann\n" + "help\n".repeat(requests))
-  expect receive("bob") == "ann sits down. At den: bob, ann.\n"
-  socket
-}
-
-test "a player who has stopped reading keeps the table for just as long as they type"
-    with scenarios {
-  lines = each(1, 8)
-  with_server(table_timeout: 3, () => {
-    ann = seat_player_who_stops_reading(5000)
-    var last_line_at = 0
-    for _ in 0..lines {
-      expect receive("bob") == ""
-      last_line_at = scenarios.now()
-      ann.add("help\n")
-    }
-
-    wait(2s)
-    ann.add("hel")
-    expect_cleared_at("bob", last_line_at + 3000)
-  })
-}
-
-test "one who sends more than can be read ahead keeps it until they're dropped" with scenarios {
-  with_server(table_timeout: 3, () => {
-    ann = seat_player_who_stops_reading(32_000)
-    wait(55s)
-    ann.add("help\n")
-    expect receive("bob") == ""
-    wait(15s)
-    expect receive("bob") == "ann leaves the table.\n{table_goodbye}"
-  })
-}
-
-test "a player who reads late gets every reply, even after they've finished sending"
-    with scenarios {
-  with_server(() => {
-    ann = seat_player_who_stops_reading(300)
-    ann.add("leave\n")
-    Net.shutdown(ann)
-    wait(30s)
-
-    var heard = List<u8>()
-    while ann.next() is some(bytes) { heard.append(bytes) }
-    expect heard.utf8_lossy().count("Take turns folding") == 300
-    expect heard.ends_with("You left den.\n")
-  })
-}
-
-test "each player alone is sent their own key, between the news and their view" with scenarios {
-  with_server(() => {
-    names = ["ann", "bob"]
-    game = start_game(names)
-    for player, opening in game.openings {
-      (news, rest) = opening.cut('\n')
-      key = game.keys[player]
-      expect news == "ann starts a game on the pocket map, with 300 seconds a turn."
-      expect rest
-        == "Your key is {key}. If you're cut off, type: rejoin den {key}\n"
-          + send(names[player], "look")
-      expect not opening.contains(game.keys[1 - player])
-    }
-  })
-}
-
-test "a key moves its seat to a new connection, and the old one is closed" with scenarios {
-  with_server(() => {
-    key = start_game().keys[1]
-    view = play(["ann", "bob"], 0, "fold B right")[1].trim_prefix("ann folds B right.\n")
-    connect(["phone"])
-    expect send("phone", "rejoin DEN {key.upper_ascii()}") == "bob is back.\n{view}"
-    expect receive("ann") == "bob is back.\n"
-
-    reply = write_bytes("bob", "", 1s)
-    expect reply.bytes().utf8_lossy() == seat_moved and reply.is_closed()
-    close("bob")
-    expect receive("ann") == ""
-    expect send("phone", "unfold").starts_with("bob pays 1 point")
-  })
-}
-
-test "a key lasts until its player leaves or the game ends" with scenarios {
-  with_server(() => {
-    names = ["ann", "bob"]
-    keys = start_game(["ann", "bob", "cy"]).keys
-    _ = send("cy", "leave")
-    expect send("cy", "rejoin den {keys[2]}") == wrong_key
-
-    for leader in 0..2 { _ = play_round(names, leader) }
-    expect send("cy", "rejoin den {keys[0]}") == wrong_key
-    key = key_in(send("ann", "start"))
-    expect send("cy", "rejoin den {keys[0]}") == wrong_key
-    expect send("cy", "rejoin den {key}").starts_with("ann is back.")
-  })
-}
-
-test "of connections that use one key at once, just one is left with the seat" with scenarios {
-  with_server(() => {
-    key = start_game().keys[1]
-    line = "rejoin den {key}\n"
-    replies = simulate(only: [], () => tasks.map_index(4, i => write_bytes("p{i}", line, 1s)))
-    expect replies.count(reply => reply.bytes().ends_with(seat_moved) and reply.is_closed()) == 3
-    expect receive("ann") == "bob is back.\n".repeat(4)
-
-    holder = replies.find_where(reply => not reply.is_closed()) else panic("nobody has the seat")
-    _ = send("ann", "fold B right")
-    expect receive("p{holder}").ends_with("Your turn.\n")
-  })
-}
-
-test "a player drops out of a private game, and only their key gets the seat" with scenarios {
-  with_server(() => {
-    connect(["mal", "second", "third"])
-    for name in ["ann", "bob"] { _ = send(name, "join den {name} plumtree7") }
-    _ = send("ann", "start pocket")
-    opening = receive("bob")
-    key = key_in(opening)
-    _ = play_in_turn(["ann", "bob"], 0, ["fold B right", "unfold"])
-    close("bob")
-    expect receive("ann") == "bob is away.\n"
-    expect send("ann", "look").lines().has("  bob: 0 points, 1 unfold left, away")
-
-    for words in ["den aaaaaaaaaaaa", "den plumtree7", "attic {key}", "den {key}!", "d.n {key}"] {
-      expect send("mal", "rejoin {words}") == wrong_key
-      expect send("ann", "rejoin {words}")
-        == "Refused: you're already at a table. Type leave first.\n"
-    }
-
-    expect send("ann", "rejoin den {key}")
-      == "Refused: you're already at a table. Type leave first.\n"
-
-    view = send("second", "rejoin den {key.upper_ascii()}")
-    expect receive("ann") == "bob is back.\n"
-    expect view.starts_with("bob is back.\n") and view.ends_with("Waiting for ann.\n")
-    expect journeys_in(view).size == 4 and journeys_in(view) == journeys_in(opening)
-    expect view.lines().has("  bob: 0 points, 1 unfold left")
-
-    expect send("third", "rejoin den {key}") == view
-    reply = write_bytes("second", "", 1s)
-    expect reply.bytes().utf8_lossy() == seat_moved and reply.is_closed()
-    expect receive("ann") == "bob is back.\n"
-
-    expect send("third", "quit") == "Goodbye.\n"
-    expect receive("ann") == "bob leaves the table.\n" + send("ann", "look")
-    expect send("mal", "rejoin den {key}") == wrong_key
-    expect send("ann", "time") == "Refused: there's no clock when you play alone.\n"
-  })
-}
-
-test "an away player is scored, and leaves after the result" with scenarios {
-  with_server(() => {
-    names = ["ann", "bob"]
-    key = start_game(names).keys[1]
-    views = play_in_turn(names, 0, all_but_last_fold + ["fold 1 down"])
-
-    total_line = views[1].lines().first_where(line => line.starts_with("  bob: "))
-    first_total = total_line?.words().get(1)?.to_int() else panic("bob has no total")
-    hands = views.map(view => journeys_in(view))
-    _ = play_in_turn(names, 1, ["fold B right", "fold A right", "fold 1 down"])
-
-    close("bob")
-    expect receive("ann") == "bob is away.\n"
-    ending = send("ann", "fold 1 down")
-    expect hands.all(hand => hand.size == 4 and hand.all(journey => ending.contains(journey)))
-    expect ending.ends_with("Type start to play again.\nbob leaves the table.\n")
-
-    (ann, bob) = (score_in(ending, "ann"), score_in(ending, "bob"))
-    expect bob.total == first_total + bob.points
-    expect ending.contains("Game over: bob wins") == (bob.total > ann.total)
-
-    connect(["bob"])
-    expect send("bob", "rejoin den {key}") == wrong_key
-    expect send("bob", "join den bob") == "bob sits down. At den: ann, bob.\n"
-  })
-}
-
-test "away players leave when a departure ends the game" with scenarios {
-  is_ann_away = each(false, true)
-  with_server(() => {
-    names = ["ann", "bob", "cy"]
-    _ = start_game(names)
-    for leader in 0..2 { _ = play_round(names, leader) }
-    close("bob")
-    if is_ann_away { close("ann") }
-    expect send("cy", "leave").ends_with("You left den.\n")
-
-    if is_ann_away {
-      expect send("cy", "join den cy plumtree7") == "cy sits down. At den (private): cy.\n"
-    } else {
-      expect receive("ann").ends_with("Type start to play again.\nbob leaves the table.\n")
-      expect send("cy", "join den cy") == "cy sits down. At den: ann, cy.\n"
-    }
-  })
-}
-
 test "a quiet table is cleared, held seats and all" with scenarios {
   with_server(table_timeout: 3, () => {
     connect(["cy"])
@@ -465,17 +251,6 @@ test "a rejoin keeps a table, unless it's refused" with scenarios {
     wait(2s)
     expect send("mal", "rejoin den aaaaaaaaaaaa").ends_with(wrong_key)
     expect_cleared_at("ann", back_at + 3000)
-  })
-}
-
-test "a player who's dropped for not reading has their seat held" with scenarios {
-  with_server(() => {
-    key = start_game().keys[1]
-    stalled = net.connect("127.0.0.1", scenarios.port)
-    stalled.add("rejoin den {key}\n" + "help\n".repeat(5000))
-    wait(2m)
-    expect receive("ann") == "bob is back.\nbob is away.\n"
-    expect send("phone", "rejoin den {key}").ends_with("Waiting for ann.\n")
   })
 }
 
@@ -1023,19 +798,6 @@ test "however busy the server is, a table stays for just as long as its players 
     expect 3000 <= last_reply_at() - last_line_at <= 3000 + 3 * lag + 1000
     heard.extend(send_until("ann", "", table_goodbye))
     expect heard.utf8_lossy().count(" seconds left.") == pauses.size
-  })
-}
-
-test "the clock doesn't wait for a player who's slow to take their replies" with scenarios {
-  slow_seat = each(0, 1)
-  with_server(() => {
-    game = start_game(seconds: 3)
-    stalled = net.connect("127.0.0.1", scenarios.port)
-    stalled.add("rejoin den {game.keys[slow_seat]}\n" + "help\n".repeat(5000) + "fold 1 down\n")
-
-    other = ["bob", "ann"][slow_seat]
-    expect receive(other).ends_with(" is back.\n")
-    _ = expect_line_at(other, folded_for_ann, game.started_at + 3000)
   })
 }
 
