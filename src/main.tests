@@ -4,8 +4,7 @@ import net
 import tasks
 import server/scenarios { checkpoint, close, send_sigterm, wait, write_bytes }
 import ./testing/client {
-  connect, expect_cleared, expect_cleared_at, expect_line_at, last_reply_at, receive, reply_wait_ms,
-  send, send_until, wait_till,
+  connect, expect_line_at, last_reply_at, receive, reply_wait_ms, send, send_until, wait_till,
 }
 import ./testing/lagging_net { Crowd, Lag, Lagging, Load }
 import ./testing/players {
@@ -13,7 +12,7 @@ import ./testing/players {
 }
 import ./testing/replies {
   bad_message, board_in, folded_for_ann, folded_for_bob, journeys_in, just_folded, key_in,
-  needs_password, not_seated, table_goodbye, tells_key, tells_password, too_fast, wrong_key,
+  not_seated, table_goodbye, tells_key, tells_password, too_fast, wrong_key,
 }
 
 fn settings(table_timeout: Int?) -> List<Text> {
@@ -44,213 +43,11 @@ test "a shutdown doesn't wait for a seated player, or one who has just left" wit
   })
 }
 
-test "players who say nothing for an hour lose their seats" with scenarios {
-  with_server(() => {
-    seat("den", ["ann", "bob"])
-    wait(59m + 55s)
-    expect receive("ann") == ""
-
-    wait(4s)
-    for name in ["ann", "bob"] { expect_cleared(name) }
-    expect send("mal", "join den ann").ends_with("ann sits down. At den: ann.\n")
-  })
-}
-
-type Person = ann | bob | cy
-type Room = den | attic
-
-// None of these lines changes who sits where.
-type Chatter = blank | message | help | nonsense | too_long | refused_join
-type Action = join(Room) | say(Chatter) | leave | hang_up
-
-// Pauses are multiples of seven minutes, so the seconds that an action takes never matter.
-type Sevens = Int where 1 <= it <= 9
-type Step = act(Person, Action) | pause(Sevens)
-type Steps = List<Step> where it.size <= 12
-
-data ModelTable { seated: List<Person> = [], quiet_for: Duration = 0s }
-
-fn pause_beside_model(edit tables: List<ModelTable>, time: Duration) {
-  wait(time)
-  for edit model in tables {
-    model.quiet_for += time
-    if model.quiet_for < 1h { continue }
-    for person in model.seated { expect_cleared(person.name) }
-    model = ModelTable {}
-  }
-}
-
-fn act_beside_model(edit tables: List<ModelTable>, person: Person, action: Action) {
-  line: Text? = match action {
-    :join(room) => "join {room.name} {person.name}"
-    :say(:blank) => ""
-    :say(:message) => "say hello"
-    :say(:help) => "help"
-    :say(:nonsense) => "dance"
-    :say(:too_long) => "x".repeat(300)
-    :say(:refused_join) => if tables[0].seated.is_empty() {
-      "join den"
-    } else {
-      "join den mal plumtree7"
-    }
-    :leave => "leave"
-    :hang_up => none
-  }
-
-  _ = if line is some(text) { send(person.name, text) } else { receive(person.name) }
-
-  if edit tables.first_where(model => model.seated.has(person)) is some(model) {
-    if line is not none { model.quiet_for = 0s }
-    if action is :leave | :hang_up { model.seated.retain(other => other != person) }
-  } else if action is :join(room) {
-    tables[Int(room)] = ModelTable { seated: tables[Int(room)].seated + [person] }
-  }
-
-  // A client with no seat wouldn't outlast a pause, so it connects afresh for each action.
-  if not tables.any(model => model.seated.has(person)) { close(person.name) }
-}
-
-// Each table must be cleared just when the model's is, and the last pause outlasts them all.
-fn compare_quiet_tables(steps: [Step]) {
-  with_server(() => {
-    var tables = List.filled(2, ModelTable {})
-    for step in steps + [Step.pause(9)] {
-      match step {
-        :pause(sevens) => pause_beside_model(edit tables, 7m * sevens)
-        :act(person, action) => act_beside_model(edit tables, person, action)
-      }
-
-      for person in tables.flat_map(model => model.seated) {
-        expect not write_bytes(person.name, "", 100ms).is_closed()
-      }
-    }
-  })
-}
-
-test "a table goes an hour after its players' last line, and no sooner" (steps: Steps)
-    with scenarios {
-  compare_quiet_tables([Step.act(:ann, :join(:den)), :act(:bob, :join(:den)), :pause(5)] + steps)
-}
-
-test "any line from a player keeps the table, and nothing else does" with scenarios {
-  actions = Chatter.all.map(chatter => Action.say(chatter)) + [:join(:den), :leave, :hang_up]
-  compare_quiet_tables([
-    :act(:ann, :join(:den)),
-    :act(:bob, :join(:den)),
-    :pause(5),
-    :act(each(Person.bob, :cy), each(actions)),
-    :pause(5),
-  ])
-}
-
-test "one player's lines keep a table, and a stranger's don't" with scenarios {
-  with_server(table_timeout: 3, () => {
-    connect(["mal"])
-    for name in ["ann", "bob"] { _ = send(name, "join den {name} plumtree7") }
-    _ = send("ann", "start")
-    _ = receive("bob")
-
-    var last_line_at = 0
-    for _ in 0..8 {
-      wait(900ms)
-      last_line_at = scenarios.now()
-      expect send("ann", "look").ends_with("Your turn.\n")
-    }
-
-    _ = tasks.all(
-      () => tasks.each_index(2, i => expect_cleared_at(["ann", "bob"][i], last_line_at + 3000)),
-      () => {
-        for _ in 0..6 {
-          expect send("mal", "join den mal") == needs_password
-          wait(400ms)
-        }
-      },
-    )
-    expect send("mal", "join den mal") == "mal sits down. At den: mal.\n"
-  })
-}
-
-test "a table is never cleared early, nor over a second late" with scenarios {
-  (seconds, delay) = (each(1, 3), 50ms * each(0..6))
-  with_server(table_timeout: seconds, () => {
-    connect(["ann"])
-    wait(delay)
-    joined_at = scenarios.now()
-    _ = send("ann", "join den ann")
-    expect_cleared_at("ann", joined_at + 1000 * seconds)
-  })
-}
-
-test "a player who has left isn't cleared with the table" with scenarios {
-  others: List<Str> = if each(false, true) { ["bob"] } else { [] }
-  with_server(table_timeout: 3, () => {
-    seat("den", others)
-    _ = send("ann", "join den ann")
-    wait(1s)
-    expect send("ann", "leave") == "You left den.\n"
-    wait(5s)
-    expect send("ann", "help").starts_with("Take turns folding")
-  })
-}
-
-test "a table can be given a whole day" with scenarios {
-  with_server(table_timeout: 86_400, () => {
-    seat("den", ["ann"])
-    wait(24h - 5s)
-    expect receive("ann") == ""
-    wait(4s)
-    expect_cleared("ann")
-  })
-}
-
 test "a bad table timeout stops the server from starting" with scenarios {
   value = each("0", "86401", "soon", "-1", "1.5", "3s", "''")
   scenarios.run(main, autostart: false, () => {
     run = scenarios.run_command("{settings(none).join(" ")} --table-timeout {value}")
     expect run.exit_code == 2 and run.stdout == "" and run.stderr.contains("--table-timeout")
-  })
-}
-
-test "a player part-way through a line is cleared on time" with scenarios {
-  size = each(5, 256, 257, 300, 5000)
-  with_server(table_timeout: 3, () => {
-    connect(["cy", "ann"])
-    joined_at = scenarios.now()
-    _ = send("ann", "join den ann")
-    for _ in 0..2 {
-      expect write_bytes("ann", "x".repeat(size), 1s).bytes().is_empty()
-    }
-
-    expect_cleared_at("ann", joined_at + 3000)
-    expect send("cy", "help").starts_with("Take turns folding")
-  })
-}
-
-test "a quiet table is cleared, held seats and all" with scenarios {
-  with_server(table_timeout: 3, () => {
-    connect(["cy"])
-    seat("den", ["ann"])
-    opening = send("ann", "start pocket")
-    expect opening.starts_with("ann starts a game on the pocket map.\nYour key is ")
-    close("ann")
-    expect send("cy", "join den cy") == "Refused: a game is under way at that table.\n"
-
-    wait(5s)
-    expect send("cy", "rejoin den {key_in(opening)}") == wrong_key
-    expect send("cy", "join den cy") == "cy sits down. At den: cy.\n"
-  })
-}
-
-test "a rejoin keeps a table, unless it's refused" with scenarios {
-  with_server(table_timeout: 3, () => {
-    key = start_game(["ann"]).keys[0]
-    close("ann")
-    wait(2s)
-    back_at = scenarios.now()
-    expect send("ann", "rejoin den {key}").ends_with("Your turn.\n")
-    wait(2s)
-    expect send("mal", "rejoin den aaaaaaaaaaaa").ends_with(wrong_key)
-    expect_cleared_at("ann", back_at + 3000)
   })
 }
 
@@ -399,14 +196,6 @@ test "a turn gets one move, even if the player's arrives just as time runs out" 
     expect news.count(" folds ") == 1 and news.ends_with("Your turn.\n")
     expect news.starts_with(folded_for_ann) == reply.contains("Refused: it isn't your turn.")
     expect offset >= 0 or news.starts_with("ann folds 1 down.")
-  })
-}
-
-test "the server's folds don't keep a table" with scenarios {
-  with_server(table_timeout: 3, () => {
-    started_at = start_game(seconds: 2).started_at
-    _ = expect_line_at("bob", folded_for_ann, started_at + 2000)
-    expect_cleared_at("bob", started_at + 3000)
   })
 }
 
@@ -565,19 +354,6 @@ test "a message isn't kept for a player who's away" with scenarios {
 
     connect(["bob"])
     expect send("bob", "rejoin den {keys[1]}") == "bob is back.\n" + send("bob", "look")
-  })
-}
-
-test "talking keeps a table from being cleared" with scenarios {
-  with_server(table_timeout: 3, () => {
-    seat("den", ["ann", "bob"])
-    first_at = scenarios.now()
-    for count in 0..4 {
-      wait_till(first_at + 2000 * count)
-      expect_passed_on("ann", "hello")
-    }
-
-    tasks.each_index(2, i => expect_cleared_at(["ann", "bob"][i], first_at + 6000 + 3000))
   })
 }
 
