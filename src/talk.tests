@@ -2,6 +2,7 @@
 // and compares every byte that's put in that player's outbox.
 import random
 import ./journeys { MapSize }
+import ./testing/replies { folds_in }
 
 // Draws numbers from a seed, and keeps them. Its keys come from the seed too.
 type Recorder { rng: random.Rng, drawn: List<Int> = [] }
@@ -46,10 +47,6 @@ fn received(client: ClientId) -> Text {
 fn ask(client: ClientId, line: Str) -> Text {
   run_line(client, line)
   received(client)
-}
-
-fn folds_in(list: Str) -> List<Text> {
-  list.lines()[1..].flat_map(line => line.split(',').map(fold => "{fold.trim()}"))
 }
 
 // Asks every kind of question, including some that are refused.

@@ -1,8 +1,9 @@
 // Lines that can't be run, and clients who sit nowhere and say nothing.
-import server/scenarios { wait, write_bytes }
+import server/scenarios { wait, write_bytes, write_bytes_until }
 import ../main { with_server }
-import ../testing/client { receive, send }
+import ../testing/client { connect, receive, send }
 import ../testing/players { seat, start_game }
+import ../testing/replies { not_a_command }
 
 test "a bad line costs a player nothing" with scenarios {
   with_server(() => {
@@ -64,5 +65,30 @@ test "a player whom the clock unseats has ten minutes, as if they had typed leav
     expect receive("ann") == ""
     wait(10s)
     expect receive("ann") == "You've been quiet for too long. Goodbye.\n"
+  })
+}
+
+test "a badly written line gets advice, even from a client with no seat" with scenarios {
+  with_server(() => {
+    connect(["cy"])
+    for line in ["join", "join den", "join den cy plumtree7 x"] {
+      expect send("cy", line) == "Refused: write join TABLE NAME, as in: join kitchen ann.\n"
+    }
+
+    expect send("cy", "rejoin den") == "Refused: write rejoin TABLE KEY.\n"
+    expect send("cy", "join d.n cy short")
+      == "Refused: a name is 1 to 16 letters, digits, - or _.\n"
+    expect send("cy", "start pocket 5 5") == not_a_command
+  })
+}
+
+test "an HTTP request closes a connection only if it's the first line" with scenarios {
+  with_server(() => {
+    reply = write_bytes_until("browser", "GET / HTTP/1.1\n", 10s, so_far => so_far.is_closed())
+    expect reply.bytes() == "Folding the Road Map. Type join TABLE NAME to sit down, or help.\n"
+    expect reply.is_closed()
+
+    _ = send("cy", "help")
+    expect send("cy", "GET / HTTP/1.1") == not_a_command
   })
 }

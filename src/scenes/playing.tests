@@ -3,8 +3,10 @@ import tasks
 import server/scenarios
 import ../main { with_server }
 import ../testing/client { receive, send }
-import ../testing/players { expect_turn, play, play_round, seat, start_game }
-import ../testing/replies { board_in, journeys_in, points_for }
+import ../testing/players {
+  expect_turn, finishing_folds, play, play_in_turn, play_round, seat, start_game,
+}
+import ../testing/replies { board_in, folds_in, journeys_in, points_for, score_in }
 
 test "two players each lead a round, and the better total wins" with scenarios {
   with_server(() => {
@@ -128,5 +130,97 @@ test "nobody is sent another player's journeys until the bundle is finished" wit
     ending = send("cy", "fold 2 up")
     expect hands.all(hand => hand.all(journey => ending.contains(journey)))
     expect ending.contains("-1 for an unfold")
+  })
+}
+
+test "an unfold of the flat map, or a fold of too many layers, doesn't cost the turn"
+    with scenarios {
+  with_server(() => {
+    _ = start_game()
+    expect send("ann", "unfold") == "Refused: the map is flat.\n"
+    expect send("ann", "fold B right 2")
+      == "Refused: there aren't that many layers at that crease.\n"
+    expect receive("bob") == ""
+    expect send("ann", "look").ends_with("Your turn.\n")
+  })
+}
+
+test "a fold that was undone can't be redone, and a player has just two unfolds" with scenarios {
+  with_server(() => {
+    names = ["ann", "bob"]
+    _ = start_game(names)
+    _ = play_in_turn(names, 0, ["fold B right", "unfold"])
+    for line in ["fold B right", "fold C left", "try C left"] {
+      expect send("ann", line)
+        == "Refused: that would press together the same towns as the fold that was just undone.\n"
+    }
+
+    folds = folds_in(send("ann", "folds"))
+    for fold in ["C left", "B right"] { expect folds.has("{fold} under") and not folds.has(fold) }
+
+    _ = play_in_turn(names, 0, ["fold B right under", "unfold", "fold A right"])
+    expect send("bob", "unfold") == "Refused: you've used all of your unfolds in this round.\n"
+  })
+}
+
+test "a fold can't open an earlier one, or pass the paper through itself" with scenarios {
+  with_server(() => {
+    seat("den", ["ann"])
+    _ = play_in_turn(["ann"], 0, ["start touring", "fold C right", "fold C left 1"])
+    expect send("ann", "fold B right 1")
+      == "Refused: that would open an earlier fold, which only unfold may do.\n"
+
+    _ = send("ann", "leave")
+    seat("den", ["ann"])
+    _ = play_in_turn(["ann"], 0, ["start atlas", "fold H left", "fold C right", "fold D left"])
+    expect send("ann", "fold B left 1") == "Refused: that would pass the paper through itself.\n"
+  })
+}
+
+test "a player can look through a pile, try a fold and see the flat map" with scenarios {
+  with_server(() => {
+    _ = start_game(["ann"])
+    hand = journeys_in(send("ann", "fold B right"))
+    cells = ["Nook", "Brook", "Cove", "Oak"].map(town => {
+      mark = hand.find_where(journey => journey.words().has(town)).map(at => "*{at + 1}")
+      "{town}{mark else ""}".pad_end(8)
+    })
+
+    expect send("ann", "pile A1") == """
+      Pile A1, from the top down:
+        layer  1   {cells[0]} faces up, {cells[1]} faces down
+        layer  2   {cells[2]} faces up, {cells[3]} faces down
+
+      """
+
+    preview = send("ann", "try A right")
+    expect preview.starts_with("Folding A right would give:\n")
+    expect preview.ends_with("Nothing has been folded.\n")
+    expect send("ann", "map").starts_with("The map as it's printed:\n")
+  })
+}
+
+test "a result shows the bundle, and then the lines that add up to the score" with scenarios {
+  with_server(() => {
+    opening = start_game(["ann"]).openings[0]
+    ending = play_in_turn(["ann"], 0, ["fold A right", "unfold"] + finishing_folds)[0]
+    expect ending.lines()[1] == "The bundle is finished."
+    expect board_in(ending)
+      == ["       +--(12)--+", "1  top |Peel    |", " under |Perth   |", "       +--------+"]
+
+    var completed = List<Text>(), missed = List<Text>()
+    for line in opening.lines().filter(line => line.starts_with("  *")) {
+      (journey, points) = (journeys_in(line)[0], points_for(line))
+      if points > 0 {
+        completed.push("  +{points} {journey}")
+      } else {
+        missed.push("   0 {journey}, missed")
+      }
+    }
+
+    score_lines = (completed + missed + ["  -1 for an unfold"]).join("\n")
+    expect ending.contains(":\n{score_lines}\nGame over: ")
+    expect score_in(ending, "ann").points == points_for(opening) - 1
+    expect ending.ends_with("Type start to play again.\n")
   })
 }

@@ -1,6 +1,6 @@
 // Players who are slow to take their replies, or never take them.
 import net
-import server/scenarios { wait }
+import server/scenarios { wait, write_bytes_until }
 import ../main { with_server }
 import ../testing/client { expect_cleared_at, expect_line_at, receive, send }
 import ../testing/players { seat, start_game }
@@ -15,17 +15,37 @@ fn seat_player_who_stops_reading(requests: Int) -> net.Conn {
   socket
 }
 
+// Cy joins den and leaves it, until there's more news than a connection and its outbox can hold.
+fn come_and_go_while_bob_reads() {
+  for _ in 0..40 {
+    reply = send("cy", "join den cy\nleave\n".repeat(100))
+    expect reply.count("You left den.") == 100
+    _ = receive("bob")
+  }
+}
+
 test "a player who stops reading holds up nobody, and loses their seat" with scenarios {
   with_server(() => {
-    seat("kitchen", ["ann", "bob"])
-    for _ in 0..40 {
-      reply = send("cy", "join kitchen cy\nleave\n".repeat(100))
-      expect reply.count("You left kitchen.") == 100
-      _ = receive("bob")
-    }
-
+    seat("den", ["ann", "bob"])
+    come_and_go_while_bob_reads()
     wait(2m)
     expect receive("bob") == "ann leaves the table.\n"
+  })
+}
+
+test "a player who falls too far behind is told so, after whole lines" with scenarios {
+  with_server(() => {
+    seat("den", ["ann", "bob"])
+    come_and_go_while_bob_reads()
+
+    reply = write_bytes_until("ann", "", 10s, so_far => so_far.is_closed())
+    news = reply.bytes().utf8_lossy().strip_suffix("You fell too far behind.\n")
+      else panic("she wasn't told")
+    expect reply.is_closed() and news.ends_with("\n")
+    expect Set.of(news.lines().map(line => "{line}"))
+      == Set.of(["cy sits down. At den: ann, bob, cy.", "cy leaves the table."])
+    expect receive("bob") == "ann leaves the table.\n"
+    expect send("bob", "leave") == "You left den.\n"
   })
 }
 

@@ -1,5 +1,6 @@
 // What the server says, and how a scene reads it.
 
+pub const not_a_command = "Refused: that isn't a command. Type help for the list.\n"
 pub const not_seated = "Refused: you aren't at a table. Type join TABLE NAME.\n"
 pub const needs_password = "Refused: that table needs its password.\n"
 pub const bad_password = "Refused: a password is 8 to 16 letters, digits, - or _.\n"
@@ -24,6 +25,10 @@ pub fn journeys_in(view: Str) -> List<Text> {
   view.lines()
     .filter(line => line.starts_with("  *"))
     .map(line => line.words().list()[1..4].join(" "))
+}
+
+pub fn folds_in(list: Str) -> List<Text> {
+  list.lines()[1..].flat_map(line => line.split(',').map(fold => "{fold.trim()}"))
 }
 
 pub fn board_in(view: Str) -> List<Text> {
