@@ -1,12 +1,9 @@
 // Plays at a few tables while thousands of connections from the same address each deal a game on
 // the largest map, against the built server and the real clock.
-//
-// This runs in an empty folder, with the program's path in PROGRAM and a free port in PORT.
-import exec
 import net
-import settings
 import tasks
 import server/listener { Connection }
+import ./support/built_server { with_server }
 
 const burst_size = 2500  // This keeps the server busy for about seven seconds.
 const patience = 5m
@@ -140,20 +137,11 @@ fn try_quiet_table(port: net.Port, crowd: [net.Conn]) {
   if read_line(edit ann) != goodbye { panic("ann wasn't sent the goodbye") }
 }
 
-fn with_server<E>(table_timeout: Int, trial: fn(net.Port, [net.Conn]) fails E) {
-  program = Env.get("PROGRAM") else panic("PROGRAM isn't set")
-  port = settings.port("PORT") else panic("PORT isn't set")
-  arguments = ["--listen", "127.0.0.1:{port}", "--table-timeout", "{table_timeout}"]
-  command = exec.any_program(program, arguments)
-  :started(server) = exec.start(command, exec.Start { output: :pipe, error: :inherit })
-    else panic("the server didn't start")
-  if Exec.stream(server, :output)?.next() is none { panic("the server didn't start") }
-
-  trial(port, tasks.map_index(burst_size, max_tasks: 50, _ => connect(port)))
-  _ = exec.stop(server, :term, 10s)
+fn connect_crowd(port: net.Port) -> List<net.Conn> {
+  tasks.map_index(burst_size, max_tasks: 50, _ => connect(port))
 }
 
 fn main() {
-  with_server(3600, try_clocks)
-  with_server(3, try_quiet_table)
+  with_server(port => try_clocks(port, connect_crowd(port)))
+  with_server(table_timeout: 3s, port => try_quiet_table(port, connect_crowd(port)))
 }

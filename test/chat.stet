@@ -1,12 +1,9 @@
 // Has everyone at many full tables send the longest messages at once, during games on the largest
 // map, against the built server.
-//
-// This runs in an empty folder, with the program's path in PROGRAM and a free port in PORT.
-import exec
 import net
-import settings
 import tasks
 import server/listener { Connection }
+import ./support/built_server { with_server }
 
 const tables = 50
 const seats = 4
@@ -45,13 +42,7 @@ fn play(port: net.Port, table_number: Int, seat: Int) -> net.Conn {
 }
 
 fn main() {
-  program = Env.get("PROGRAM") else panic("PROGRAM isn't set")
-  port = settings.port("PORT") else panic("PORT isn't set")
-  command = exec.any_program(program, ["--listen", "127.0.0.1:{port}"])
-  :started(server) = exec.start(command, exec.Start { output: :pipe, error: :inherit })
-    else panic("the server didn't start")
-  if Exec.stream(server, :output)?.next() is none { panic("the server didn't start") }
-
-  _ = tasks.map_index(tables * seats, index => play(port, index / seats, index % seats))
-  _ = exec.stop(server, :term, 10s)
+  with_server(port => {
+    _ = tasks.map_index(tables * seats, index => play(port, index / seats, index % seats))
+  })
 }

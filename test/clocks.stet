@@ -1,12 +1,9 @@
 // Lets the time run out at many tables at once, on the largest map, against the built server and
 // the real clock.
-//
-// This runs in an empty folder, with the program's path in PROGRAM and a free port in PORT.
-import exec
 import net
-import settings
 import tasks
 import server/listener { Connection }
+import ./support/built_server { with_server }
 
 const tables = 100
 const limit = 2s
@@ -63,14 +60,8 @@ fn stall(port: net.Port, rejoin: Str) {
 }
 
 fn main() {
-  program = Env.get("PROGRAM") else panic("PROGRAM isn't set")
-  port = settings.port("PORT") else panic("PORT isn't set")
-  command = exec.any_program(program, ["--listen", "127.0.0.1:{port}"])
-  :started(server) = exec.start(command, exec.Start { output: :pipe, error: :inherit })
-    else panic("the server didn't start")
-  if Exec.stream(server, :output)?.next() is none { panic("the server didn't start") }
-
-  rejoins = List.filled_by(tables, table_number => set_up(port, table_number))
-  tasks.each_index(tables, table_number => stall(port, rejoins[table_number]))
-  _ = exec.stop(server, :term, 10s)
+  with_server(port => {
+    rejoins = List.filled_by(tables, table_number => set_up(port, table_number))
+    tasks.each_index(tables, table_number => stall(port, rejoins[table_number]))
+  })
 }

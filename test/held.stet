@@ -1,11 +1,8 @@
 // Deserts more tables than can be held, from one address and from two, against the built server.
-//
-// This runs in an empty folder, with the program's path in PROGRAM and a free port in PORT.
-import exec
 import net
-import settings
 import sockets { Sockets }
 import server/listener
+import ./support/built_server { with_server }
 
 const max_held = 1000
 const wrong_key = "Refused: no seat there has that key."
@@ -91,18 +88,6 @@ fn try_shared_address(port: net.Port) {
   mal = desert(port, :home, 1000)
   expect_answer(port, :home, desert_den(port), wrong_key)
   expect_answer(port, :home, mal[999], "mal is back.")
-}
-
-fn with_server<E>(trial: fn(net.Port) fails E) {
-  program = Env.get("PROGRAM") else panic("PROGRAM isn't set")
-  port = settings.port("PORT") else panic("PORT isn't set")
-  command = exec.any_program(program, ["--listen", "127.0.0.1:{port}"])
-  :started(server) = exec.start(command, exec.Start { output: :pipe, error: :inherit })
-    else panic("the server didn't start")
-  if Exec.stream(server, :output)?.next() is none { panic("the server didn't start") }
-
-  trial(port)
-  _ = exec.stop(server, :term, 10s)
 }
 
 fn main() {

@@ -1,11 +1,8 @@
 // Leaves many private tables quiet in mid-game, against the built server and the real clock.
-//
-// This runs in an empty folder, with the program's path in PROGRAM and a free port in PORT.
-import exec
 import net
-import settings
 import tasks
 import server/listener
+import ./support/built_server { with_server }
 
 const tables = 100
 const timeout = 2s
@@ -30,22 +27,10 @@ fn go_quiet(port: net.Port, table_number: Int) {
 }
 
 fn main() {
-  program = Env.get("PROGRAM") else panic("PROGRAM isn't set")
-  port = settings.port("PORT") else panic("PORT isn't set")
-  command = exec.any_program(program, [
-    "--listen",
-    "127.0.0.1:{port}",
-    "--table-timeout",
-    "{timeout.seconds()}",
-  ])
-  :started(server) = exec.start(command, exec.Start { output: :pipe, error: :inherit })
-    else panic("the server didn't start")
-  if Exec.stream(server, :output)?.next() is none { panic("the server didn't start") }
-
-  // The second round finds every name free again.
-  for _ in 0..2 {
-    tasks.each_index(tables, table_number => go_quiet(port, table_number))
-  }
-
-  _ = exec.stop(server, :term, 10s)
+  with_server(table_timeout: timeout, port => {
+    // The second round finds every name free again.
+    for _ in 0..2 {
+      tasks.each_index(tables, table_number => go_quiet(port, table_number))
+    }
+  })
 }

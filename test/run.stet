@@ -1,13 +1,9 @@
 // Plays whole games against the built server over real sockets: many tables at once, each with the
 // most players and the largest map.
-//
-// This runs in an empty folder, with the program's path in PROGRAM and a free port in PORT.
-import exec
 import net
-import settings
 import tasks
-import unix
 import server/listener
+import ./support/built_server { with_server }
 
 const tables = 25
 const seats = 4
@@ -39,21 +35,10 @@ fn play(port: net.Port, table_number: Int, seat: Int) -> Text {
 }
 
 fn main() {
-  program = Env.get("PROGRAM") else panic("PROGRAM isn't set")
-  port = settings.port("PORT") else panic("PORT isn't set")
-  command = exec.any_program(program, ["--listen", "127.0.0.1:{port}"])
-  :started(server) = exec.start(command, exec.Start { output: :pipe, error: :inherit })
-    else panic("the server didn't start")
-  if Exec.stream(server, :output)?.next() is none { panic("the server didn't start") }
-
-  endings = tasks.map_index(tables * seats, index => play(port, index / seats, index % seats))
-  for at_table in endings.chunks(seats) {
-    if at_table.any(ending => ending != at_table[0]) { panic("a table disagrees about who won") }
-  }
-
-  // On Windows, :term is a kill.
-  stopped = exec.stop(server, :term, 10s)
-  if stopped is not :exited(0) and Process.system() is not :windows {
-    panic("the server didn't stop cleanly")
-  }
+  with_server(port => {
+    endings = tasks.map_index(tables * seats, index => play(port, index / seats, index % seats))
+    for at_table in endings.chunks(seats) {
+      if at_table.any(ending => ending != at_table[0]) { panic("a table disagrees about who won") }
+    }
+  })
 }
