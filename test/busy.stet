@@ -2,38 +2,29 @@
 // the largest map, against the built server and the real clock.
 import net
 import tasks
-import server/listener { Connection }
 import ./support/built_server { with_server }
+import ./support/line_client { LineClient }
 
 const burst_size = 2500  // This keeps the server busy for about seven seconds.
 const patience = 5m
 
-fn read_line(edit connection: Connection) -> Text { connection.read_line(1000).utf8_lossy() }
-
-// Skips lines up to the first that starts with these words.
-fn skip_to(socket: net.Conn, start: Str) {
-  var connection = listener.wrap_outgoing(socket.id(), patience)
-  while not read_line(edit connection).starts_with(start) {}
-}
-
 // Expects that this line is the next to be sent. Returns when it came.
 fn expect_line(socket: net.Conn, due: Str) -> MonotonicTime {
-  var connection = listener.wrap_outgoing(socket.id(), patience)
-  line = read_line(edit connection)
+  line = LineClient(socket, patience).read_line()
   if line != due { panic("in place of {due}, a player was sent: {line}") }
   Clock.monotonic()
 }
 
 fn connect(port: net.Port) -> net.Conn {
   socket = net.connect("127.0.0.1", port)
-  skip_to(socket, "Folding the Road Map")
+  _ = LineClient(socket, patience).read_until("Folding the Road Map")
   socket
 }
 
 // Returns when the last of it was answered.
 fn burst(crowd: [net.Conn]) -> MonotonicTime {
   for number, socket in crowd { socket.add("join f{number} m\nstart atlas\nleave\n") }
-  for socket in crowd { skip_to(socket, "You left") }
+  for socket in crowd { _ = LineClient(socket, patience).read_until("You left") }
   Clock.monotonic()
 }
 
@@ -42,14 +33,14 @@ type Game { ann: net.Conn, bob: net.Conn, started_at: MonotonicTime }
 fn start_game(port: net.Port, table_name: Str, seconds: Int) -> Game {
   (ann, bob) = (connect(port), connect(port))
   ann.add("join {table_name} ann plumtree7\n")
-  skip_to(ann, "ann sits down")
+  _ = LineClient(ann, patience).read_until("ann sits down")
   bob.add("join {table_name} bob plumtree7\n")
-  skip_to(bob, "bob sits down")
+  _ = LineClient(bob, patience).read_until("bob sits down")
 
   started_at = Clock.monotonic()
   ann.add("start pocket {seconds}\n")
-  skip_to(ann, "Your turn.")
-  skip_to(bob, "Waiting for ann.")
+  _ = LineClient(ann, patience).read_until("Your turn.")
+  _ = LineClient(bob, patience).read_until("Waiting for ann.")
   Game { ann, bob, started_at }
 }
 
@@ -59,11 +50,11 @@ fn move_in_time(game: Game, questions: Size) {
   game.ann.add("folds\n".repeat(questions) + "fold 1 down\n")
   _ = expect_line(game.bob, "ann folds 1 down.")
 
-  var ann = listener.wrap_outgoing(game.ann.id(), patience)
-  var line = read_line(edit ann), answers = 0
+  var ann = LineClient(game.ann, patience)
+  var line = ann.read_line(), answers = 0
   while line.starts_with("Folds that can be made") or line.starts_with("  ") {
     if line.starts_with("Folds") { answers += 1 }
-    line = read_line(edit ann)
+    line = ann.read_line()
   }
 
   if answers != questions or line != "ann folds 1 down." {
@@ -125,16 +116,16 @@ fn try_quiet_table(port: net.Port, crowd: [net.Conn]) {
     },
   )
 
-  var ann = listener.wrap_outgoing(game.ann.id(), patience)
+  var ann = LineClient(game.ann, patience)
   for _ in sent_at {
-    line = read_line(edit ann)
+    line = ann.read_line()
     if not line.starts_with("ann has ") { panic("while she was typing, ann was sent: {line}") }
   }
 
   goodbye = "Your table has been quiet for too long. Goodbye."
   quiet_for = expect_line(game.bob, goodbye) - sent_at[sent_at.size - 1]
   if not 3s <= quiet_for <= 4s { panic("the table was cleared after {quiet_for}") }
-  if read_line(edit ann) != goodbye { panic("ann wasn't sent the goodbye") }
+  if ann.read_line() != goodbye { panic("ann wasn't sent the goodbye") }
 }
 
 fn connect_crowd(port: net.Port) -> List<net.Conn> {

@@ -2,31 +2,22 @@
 // the real clock.
 import net
 import tasks
-import server/listener { Connection }
 import ./support/built_server { with_server }
+import ./support/line_client { LineClient }
 
 const tables = 100
 const limit = 2s
 
-// Returns the first line that starts with these words.
-fn read_until(edit connection: Connection, start: Str) -> Text {
-  loop {
-    line = connection.read_line(1000).utf8_lossy()
-    if line.starts_with(start) { return line }
-  }
-}
-
 // Starts a game, and drops both of its players, which stops its clock. Returns ann's way back in.
 fn set_up(port: net.Port, table_number: Int) -> Text {
   sockets = List.filled_by(2, _ => net.connect("127.0.0.1", port))
-  var ann = listener.wrap_outgoing(sockets[0].id(), 60s)
-  var bob = listener.wrap_outgoing(sockets[1].id(), 60s)
+  var ann = LineClient(sockets[0])
+  var bob = LineClient(sockets[1])
   ann.send("join table{table_number} ann\n")
-  _ = read_until(edit ann, "ann sits down")
+  _ = ann.read_until("ann sits down")
   bob.send("join table{table_number} bob\nstart atlas {limit.seconds()}\n")
-  bob.flush()
 
-  notice = read_until(edit ann, "Your key is")
+  notice = ann.read_until("Your key is")
   for socket in sockets {
     Net.shutdown(socket)
     while socket.next() is not none {}
@@ -38,10 +29,10 @@ fn set_up(port: net.Port, table_number: Int) -> Text {
 // Ann comes back, which starts the clock, and then nobody moves.
 fn stall(port: net.Port, rejoin: Str) {
   socket = net.connect("127.0.0.1", port)
-  var ann = listener.wrap_outgoing(socket.id(), 60s)
+  var ann = LineClient(socket)
   sent_at = Clock.monotonic()
   ann.send(rejoin)
-  _ = read_until(edit ann, "ann is back.")
+  _ = ann.read_until("ann is back.")
 
   var turn_seen_at = Clock.monotonic()
   for turn, news in [
@@ -49,14 +40,14 @@ fn stall(port: net.Port, rejoin: Str) {
     "bob is out of time, so the server folds B left.",
     "ann is out of time again.",
   ] {
-    _ = read_until(edit ann, news)
+    _ = ann.read_until(news)
     now = Clock.monotonic()
     if now < sent_at + limit * (turn + 1) { panic("the clock acted early") }
     if now > turn_seen_at + limit + 1s { panic("the clock acted late") }
     turn_seen_at = now
   }
 
-  _ = read_until(edit ann, "You left")
+  _ = ann.read_until("You left")
 }
 
 fn main() {

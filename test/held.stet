@@ -1,8 +1,8 @@
 // Deserts more tables than can be held, from one address and from two, against the built server.
 import net
 import sockets { Sockets }
-import server/listener
 import ./support/built_server { with_server }
+import ./support/line_client { LineClient }
 
 const max_held = 1000
 const wrong_key = "Refused: no seat there has that key."
@@ -42,14 +42,16 @@ fn desert(port: net.Port, from: Place, count: Size, size: Str = "pocket") -> Lis
   })
 }
 
+fn join_den(socket: net.Conn, name: Str) {
+  socket.add("join den {name} plumtree7\n")
+  _ = LineClient(socket).read_until("{name} sits down")
+}
+
 // Ann and bob start a game at den, and both drop out of it. Returns ann's rejoin.
 fn desert_den(port: net.Port) -> Text {
   (ann, bob) = (connect(port, :home), connect(port, :home))
-  for (socket, name) in [(ann.id(), "ann"), (bob.id(), "bob")] {
-    var connection = listener.wrap_outgoing(socket, 60s)
-    connection.send("join den {name} plumtree7\n")
-    while not connection.read_line(1000).starts_with("{name} sits down") {}
-  }
+  join_den(ann, "ann")
+  join_den(bob, "bob")
 
   rejoin = rejoin_in(hang_up_after(ann, "start pocket\n"))
   _ = hang_up_after(bob, "")

@@ -2,8 +2,8 @@
 // most players and the largest map.
 import net
 import tasks
-import server/listener
 import ./support/built_server { with_server }
+import ./support/line_client { LineClient }
 
 const tables = 25
 const seats = 4
@@ -11,23 +11,23 @@ const seats = 4
 // Joins a table and plays at random, with an unfold now and then. Returns the game's last word.
 fn play(port: net.Port, table_number: Int, seat: Int) -> Text {
   socket = net.connect("127.0.0.1", port)
-  var connection = listener.wrap_outgoing(socket.id(), 60s)
-  connection.send("join table{table_number} p{seat}\n")
+  var client = LineClient(socket)
+  client.send("join table{table_number} p{seat}\n")
 
   loop {
-    line = connection.read_line(1000).utf8_lossy()
+    line = client.read_line()
     if line.starts_with("Game over") { return line }
 
     if line.starts_with("p{seat} sits down") and line.count(",") == seats - 1 {
-      connection.send("start atlas\n")
+      client.send("start atlas\n")
     } else if line == "Your turn." {
-      connection.send(if Random.below(4) == 0 { "unfold\n" } else { "folds\n" })
+      client.send(if Random.below(4) == 0 { "unfold\n" } else { "folds\n" })
     } else if line == "Refused: the map is flat." or line.starts_with("Refused: you've used all") {
-      connection.send("folds\n")
+      client.send("folds\n")
     } else if line.starts_with("Folds that can be made") {
-      folds = connection.read_line(1000).utf8_lossy()
+      folds = client.read_line()
       choices = folds.split(',').list()
-      connection.send("fold {choices[Random.below(choices.size)]}\n")
+      client.send("fold {choices[Random.below(choices.size)]}\n")
     } else if line.starts_with("Refused") {
       panic("a fair move was refused: {line}")
     }
