@@ -6,6 +6,7 @@ import tasks
 import ./command
 import ./lobby { Lobby }
 import ./seating { ClientId }
+import /test/support/key_notice { key_in }
 
 type Person = ann | bob | cy | dee
 type Action = fold | time | leave | hang_up | rejoin
@@ -158,8 +159,7 @@ fn start_server() -> Server {
 
   with Random = Seeded {} { server.run(:ann, "start atlas {limit}") }
   for client in copy server.clients {
-    rest = server.lobby.take_outbox(client).text.cut_text("Your key is ").1 else panic("no key")
-    server.keys.push(rest.first_bytes(12))
+    server.keys.push(key_in(server.lobby.take_outbox(client).text))
   }
 
   server

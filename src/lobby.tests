@@ -1,5 +1,6 @@
 // Clients come and go at two tables, beside a plain model of who sits where and whose turn it is.
 import ./paper { Fold }
+import /test/support/key_notice
 
 type Person = ann | bob | cy | dee
 type Room = kitchen | porch
@@ -113,9 +114,8 @@ fn compare_with_model(steps: [(Person, Action)]) {
     for person in Person.all {
       text = lobby.take_outbox(clients[Int(person)]).text
       expect (text != "") == (hearers?.has(person) else false)
-      if text.lines().first_where(line => line.starts_with("Your key is")) is some(line) {
-        [.., room, key] = line.words().list() else panic("it has more words")
-        keys[(person, Room.from_name(room) else panic("it's a room"))] = key
+      if key_notice.find(text) is some(notice) {
+        keys[(person, Room.from_name(notice.table_name) else panic("it's a room"))] = notice.key
       }
 
       expect keys.all((owner, key) => owner.0 == person or not text.contains(key))

@@ -3,6 +3,7 @@
 import net
 import tasks
 import ./support/built_server { with_server }
+import ./support/key_notice { rejoin_in }
 import ./support/line_client { LineClient }
 
 const tables = 100
@@ -23,7 +24,7 @@ fn set_up(port: net.Port, table_number: Int) -> Text {
     while socket.next() is not none {}
   }
 
-  "{notice.cut_text("type: ").1 else panic("it was sent: {notice}")}\n"
+  rejoin_in(notice)
 }
 
 // Ann comes back, which starts the clock, and then nobody moves.

@@ -2,6 +2,7 @@
 import net
 import sockets { Sockets }
 import ./support/built_server { with_server }
+import ./support/key_notice { rejoin_in }
 import ./support/line_client { LineClient }
 
 const max_held = 1000
@@ -26,12 +27,6 @@ fn hang_up_after(socket: net.Conn, lines: Str) -> Text {
   var heard = List<u8>()
   while socket.next() is some(bytes) { heard.append(bytes) }
   heard.utf8_lossy()
-}
-
-// The line that should take the seat back.
-fn rejoin_in(heard: Str) -> Text {
-  rest = heard.cut_text("If you're cut off, type: ").1 else panic("no key was sent: {heard}")
-  "{rest.cut('\n').0}\n"
 }
 
 // Mal starts a game alone at each of t1, t2 and so on, and drops out of it. Returns his rejoins.

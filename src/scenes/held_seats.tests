@@ -4,7 +4,8 @@ import server/scenarios { close, write_bytes }
 import ../main { with_server }
 import ../testing/client { connect, receive, send }
 import ../testing/players { all_but_last_fold, play, play_in_turn, play_round, start_game }
-import ../testing/replies { journeys_in, key_in, score_in, seat_moved, wrong_key }
+import ../testing/replies { journeys_in, score_in, seat_moved, wrong_key }
+import /test/support/key_notice { key_in }
 
 test "each player alone is sent their own key, between the news and their view" with scenarios {
   with_server(() => {

@@ -5,8 +5,9 @@ import ../main { with_server }
 import ../testing/client { connect, expect_line_at, receive, send, wait_till }
 import ../testing/players { expect_passed_on, play_round, seat, start_game }
 import ../testing/replies {
-  bad_message, folded_for_ann, journeys_in, key_in, not_seated, tells_key, tells_password, too_fast,
+  bad_message, folded_for_ann, journeys_in, not_seated, tells_key, tells_password, too_fast,
 }
+import /test/support/key_notice { key_in }
 
 // Lines that have a number each, from 1 to `count`, after these words.
 fn numbered(words: Str, count: Size) -> Text {

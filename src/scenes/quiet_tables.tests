@@ -6,7 +6,8 @@ import ../testing/client {
   connect, expect_cleared, expect_cleared_at, expect_line_at, receive, send, wait_till,
 }
 import ../testing/players { expect_passed_on, seat, start_game }
-import ../testing/replies { folded_for_ann, key_in, needs_password, wrong_key }
+import ../testing/replies { folded_for_ann, needs_password, wrong_key }
+import /test/support/key_notice { key_in }
 
 test "players who say nothing for an hour lose their seats" with scenarios {
   with_server(() => {

@@ -1,7 +1,7 @@
 // How a scene seats its players and plays their game. Each is on a connection with their own name.
 import server/scenarios
 import ./client { receive, send }
-import ./replies { key_in }
+import /test/support/key_notice { key_in }
 
 // Seats each player at the table, on a connection with their name, and reads all that they're sent.
 pub fn seat(table_name: Str, names: [Str]) {

@@ -15,11 +15,6 @@ pub const folded_for_bob = "bob is out of time, so the server folds B left."
 pub const seat_moved = "Your seat has moved to another connection. Goodbye.\n"
 pub const table_goodbye = "Your table has been quiet for too long. Goodbye.\n"
 
-pub fn key_in(text: Str) -> Text {
-  rest = text.cut_text("Your key is ").1 else panic("no key was sent")
-  rest.first_bytes(12)
-}
-
 // The journeys in a view, each as "Ashby to Brook".
 pub fn journeys_in(view: Str) -> List<Text> {
   view.lines()
