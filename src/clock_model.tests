@@ -1,11 +1,12 @@
 // Four players move, stall, drop out and come back in one game, beside a plain model of the clock.
 // All that each of them is sent is compared, apart from the insides of views.
-import random
 import shared_state { Tx }
 import tasks
 import ./command
 import ./lobby { Lobby }
 import ./seating { ClientId }
+import ./testing/drafts { run_on_draft }
+import ./testing/seeded { Seeded }
 import /test/support/key_notice { key_in }
 
 type Person = ann | bob | cy | dee
@@ -105,9 +106,7 @@ fn Model.pass_ten_seconds(edit self) {
 type Server { lobby: Lobby, clients: List<ClientId> = [], keys: List<Text> = [] }
 
 fn Server.run(edit self, person: Person, line: Str) {
-  var draft = copy @lobby, tx = Tx.for_test()
-  draft.run(edit tx, @clients[Int(person)], command.parse(line)) catch _ { return }
-  @lobby = draft
+  _ = run_on_draft(edit @lobby, @clients[Int(person)], command.parse(line))
 }
 
 // A player rejoins on a new connection, whether or not their old one is open.
@@ -141,15 +140,6 @@ fn Server.heard(edit self) -> List<List<Text>> {
   })
 }
 
-// The clock doesn't depend on the deal, so every run has the same one.
-type Seeded { rng: random.Rng = random.new(0) }
-
-Seeded is Random {
-  fn below(edit self, n: Int) -> Int { @rng.below(n) }
-
-  fn bytes(edit self, n: Int) -> List<u8> { @rng.bytes(n) }
-}
-
 fn start_server() -> Server {
   var server = Server { lobby: shared_state.current(lobby.new()) }
   for person in Person.all {
@@ -157,6 +147,7 @@ fn start_server() -> Server {
     server.run(person, "join den {person.name}")
   }
 
+  // The clock doesn't depend on the deal, so every run has the same one.
   with Random = Seeded {} { server.run(:ann, "start atlas {limit}") }
   for client in copy server.clients {
     server.keys.push(key_in(server.lobby.take_outbox(client).text))

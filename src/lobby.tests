@@ -1,5 +1,6 @@
 // Clients come and go at two tables, beside a plain model of who sits where and whose turn it is.
 import ./paper { Fold }
+import ./testing/drafts { run_on_draft }
 import /test/support/key_notice
 
 type Person = ann | bob | cy | dee
@@ -65,7 +66,7 @@ fn act_in_model(edit tables: List<ModelTable>, person: Person, action: Action) -
 // The last key that each person was sent for each table.
 type Keys = Map<(Person, Room), Text>
 
-// Returns whether the action was accepted. A refusal drops the draft, as it does in the server.
+// Returns whether the action was accepted.
 fn act(
   edit lobby: Lobby,
   edit client: ClientId,
@@ -73,7 +74,6 @@ fn act(
   action: Action,
   keys: Keys,
 ) -> Bool {
-  var draft = copy lobby, tx = Tx.for_test()
   request: Command = match action {
     :join(room) => :join(room.name, person.name, none)
     :start => :start(:pocket, 300)
@@ -84,15 +84,14 @@ fn act(
     :quit => :quit
     :rejoin(room) => :rejoin(room.name, seat_key.parse(keys.get((person, room)) else ""))
     :reconnect => {
+      var tx = Tx.for_test()
       lobby.disconnect(edit tx, client)
       client = lobby.connect(none)
       return true
     }
   }
 
-  draft.run(edit tx, client, request) catch _ { return false }
-  lobby = draft
-  true
+  run_on_draft(edit lobby, client, request)
 }
 
 fn compare_with_model(steps: [(Person, Action)]) {

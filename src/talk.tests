@@ -3,19 +3,7 @@
 import random
 import ./journeys { MapSize }
 import ./testing/replies { folds_in }
-
-// Draws numbers from a seed, and keeps them. Its keys come from the seed too.
-type Recorder { rng: random.Rng, drawn: List<Int> = [] }
-
-Recorder is Random {
-  fn below(edit self, n: Int) -> Int {
-    number = @rng.below(n)
-    @drawn.push(number)
-    number
-  }
-
-  fn bytes(edit self, n: Int) -> List<u8> { @rng.bytes(n) }
-}
+import ./testing/seeded { Seeded }
 
 // Every world that uses one of these has the same keys.
 type Replayer { numbers: List<Int>, next: Size = 0, for_keys: random.Rng = random.new(0) }
@@ -31,9 +19,9 @@ Replayer is Random {
 
 // The random numbers that deal one hand.
 fn numbers_for_hand(size: MapSize, seed: Int) -> List<Int> {
-  var recorder = Recorder { rng: random.new(u64(seed)) }
-  with Random = edit recorder { _ = journeys.deal(size) }
-  recorder.drawn
+  var seeded = Seeded { rng: random.new(u64(seed)) }
+  with Random = edit seeded { _ = journeys.deal(size) }
+  seeded.drawn
 }
 
 type Seat = Int where 0 <= it < 3
@@ -183,7 +171,7 @@ fn new_client() -> ClientId {
 
 // Returns all that each friend is sent, up to the point where the last of them leaves den.
 fn visit_den(visits: [Visit]) -> List<Text> {
-  with Shared = lobby.new(), Random = Recorder { rng: random.new(0) } {
+  with Shared = lobby.new(), Random = Seeded {} {
     friends = List.filled_by(5, _ => new_client())
     var stranger = new_client(), heard = List.filled(5, Text())
     expect ask(friends[0], "join den p0 plumtree7") == "p0 sits down. At den (private): p0.\n"
