@@ -10,6 +10,7 @@ import ./lobby { Shared }
 import ./seat_key
 import ./seating
 import ./talk
+import ./timers
 
 // A player's journeys are drawn only where it's proved that the text goes to that player.
 claim never uses seating.GameTable.view except [lobby.Lobby.send_view]
@@ -40,12 +41,7 @@ fn main() {
       port => Console.line("listening on {address.line_with_port(port)}"),
       connection => talk.handle_connection(edit connection),
       talk.send_goodbye,
-      background: () => {
-        _ = tasks.all(
-          () => talk.sweep_tables(Duration.from_seconds(table_timeout)),
-          talk.run_clocks,
-        )
-      },
+      background: () => timers.run(Duration.from_seconds(table_timeout)),
     )
     if not has_listened { tasks.quit(1) }
   }

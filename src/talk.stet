@@ -1,5 +1,4 @@
 // Handles one connection: it runs each line that arrives, and sends what's in the client's outbox.
-// It also keeps the time for turns, and for tables that have gone quiet.
 import net
 import shared_state
 import tasks
@@ -16,8 +15,6 @@ const max_line_size = 256
 const batch_size = 64 << 10
 const max_backlog_size = 256 << 10  // This is twice what a socket usually holds.
 const unseated_timeout = 10m
-const sweep_interval = 100ms  // A quiet table is cleared between one and two of these late.
-const clock_interval = 100ms  // A turn's clock acts between one and two of these late.
 const welcome = "Folding the Road Map. Type join TABLE NAME to sit down, or help.\n"
 
 // A connection's memory includes its outbox, and a table that it may have to itself.
@@ -175,50 +172,6 @@ fn run_line(client: ClientId, line: Str) {
 
 fn refuse(client: ClientId, reason: Str) {
   shared_state.change(Shared, (state, tx) => state.tell(edit tx, client, "Refused: {reason}."))
-}
-
-// Runs until the server shuts down.
-pub fn sweep_tables(timeout: Duration) {
-  loop {
-    now = Clock.monotonic()
-    ask_to_catch_up(shared_state.read(Shared, state => state.tables_unheard_since(now - timeout)))
-    if tasks.sleep(sweep_interval) is not :woke { return }
-    tasks.isolated(() => {
-      shared_state.change(Shared, (state, tx) => state.clear_quiet_tables(edit tx, now, timeout))
-    }) catch why {
-      Log.line("couldn't clear the quiet tables: {why}")
-    }
-  }
-}
-
-// Runs until the server shuts down.
-pub fn run_clocks() {
-  loop {
-    cutoff = Clock.monotonic()
-    due = shared_state.read(Shared, state => state.tables_with_clock_due(cutoff))
-    ask_to_catch_up(due)
-    if tasks.sleep(clock_interval) is not :woke { return }
-    tasks.each_index(due.size, at => run_clock(due[at], cutoff))
-  }
-}
-
-// The players' tasks usually answer during the sleep that follows. If not, they're asked again.
-fn ask_to_catch_up(table_names: [Text]) {
-  if table_names.is_empty() { return }
-  tasks.isolated(() => {
-    shared_state.change(Shared, (state, tx) => state.ask_to_catch_up(edit tx, table_names))
-  }) catch why {
-    Log.line("couldn't ask for the players' lines: {why}")
-  }
-}
-
-// A panic at one table doesn't stop the others' clocks.
-fn run_clock(table_name: Str, cutoff: MonotonicTime) {
-  tasks.isolated(() => {
-    shared_state.change(Shared, (state, tx) => state.run_clock(edit tx, table_name, cutoff))
-  }) catch why {
-    Log.line("couldn't run the clock at {table_name}: {why}")
-  }
 }
 
 // The listener calls this whenever a connection ends, unless handle_connection returned normally.
