@@ -4,10 +4,8 @@ import shared_state
 import tasks
 import server/listener
 import ./command
+import ./dispatch { hear }
 import ./lobby { Shared }
-import ./narration { NoClock, NoSuchPile }
-import ./paper { FoldRefusal }
-import ./round { MoveRefusal }
 import ./seating { ClientId }
 import ./sending
 
@@ -96,10 +94,9 @@ pub fn handle_connection(edit connection: listener.Connection) {
     if edit backlog is some(waiting) { waiting.lines -= 1 }
     if is_too_long {
       is_too_long = false
-      hear(session.client)
-      refuse(session.client, "that line is too long")
+      dispatch.refuse_long_line(session.client)
     } else {
-      run_line(session.client, bytes.utf8_lossy())
+      dispatch.run_line(session.client, bytes.utf8_lossy())
     }
   }
 }
@@ -149,29 +146,6 @@ fn next_line(edit connection: listener.Connection, client: ClientId) -> List<u8>
 
 fn has_output(client: ClientId) -> Bool {
   shared_state.read(Shared, state => state.has_output(client))
-}
-
-fn hear(client: ClientId) {
-  shared_state.change(Shared, (state, _) => state.hear(client))
-}
-
-fn run_line(client: ClientId, line: Str) {
-  hear(client)
-  if line.is_blank() { return }
-  request = command.parse(line) catch e { return refuse(client, e.advice) }
-  shared_state.change(Shared, (state, tx) => state.run(edit tx, client, request)) catch e {
-    refuse(client, match e {
-      seating.Refusal(refusal) => refusal.reason
-      MoveRefusal(refusal) => refusal.reason
-      FoldRefusal(refusal) => refusal.reason
-      NoSuchPile(_) => "the bundle has no such pile"
-      NoClock(_) => "there's no clock when you play alone"
-    })
-  }
-}
-
-fn refuse(client: ClientId, reason: Str) {
-  shared_state.change(Shared, (state, tx) => state.tell(edit tx, client, "Refused: {reason}."))
 }
 
 // The listener calls this whenever a connection ends, unless handle_connection returned normally.

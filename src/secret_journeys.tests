@@ -1,7 +1,11 @@
 // Plays the same lines in two worlds, where one player has the same journeys and the others don't,
 // and compares every byte that's put in that player's outbox.
 import random
+import ./dispatch { run_line }
 import ./journeys { MapSize }
+import ./lobby { Shared }
+import ./seating { ClientId }
+import ./testing/outboxes { ask, new_client, received }
 import ./testing/replies { folds_in }
 import ./testing/seeded { Seeded }
 
@@ -28,15 +32,6 @@ type Seat = Int where 0 <= it < 3
 type Action = fold(choice: u8) | unfold | leave
 type Steps = List<(Seat, Action)> where it.size <= 16
 
-fn received(client: ClientId) -> Text {
-  shared_state.change(Shared, (state, _) => state.take_outbox(client)).text
-}
-
-fn ask(client: ClientId, line: Str) -> Text {
-  run_line(client, line)
-  received(client)
-}
-
 // Asks every kind of question, including some that are refused.
 fn pry(spy: ClientId) -> Text {
   var heard = ask(spy, "folds")
@@ -58,7 +53,7 @@ fn pry(spy: ClientId) -> Text {
 fn play_world(size: MapSize, seeds: [Int], spy: Seat, steps: Steps) -> (Text, List<Text>) {
   numbers = seeds.flat_map(seed => numbers_for_hand(size, seed))
   with Shared = lobby.new(), Random = Replayer { numbers } {
-    clients = seeds.map(_ => shared_state.change(Shared, (state, _) => state.connect(none)))
+    clients = seeds.map(_ => new_client())
     for seat, client in clients { run_line(client, "join kitchen p{seat}") }
     run_line(clients[0], "start {size.name}")
     first_views = clients.map(client => received(client))
@@ -113,7 +108,7 @@ test "no order of play gives the others' journeys away" (seed: u8, spy: Seat, st
 fn play_into_second_round(seeds: [Int], spy: Seat) -> (Text, List<Text>) {
   numbers = seeds.flat_map(seed => numbers_for_hand(:pocket, seed))
   with Shared = lobby.new(), Random = Replayer { numbers } {
-    clients = List.filled_by(3, _ => shared_state.change(Shared, (state, _) => state.connect(none)))
+    clients = List.filled_by(3, _ => new_client())
     for seat, client in clients { run_line(client, "join kitchen p{seat}") }
     run_line(clients[0], "start pocket")
     for turn, fold in ["B right", "A right", "1 down", "2 up"] {
@@ -135,85 +130,4 @@ test "the end of a round gives away none of the next round's journeys" {
 
   expect heard.contains("Round 2 of 3") and heard.lines() == other_heard.lines()
   for seat in 0..3 { expect (views[seat] == other_views[seat]) == (seat == spy) }
-}
-
-// Five friends know the password of den, which is one more than it seats. A stranger doesn't.
-table Deed | line: Str {
-  join     | "join den NAME Plumtree7"
-  leave    | "leave"
-  start    | "start pocket"
-  fold     | "fold A right"
-  look     | "look"
-  help     | "help"
-  mistype  | "join den NAME plumtree7 plumtree7"
-  misplace | "jion den NAME plumtree7"
-  rejoin   | "rejoin den aaaaaaaaaaaa"
-  say      | "say hello from NAME"
-  blab     | "say type: join den NAME Plumtree7"
-}
-
-type Friend = Int where 0 <= it < 5
-type Guess = nothing | prefix | longer | other(u8)
-type Visit = friend(Friend, Deed) | knock(as_friend: Friend?, Guess) | stranger(Deed) | reconnect
-
-fn guess_text(guess: Guess) -> Text {
-  match guess {
-    :nothing => ""
-    :prefix => "plumtree"
-    :longer => "plumtree77"
-    :other(number) => "peartree{number}"
-  }
-}
-
-fn new_client() -> ClientId {
-  shared_state.change(Shared, (state, _) => state.connect(none))
-}
-
-// Returns all that each friend is sent, up to the point where the last of them leaves den.
-fn visit_den(visits: [Visit]) -> List<Text> {
-  with Shared = lobby.new(), Random = Seeded {} {
-    friends = List.filled_by(5, _ => new_client())
-    var stranger = new_client(), heard = List.filled(5, Text())
-    expect ask(friends[0], "join den p0 plumtree7") == "p0 sits down. At den (private): p0.\n"
-
-    for visit in visits {
-      match visit {
-        :friend(friend, deed) => run_line(friends[friend], deed.line.replace("NAME", "p{friend}"))
-        :knock(as_friend, guess) => {
-          name = if as_friend is some(friend) { "p{friend}" } else { "mal" }
-          expect ask(stranger, "join den {name} {guess_text(guess)}")
-            == "Refused: that table needs its password.\n"
-        }
-        :stranger(deed) =>
-          expect not ask(stranger, deed.line.replace("NAME Plumtree7", "mal")).contains("plumtree7")
-        :reconnect => {
-          disconnect(stranger)
-          stranger = new_client()
-        }
-      }
-
-      for at, friend in friends { heard[at].add(received(friend)) }
-      if not shared_state.read(Shared, state => friends.any(friend => state.is_seated(friend))) {
-        break
-      }
-    }
-
-    heard
-  }
-}
-
-fn compare_without_stranger(visits: [Visit]) {
-  heard = visit_den(visits)
-  expect heard == visit_den(visits.filter(visit => visit is :friend(_, _)))
-  expect heard.all(text => not text.lower_ascii().contains("plumtree7"))
-}
-
-test "nothing that a stranger does reaches a private table" (visits: List<Visit>) {
-  compare_without_stranger(visits)
-}
-
-test "the same holds once it's full, or playing, or its founder has left" (visits: List<Visit>) {
-  var opening = List.filled_by(each(1, 3), at => Visit.friend(at + 1, :join))
-  opening.push(:friend(0, each(Deed.look, :start, :leave)))
-  compare_without_stranger(opening + visits)
 }
