@@ -3,15 +3,14 @@ import net
 import shared_state
 import tasks
 import server/listener
-import ./command
-import ./dispatch { hear }
+import ./catch_up { CatchUp }
+import ./dispatch
 import ./lobby { Shared }
 import ./seating { ClientId }
 import ./sending
 
 const max_line_size = 256
 const batch_size = 64 << 10
-const max_backlog_size = 256 << 10  // This is twice what a socket usually holds.
 const unseated_timeout = 10m
 const welcome = "Folding the Road Map. Type join TABLE NAME to sit down, or help.\n"
 
@@ -53,31 +52,17 @@ pub fn handle_connection(edit connection: listener.Connection) {
 
   address = connection.address()
   session = Session { client: shared_state.change(Shared, (state, _) => state.connect(address)) }
-  var unsent: Text = welcome, is_too_long = false, backlog: Backlog? = none
+  var unsent: Text = welcome, is_too_long = false, progress = CatchUp()
   loop {
     outbox = shared_state.change(Shared, (state, _) => state.take_outbox(session.client))
     unsent.add(outbox.text)
 
-    // Lines that come later don't join a backlog, or a player could put off the clock for good.
-    if outbox.wants_catch_up and backlog is none {
-      backlog = find_backlog(edit connection)
-      if connection.buffered().has('\n') { hear(session.client) }
-    }
-
-    if backlog is some(Backlog { as_of, lines: 0 }) {
-      catch_up(session.client, as_of)
-      backlog = none
-    }
+    if outbox.wants_catch_up { progress.begin(edit connection, session.client) }
+    progress.report_if_done(session.client)
 
     // The replies to a burst of lines go out together.
     if outbox.is_last or unsent.size >= batch_size or not connection.buffered().has('\n') {
-      sending.send(
-        edit connection,
-        unsent,
-        options.write_timeout,
-        () => hear(session.client),
-        time => catch_up(session.client, time),  // The clock doesn't wait for a slow reader.
-      )
+      sending.send(edit connection, session.client, unsent, options.write_timeout)
       if outbox.is_last { return }
       unsent = ""
       connection.mark_idle()
@@ -91,7 +76,7 @@ pub fn handle_connection(edit connection: listener.Connection) {
     }
 
     bytes = line else continue
-    if edit backlog is some(waiting) { waiting.lines -= 1 }
+    progress.count_line()
     if is_too_long {
       is_too_long = false
       dispatch.refuse_long_line(session.client)
@@ -99,31 +84,6 @@ pub fn handle_connection(edit connection: listener.Connection) {
       dispatch.run_line(session.client, bytes.utf8_lossy())
     }
   }
-}
-
-// How many more lines have to be run, before the clock needn't wait for any that came by `as_of`.
-data Backlog { as_of: MonotonicTime, lines: Size }
-
-fn find_backlog(edit connection: listener.Connection) -> Backlog {
-  as_of = Clock.monotonic()
-  _ = sending.read_ahead(edit connection, max_backlog_size)
-
-  var lines: Size = 0
-  whole_lines = connection.buffered()[..connection.buffered().find_last('\n') else 0]
-  for at, line in whole_lines.split('\n') {
-    if changes_game(line.utf8_lossy()) { lines = at + 1 }
-  }
-
-  Backlog { as_of, lines }
-}
-
-fn changes_game(line: Str) -> Bool {
-  request = command.parse(line) catch _ { return false }
-  request is :play(_) | :leave | :quit
-}
-
-fn catch_up(client: ClientId, time: MonotonicTime) {
-  shared_state.change(Shared, (state, _) => state.catch_up(client, time))
 }
 
 // Returns none if there's something in the outbox first.
