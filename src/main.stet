@@ -9,7 +9,7 @@ import server/listener
 import ./lobby { Shared }
 import ./seat_key
 import ./seating
-import ./talk
+import ./session
 import ./timers
 
 // A player's journeys are drawn only where it's proved that the text goes to that player.
@@ -37,10 +37,10 @@ fn main() {
     has_listened = listener.serve(
       address.host,
       address.port,
-      talk.options,
+      session.options,
       port => Console.line("listening on {address.line_with_port(port)}"),
-      connection => talk.handle_connection(edit connection),
-      talk.send_goodbye,
+      connection => session.handle_connection(edit connection),
+      session.send_goodbye,
       background: () => timers.run(Duration.from_seconds(table_timeout)),
     )
     if not has_listened { tasks.quit(1) }

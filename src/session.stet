@@ -6,12 +6,10 @@ import server/listener
 import ./catch_up { CatchUp }
 import ./dispatch
 import ./lobby { Shared }
+import ./reading { LineReader }
 import ./seating { ClientId }
 import ./sending
 
-const max_line_size = 256
-const batch_size = 64 << 10
-const unseated_timeout = 10m
 const welcome = "Folding the Road Map. Type join TABLE NAME to sit down, or help.\n"
 
 // A connection's memory includes its outbox, and a table that it may have to itself.
@@ -52,60 +50,27 @@ pub fn handle_connection(edit connection: listener.Connection) {
 
   address = connection.address()
   session = Session { client: shared_state.change(Shared, (state, _) => state.connect(address)) }
-  var unsent: Text = welcome, is_too_long = false, progress = CatchUp()
+  var unsent: Text = welcome, reader = LineReader(), progress = CatchUp()
   loop {
     outbox = shared_state.change(Shared, (state, _) => state.take_outbox(session.client))
     unsent.add(outbox.text)
-
     if outbox.wants_catch_up { progress.begin(edit connection, session.client) }
     progress.report_if_done(session.client)
 
-    // The replies to a burst of lines go out together.
-    if outbox.is_last or unsent.size >= batch_size or not connection.buffered().has('\n') {
+    if outbox.is_last or sending.is_batch_ready(connection, unsent) {
       sending.send(edit connection, session.client, unsent, options.write_timeout)
       if outbox.is_last { return }
       unsent = ""
       connection.mark_idle()
     }
 
-    line = next_line(edit connection, session.client) catch :too_long {
-      // `skip_line` would wait for the line's end, and so miss the clearing of the table.
-      connection.skip(connection.buffered().find_or_end('\n'))
-      is_too_long = true
-      continue
-    }
-
-    bytes = line else continue
+    line = reader.next_line(edit connection, session.client) else continue
     progress.count_line()
-    if is_too_long {
-      is_too_long = false
-      dispatch.refuse_long_line(session.client)
-    } else {
-      dispatch.run_line(session.client, bytes.utf8_lossy())
+    match line {
+      :whole(bytes) => dispatch.run_line(session.client, bytes.utf8_lossy())
+      :too_long => dispatch.refuse_long_line(session.client)
     }
   }
-}
-
-// Returns none if there's something in the outbox first.
-fn next_line(edit connection: listener.Connection, client: ClientId) -> List<u8>? {
-  // A player may wait a long time for the others, so their time limit is the table's.
-  is_seated = shared_state.read(Shared, state => state.is_seated(client))
-
-  // The listener counts a silence from the client's last input, which can be long ago for a player
-  // whom the clock has unseated. Their ten minutes begin now, as if they had typed `leave`.
-  was_seated = connection.idle_timeout == forever
-  if was_seated and not is_seated and not connection.buffered().has('\n') {
-    if has_output(client) { return none }
-    connection.idle_timeout = unseated_timeout
-    connection.fill_buffer()
-  }
-
-  connection.idle_timeout = if is_seated { forever } else { unseated_timeout }
-  connection.read_line_or(max_line_size, lobby.output_notice(client), () => has_output(client))
-}
-
-fn has_output(client: ClientId) -> Bool {
-  shared_state.read(Shared, state => state.has_output(client))
 }
 
 // The listener calls this whenever a connection ends, unless handle_connection returned normally.
