@@ -1,5 +1,8 @@
 // The state that all connections share: who sits at which table, and what each has yet to be sent.
 // A change runs on a draft, so a command that's refused leaves everything as it was.
+part lobby/outboxes, lobby/caught_up, lobby/quiet_tables
+part lobby/clocks
+
 import addr { Addr }
 import shared_state { SharedState, Table, Tx, Visitor }
 import tasks
@@ -11,16 +14,6 @@ import ./password { Password }
 import ./seat_key { Key }
 import ./seating { ClientId, GameTable, Refusal }
 import ./turn_clock { TurnSeconds }
-
-const max_outbox_size = 64 << 10  // A client that falls further behind than this is disconnected.
-const output_added = tasks.Notify.new()
-
-// What a client has yet to be sent. If `is_last` is set, its connection ends after that.
-pub data Outbox {
-  text: Text = "",
-  is_last: Bool = false,
-  wants_catch_up: Bool = false,  // The client's task is asked to look for lines that have arrived.
-}
 
 data Client {
   address: Addr?,  // This is none if the connection was reset before it could be asked.
@@ -59,9 +52,6 @@ fn Lobby.visit_tables(edit self, edit visitor: Visitor) {
 
 pub fn new() -> SharedState<Lobby> { shared_state.new(Lobby {}, Lobby.visit_tables) }
 
-// Wakes the client's task when its outbox has something in it.
-pub fn output_notice(client: ClientId) -> tasks.Notify { output_added.derive(Int(client)) }
-
 pub fn Lobby.connect(edit self, address: Addr?) -> ClientId {
   claim Int(result) == @clients_seen and @clients_seen > old @clients_seen
 
@@ -96,154 +86,11 @@ pub fn Lobby.is_seated(self, client: ClientId) -> Bool {
   @clients.at(client).table_name is not none
 }
 
-pub fn Lobby.has_output(self, client: ClientId) -> Bool { @clients.at(client).outbox != Outbox {} }
-
-pub fn Lobby.take_outbox(edit self, client: ClientId) -> Outbox {
-  replace(edit @clients.at_to_edit(client).outbox, Outbox {})
-}
-
-// Replies go through the outbox too, which keeps them in order with the news from the table.
-pub fn Lobby.tell(edit self, edit tx: Tx, client: ClientId, message: Str) {
-  edit outbox = @clients.at_to_edit(client).outbox
-  if outbox.is_last { return }
-  outbox.is_last = outbox.text.size + message.size >= max_outbox_size
-  outbox.text.add(if outbox.is_last { "You fell too far behind.\n" } else { "{message}\n" })
-  tx.wake_all(output_notice(client))
-}
-
-// Ends the client's connection once it has been sent the message.
-fn Lobby.dismiss(edit self, edit tx: Tx, client: ClientId, message: Str) {
-  @tell(edit tx, client, message)
-  @clients.at_to_edit(client).outbox.is_last = true
-}
-
-// Notes that the client has sent a line. This is a change of its own, since a refused line counts.
-pub fn Lobby.hear(edit self, client: ClientId) {
-  if @clients.at(client).table_name is some(table_name) {
-    @heard_at.put(table_name, Clock.monotonic())
-  }
-}
-
-// On a busy server, a line can wait a long time to be read. So before a table's time is acted on,
-// its players' tasks are woken, and each answers with `catch_up`.
-pub fn Lobby.ask_to_catch_up(edit self, edit tx: Tx, table_names: [Text]) {
-  for table_name in table_names {
-    game_table = @tables.get(table_name) else continue
-    for client in game_table.clients() {
-      @clients.at_to_edit(client).outbox.wants_catch_up = true
-      tx.wake_all(output_notice(client))
-    }
-  }
-}
-
-// Notes that the client's lines which had arrived by then have been heard, and that the clock
-// needn't wait for any of them to be run.
-pub fn Lobby.catch_up(edit self, client: ClientId, time: MonotonicTime) {
-  edit row = @clients.at_to_edit(client)
-  row.caught_up_to = max(row.caught_up_to, time)
-}
-
-spec fn Lobby.has_caught_up(self, table_name: Str, time: MonotonicTime) -> Bool {
-  @tables.get(table_name) is some(game_table) and every member in game_table.members {
-    member.is_away or (@clients.get(member.client) is some(row) and time <= row.caught_up_to)
-  }
-}
-
-// The latest time, up to `now`, that the server has caught up to with everyone who's at the table.
-fn Lobby.caught_up_to(self, table_name: Str, now: MonotonicTime) -> MonotonicTime {
-  claim result <= now and @has_caught_up(table_name, result)
-
-  var time = now
-  for client in @tables.at(table_name).clients() {
-    time = min(time, @clients.at(client).caught_up_to)
-  }
-
-  time
-}
-
-// The tables where no line has been heard since the cutoff, though one may be waiting to be read.
-pub fn Lobby.tables_unheard_since(self, cutoff: MonotonicTime) -> List<Text> {
-  @heard_at.keys_where((_, time) => time < cutoff)
-}
-
-// Clears each table whose players are known to have been quiet for the whole timeout, by `now`.
-pub fn Lobby.clear_quiet_tables(edit self, edit tx: Tx, now: MonotonicTime, timeout: Duration) {
-  // A table's quiet is counted only as far as its players' lines have been looked for.
-  claim before Lobby.clear_if_quiet(lobby, _, table_name, cutoff) {
-    any time: MonotonicTime {
-      time <= now and lobby.has_caught_up(table_name, time) and cutoff == time - timeout
-    }
-  }
-
-  for table_name in @tables_unheard_since(now - timeout) {
-    @clear_if_quiet(edit tx, table_name, @caught_up_to(table_name, now) - timeout)
-  }
-}
-
-fn Lobby.clear_if_quiet(edit self, edit tx: Tx, table_name: Str, cutoff: MonotonicTime) {
-  claim if old @heard_at.at(table_name) >= cutoff {
-    identical(self, old self)
-  } else {
-    not @tables.has(table_name)
-  }
-
-  claim every other: Text {
-    other == table_name or identical(@tables.get(other), (old self).tables.get(other))
-  }
-
-  if @heard_at.at(table_name) >= cutoff { return }
-
-  // Nobody leaves the game, so there's no news of departures or winners.
-  for client in @tables.at(table_name).clients() {
-    @clients.at_to_edit(client).table_name = none
-    @dismiss(edit tx, client, "Your table has been quiet for too long. Goodbye.")
-  }
-
-  @remove_table(table_name)
-}
-
 fn Lobby.remove_table(edit self, table_name: Str) {
   @tables.remove(table_name)
   @heard_at.remove(table_name)
   @drops.remove(table_name)
   @deserted.remove(table_name)
-}
-
-pub fn Lobby.tables_with_clock_due(self, cutoff: MonotonicTime) -> List<Text> {
-  @tables.keys_where((_, game_table) => game_table.is_clock_due(cutoff))
-}
-
-// The table may have changed, or gone, since it was found to be due.
-pub fn Lobby.run_clock(edit self, edit tx: Tx, table_name: Str, cutoff: MonotonicTime) {
-  // Nothing that the clock does counts as a line.
-  claim never uses Lobby.hear
-
-  // It doesn't run ahead of any player's lines.
-  claim before GameTable.run_clock(_, until, _) {
-    until <= cutoff and (old self).has_caught_up(table_name, until)
-  }
-
-  claim before GameTable.leave(_, leaver) {
-    last GameTable.run_clock(_) returned some(:missed_again(mover)) and mover.client == leaver
-  }
-
-  if not @tables.has(table_name) { return }
-  until = @caught_up_to(table_name, cutoff)
-  event = @tables.at_to_edit(table_name).run_clock(until, Clock.monotonic()) else return
-  match event {
-    :warning(mover) => if not mover.is_away {
-      @tell(edit tx, mover.client, "{turn_clock.warning_seconds} seconds left.")
-    }
-    :folded(news) => @announce(edit tx, table_name, news)
-    :missed_again(mover) => {
-      @tell_table(edit tx, table_name, "{mover.name} is out of time again.")
-      if mover.is_away {
-        @remove_member(edit tx, mover.client, table_name)
-      } else {
-        @leave(edit tx, mover.client, table_name)
-      }
-    }
-  }
 }
 
 pub fn Lobby.run(edit self, edit tx: Tx, client: ClientId, request: Command) {
@@ -438,26 +285,4 @@ fn Lobby.announce(edit self, edit tx: Tx, table_name: Str, news: Str) {
   @tell_table(edit tx, table_name, news)
   for client in @tables.at(table_name).clients() { @send_view(edit tx, table_name, client) }
   @tidy(edit tx, table_name)
-}
-
-fn Lobby.tell_table(edit self, edit tx: Tx, table_name: Str, news: Str) {
-  claim before Lobby.tell(_, _, _, message) { message == news }
-
-  for client in @tables.at(table_name).clients() { @tell(edit tx, client, news) }
-}
-
-fn Lobby.send_view(edit self, edit tx: Tx, table_name: Str, client: ClientId) {
-  claim before Lobby.tell(_, _, hearer, message) {
-    last GameTable.view(_, viewer) returned some(view) and viewer == hearer and view == message
-  }
-
-  if @tables.at(table_name).view(client) is some(view) { @tell(edit tx, client, view) }
-}
-
-fn Lobby.send_key(edit self, edit tx: Tx, table_name: Str, client: ClientId) {
-  claim before Lobby.tell(_, _, hearer, _) {
-    last GameTable.key_notice(_, owner, _) returned _ and owner == hearer
-  }
-
-  @tell(edit tx, client, @tables.at(table_name).key_notice(client, table_name))
 }
