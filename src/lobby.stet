@@ -59,7 +59,10 @@ pub fn Lobby.connect(edit self, address: Addr?) -> ClientId {
 }
 
 pub fn Lobby.disconnect(edit self, edit tx: Tx, client: ClientId) {
-  if @clients.at(client).table_name is some(table_name) { @drop_out(edit tx, client, table_name) }
+  if @clients.at(client).table_name is some(table_name) {
+    @hold_or_free_seat(edit tx, client, table_name)
+  }
+
   @clients.remove(client)
 }
 

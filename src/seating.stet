@@ -571,8 +571,8 @@ pub fn GameTable.key_notice(self, client: ClientId, table_name: Str) -> Text {
   "Your key is {key.spelled()}. If you're cut off, type: rejoin {table_name} {key.spelled()}"
 }
 
-// The clients of those who aren't away.
-pub fn GameTable.clients(self) -> List<ClientId> {
+// This leaves out those who are away.
+pub fn GameTable.present_clients(self) -> List<ClientId> {
   @members.filter(member => not member.is_away).map(member => member.client)
 }
 

@@ -7,7 +7,7 @@ part of lobby
 pub fn Lobby.ask_to_catch_up(edit self, edit tx: Tx, table_names: [Text]) {
   for table_name in table_names {
     game_table = @tables.get(table_name) else continue
-    for client in game_table.clients() {
+    for client in game_table.present_clients() {
       @clients.at_to_edit(client).outbox.wants_catch_up = true
       tx.wake_all(output_notice(client))
     }
@@ -32,7 +32,7 @@ fn Lobby.caught_up_to(self, table_name: Str, now: MonotonicTime) -> MonotonicTim
   claim result <= now and @has_caught_up(table_name, result)
 
   var time = now
-  for client in @tables.at(table_name).clients() {
+  for client in @tables.at(table_name).present_clients() {
     time = min(time, @clients.at(client).caught_up_to)
   }
 

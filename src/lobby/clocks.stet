@@ -26,13 +26,16 @@ pub fn Lobby.run_clock(edit self, edit tx: Tx, table_name: Str, cutoff: Monotoni
     :warning(mover) => if not mover.is_away {
       @tell(edit tx, mover.client, "{turn_clock.warning_seconds} seconds left.")
     }
-    :folded(news) => @announce(edit tx, table_name, news)
+    :folded(news) => {
+      @send_news_and_views(edit tx, table_name, news)
+      @prune_seats_and_tables(edit tx, table_name)
+    }
     :missed_again(mover) => {
       @tell_table(edit tx, table_name, "{mover.name} is out of time again.")
       if mover.is_away {
-        @remove_member(edit tx, mover.client, table_name)
+        @free_seat(edit tx, mover.client, table_name)
       } else {
-        @leave(edit tx, mover.client, table_name)
+        @free_seat_and_tell_player(edit tx, mover.client, table_name)
       }
     }
   }

@@ -39,10 +39,13 @@ pub fn Lobby.run(edit self, edit tx: Tx, client: ClientId, request: Command) {
     :play(move) => @play(edit tx, client, move)
     :ask(question) => @tell(edit tx, client, @answer(client, question))
     :say(message) => @say(edit tx, client, message)
-    :leave => @leave(edit tx, client, @table_name_of(client))
+    :leave => @free_seat_and_tell_player(edit tx, client, @table_name_of(client))
     :help => @tell(edit tx, client, command.help)
     :quit => {
-      if @clients.at(client).table_name is some(table_name) { @unseat(edit tx, client, table_name) }
+      if @clients.at(client).table_name is some(table_name) {
+        @free_seat(edit tx, client, table_name)
+      }
+
       @dismiss(edit tx, client, "Goodbye.")
     }
   }
@@ -102,7 +105,7 @@ fn Lobby.start(edit self, edit tx: Tx, client: ClientId, size: MapSize, limit: T
   table_name = @table_name_of(client)
   news = @tables.at_to_edit(table_name).start(client, size, limit, Clock.monotonic())
   @tell_table(edit tx, table_name, news)
-  for player in @tables.at(table_name).clients() {
+  for player in @tables.at(table_name).present_clients() {
     @send_key(edit tx, table_name, player)
     @send_view(edit tx, table_name, player)
   }
@@ -111,7 +114,8 @@ fn Lobby.start(edit self, edit tx: Tx, client: ClientId, size: MapSize, limit: T
 fn Lobby.play(edit self, edit tx: Tx, client: ClientId, move: Move) {
   table_name = @table_name_of(client)
   news = @tables.at_to_edit(table_name).play(client, move, Clock.monotonic())
-  @announce(edit tx, table_name, news)
+  @send_news_and_views(edit tx, table_name, news)
+  @prune_seats_and_tables(edit tx, table_name)
 }
 
 fn Lobby.answer(self, client: ClientId, question: Question) -> Text {
@@ -137,7 +141,7 @@ fn Lobby.say(edit self, edit tx: Tx, client: ClientId, message: Message) {
   line = @tables.at_to_edit(table_name).say(client, message, Clock.monotonic())
 
   // This refusal drops the draft, so the message doesn't count towards the seat's five.
-  if @tells_key(message, @tables.at(table_name).clients()) { fail Refusal.tells_key }
+  if @tells_key(message, @tables.at(table_name).present_clients()) { fail Refusal.tells_key }
   @tell_table(edit tx, table_name, line)
 }
 

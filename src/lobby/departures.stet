@@ -4,39 +4,33 @@ part of lobby
 // A connection that ended during a game.
 data Drop { client: ClientId, address: Addr? }
 
-fn Lobby.drop_out(edit self, edit tx: Tx, client: ClientId, table_name: Name) {
+// For a client whose connection has ended. Their seat is held only during a game.
+fn Lobby.hold_or_free_seat(edit self, edit tx: Tx, client: ClientId, table_name: Name) {
   news = @tables.at_to_edit(table_name).hold_seat(client)
-    else return @unseat(edit tx, client, table_name)
+    else return @free_seat(edit tx, client, table_name)
   drop = Drop { client, address: @clients.at(client).address }
   @drops.put(table_name, @drops_of_away_players(table_name) + [drop])
   @tell_table(edit tx, table_name, news)
-  @tidy(edit tx, table_name)
+  @prune_seats_and_tables(edit tx, table_name)
 }
 
-fn Lobby.leave(edit self, edit tx: Tx, client: ClientId, table_name: Str) {
-  @unseat(edit tx, client, table_name)
+// Takes a player out of their table and any game there, whether they're present or away.
+fn Lobby.free_seat(edit self, edit tx: Tx, client: ClientId, table_name: Str) {
+  if edit @clients.get_to_edit(client) is some(row) { row.table_name = none }
+  news = @tables.at_to_edit(table_name).leave(client, Clock.monotonic())
+  @send_news_and_views(edit tx, table_name, news)
+  @prune_seats_and_tables(edit tx, table_name)
+}
+
+fn Lobby.free_seat_and_tell_player(edit self, edit tx: Tx, client: ClientId, table_name: Str) {
+  @free_seat(edit tx, client, table_name)
   @tell(edit tx, client, "You left {table_name}.")
 }
 
-fn Lobby.unseat(edit self, edit tx: Tx, client: ClientId, table_name: Str) {
-  @clients.at_to_edit(client).table_name = none
-  @remove_member(edit tx, client, table_name)
-}
-
-fn Lobby.remove_member(edit self, edit tx: Tx, client: ClientId, table_name: Str) {
-  news = @tables.at_to_edit(table_name).leave(client, Clock.monotonic())
-  @announce(edit tx, table_name, news)
-}
-
-// Gives everyone the news of a move or a departure, and then, during a game, their own view of it.
-fn Lobby.announce(edit self, edit tx: Tx, table_name: Str, news: Str) {
-  @tell_table(edit tx, table_name, news)
-  for client in @tables.at(table_name).clients() { @send_view(edit tx, table_name, client) }
-  @tidy(edit tx, table_name)
-}
-
-// Call this after anything that can end a game or leave a table with nobody at it.
-fn Lobby.tidy(edit self, edit tx: Tx, table_name: Str) {
+// Call this after anything that can end a game or leave a table with nobody at it. It frees the
+// held seats of a game that's over, and ends the table if it's empty. If it's deserted instead,
+// that can end it or another one.
+fn Lobby.prune_seats_and_tables(edit self, edit tx: Tx, table_name: Str) {
   if @tables.at_to_edit(table_name).release_seats() is some(news) {
     @tell_table(edit tx, table_name, news)
   }

@@ -38,7 +38,13 @@ fn Lobby.dismiss(edit self, edit tx: Tx, client: ClientId, message: Str) {
 fn Lobby.tell_table(edit self, edit tx: Tx, table_name: Str, news: Str) {
   claim before Lobby.tell(_, _, _, message) { message == news }
 
-  for client in @tables.at(table_name).clients() { @tell(edit tx, client, news) }
+  for client in @tables.at(table_name).present_clients() { @tell(edit tx, client, news) }
+}
+
+// Gives everyone the news of a move or a departure, and then, during a game, their own view of it.
+fn Lobby.send_news_and_views(edit self, edit tx: Tx, table_name: Str, news: Str) {
+  @tell_table(edit tx, table_name, news)
+  for client in @tables.at(table_name).present_clients() { @send_view(edit tx, table_name, client) }
 }
 
 fn Lobby.send_view(edit self, edit tx: Tx, table_name: Str, client: ClientId) {

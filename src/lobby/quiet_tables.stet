@@ -41,7 +41,7 @@ fn Lobby.clear_if_quiet(edit self, edit tx: Tx, table_name: Str, cutoff: Monoton
   if @heard_at.at(table_name) >= cutoff { return }
 
   // Nobody leaves the game, so there's no news of departures or winners.
-  for client in @tables.at(table_name).clients() {
+  for client in @tables.at(table_name).present_clients() {
     @clients.at_to_edit(client).table_name = none
     @dismiss(edit tx, client, "Your table has been quiet for too long. Goodbye.")
   }
