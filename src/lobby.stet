@@ -8,7 +8,7 @@ import shared_state { SharedState, Table, Tx, Visitor }
 import tasks
 import ./chat { Message }
 import ./command { Command, Move, Name, Question }
-import ./held_tables { HeldTable }
+import ./deserted_tables { DesertedTable }
 import ./journeys { MapSize }
 import ./password { Password }
 import ./seat_key { Key }
@@ -32,8 +32,8 @@ pub type Lobby {
   // When a player at each table last sent a line. It's kept apart, as editing a row copies its
   // game.
   heard_at: Table<Text, MonotonicTime> = Table(),
-  drops: Table<Text, List<Drop>> = Table(),    // at each table, with the most recent last
-  deserted: Table<Text, HeldTable> = Table(),  // the tables where everyone is away
+  drops: Table<Text, List<Drop>> = Table(),        // at each table, with the most recent last
+  deserted: Table<Text, DesertedTable> = Table(),  // the tables where everyone is away
   max_deserted: Size = 1000,
   clients_seen: Int = 0,
   desertions_seen: Int = 0,

@@ -39,20 +39,20 @@ fn Lobby.prune_seats_and_tables(edit self, edit tx: Tx, table_name: Str) {
   if game_table.members.is_empty() {
     @remove_table(table_name)
   } else if game_table.is_deserted() {
-    @hold_table(table_name)
+    @note_desertion(table_name)
   }
 }
 
 // If that makes one too many, then this table or another ends.
-fn Lobby.hold_table(edit self, name: Str) {
+fn Lobby.note_desertion(edit self, name: Str) {
   drops = @drops_of_away_players(name)
   last_drop = drops.last() else panic("a deserted table has someone away")
   @desertions_seen += 1
-  @deserted.put(name, HeldTable { name, address: last_drop.address, number: @desertions_seen })
+  @deserted.put(name, DesertedTable { name, address: last_drop.address, number: @desertions_seen })
   if @deserted.size() <= @max_deserted { return }
 
-  held = @deserted.keys().map(other => copy @deserted.at(other))
-  @remove_table(held_tables.choose_to_end(held).name)
+  candidates = @deserted.keys().map(other => copy @deserted.at(other))
+  @remove_table(deserted_tables.choose_to_end(candidates).name)
 }
 
 // A drop stops counting once its player has come back, as a new client, or has left the table.

@@ -1,11 +1,11 @@
-// Deserts more tables than can be held, from one address and from two, against the built server.
+// Deserts more tables than can be kept, from one address and from two, against the built server.
 import net
 import sockets { Sockets }
 import ./support/built_server { with_server }
 import ./support/key_notice { rejoin_in }
 import ./support/line_client { LineClient }
 
-const max_held = 1000
+const max_deserted = 1000
 const wrong_key = "Refused: no seat there has that key."
 
 type Place = home | elsewhere
@@ -60,8 +60,8 @@ fn expect_answer(port: net.Port, from: Place, rejoin: Str, due: Str) {
 
 // Every game is on the largest map.
 fn try_one_address(port: net.Port) {
-  for at, rejoin in desert(port, :home, max_held + 1, size: "atlas") {
-    expect_answer(port, :home, rejoin, if at < max_held { "mal is back." } else { wrong_key })
+  for at, rejoin in desert(port, :home, max_deserted + 1, size: "atlas") {
+    expect_answer(port, :home, rejoin, if at < max_deserted { "mal is back." } else { wrong_key })
   }
 }
 

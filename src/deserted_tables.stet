@@ -1,15 +1,15 @@
-// Which table ends when too many are held with everyone away.
+// Which table ends when too many are deserted, which means that everyone at them is away.
 import addr { Addr }
 
 // A table counts against the address of its last player to drop. Its number is higher than that of
 // any table which was deserted before it.
-pub data HeldTable { name: Text, address: Addr?, number: Int }
+pub data DesertedTable { name: Text, address: Addr?, number: Int }
 
-spec fn count_at(tables: [HeldTable], address: Addr?) -> Int {
-  tables.count(held => held.address == address)
+spec fn count_at(tables: [DesertedTable], address: Addr?) -> Int {
+  tables.count(deserted => deserted.address == address)
 }
 
-pub fn choose_to_end(tables: [HeldTable]) -> HeldTable {
+pub fn choose_to_end(tables: [DesertedTable]) -> DesertedTable {
   require not tables.is_empty()
   claim tables.has(result)
 
@@ -25,14 +25,15 @@ pub fn choose_to_end(tables: [HeldTable]) -> HeldTable {
   }
 
   var counts = Map<Addr?, Int>()
-  for at, held in tables {
+  for at, deserted in tables {
     invariant every address: Addr? {
       (counts.get(address) else 0) == count_at(tables[..at], address)
     }
 
-    counts.increment(held.address)
+    counts.increment(deserted.address)
   }
 
-  tables.max_by(held => (counts.get(held.address) else panic("it was counted"), held.number))
-    else panic("there's a table")
+  tables.max_by(
+    deserted => (counts.get(deserted.address) else panic("it was counted"), deserted.number)
+  ) else panic("there's a table")
 }
