@@ -24,16 +24,23 @@ data Client {
 
 pub shared port Shared = SharedState<Lobby>
 
-// A table goes when its last member does. A member who's away has no row in `clients`, so the
-// listener's limit on connections bounds all but the deserted tables.
+// A table has rows under its name in four places, and `remove_table` alone takes it out of them
+// all. Between changes, these are true, and `expect_consistent` in lobby.tests tests them:
+// - `tables` and `heard_at` have the same names, and each table has a member.
+// - A member who's present has a row in `clients` that names their table, and no other row names
+//   it.
+// - A member who's away is in a game, has no row in `clients`, and has an entry in the table's
+//   `drops`. That list may also have entries that no longer count, but no more than four in all.
+// - `deserted` has just the tables where everyone is away, and at most `max_deserted` of them. So
+//   the listener's limit on connections bounds the rest.
 pub type Lobby {
-  clients: Table<ClientId, Client> = Table(),
+  clients: Table<ClientId, Client> = Table(),  // every open connection, seated or not
   tables: Table<Text, GameTable> = Table(),
   // When a player at each table last sent a line. It's kept apart, as editing a row copies its
   // game.
   heard_at: Table<Text, MonotonicTime> = Table(),
-  drops: Table<Text, List<Drop>> = Table(),        // at each table, with the most recent last
-  deserted: Table<Text, DesertedTable> = Table(),  // the tables where everyone is away
+  drops: Table<Text, List<Drop>> = Table(),  // at each table, with the most recent last
+  deserted: Table<Text, DesertedTable> = Table(),
   max_deserted: Size = 1000,
   clients_seen: Int = 0,
   desertions_seen: Int = 0,

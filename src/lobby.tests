@@ -94,6 +94,30 @@ fn act(
   run_on_draft(edit lobby, client, request)
 }
 
+// What the comment on Lobby says is true between changes.
+fn Lobby.expect_consistent(self) {
+  names = @tables.keys().sorted()
+  expect @heard_at.keys().sorted() == names
+  expect @drops.keys().all(name => @tables.has(name) and @drops.at(name).size <= 4)
+  expect @deserted.keys().sorted() == names.filter(name => @tables.at(name).is_deserted())
+  expect @deserted.size() <= @max_deserted
+  expect @clients.count((_, row) => row.table_name is not none)
+    == names.sum(name => @tables.at(name).present_clients().size)
+
+  for name in names {
+    game_table = @tables.at(name)
+    expect not game_table.members.is_empty()
+    for member in game_table.members {
+      if member.is_away {
+        expect game_table.view(member.client) is not none and not @clients.has(member.client)
+        expect @drops.at(name).any(drop => drop.client == member.client)
+      } else {
+        expect @clients.at(member.client).table_name is some(own) and own == name
+      }
+    }
+  }
+}
+
 fn compare_with_model(steps: [(Person, Action)]) {
   var lobby = Lobby {}, tables = List.filled(2, ModelTable {}), keys: Keys = Map()
   var clients = Person.all.map(_ => lobby.connect(none))
@@ -101,8 +125,7 @@ fn compare_with_model(steps: [(Person, Action)]) {
     hearers = act_in_model(edit tables, actor, action)
     expect act(edit lobby, edit clients[Int(actor)], actor, action, keys) == (hearers is not none)
     expect lobby.tables.size() == tables.count(model => not model.seated.is_empty())
-    expect lobby.heard_at.keys().sorted() == lobby.tables.keys().sorted()
-    expect lobby.drops.keys().all(name => lobby.tables.has(name) and lobby.drops.at(name).size <= 4)
+    lobby.expect_consistent()
     expect lobby.clients.size() == clients.size
     for room in Room.all {
       model = tables[Int(room)]

@@ -31,7 +31,9 @@ test "only a thousand deserted tables are kept" {
   // A return makes room for one more, and a clearing for many.
   lobby.run(edit tx, lobby.connect(none), first_rejoin)
   expect lobby.desert("late") and not lobby.desert("later")
+  lobby.expect_consistent()
   lobby.clear_all_tables()
+  lobby.expect_consistent()
   expect lobby.deserted.is_empty() and lobby.desert("later")
 }
 
@@ -77,7 +79,7 @@ fn DesertionModel.act(edit self, player: Int, absence: Absence) {
   if @deserted.size <= 2 { return }
 
   most = max(@tables_at(0), max(@tables_at(1), @tables_at(2)))
-  at = @deserted.find_last_where(deserted => @tables_at(@place_of(deserted)) == most)
+  at = @deserted.find_last_where(other => @tables_at(@place_of(other)) == most)
     else panic("one has most")
   ended = @deserted.remove(at)
   @seated.retain(other => table_of_player[other] != ended)
@@ -120,6 +122,7 @@ test "the address with the most deserted tables loses its latest" (
       }
     }
 
+    lobby.expect_consistent()
     model.act(player, absence)
     playing = Set.of(model.seated.map(seated => "t{table_of_player[seated]}"))
     expect lobby.tables.keys().sorted() == playing.keys().sorted()
