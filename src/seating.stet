@@ -1,6 +1,6 @@
 // One table: who sits in which seat, and the game that they're playing. Only this module turns a
 // client into a seat, and the lobby can't reach a game except through it.
-part secrecy
+part seating_rules, clock_proof, secrecy
 
 import ./chat { Message, Pace }
 import ./command { Move, Name, Question }
@@ -42,6 +42,12 @@ pub data Member {
   pace: Pace = Pace(),
 }
 
+// Whether the server has only just folded for them, so that a move may be meant for the bundle as
+// it was.
+fn Member.was_just_folded_for(self, clock: TurnClock, now: MonotonicTime) -> Bool {
+  @missed_at is some(missed_at) and now - missed_at < clock.pause_after_miss()
+}
+
 // Nobody joins during a game, so a member's position is their seat in it. Each method that changes
 // a table returns the news for everyone at it, or what the lobby needs to tell it.
 pub type GameTable {
@@ -72,53 +78,6 @@ pub type GameTable {
       @members[i].client != @members[j].client and @members[i].name != @members[j].name
     }
   }
-
-spec fn GameTable.seat(self, client: ClientId) -> Size? {
-  @members.find_where(member => member.client == client)
-}
-
-// The client whose turn it is.
-spec fn GameTable.mover(self) -> ClientId? { (try @members.get((try @game).round.turn)).client }
-
-// The client who sat down next after this one, or else first.
-spec fn GameTable.next_after(self, client: ClientId) -> ClientId? {
-  @members[((try @seat(client)) + 1) % @members.size].client
-}
-
-spec fn GameTable.holding(self, client: ClientId) -> Holding? {
-  (try @game).holding(try @seat(client))
-}
-
-// Nobody has moved in this round, and all but this client have led one.
-spec fn GameTable.waits_for_last_leader(self, client: ClientId) -> Bool {
-  playing = @game else return false
-  not playing.round.is_begun() and every seat, member in @members {
-    member.client == client or playing.holding(seat)?.has_led == true
-  }
-}
-
-spec fn GameTable.may_play(self, client: ClientId, move: Move) -> Bool {
-  playing = @game else return false
-  seat = @seat(client) else return false
-  match move {
-    :fold(fold) => playing.round.may_fold(seat, fold)
-    :unfold => playing.round.may_unfold(seat)
-  }
-}
-
-// The server folded for this client less than three seconds ago, and less than half a turn ago.
-spec fn GameTable.has_just_missed(self, client: ClientId, now: MonotonicTime) -> Bool {
-  seat = @seat(client) else return false
-  missed_at = @members[seat].missed_at else return false
-  now - missed_at < 3s and now - missed_at < 500ms * @clock.limit
-}
-
-// The finished bundle, if this move would end the round.
-spec fn GameTable.bundle_after(self, move: Move) -> Stack? {
-  playing = try @game
-  :fold(fold) = move else return none
-  if playing.round.stack.folded(fold) returns next and next.is_finished() { next } else { none }
-}
 
 // A table with no password is open to all.
 pub fn GameTable.new(password: Password?) -> GameTable {
@@ -385,8 +344,9 @@ pub fn GameTable.play(
 
   (seat, names) = (@seat_of(client), @names())
   edit playing = @game else fail Refusal.no_game
-  if not is_forced and seat == playing.round.turn and @members[seat].missed_at is some(missed_at) {
-    if now - missed_at < @clock.pause_after_miss() { fail Refusal.just_folded }
+  is_own_turn = seat == playing.round.turn
+  if not is_forced and is_own_turn and @members[seat].was_just_folded_for(@clock, now) {
+    fail Refusal.just_folded
   }
 
   var ended: Outcome? = none
@@ -508,46 +468,6 @@ pub fn GameTable.run_clock(edit self, cutoff: MonotonicTime, now: MonotonicTime)
   }
 
   :folded(news)
-}
-
-// However a move and the clock race for a turn, if the move gets in first then the clock does
-// nothing. The other way round, the turn has passed, as after any move. Nothing calls this.
-pub fn a_move_stops_the_clock(
-  take at: GameTable,
-  client: ClientId,
-  move: Move,
-  cutoff: MonotonicTime,
-  moved_at: MonotonicTime,
-  now: MonotonicTime,
-) -> Bool {
-  proved require cutoff <= moved_at < MonotonicTime.distant_future() - 1h
-  claim result
-
-  _ = at.play(client, move, moved_at) catch _ { return true }
-  at.run_clock(cutoff, now) is none
-}
-
-// A move that comes just after the server's fold may be meant for the bundle as it was. It's never
-// played, even if the turn has come round again. Nothing calls this.
-pub fn a_late_move_is_refused(
-  take at: GameTable,
-  folded_at: MonotonicTime,
-  reply: (ClientId, Move)?,
-  move: Move,
-  moved_at: MonotonicTime,
-) -> Bool {
-  proved require moved_at - folded_at < 3s, moved_at - folded_at < 500ms * at.clock.limit
-  claim result
-
-  playing = at.game else return true
-  latecomer = at.members[playing.round.turn].client
-  if at.run_clock(folded_at, folded_at) is not some(:folded(_)) { return true }
-  if reply is some((other, other_move)) {
-    _ = at.play(other, other_move, moved_at) catch _ { "" }
-  }
-
-  _ = at.play(latecomer, move, moved_at) catch _ { return true }
-  false
 }
 
 // This and `view` show the client's journeys, so send them to nobody else.
