@@ -288,58 +288,18 @@ pub fn GameTable.play(
   claim (fails Refusal.just_folded) == (is_late and was.mover() == client)
   claim if fails { identical(self, was) }
   claim if succeeds {
-    was.mover() == client
-      and @members == was.members.map(member => {
-        if member.client == client {
-          Member { ..member, missed_at: if is_forced { now } else { none } }
-        } else {
-          member
-        }
-      })
+    was.mover() == client and @notes_miss(was, client, is_forced, now)
   }
 
   // Every move gives the next turn all of its time, even if it's the same player's.
   claim if succeeds { @clock.is_fresh(was.clock.limit, now) }
 
-  // Within a round the turn passes on, and an unfold is counted against its own client alone.
-  claim if succeeds and was.bundle_after(move) is none {
-    @mover() == was.next_after(client) and every member in @members {
-      used = if move is :unfold and member.client == client { 1 } else { 0 }
-      leads = member.client == client and was.game?.round.is_begun() == false
-      was.holding(member.client) is some(held)
-        and @holding(member.client) == Holding {
-          ..held,
-          unfolds_left: held.unfolds_left - used,
-          has_led: held.has_led or leads,
-        }
-    }
-  }
-
-  // Within a round, the paper that the players see has had that very move made, and no other.
-  claim if succeeds and was.bundle_after(move) is none {
-    was.game is some(before) and @game is some(after) and match move {
-      :fold(fold) =>
-        after.round.stacks() == before.round.stacks() + [before.round.stack.folded(fold)]
-      :unfold => after.round.stacks() + [before.round.stack] == before.round.stacks()
-    }
-  }
-
-  // A move ends the game only if it finishes a round, and everyone has then led.
-  claim if succeeds and @game is none {
-    was.bundle_after(move) is not none
-      and was.game is some(before)
-      and every seat, member in @members {
-        leads = member.client == client and not before.round.is_begun()
-        leads or before.holding(seat)?.has_led == true
-      }
-  }
-
-  // Between rounds, each client's own earnings go to their own total.
+  // What it does to the game depends on whether it finishes a round.
+  claim if succeeds and was.bundle_after(move) is none { @passes_turn(was, client, move) }
+  claim if succeeds and was.bundle_after(move) is none { @makes_move(was, move) }
+  claim if succeeds and @game is none { @may_end_game(was, client, move) }
   claim if succeeds and was.bundle_after(move) is some(bundle) and @game is not none {
-    was.game is some(before) and every seat, member in @members {
-      was.holding(member.client) is some(held)
-        and @holding(member.client)?.total == held.total + before.round.earnings(seat, bundle)
-    }
+    @adds_earnings(was, bundle)
   }
 
   (seat, names) = (@seat_of(client), @names())

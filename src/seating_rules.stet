@@ -48,3 +48,63 @@ spec fn GameTable.bundle_after(self, move: Move) -> Stack? {
   :fold(fold) = move else return none
   if playing.round.stack.folded(fold) returns next and next.is_finished() { next } else { none }
 }
+
+// The rest are about one move, and `was` is the table before it.
+
+// The mover has missed their turn just if the move was the server's. No member changes otherwise.
+spec fn GameTable.notes_miss(
+  self,
+  was: GameTable,
+  client: ClientId,
+  is_forced: Bool,
+  now: MonotonicTime,
+) -> Bool {
+  @members == was.members.map(member => {
+    if member.client == client {
+      Member { ..member, missed_at: if is_forced { now } else { none } }
+    } else {
+      member
+    }
+  })
+}
+
+// Within a round the turn passes on, and an unfold is counted against its own client alone.
+spec fn GameTable.passes_turn(self, was: GameTable, client: ClientId, move: Move) -> Bool {
+  @mover() == was.next_after(client) and every member in @members {
+    used = if move is :unfold and member.client == client { 1 } else { 0 }
+    leads = member.client == client and was.game?.round.is_begun() == false
+    was.holding(member.client) is some(held)
+      and @holding(member.client) == Holding {
+        ..held,
+        unfolds_left: held.unfolds_left - used,
+        has_led: held.has_led or leads,
+      }
+  }
+}
+
+// Within a round, the paper that the players see has had that very move made, and no other.
+spec fn GameTable.makes_move(self, was: GameTable, move: Move) -> Bool {
+  was.game is some(before) and @game is some(after) and match move {
+    :fold(fold) => before.round.stack.folded(fold) returns next
+      and after.round.stacks() == before.round.stacks() + [next]
+    :unfold => after.round.stacks() + [before.round.stack] == before.round.stacks()
+  }
+}
+
+// A move ends the game only if it finishes a round, and everyone has then led.
+spec fn GameTable.may_end_game(self, was: GameTable, client: ClientId, move: Move) -> Bool {
+  was.bundle_after(move) is not none
+    and was.game is some(before)
+    and every seat, member in @members {
+      leads = member.client == client and not before.round.is_begun()
+      leads or before.holding(seat)?.has_led == true
+    }
+}
+
+// Between rounds, each client's own earnings go to their own total.
+spec fn GameTable.adds_earnings(self, was: GameTable, bundle: Stack) -> Bool {
+  was.game is some(before) and every seat, member in @members {
+    was.holding(member.client) is some(held)
+      and @holding(member.client)?.total == held.total + before.round.earnings(seat, bundle)
+  }
+}
