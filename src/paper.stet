@@ -218,11 +218,8 @@ fn Stack.crease_of(self, fold: Fold) -> Crease {
   Crease { direction: fold.direction, at: @start(fold.direction.axis) + fold.line }
 }
 
-// Every fold that `folded` accepts. One that takes all of the layers is listed with no count.
-pub fn Stack.possible_folds(self) -> List<Fold> { @folds_to_try().filter(fold => @allows(fold)) }
-
 // Every fold that names a line of the bundle and layers that are there, whether or not it's
-// allowed.
+// allowed. One that takes all of the layers is listed with no count.
 pub fn Stack.folds_to_try(self) -> List<Fold> {
   var folds = List<Fold>()
   for direction in Direction.all {
@@ -236,11 +233,6 @@ pub fn Stack.folds_to_try(self) -> List<Fold> {
   }
 
   folds
-}
-
-pub fn Stack.allows(self, fold: Fold) -> Bool {
-  _ = @folded(fold) catch _ { return false }
-  true
 }
 
 // Says for each panel whether it goes along with those that are `lifted`: it does if paper joins it

@@ -3,6 +3,7 @@
 // whole.
 import ./journeys { MapSize }
 import ./paper { Fold, Stack }
+import ./round { Round }
 
 // Places are in half panels, so that a panel's center and the middles of its edges are whole.
 // `east` and `south` are 1 or -1, for the way in which the print's own east and south now point.
@@ -134,7 +135,7 @@ fn compare_with_model(columns: Size, rows: Size, choices: [u16], opening: [Fold]
 
   for choice in choices {
     expected = Set.of(model_folds(model_of(stack)).map(by_pile))
-    results = stack.possible_folds().map(fold => stack.folded(fold))
+    results = Round(stack, [[]], 0).possible_folds().map(fold => stack.folded(fold))
     expect Set.of(results.map(model_of)) == expected
     expect results.size == expected.size
     expect results.is_empty() == stack.is_finished()

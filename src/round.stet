@@ -59,7 +59,7 @@ pub spec fn Round.permits(self, fold: Fold) -> Bool {
 }
 
 pub fn Round.possible_folds(self) -> List<Fold> {
-  @stack.possible_folds().filter(fold => @allows(fold))
+  @stack.folds_to_try().filter(fold => @allows(fold))
 }
 
 // The first of `possible_folds`, without the cost of trying the rest.

@@ -1,4 +1,5 @@
 import ./paper { Fold }
+import ./round { Round }
 
 fn all_towns(columns: Size, rows: Size) -> List<Town> {
   paper.flat(columns, rows).panels.flat_map(panel => [facing_up(panel), facing_down(panel)])
@@ -49,7 +50,7 @@ test "lifting a layer parts the towns beneath it" {
 test "contacts lists just the pairs that touch" (choices: [u16; 5]) {
   var stack = paper.flat(4, 3)
   for choice in choices {
-    folds = stack.possible_folds()
+    folds = Round(stack, [[]], 0).possible_folds()
     if folds.is_empty() { break }
     stack = stack.folded(folds[Int(choice) % folds.size])
     expect named(contacts(stack)) == named(touching(stack, 4, 3))
