@@ -214,6 +214,7 @@ spec fn is_made(stack: Stack, journey: Journey) -> Bool {
 }
 
 // Any fold that's then undone leaves the stack, and all that could be undone next, as they were.
+// This is only a proof, and nothing calls it.
 pub fn unfolding_restores(take round: Round, fold: Fold) -> Bool {
   claim result
 
