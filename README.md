@@ -1,45 +1,117 @@
 # Folding the Road Map
 
-A board game for one to four players, on a TCP server. You take turns folding one paper map, which
-has a town on each side of every panel. Each of you holds secret journeys, and tries to press their
-two towns face to face.
+This is a server for a board game that one to four people play by typing lines over TCP. You take
+turns folding one paper map, which has a town on each side of every panel. Each of you holds secret
+journeys, which are pairs of towns. When the map has been folded into a single pile, you score for
+each journey whose two towns are face to face.
 
-## Running it
+## Your first game
+
+You can play alone. Build the server and start it:
 
     stet build
     tmp/main --listen 127.0.0.1:9000
 
-Each player connects with any line client, such as `nc 127.0.0.1 9000`, and types
-`join kitchen NAME`. When everyone is there, one of them types `start`. Games are kept only in
-memory, and the connection isn't encrypted.
+In a second terminal, connect with any line client, such as `nc 127.0.0.1 9000`. If you have none,
+this does the same:
 
-A table is cleared, and everyone at it is disconnected, once none of its players has sent a line for
-an hour. `--table-timeout SECONDS`, from 1 to 86400, replaces the hour. For that, and for a turn's
-clock, a line counts once it has reached the server, however late it's answered.
+    bash -c 'exec 3<>/dev/tcp/127.0.0.1/9000; cat <&3 & cat >&3'
 
-## Playing
+The server welcomes you. Type these two lines, to sit down at a table and start a game on the
+smallest map:
 
-After `start pocket` and `fold B right`, a player sees something like this:
+    join kitchen ann
+    start pocket
 
+Your key and your four journeys are random, so the `*` marks, the score and the lines about journeys
+will differ from these. The map, and all else that's shown here, is always the same.
+
+    ann sits down. At kitchen: ann.
+    ann starts a game on the pocket map.
+    Your key is 10169mhrrfdk. If you're cut off, type: rejoin kitchen 10169mhrrfdk
+
+    Round 1 of 1
+      ann: 0 points, 2 unfolds left
+               A        B        C        D
+           +--------+--------+--------+--------+
+    1  top |Ashby*4 |Brook   |Cove    |Dale*3  |
+     under |Marsh*2 |Nook*2  |Oak     |Pine    |
+           +--------+--------+--------+--------+
+    2  top |Alder   |Barrow  |Corfe   |Denby   |
+     under |Mead*1  |Nairn*1 |Oban    |Perth   |
+           +--------+--------+--------+--------+
+    3  top |Amble   |Birch   |Chalk   |Dover   |
+     under |Milton*4|Newby   |Olney   |Peel*3  |
+           +--------+--------+--------+--------+
+    Your journeys:
+      *1 Mead to Nairn     2 points  A2 under, B2 under
+      *2 Marsh to Nook     2 points  A1 under, B1 under
+      *3 Dale to Peel      3 points  D1 top, D3 under
+      *4 Ashby to Milton   3 points  A1 top, A3 under
+    Your turn.
+
+Each box is a pile of paper, and shows the town on its top and the town on its underside. A town
+that's on one of your journeys is marked with the journey's number. Now fold columns A and B over to
+the right:
+
+    fold B right
+
+The server answers with the new stack:
+
+    ann folds B right.
+
+    Round 1 of 1
+      ann: 0 points, 2 unfolds left
                A        B
            +--(2)---+--(2)---+
-    1  top |Nook    |Marsh*3 |
+    1  top |Nook*2  |Marsh*2 |
      under |Oak     |Pine    |
            +--(2)---+--(2)---+
-    2  top |Nairn*3 |Mead    |
-     under |Oban*2  |Perth   |
+    2  top |Nairn*1 |Mead*1  |
+     under |Oban    |Perth   |
            +--(2)---+--(2)---+
-    3  top |Newby   |Milton  |
-     under |Olney*2 |Peel    |
+    3  top |Newby   |Milton*4|
+     under |Olney   |Peel*3  |
            +--------+--------+
     Your journeys:
-      *1 Brook to Cove     2 points  TOUCHING
-      *2 Oban to Olney     2 points  A2 under, A3 under
-      *3 Marsh to Nairn    3 points  B1 top, A2 top
-      *4 Amble to Dover    3 points  TOUCHING
+      *1 Mead to Nairn     2 points  B2 top, A2 top
+      *2 Marsh to Nook     2 points  B1 top, A1 top
+      *3 Dale to Peel      3 points  B1 inside, B3 under
+      *4 Ashby to Milton   3 points  B1 inside, B3 top
+    Your turn.
 
-Each pile shows the town on its top and the town on its underside, with its number of layers in the
-border above. Columns and rows are named afresh after each fold, from the bundle's top left corner.
+The number in the border above a pile is its number of layers. Columns and rows are named afresh
+after each fold, from the bundle's top left corner. Three more folds make a single pile:
+
+    fold A right
+    fold 1 down
+    fold 2 up
+
+The last of them ends the game:
+
+    ann folds 2 up.
+    The bundle is finished.
+               A
+           +--(12)--+
+    1  top |Peel    |
+     under |Perth   |
+           +--------+
+    ann scores 4 points, for a total of 4:
+      +2 Mead to Nairn
+      +2 Marsh to Nook
+       0 Dale to Peel, missed
+       0 Ashby to Milton, missed
+    Game over: ann wins, with 4 points.
+    Type start to play again.
+
+These folds took no notice of your journeys. Type `start pocket` to try for all four, with `folds`
+to list your choices and `try` to see what one would do. To stop, type `quit`, and then press Ctrl-C
+in each terminal.
+
+To play with friends, have each of them connect and type `join kitchen NAME` before anyone types
+`start`. For them to connect from other machines, give `--listen` an address that they can reach.
+
+## Commands
 
 | Command | What it does |
 |-|-|
@@ -59,6 +131,10 @@ border above. Columns and rows are named afresh after each fold, from the bundle
 | `folds`, `look`, `pile B2`, `map` | Show the possible folds, the stack, one pile's layers, and the flat map |
 | `help`, `leave`, `quit` | List the commands, leave the table, and leave and disconnect |
 
+## Rules
+
+- Anyone who knows a table's name, and its password if it has one, can join it between games. Anyone
+  at the table can start a game.
 - A turn is a fold or an unfold. A fold is refused if it would tear the paper, pass it through
   itself, or open an earlier fold. A refusal doesn't cost you the turn.
 - An unfold costs a point, and you have two in each round. The next fold may not recreate the same
@@ -77,26 +153,36 @@ border above. Columns and rows are named afresh after each fold, from the bundle
 - If your connection ends during a game, other than by `quit`, your seat is held and you're shown as
   away. Your clock still runs, unless everyone is away. You're scored as usual, and leave the table
   once the game is over. If you rejoin while your old connection is open, it's closed.
-- At most 1,000 tables are held with everyone away. Each counts against the address of its last
-  player to drop. When there would be 1,001, the address with the most loses its most recently
-  deserted one, which ends as if its players had left. If addresses tie, the most recently deserted
-  of all their tables ends.
+- A table where everyone is away is deserted, and at most 1,000 of those are kept. Each counts
+  against the address of its last player to drop. When there would be 1,001, the address with the
+  most loses its most recently deserted one, which ends as if its players had left. If addresses
+  tie, the most recently deserted of all their tables ends.
 - A message is 1 to 200 printable ASCII characters, without the spaces at its ends. A seat may pass
   on five in any ten seconds, and refused ones don't count. Messages aren't kept for anyone who's
   away or sits down later. One is refused if it has the table's password in it, or would give anyone
   a key that isn't theirs.
+- A table is cleared, and everyone at it is disconnected, once none of its players has sent a line
+  for an hour. Starting the server with `--table-timeout SECONDS`, from 1 to 86400, replaces the
+  hour. For that, and for a turn's clock, a line counts once it has reached the server, however late
+  it's answered.
 
 ## Limits
 
-- Anyone can disturb an open table, by starting a game there or by joining and leaving over and over.
+- Games are kept only in memory, and the connection isn't encrypted.
+- Anyone can disturb an open table, by starting a game there or by joining and leaving over and
+  over.
 - Guesses at a password or a key aren't limited, so a password made of common words or only digits
   can still be guessed. A key is one of 36¹², or about 5 × 10¹⁸.
 - A password is looked for even inside a message's words, so a common word gets in the way of talk.
   Nothing stops a player from spelling out a password or a key, or from telling another table's
   password.
-- Players who share an address, as behind a proxy, share its held tables, so one of them can use up
-  all 1,000 for the rest. Someone with 1,000 addresses, as is easy with IPv6, can do that to
-  everyone.
+- Deserted tables are counted by exact address. Players who share an address, as behind a proxy,
+  share its count, so one of them can use up all 1,000 for the rest. Someone with 1,000 addresses,
+  as is easy with IPv6, can do that to everyone.
+- A lost key locks a deserted table until its timeout. The game there is still under way, so even a
+  player with the password can't join.
+- A turn that's as long as the table's timeout, as with `start 3600` by default, can end with the
+  table cleared. The server's fold isn't a line, so somebody has to type during the turn to keep it.
 - Someone who keeps typing keeps their seat between games, or in a game alone. A player whose
   opponents are all away can restart their own clock by dropping out and coming back.
 - A busy server can be late to answer, to run a clock and to clear a table. Dealing a round holds up
@@ -106,144 +192,186 @@ border above. Columns and rows are named afresh after each fold, from the bundle
   over 256 KB of their own lines. Neither it nor the table's timeout waits for a `rejoin` that a
   busy server has yet to read.
 - A player can make the clock late by sending many slow lines ahead of a move. With 256 KB of
-  `folds` on the atlas map, that's about 40 seconds.
+  `folds` on the atlas map, that's about 20 seconds.
 
-## What's proved
+## What's proved and what's only tested
 
-Three gaps apply to all of these rules.
+The compiler proves these for every game that could be played:
+
+- The paper never tears or passes through itself, and unfolding gives back exactly the last stack.
+- A journey is completed exactly when its towns are face to face, and each round is scored once.
+- Nobody moves out of turn, and a refused move changes nothing.
+- Until the bundle is finished, the others' journeys make no difference to your views, your answers
+  or the news of moves.
+- Only its password joins a private table, and only a seat's key takes that seat back.
+- The clock never ends a turn early, and a message is addressed only to its speaker's table.
+
+It's only tested that every game can be finished, that every fold which real paper allows is
+accepted, and that the timers act on time. So is all that happens on the network.
+
+Three gaps apply to every proof.
 
 - The proofs start from a command that has been read, and stop at a reply that's ready to send.
   Reading what players type, finding their table, telling the time, and delivering what they're sent
   are only tested. So is most of the wording, including the board and the result.
 - The rules of play are proved for what a table does with a move, a departure, a drop or a message.
   That the rest of the server leaves its game alone is only tested. A game does end unfinished if
-  its table is cleared for being quiet, or can't be held (see Limits).
+  its table is cleared for being quiet, or if too many are deserted.
 - The proofs don't rule out a panic. One would end a connection and leave its command undone, or put
   off the clearing of quiet tables or one table's clock.
 
+The rest of this section gives each subject's proofs in full, and then its own gaps.
+
 ### The paper
 
-- **The paper never tears.** Panels that are neighbors on the flat map always meet along their edge.
-- **The paper never passes through itself.** No two panels share a layer of a pile, no paper pierces
-  a fold, and a flap always leaves from the outside of its piles and lands on the outside.
-- **A fold is the one that was asked for.** All that moves is turned over about the crease that was
-  named. In the thickest pile of that column or row, just the layers that were named move.
-- **The paper always allows a fold of all the layers,** at any crease inside the bundle. That it
-  allows every possible fold of fewer layers is only tested.
-- **A journey is completed** exactly when its towns are face to face with no layer between.
-- **Unfolding gives back exactly the previous stack,** and is counted against the player who did it.
+- Panels that are neighbors on the flat map always meet along their edge.
+- No two panels share a layer of a pile, no paper pierces a fold, and a flap always leaves from the
+  outside of its piles and lands on the outside.
+- A fold is the one that was asked for. All that moves is turned over about the crease that was
+  named, and in the thickest pile of that column or row, just the layers that were named move.
+- The paper allows a fold of all the layers at any crease inside the bundle.
+- A journey is completed exactly when its towns are face to face with no layer between.
+- Unfolding gives back exactly the previous stack, and is counted against the player who did it.
+
+It's only tested that every fold of fewer layers that real paper allows is accepted, unless it opens
+an earlier one, and that `folds` lists every fold that's allowed.
 
 ### The game
 
-- **Only the player whose turn it is can move,** and a refused move changes nothing.
-- **A move is accepted exactly when the rules allow it.** For a fold, the paper has to allow it, and
-  it mustn't recreate the set of touching towns that was just undone. That the set misses no pair is
-  only tested. For an unfold, there has to be a fold to undo, and the player must have an unfold
-  left. Either is refused just after the server has folded for that player.
-- **A round goes into the totals once,** with the fold that finishes it. Each player gets the points
-  of their completed journeys, less one for each unfold, and the best totals win. What a journey is
-  worth is only tested.
-- **Nobody leads twice,** whoever leaves, and nobody wins until everyone who's still in the game has
+- Only the player whose turn it is can move, and a refused move changes nothing.
+- A move is accepted exactly when the rules allow it. A fold has to suit the paper, and mustn't
+  recreate the set of touching towns that was just undone. An unfold needs a fold to undo, and a
+  player with an unfold left. Neither may come just after the server has folded for that player.
+- A round goes into the totals once, with the fold that finishes it. Each player gets the points of
+  their completed journeys, less one for each unfold, and the best totals win.
+- Nobody leads twice, whoever leaves, and nobody wins until everyone who's still in the game has
   led.
-- **When a player leaves,** the others keep their own journeys, unfolds and totals, and the paper
-  stays as it was. The turn passes on only if it was the leaver's. The game ends only if nobody is
-  left, or the leaver was to lead the last round and hadn't yet folded.
-- **All the journeys in a hand can be completed together.** They all touch in one finished bundle.
-  That dealing ends, and gives each player a full hand for the right map, is only tested.
-- **Journeys are secret.** Until the fold that finishes the bundle, the others' journeys make no
-  difference to your view, the answers to your questions, the news of moves and of players coming
-  and going, the server's folds, what becomes of a message, or why a move or a question is refused.
-  Your views and answers are addressed only to you. It's only tested that each hand is drawn
-  separately at random, and that nothing is given away by the replies to `join` and `start`, or by a
-  round's result about the next round. Nothing checks how long a reply takes.
+- When a player leaves, the others keep their own journeys, unfolds and totals, and the paper stays
+  as it was. The turn passes on only if it was the leaver's. The game ends only if nobody is left,
+  or the leaver was to lead the last round and hadn't yet folded.
+- All the journeys in a hand touch in one finished bundle.
+
+These are only tested:
+
+- There's always a move, even just after an unfold, and every round ends.
+- The set of touching towns misses no pair, and each journey is worth the right points.
+- Dealing ends, and gives each player a full hand for the right map.
+
+### Secrets
+
+- Until the fold that finishes the bundle, the others' journeys make no difference to your view, the
+  answers to your questions, the news of moves and of players coming and going, the server's folds,
+  what becomes of a message, or why a move or a question is refused.
+- Your views and answers are addressed only to you, and the server tells a key only to its player.
+- Once a password has been read, the compiler lets no other module print it.
+
+These are only tested:
+
+- Each hand is drawn separately at random, and keys are random and new in each game.
+- The replies to `join` and `start` give away no journeys, nor does a round's result about the next.
+- No reply shows a table's password. A message that has that password, or a key, is found.
+
+The proof about keys doesn't cover what players type, and neither a key nor a password is looked for
+in a name. Nothing checks how long a reply takes.
 
 ### Seats
 
-- **A password has 8 to 16 characters.** That every such password is accepted is only tested.
-- **Your commands act only for you.** That a connection has just one seat at a table is checked on
-  every `join` and `rejoin`.
-- **Only its password joins a private table,** and a table's password never changes. Anyone else who
-  tries gets the same refusal whatever is going on there, and the table isn't told. With the
-  password, you're seated exactly when there's no game, a seat is free and nobody has your name.
-  It's only tested that a new table gets its founder's password, and that a stranger's other
-  commands send the table nothing.
-- **Only a seat's key takes it back,** and only during a game. The old connection then loses the
-  seat. Every wrong key gets the same refusal, and the table isn't told. That keys are random and
-  new in each game, and that the old connection is closed, are only tested.
-- **The server tells a key only to its player.** That doesn't cover what players type. Finding a key
-  or the table's password in a message is only tested, and neither is looked for in a name.
-- **Dropping out and coming back change nothing in the game,** nor the order of play. The clock
-  restarts only for a return when everyone was away. It's only tested that a lost connection's seat
-  is held, and that away players leave after the result.
-- **The table that's chosen to make room** is the most recently deserted of those whose addresses
-  have the most. It's only tested that each held table is counted, against the right address and in
-  the right order, and that the chosen one ends just when there would be 1,001.
+- Your commands act only for you.
+- A password has 8 to 16 characters, and a table's password never changes.
+- Anyone who lacks a private table's password gets the same refusal whatever is going on there, and
+  the table isn't told. With the password, you're seated exactly when there's no game, a seat is
+  free and nobody has your name.
+- Only a seat's key takes it back, and only during a game. The old connection then loses the seat.
+  Every wrong key gets the same refusal, and the table isn't told.
+- Dropping out and coming back change nothing in the game, nor the order of play. The clock restarts
+  only for a return when everyone was away.
+- The table that's chosen to make room is the most recently deserted of those whose addresses have
+  the most.
 
-### Time and talk
+These are only tested:
 
-- **The clock never ends a turn before its deadline,** and does nothing for a player who's alone or
+- Every well-formed password is accepted, and a new table gets its founder's.
+- A stranger's other commands send a private table nothing.
+- A lost connection's seat is held, the old connection is closed when a seat moves, and away players
+  leave after the result.
+- Each deserted table is counted, against the right address and in the right order, and the chosen
+  one ends just when there would be 1,001.
+
+That a connection has just one seat at a table is checked on every `join` and `rejoin`. It's also
+checked as the server runs that a seated client is among its table's members, and that a deserted
+table has a player who dropped.
+
+### Time
+
+- The clock never ends a turn before its deadline, and does nothing for a player who's alone or
   while everyone is away. The start, each move and the mover's leaving give the next turn its whole
   limit.
-- **A move just after the server's fold is never played.** That lasts for three seconds, or half the
+- A turn that runs out gets one fold from the server, unless its player missed their last turn too,
+  or their own move gets in first.
+- A move just after the server's fold is never played. That lasts for three seconds, or half the
   turn's limit if that's less, even if the turn comes round again.
-- **Neither the clock nor the check for quiet tables runs ahead of a table's players.** Each goes
-  only as far as the time that all of their connections have said they've caught up to. It's only
-  tested that a connection says so when it has, and no sooner. So it's only tested that a busy
-  server never replaces a move that came in time, nor clears a table whose players are typing.
-- **A turn that runs out gets one fold from the server,** unless its player missed their last turn
-  too, or their own move gets in first. It's only tested that the clock acts within a second, which
-  fold it plays, and that a second miss unseats the player.
-- **A message is addressed only to those at its speaker's table** who aren't away, as one printable
-  line under the speaker's own name.
-- **Talking changes nothing in the game or the clock,** or in anyone else's seat.
-- **A seat's count of messages allows no more than five in ten seconds,** and refuses one only when
-  it would be the sixth. It's only tested that each message is added to the seat's count, and that
-  one refused for another reason isn't. Leaving and joining again starts a new count.
-- **The check for a quiet table clears it** exactly when the last line noted for it is too old, and
-  removes no other table. It's only tested that the right lines are noted, that "too old" means the
-  table timeout, and that every table is checked on time.
+- The check for a quiet table clears it exactly when the last line noted for it is too old, and
+  removes no other table.
+- Neither the clock nor that check goes past the time that all of a table's connections have said
+  they've caught up to.
 
-## What's only tested
+These are only tested:
 
-Besides what's named above:
+- A connection says that it has caught up when it has, and no sooner. So it's only tested that a
+  busy server never replaces a move that came in time, nor clears a table whose players are typing.
+- The clock acts within a second and plays the right fold, and a second miss unseats the player.
+- The right lines are noted for a table, "too old" means the table timeout, and every table is
+  checked on time.
 
-- That every fold which real paper allows is accepted, unless it opens an earlier one, and that
-  `folds` lists it. The folds are compared with a separate, slow model of paper, on all three maps.
-- That there's always a move, even just after an unfold, and that every round ends, on all three maps.
-- Secrecy from the line that's typed to the outbox. The same game is played with different journeys
-  for the others, and every byte that one player is sent is compared.
-- That news goes to everyone at a table and nobody else, against a model of who sits where.
-- That a private table's players are sent the same bytes with a stranger about as without.
-- That no reply shows a table's password, and no message at that table carries it. Once one is read,
-  the compiler lets no other module print it.
-- That each table goes an hour after its players' last line, against a model. test/quiet.stet times
-  100 tables at once on the built server.
-- All that four players are told as they move, stall, drop out and come back, against a model of the
-  clock. On the built server, test/clocks.stet times 100 clocks at once.
-- Which held table ends, against a model with three addresses. test/held.stet deserts up to 2,001
-  tables on the built server, from one address and from two.
-- Clocks and quiet tables on a busy server, with connections held up for as much as 8 seconds at
-  each wait. test/busy.stet plays on the built server while 2,500 connections deal atlas games at
-  once.
-- Reading commands, drawing the board, and players who race, stall or drop out. test/run.stet plays
-  25 full tables at once against the built server, and test/chat.stet has 50 talk at once.
+That the server has a fold to play, and that it's accepted, is checked each time.
 
-It's checked at run time that a client who joins a table isn't at it already, that a seated
-client is among its members, that a deserted table has a player who dropped, and that the server has
-a fold to play, which is accepted.
+### Messages
+
+- A message is addressed only to those at its speaker's table who aren't away, as one printable line
+  under the speaker's own name.
+- Talking changes nothing in the game or the clock, or in anyone else's seat.
+- A seat's count allows no more than five messages in ten seconds, and refuses one only when it
+  would be the sixth.
+
+It's only tested that each message is added to the seat's count, and that one refused for another
+reason isn't. Leaving and joining again starts a new count.
+
+## The tests
+
+`stet prove` runs the proofs, and `stet test --scripts` runs the tests.
+
+- The scenes in src/scenes run the whole server on a simulated network and clock, with players who
+  race, stall or drop out. Some hold up its connections for as much as 8 seconds at each wait.
+- Separate, slow models are compared with the code. They cover the paper on all three maps, who sits
+  where and hears what, all that four players are told by the clock, when a quiet table is cleared,
+  and which deserted table ends among three addresses.
+- The same game is played with different journeys for the others, and the same private table is run
+  with a stranger about and without. Every byte that's put in a player's outbox is compared.
+- The scripts in test/ use the built server and the real clock. They play at 25 full tables at once,
+  talk at 50, time 100 clocks and 100 quiet tables, desert up to 2,001 tables from one address and
+  from two, and play while 2,500 connections deal atlas games.
 
 ## The code
 
-| In src/ | |
+| In src/ | What it has |
 |-|-|
 | paper | Panels and folds |
 | paper_rules, paper_proof | What whole paper is, and why folds keep it so |
 | fold_rules, flap_proof | What a fold has to do, and why all of the layers can always be folded |
 | towns, journeys | The towns and which of them touch; the maps and the dealing |
 | round, game | Turns, unfolds and scores; rounds and totals |
-| seating, secrecy | One table's seats and game; the proof that it keeps journeys secret |
+| seating | One table's seats and game |
+| seating_rules, clock_proof, secrecy | The terms of its claims; why a move and the clock can't clash; why it keeps journeys secret |
 | seat_key, turn_clock | The key that takes a seat back; the time that's left of a turn |
-| held_tables | Which table ends when too many are held |
 | chat | What a message may hold, and how often a seat may send one |
 | command, password, board, narration | What players type, and what they read |
-| lobby, talk, sending, main | All the tables, and outboxes; one connection; writing to it; the listener |
+| lobby | The state that all connections share, and what stays true of it |
+| lobby/commands, lobby/outboxes | What each command does; what each client has yet to be sent |
+| lobby/departures, deserted_tables | How seats are freed or held; which table ends when too many are deserted |
+| timers, lobby/clocks, lobby/quiet_tables | The two timers, and what each does to a table |
+| catch_up, lobby/caught_up | How the timers wait for lines that a busy server has yet to read |
+| session, reading, dispatch, sending | One connection's loop; reading a line, running it, and writing the reply |
+| main | The options and the listener |
+
+A module's own tests are beside it, in a .tests file of the same name. The helpers that tests share
+are in src/testing, and those that the scripts share are in test/support.
