@@ -69,8 +69,8 @@ These are the rules that neither SPEC.md nor README.md gives.
   away players to drop, and not against the leaver.
 
 ### The clock
-- The clock starts afresh with each turn, and when a player returns to a deserted table. Nothing else
-  restarts it. A player isn't alone while another's seat is held.
+- The clock starts afresh with each turn, and when a player returns to a deserted table. Nothing
+  else restarts it. A player isn't alone while another's seat is held.
 - A mover who's away when 30 seconds are left isn't warned later. One second is written "1 second".
 - The clock acts at most a second late, or on a busy server once it has run each `fold`, `unfold`,
   `leave` and `quit` that its players had sent by then. Lines that come after it has looked don't
@@ -85,11 +85,11 @@ These are the rules that neither SPEC.md nor README.md gives.
   was held up arrived.
 
 ### Messages
-- Only spaces are taken off a message's ends, so a tab anywhere after `say` gets it refused. Its form
-  is checked first, then the seat, then the speed, and last whether it has a password or a key. Its
-  speaker alone is told of a refusal.
-- A message stops counting towards its seat's five when it's ten seconds old. The count lasts through
-  a `rejoin` and from game to game.
+- Only spaces are taken off a message's ends, so a tab anywhere after `say` gets it refused. Its
+  form is checked first, then the seat, then the speed, and last whether it has a password or a key.
+  Its speaker alone is told of a refusal.
+- A message stops counting towards its seat's five when it's ten seconds old. The count lasts
+  through a `rejoin` and from game to game.
 
 ### Connections and quiet tables
 - A connection whose first line looks like an HTTP request is closed, even if it begins with `say`.
@@ -99,12 +99,12 @@ These are the rules that neither SPEC.md nor README.md gives.
 - Any whole line from a player keeps their table, even a blank, refused or overlong one, and so does
   the `join` or `rejoin` that seats them. Their lines, including `leave`, still count once they've
   gone. A dropped connection doesn't, nor does anything that the clock does or an outsider sends.
-- A quiet table is cleared at most a second late, held seats and all, or on a busy server once it has
-  caught up with the table's players. They get a goodbye, and no departures, winner or journeys.
+- A quiet table is cleared at most a second late, held seats and all, or on a busy server once it
+  has caught up with the table's players. They get a goodbye, and no departures, winner or journeys.
 - A player who's slow to take their replies waits for their next lines to be run, and a move or a
-  `quit` takes effect only then. Those lines keep the table as they arrive, and again as they're run.
-  The server looks about 100 KB ahead, and a player who has sent more than that counts as typing
-  until they catch up or are disconnected.
+  `quit` takes effect only then. Those lines keep the table as they arrive, and again as they're
+  run. The server looks about 100 KB ahead, and a player who has sent more than that counts as
+  typing until they catch up or are disconnected.
 - A client with no seat is disconnected after 10 quiet minutes, which begin afresh if the clock
   unseats it. Any client is disconnected if it falls 64 KB behind, or takes none of its waiting
   output for a minute.
